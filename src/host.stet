@@ -1,0 +1,31 @@
+// Host names, in the one spelling that the service stores and compares.
+
+// A lower-case ASCII name of two or more labels. It's never an IP address or a bare name such as
+// localhost.
+pub type Host = Text where is_host(it)
+
+fn is_host(name: Str) -> Bool {
+  name.size <= 253
+    and name.has('.')
+    and name == name.lower_ascii()
+    and name.split('.').all(label => 1 <= label.size <= 63)
+    and Url.host_kind(name) is some(:name)
+}
+
+// Returns none if `written` isn't a host name.
+pub fn normalize(written: Str) -> Host? { Host.of(written.trim_suffix(".").lower_ascii()) }
+
+// Returns the host and then each domain that it's under, nearest first.
+pub fn with_parents(host: Str) -> List<Str> {
+  var domains = List<Str>(), rest = host
+  while rest.cut('.').1 is some(parent) {
+    domains.push(rest)
+    rest = parent
+  }
+
+  domains
+}
+
+expect normalize("WWW.Example.COM.") == "www.example.com"
+expect normalize(each("", "localhost", "10.0.0.1", "0x7f.1", "a..b", "a.b..", "a b.c")) is none
+expect with_parents("a.b.example") == ["a.b.example", "b.example"]
