@@ -10,4 +10,8 @@ pub table Role | rank: Int {
   admin        | 3
 }
 
+pub fn Role.of_rank(rank: Int) -> Role {
+  Role.all.first_where(role => role.rank == rank) else panic("only a Role's rank is ever stored")
+}
+
 pub type Coordinator = http.Staff<Text>  // main.stet sets `staff_role` to their rank.
