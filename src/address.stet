@@ -1,0 +1,138 @@
+// Turns the many ways of writing a web address into one text.
+import url
+import ./host
+
+pub const max_size = 2_048
+
+// Only this module makes one, so its text is always normalized.
+pub type Address { pub readonly text: Text }
+
+// Returns none unless `written` is a whole http or https address that fits in `max_size`.
+pub fn normalize(written: Str) -> Address? { normalize_absolute(as_a_browser_reads(written)) }
+
+// The same for a link, which may be relative to `page`, a normalized address. `url.resolve` would
+// refuse many links that browsers follow.
+pub fn resolve(page: Str, written: Str) -> Address? {
+  link = as_a_browser_reads(written)
+  location = page.cut('?').0
+  base = if link.is_empty() {
+    page
+  } else if has_scheme(link) {
+    ""
+  } else if link.starts_with("//") {
+    page.cut('/').0
+  } else if link.starts_with("/") {
+    split(page).origin
+  } else if link.starts_with("?") {
+    location
+  } else {
+    location[..location.cut_last('/').0.size + 1]
+  }
+
+  normalize_absolute(base + link)
+}
+
+const in_scheme = ascii_set_where(c => c is 'a'..='z' | 'A'..='Z' | '0'..='9' | '+' | '-' | '.')
+
+fn has_scheme(link: Str) -> Bool {
+  link.get(0) is some(first) and first.is_letter() and link.get(link.skip(0, in_scheme)) == ':'
+}
+
+fn normalize_absolute(absolute: Str) -> Address? {
+  (location, query) = absolute.cut('?')
+  (scheme, rest) = location.cut_text("://")
+  (authority, path) = (try rest).cut('/')
+  origin = try normalize_origin(scheme.lower_ascii(), authority)
+  text = origin + normalize_path("/{path else ""}") + normalize_query(query else "")
+  if text.size <= max_size { Address { text } } else { none }
+}
+
+// The pieces of a normalized address. `target` is the path with its query.
+pub data Parts { origin: Str, host: Str, target: Str }
+
+pub fn split(text: Str) -> Parts {
+  rest = text.cut_text("://").1 else panic("a normalized address has a scheme")
+  authority = rest.cut('/').0
+  target = rest[authority.size..]
+  Parts { origin: text[..text.size - target.size], host: authority.cut(':').0, target }
+}
+
+// Browsers skip line breaks and tabs, never send the fragment, and take \ for / before the query.
+fn as_a_browser_reads(link: Str) -> Text {
+  sent = link.cut('#').0.replace("\t", "").replace("\n", "").replace("\r", "")
+  (location, query) = sent.trim().cut('?')
+  location.replace("\\", "/") + (if query is some(given) { "?{given}" } else { "" })
+}
+
+table default_port(scheme: Str) -> Int? {
+  "http"  => 80
+  "https" => 443
+  else    => none
+}
+
+// A user name and password are left out, so that they're never passed on to volunteers.
+fn normalize_origin(scheme: Str, authority: Str) -> Text? {
+  usual_port = try default_port(scheme)
+  (written_host, written_port) = (authority.cut_last('@').1 else authority).cut(':')
+  origin = "{scheme}://{try host.normalize(written_host)}"
+  digits = written_port else ""
+  if digits.is_empty() { return origin }
+
+  port = try u16.of(try digits.to_u64())
+  if port == 0 { none } else if Int(port) == usual_port { origin } else { "{origin}:{port}" }
+}
+
+fn normalize_path(path: Str) -> Text {
+  escaped = normalize_escapes(path)
+  url.remove_dot_segments(escaped.split('/').map(segment => without_session(segment)).join("/"))
+}
+
+// Java's servers put a session in the path, as in /cart;jsessionid=1A2B.
+fn without_session(segment: Str) -> Text {
+  segment[..segment.lower_ascii().find_bytes(";jsessionid=") else segment.size]
+}
+
+// Returns "" or a query with its "?". The sort is stable, so a repeated name's values keep their
+// order, which often matters to the site.
+fn normalize_query(query: Str) -> Text {
+  escaped = normalize_escapes(query)
+  var pairs = escaped.split('&').filter(pair => not pair.is_empty() and not is_tracking(pair))
+  pairs.sort_by(pair => pair.cut('=').0)
+  if pairs.is_empty() { "" } else { "?" + pairs.join("&") }
+}
+
+// These say who is visiting, and not which page is wanted. "sid" isn't here, since many sites use
+// it for a story's id.
+fn is_tracking(pair: Str) -> Bool {
+  name = pair.cut('=').0.lower_ascii()
+  name.starts_with("utm_") or name is "fbclid" | "gclid" | "msclkid" | "jsessionid" | "phpsessid"
+}
+
+const unreserved =
+  ascii_set_where(c => c is 'a'..='z' | 'A'..='Z' | '0'..='9' | '-' | '.' | '_' | '~')
+
+// These may mean one thing to a site when they're escaped and another when they aren't.
+const delimiters = ascii_set("/?:@!$&'()*+,;=")
+
+// Gives each byte one spelling. A % that doesn't begin an escape is itself escaped.
+pub fn normalize_escapes(written: Str) -> Text {
+  var out = "", at = 0
+  while at < written.size {
+    escaped = escape_at(written, at)
+    byte = escaped else written[at]
+    if unreserved.has(byte) or (escaped is none and delimiters.has(byte)) {
+      out.push_char(Char(byte))
+    } else {
+      out.add("%" + Int(byte).hex(2).upper_ascii())
+    }
+
+    at += if escaped is none { 1 } else { 3 }
+  }
+
+  out
+}
+
+fn escape_at(text: Str, at: Int) -> u8? {
+  if text.get(at) != '%' { return none }
+  u8.of(try (try text.bytes.slice(at + 1, at + 3)).parse_digits(16))
+}

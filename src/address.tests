@@ -1,0 +1,72 @@
+fn normal(written: Str) -> Text? { normalize(written)?.text }
+fn linked(link: Str) -> Text? { resolve("https://old.example/a/b/c?x=1", link)?.text }
+
+test "spellings of one address give one text" {
+  written = each(
+    "http://old.example/~ann/caf%C3%A9?a=1&b=2",
+    "HTTP://Old.Example.:80/%7Eann/caf%c3%a9?b=2&a=1#top",
+    " http://old.example:/~ann/x/../café?a=%31&&b=2\n",
+    "http://ann:secret@old.example:080/./~ann/x/%2E%2e/café?a=1&utm_source=mail&b=2",
+    "http:\\\\old.example\\~ann\\ca\tfé;JSESSIONID=1A?PHPSESSID=9&a=1&b=2",
+  )
+  expect normal(written) == "http://old.example/~ann/caf%C3%A9?a=1&b=2"
+}
+
+test "what a site could tell apart is kept" {
+  written = each(
+    "https://old.example/",
+    "https://old.example:80/",
+    "http://www.old.example/A/",
+    "http://old.example/a%2Fb//c",
+    "http://old.example/?a=2&a=1",
+    "http://old.example/?a&b=&c=x%26y+z&sid=4",
+  )
+  expect normal(written) == written
+}
+
+test "links are resolved against their page" {
+  expect linked("d") == "https://old.example/a/b/d"
+  expect linked("../../../d e") == "https://old.example/d%20e"
+  expect linked("12:30") == "https://old.example/a/b/12:30"
+  expect linked("?y=50%") == "https://old.example/a/b/c?y=50%25"
+  expect linked("/go?to=http://b.example/../x") == "https://old.example/go?to=http://b.example/../x"
+  expect linked("//cdn.example") == "https://cdn.example/"
+  expect linked("http://old.example@other.example?") == "http://other.example/"
+  expect linked(each("", "#top")) == "https://old.example/a/b/c?x=1"
+}
+
+test "only a web address on a named host is accepted" {
+  expect normal(each("", "/a", "old.example/a")) is none
+  link = each(
+    "mailto:ann@old.example",
+    "javascript:go('http://old.example/')",
+    "ftp://old.example/",
+    "http:///a",
+    "http://127.0.0.1/",
+    "http://[::1]/",
+    "http://old.example:0/",
+    "http://old.example:65536/",
+    "http://old.example:x/",
+  )
+  expect linked(link) is none
+}
+
+test "the size is limited after normalizing" {
+  longest = "http://old.example/".pad_end(2_048, 'a')
+  expect normal(longest + "#top") == longest
+  expect normal(longest + "a") is none
+}
+
+const awkward: [Str] = [
+  "/", ".", "..", "%", "2", "e", "%2e", "%25", "?", "&", "=", "a", "B", "é", " ", "\\", "#", ":",
+  "@", ";", "jsessionid=", "utm_", "[", "\n",
+]
+
+test "a normalized address stays as it is, and is valid" (picks: List<u8>, tail: Text) {
+  link = picks.map(pick => awkward[Int(pick) % awkward.size]).join("") + tail
+  if linked(link) is some(text) {
+    expect normal(text) == text
+    expect url.parse(text)?.raw_host == split(text).host
+    expect split(text).origin + split(text).target == text
+  }
+}
