@@ -1,4 +1,6 @@
 // Host names, in the one spelling that the service stores and compares.
+import unicode
+import ./punycode
 
 // A lower-case ASCII name of two or more labels. It's never an IP address or a bare name such as
 // localhost.
@@ -13,7 +15,16 @@ fn is_host(name: Str) -> Bool {
 }
 
 // Returns none if `written` isn't a host name.
-pub fn normalize(written: Str) -> Host? { Host.of(written.trim_suffix(".").lower_ascii()) }
+pub fn normalize(written: Str) -> Host? {
+  if written.is_ascii() { return Host.of(written.trim_suffix(".").lower_ascii()) }
+
+  // The ASCII form is never shorter, so these tests only spare the work of making it.
+  if written.char_count() > 254 { return none }
+  folded = unicode.lower_simple(unicode.nfkc(written)).replace("。", ".")
+  if folded.split('.').any(label => label.char_count() > 63) { return none }
+
+  Host.of(folded.trim_suffix(".").split('.').map(label => punycode.to_ascii(label)).join("."))
+}
 
 // Returns the host and then each domain that it's under, nearest first.
 pub fn with_parents(host: Str) -> List<Str> {
@@ -27,5 +38,6 @@ pub fn with_parents(host: Str) -> List<Str> {
 }
 
 expect normalize("WWW.Example.COM.") == "www.example.com"
+expect normalize(each("MÜNCHEN.de", "mu\u{308}nchen。de")) == "xn--mnchen-3ya.de"
 expect normalize(each("", "localhost", "10.0.0.1", "0x7f.1", "a..b", "a.b..", "a b.c")) is none
 expect with_parents("a.b.example") == ["a.b.example", "b.example"]
