@@ -1,0 +1,98 @@
+// Groups addresses by shape, which is what's left once the parts that a template fills in are taken
+// out. Every page of an endless calendar then has one of a few shapes.
+import codec
+import sha256
+import ./address
+
+const max_segments = 6
+
+// Returns the shape of a normalized address, as in http://old.example/cal/{n}/{month}?day&view.
+//
+// It keeps the scheme and the host, since a copy of a page under another of those isn't a trap.
+pub fn pattern_of(url: Str) -> Text {
+  parts = address.split(url)
+  (path, query) = parts.target.cut('?')
+  parts.origin + path_pattern(path) + (if query is some(given) { query_pattern(given) } else { "" })
+}
+
+// A name for a shape that's short, and safe in a path.
+pub fn id_of(pattern: Str) -> Text { codec.hex(sha256.sha256(pattern)[..12]) }
+
+// A path is cut short where it gets very deep or repeats a segment, as a broken relative link makes
+// it do. Otherwise each turn around such a loop would be a new shape.
+fn path_pattern(path: Str) -> Text {
+  var pattern = "", seen = List<Str>()
+  for segment in path.trim_prefix("/").split('/') {
+    general = generalize(segment)
+    is_loop = general == segment and seen.has(segment)
+    if is_loop or seen.size == max_segments { return pattern + "/**" }
+    pattern.add("/{general}")
+    seen.push(segment)
+  }
+
+  pattern
+}
+
+// Only the names count, each of them once.
+fn query_pattern(query: Str) -> Text {
+  var names = query.split('&').map(pair => generalize(pair.cut('=').0))
+  names.sort()
+  names.dedup()
+  "?" + names.join("&")
+}
+
+const hex_digits = ascii_set("0123456789abcdefABCDEF")
+const in_uuid = ascii_set("0123456789abcdefABCDEF-")
+const decimal_digits = ascii_set("0123456789")
+const letters = ascii_set_where(c => c is 'a'..='z' | 'A'..='Z')
+const in_word = ascii_set_where(c => c is 'a'..='z' | 'A'..='Z' | '0'..='9')
+
+// Replaces each id, number and month in a segment with a placeholder.
+fn generalize(segment: Str) -> Text {
+  var general = "", rest = segment
+  while not rest.is_empty() {
+    (size, placeholder) = first_piece(rest)
+    general.add(placeholder else rest[..size])
+    rest = rest[size..]
+  }
+
+  general
+}
+
+// Returns the size of the piece that `text` begins with, and its placeholder if it has one.
+fn first_piece(text: Str) -> (Int, Str?) {
+  if text.starts_with("%") { return (3, none) }  // An escape's digits aren't a number.
+  if text.first_bytes(37).skip(0, in_uuid) == 36 { return (36, `{id}`) }
+
+  word = text[..text.skip(0, in_word)]
+  number_size = word.skip(0, decimal_digits)
+  letter_count = word.skip(0, letters)
+  if word.is_empty() {
+    (1, none)
+  } else if number_size < word.size and letter_count < word.size and is_id(word) {
+    (word.size, `{id}`)
+  } else if number_size > 0 {
+    (number_size, `{n}`)
+  } else if is_month(word[..letter_count]) {
+    (letter_count, `{month}`)
+  } else {
+    (letter_count, none)
+  }
+}
+
+// Tests a word that has both letters and digits.
+fn is_id(word: Str) -> Bool {
+  word.size >= 16 or (word.size >= 8 and word.skip(0, hex_digits) == word.size)
+}
+
+const months: [Str] = [
+  "january", "february", "march", "april", "may", "june", "july", "august", "september", "october",
+  "november", "december",
+]
+
+fn is_month(word: Str) -> Bool {
+  word.size >= 3
+    and months.any(
+      month => word.equals_no_case_ascii(month) or word.equals_no_case_ascii(month[..3])
+    )
+}

@@ -1,0 +1,32 @@
+fn shape(target: Str) -> Text {
+  pattern_of("http://old.example{target}").trim_prefix("http://old.example")
+}
+
+test "a calendar's pages share a shape" {
+  expect shape(each("/cal/2027/1/1", "/cal/1999/12/31")) == `/cal/{n}/{n}/{n}`
+  expect shape(each("/cal/2027-Jan.html", "/cal/3001-september.html")) == `/cal/{n}-{month}.html`
+  expect shape(each("/cal.php?day=1&view=a", "/cal.php?day=9&day=9&view=b")) == "/cal.php?day&view"
+}
+
+test "ids are taken out" {
+  id = each("3f2a9c1d", "0b5e1c52-8f0a-4f6e-9d57-2c3b1a0e7d44", "Zk3xQp9LmWv7RtYb")
+  expect shape("/files/{id}.png") == `/files/{id}.png`
+  expect shape("/page2") == `/page{n}`
+}
+
+test "words are kept" {
+  target = each("/", "/about/", "/wiki/Caf%C3%A9", "/mayor", "/internationalization")
+  expect shape(target) == target
+}
+
+test "a path that loops or is very deep is cut short" {
+  expect shape(each("/a/b/a", "/a/b/a/b/a/c", "/a/b/b")) == "/a/b/**"
+  expect shape("/a/b/c/d/e/f") == "/a/b/c/d/e/f"
+  expect shape(each("/a/b/c/d/e/f/g", "/a/b/c/d/e/f/h/i")) == "/a/b/c/d/e/f/**"
+}
+
+test "every address has a shape on its own origin" (link: Text) {
+  if address.resolve("http://old.example/", link) is some(found) {
+    expect pattern_of(found.text).starts_with(address.split(found.text).origin + "/")
+  }
+}
