@@ -1,6 +1,7 @@
 // Who may do what. A handler's first parameter names the lowest role that may call it. Everyone who
 // has been approved shares all of the data, so no row is private.
 import server/http
+import server/verbs
 
 // Each role may do all that the ones above it here may. A member's role is stored as its rank.
 pub table Role | rank: Int {
@@ -14,4 +15,5 @@ pub fn Role.of_rank(rank: Int) -> Role {
   Role.all.first_where(role => role.rank == rank) else panic("only a Role's rank is ever stored")
 }
 
+pub type Volunteer = verbs.HasRole<Text, 1>
 pub type Coordinator = http.Staff<Text>  // main.stet sets `staff_role` to their rank.

@@ -1,5 +1,5 @@
 // A crawl frontier, which hands web addresses to volunteer archivists' machines. NOTES.md lists
-// what must always hold, and `State.rules` in state.stet enforces it on every change.
+// what must always hold, and `State.rules` in rules.stet enforces it on every change.
 
 import cores
 import settings
@@ -11,12 +11,14 @@ import server/members
 import server/saved_state
 import ./access { Role }
 import ./accounts
+import ./addresses
 import ./sites
 import ./state { database }
 
 fn add_routes(edit router: http.Router<Text>) {
   accounts.add_routes(edit router)
   sites.add_routes(edit router)
+  addresses.add_routes(edit router)
   router.health("/healthz", () => true)
 }
 

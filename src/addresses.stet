@@ -1,0 +1,56 @@
+// The routes for entering starting addresses and looking addresses up.
+import error
+import json { Json }
+import server/http { Request, Response }
+import server/verbs { Verbs }
+import ./access { Coordinator, Volunteer }
+import ./address { Address }
+import ./state { Entry, Found, StageKind, State, database }
+
+pub fn add_routes(edit router: http.Router<Text>) {
+  router.read("GET /address", show)
+  router.with(http.Options { max_body: 4 << 20 }, group => group.write("POST /seeds", add_seeds))
+}
+
+type Urls = List<Text> where 1 <= it.size <= 1_000, "must have 1 to 1,000 addresses"
+data Batch is Json { urls: Urls }
+
+fn read_address(field: Str, written: Str) -> Address {
+  error.check_field(field, address.normalize(written), "must be an http or https address")
+}
+
+data SeedsAdded is Json { queued: Int, known: Int, excluded: Int }
+
+// A coordinator's typing mistake refuses the whole batch, where a bad link is only counted.
+fn add_seeds(by: Coordinator, request: Request, batch: Batch) -> Response {
+  seeds = request.compute(() => {
+    List.filled_by(batch.urls.size, i => Found(read_address("urls[{i}]", batch.urls[i])))
+  })
+
+  database.write(request, by, (state, _) => {
+    for i, seed in seeds {
+      _ = error.check_field("urls[{i}]", state.site_of(seed.host), "doesn't belong to any site")
+    }
+
+    tally = state.add_addresses(seeds)
+    http.json_of(200, SeedsAdded {
+      queued: tally.queued,
+      known: tally.known,
+      excluded: tally.excluded,
+    })
+  })
+}
+
+data AddressView { url: Text, site: Text, shape: Text, state: StageKind }
+AddressView is Json { writes_null = true }
+
+fn view_of(url: Str, entry: Entry) -> AddressView {
+  AddressView { url, site: entry.site, shape: entry.shape, state: entry.stage.kind() }
+}
+
+data Lookup is http.Query { url: Text }
+
+fn show(_: Volunteer, lookup: Lookup) -> AddressView {
+  url = read_address("url", lookup.url).text
+  view_of(url, error.found(database.state().entries.get(url)))
+}

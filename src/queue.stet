@@ -1,0 +1,80 @@
+// Adding sites and addresses.
+part of state
+
+// Returns false if the domain already belongs to a site. So a host never moves from one site to
+// another, where it would have a second gap.
+pub fn State.add_site(edit self, domain: Str, take rules: scope.Rules, now: Moment) -> Bool {
+  if @site_of(domain) is not none { return false }
+  @sites.insert(domain, Site { added_at: now })
+  @scopes.insert(domain, SiteScope { rules })
+  true
+}
+
+// An address with its shape, which can be worked out before a change so that it holds up no others.
+pub type Found { pub readonly url: Text, pub readonly host: Text, pattern: Text, shape_id: Text }
+
+pub fn Found.new(found: Address) -> Found {
+  pattern = shape.pattern_of(found.text)
+  Found {
+    url: found.text,
+    host: address.split(found.text).host,
+    shape_id: shape.id_of(pattern),
+    pattern,
+  }
+}
+
+// What became of some addresses. An `offsite` one belongs to no site, and isn't stored.
+pub data Tally { queued: Int = 0, known: Int = 0, excluded: Int = 0, offsite: Int = 0 }
+
+pub fn State.add_addresses(edit self, addresses: [Found]) -> Tally {
+  var tally = Tally {}, scopes = Map<Text, Scope>()
+  for found in addresses {
+    if @entries.has(found.url) {
+      tally.known += 1
+    } else if @site_of(found.host) is some(domain) {
+      if not scopes.has(domain) { scopes[domain] = Scope(@scope_rules(domain)) }
+      is_in_scope = scopes[domain].allows(found.url)
+      @add_entry(domain, found, is_in_scope)
+      if is_in_scope { tally.queued += 1 } else { tally.excluded += 1 }
+    } else {
+      tally.offsite += 1
+    }
+  }
+
+  tally
+}
+
+fn State.add_entry(edit self, domain: Str, found: Found, is_in_scope: Bool) {
+  if not @shapes.has(found.shape_id) {
+    @shapes.insert(found.shape_id, Shape { site: domain, pattern: found.pattern })
+  }
+
+  stage = @stage_on_joining(is_in_scope)
+  @put_entry(found.url, Entry { site: domain, shape: found.shape_id, stage })
+}
+
+fn State.stage_on_joining(edit self, is_in_scope: Bool) -> Stage {
+  if is_in_scope { :waiting(@next_position()) } else { :excluded }
+}
+
+fn State.next_position(edit self) -> Int {
+  @last_position += 1
+  @last_position
+}
+
+// Every edit of an entry goes through this, which keeps its shape's count.
+fn State.put_entry(edit self, url: Str, take entry: Entry) {
+  was_waiting = if @entries.get(url) is some(old_entry) { old_entry.waiting_count() } else { 0 }
+  change = entry.waiting_count() - was_waiting
+  if change != 0 {
+    var its_shape = @stored_shape(entry.shape)
+    its_shape.waiting += change
+    @shapes.put(entry.shape, its_shape)
+  }
+
+  @entries.put(url, entry)
+}
+
+fn Entry.waiting_count(self) -> Int {
+  if @stage is :waiting(_) { 1 } else { 0 }
+}
