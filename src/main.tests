@@ -1,6 +1,9 @@
 // These tests run the real server on a simulated network, disk and clock.
 import json
-import server/scenarios { Reply, TestClient, anonymous, as_user, kill, start }
+import tasks
+import server/scenarios {
+  Reply, TestClient, anonymous, as_user, kill, move_clock, power_loss, start, wait,
+}
 
 with scenarios
 
@@ -96,5 +99,79 @@ test "one bad starting address refuses the batch" {
     }
 
     expect look_up(root, "/a").status() == 404
+  })
+}
+
+// Starts the server with old.example, which has these starting addresses and the default settings.
+// The scene is given an admin and a volunteer.
+fn with_site(paths: [Str], scene: fn(TestClient, TestClient)) {
+  with_server(() => {
+    root = log_in("root")
+    expect root.post("/sites", `{"domain":"old.example"}`).status() == 201
+    expect root.post("/seeds", urls_body(paths)).status() == 200
+    scene(root, with_role(root, "ann", "volunteer"))
+  })
+}
+
+fn ask(volunteer: TestClient) -> Reply { volunteer.post("/claims", "") }
+
+data Task { id: Text, path: Text }
+
+// Waits for as long as the server says, and then has to get an address.
+fn next_task(volunteer: TestClient) -> Task {
+  var reply = ask(volunteer)
+  if reply.status() == 200 {
+    wait(1ms * reply.int_at("wait_ms"))
+    reply = ask(volunteer)
+  }
+
+  Task { id: reply.text_at("claim.id"), path: reply.text_at("claim.url").trim_prefix(at("")) }
+}
+
+test "of several volunteers who ask at once, one gets an address in each gap" {
+  with_site(["/a", "/b", "/c"], (root, ann) => {
+    volunteers = [ann, with_role(root, "bo", "volunteer"), root]
+    for path in ["/a", "/b"] {
+      replies = simulate(only: [], () => tasks.map_index(3, i => ask(volunteers[i])))
+      given = replies.filter(reply => reply.status() == 201)
+      expect given.map(reply => reply.text_at("claim.url")) == [at(path)]
+      wait(1s)
+    }
+  })
+}
+
+test "the gap covers a site's subdomains and schemes, but not other sites" {
+  with_site(["/a"], (root, ann) => {
+    _ = root.post("/sites", `{"domain":"other.example"}`)
+    _ = root.post("/seeds", `{"urls":["https://www.old.example/","http://other.example/"]}`)
+    expect ask(ann).text_at("claim.url") == at("/a")
+    expect ask(ann).text_at("claim.url") == "http://other.example/"
+    wait(900ms)
+    expect 0 < ask(ann).int_at("wait_ms") <= 100
+    wait(100ms)
+    expect ask(ann).text_at("claim.url") == "https://www.old.example/"
+    wait(1s)
+    expect ask(ann).body == `{"claim":null,"wait_ms":5000}`
+  })
+}
+
+test "the gap outlasts a power failure and a clock that's set back" {
+  with_server(() => {
+    root = log_in("root")
+    _ = root.post("/sites", `{"domain":"old.example","settings":{"gap_ms":60000}}`)
+    _ = root.post("/seeds", urls_body(["/a", "/b"]))
+    expect ask(root).status() == 201
+    power_loss()
+    start([])
+    expect ask(root).status() == 200
+    move_clock(-1h)
+    expect ask(root).status() == 200
+  })
+}
+
+test "shapes take turns, and each hands out its oldest address first" {
+  with_site(["/day/3", "/day/1", "/day/2", "/about", "/post/1", "/post/2"], (_, ann) => {
+    paths = List.filled_by(6, _ => next_task(ann).path)
+    expect paths == ["/day/3", "/about", "/post/1", "/day/1", "/post/2", "/day/2"]
   })
 }

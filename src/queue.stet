@@ -3,9 +3,15 @@ part of state
 
 // Returns false if the domain already belongs to a site. So a host never moves from one site to
 // another, where it would have a second gap.
-pub fn State.add_site(edit self, domain: Str, take rules: scope.Rules, now: Moment) -> Bool {
+pub fn State.add_site(
+  edit self,
+  domain: Str,
+  settings: Settings,
+  take rules: scope.Rules,
+  now: Moment,
+) -> Bool {
   if @site_of(domain) is not none { return false }
-  @sites.insert(domain, Site { added_at: now })
+  @sites.insert(domain, Site { added_at: now, settings })
   @scopes.insert(domain, SiteScope { rules })
   true
 }
@@ -46,7 +52,8 @@ pub fn State.add_addresses(edit self, addresses: [Found]) -> Tally {
 
 fn State.add_entry(edit self, domain: Str, found: Found, is_in_scope: Bool) {
   if not @shapes.has(found.shape_id) {
-    @shapes.insert(found.shape_id, Shape { site: domain, pattern: found.pattern })
+    turn = @next_position()
+    @shapes.insert(found.shape_id, Shape { site: domain, pattern: found.pattern, turn })
   }
 
   stage = @stage_on_joining(is_in_scope)
@@ -69,7 +76,7 @@ fn State.put_entry(edit self, url: Str, take entry: Entry) {
   if change != 0 {
     var its_shape = @stored_shape(entry.shape)
     its_shape.waiting += change
-    @shapes.put(entry.shape, its_shape)
+    @put_shape(entry.shape, its_shape)
   }
 
   @entries.put(url, entry)
@@ -77,4 +84,16 @@ fn State.put_entry(edit self, url: Str, take entry: Entry) {
 
 fn Entry.waiting_count(self) -> Int {
   if @stage is :waiting(_) { 1 } else { 0 }
+}
+
+// Every edit of a shape goes through this, which keeps its site's count.
+fn State.put_shape(edit self, id: Str, take edited: Shape) {
+  change = edited.ready_count() - @stored_shape(id).ready_count()
+  if change != 0 {
+    var site = @stored_site(edited.site)
+    site.ready_shapes += change
+    @sites.put(edited.site, site)
+  }
+
+  @shapes.put(id, edited)
 }

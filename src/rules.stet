@@ -26,8 +26,42 @@ pub State is saved_state.Stored {
     )
     tx.guard_rule("a shape counts its waiting addresses", waiting_adds_up)
 
-    is_unsteered = sites.all_changes(before.sites, (_, _, _) => false)
-      and scopes.all_changes(before.scopes, (_, _, _) => false)
+    ready_adds_up = shapes.totals_match(
+      before.shapes,
+      key: each_shape => each_shape.site,
+      amount: each_shape => each_shape.ready_count(),
+      totals: sites,
+      totals_before: before.sites,
+      total: site => site.ready_shapes,
+    )
+    tx.guard_rule("a site counts its ready shapes", ready_adds_up)
+
+    // The gap takes two rules. A site records just one handout, so no change can make two.
+    handouts_recorded = entries.all_changes(before.entries, (url, old_entry, new_entry) => {
+      entry = new_entry else return true
+      if entry.stage is not :claimed(_) or old_entry?.stage == entry.stage { return true }
+      last = sites.get(entry.site)?.pace.last_handout
+      last?.url == url and last != before.sites.get(entry.site)?.pace.last_handout
+    })
+
+    tx.guard_rule("a site records each of its handouts", handouts_recorded)
+
+    gap_kept = sites.all_changes(before.sites, (_, old_site, new_site) => {
+      was = old_site else return true
+      site = new_site else return false
+      if site.pace.last_handout == was.pace.last_handout { return true }
+      handout = site.pace.last_handout else return false
+      previous = was.pace.last_handout else return handout.at == tx.now
+      handout.at == tx.now and handout.at >= previous.at + 1ms * was.settings.gap_ms
+    })
+
+    tx.guard_rule("a site's handouts are at least its gap apart", gap_kept)
+
+    is_unsteered = scopes.all_changes(before.scopes, (_, _, _) => false)
+      and sites.all_changes(
+        before.sites,
+        (_, old_site, site) => old_site?.settings == site?.settings,
+      )
     tx.guard_rule(
       "only a coordinator steers a site",
       tx.role >= Role.coordinator.rank or is_unsteered,

@@ -1,19 +1,24 @@
-// The stored data. queue.stet changes it, and rules.stet has the rules that every change follows.
-part queue, rules
+// The stored data. Only this module's parts change it, and rules.stet has the rules that they
+// follow.
+part queue, handouts, rules
 
+import json { Json }
 import server/saved_state { Tx }
 import server/store
 import ./access { Role }
 import ./address { Address }
 import ./host
+import ./pace { GapMs, Handout, Pace }
 import ./scope { Scope }
 import ./shape
 
 pub type State {
-  pub readonly sites: store.Table<Text, Site> = store.Table(),  // by domain
+  // by domain
+  pub readonly sites: store.Table<Text, Site, store.InMemory, SiteIndexes> = store.Table(),
   // By domain. These are apart from the sites, whose rows are rewritten all the time.
   pub readonly scopes: store.Table<Text, SiteScope> = store.Table(),
-  pub readonly shapes: store.Table<Text, Shape> = store.Table(),  // by `shape.id_of`
+  // by `shape.id_of`
+  pub readonly shapes: store.Table<Text, Shape, store.InMemory, ShapeIndexes> = store.Table(),
   // By normalized address, so no address can have two.
   pub readonly entries: store.Table<Text, Entry, store.InMemory, EntryIndexes> = store.Table(),
   last_position: Int = 0,
@@ -26,7 +31,30 @@ pub const database = saved_state.Database<State>.new()
 // ## Sites
 
 // A domain and its subdomains, which are rescued together.
-pub data Site { added_at: Moment }
+pub data Site {
+  added_at: Moment,
+  settings: Settings,
+  pace: Pace = Pace {},
+  ready_shapes: Int = 0,  // how many of its shapes have an address to hand out
+}
+
+pub type ClaimSeconds = Int where 1 <= it <= 86_400
+
+pub data Settings is Json { gap_ms: GapMs = 1_000, claim_seconds: ClaimSeconds = 600 }
+
+pub fn Site.next_handout_at(self) -> Moment { @pace.next_handout_at(@settings.gap_ms) }
+
+pub data SiteIndexes { ready_at: store.Index<Moment> }
+
+pub SiteIndexes is store.Indexes<Text, Site> {
+  fn add_keys(edit self, _domain: Text, site: Site) {
+    if site.ready_shapes > 0 { @ready_at.add(site.next_handout_at()) }
+  }
+}
+
+fn State.stored_site(self, domain: Str) -> Site {
+  @sites.get(domain) else panic("a site is never removed")
+}
 
 pub data SiteScope { rules: scope.Rules }
 
@@ -41,8 +69,24 @@ pub fn State.scope_rules(self, domain: Str) -> scope.Rules {
 
 // ## Shapes
 
-// `waiting` counts the shape's entries that are in that stage.
-pub data Shape { site: Text, pattern: Text, waiting: Int = 0 }
+pub data Shape {
+  site: Text,
+  pattern: Text,
+  turn: Int,         // The site's ready shape with the lowest goes next.
+  waiting: Int = 0,  // how many of its entries are in that stage
+}
+
+fn Shape.ready_count(self) -> Int {
+  if @waiting > 0 { 1 } else { 0 }
+}
+
+pub data ShapeIndexes { turn: store.Index<(Text, Int)> }
+
+pub ShapeIndexes is store.Indexes<Text, Shape> {
+  fn add_keys(edit self, _id: Text, row: Shape) {
+    if row.ready_count() > 0 { @turn.add((row.site, row.turn)) }
+  }
+}
 
 pub fn State.stored_shape(self, id: Str) -> Shape {
   @shapes.get(id) else panic("a shape is never removed")
@@ -50,19 +94,23 @@ pub fn State.stored_shape(self, id: Str) -> Shape {
 
 // ## Entries
 
-// What's known about one address.
-pub data Entry { site: Text, shape: Text, stage: Stage }
+// What's known about one address. `tries` counts its handouts.
+pub data Entry { site: Text, shape: Text, stage: Stage, tries: Int = 0 }
+
+pub data Claim { id: Text, volunteer: Text, expires_at: Moment }
 
 pub type Stage =
   | waiting(position: Int)  // in its shape's line, where the lowest position goes first
-  | excluded                // by the site's scope
+  | claimed(Claim)
+  | excluded  // by the site's scope
 
 // A stage without its details. Its name is part of an index's keys.
-pub type StageKind = waiting | excluded
+pub type StageKind = waiting | claimed | excluded
 
 pub fn Stage.kind(self) -> StageKind {
   match self {
     :waiting(_) => :waiting
+    :claimed(_) => :claimed
     :excluded => :excluded
   }
 }
@@ -76,4 +124,8 @@ pub EntryIndexes is store.Indexes<Text, Entry> {
     position = if entry.stage is :waiting(at) { at } else { 0 }
     @place.add((entry.site, entry.stage.kind().name, entry.shape, position))
   }
+}
+
+fn State.stored_entry(self, url: Str) -> Entry {
+  @entries.get(url) else panic("an entry is never removed")
 }

@@ -1,0 +1,38 @@
+// Handing addresses to volunteers.
+part of state
+
+// Returns when the next address can be handed out, or none if no site has one.
+pub fn State.next_handout_at(self) -> Moment? { @next_site()?.1.next_handout_at() }
+
+fn State.next_site(self) -> (Text, Site)? {
+  @sites.all_by(it => it.ready_at).limit(1).to_list().first()
+}
+
+// Gives the change's user an address from the site that has been ready longest, and returns it with
+// their claim. That site's shapes take turns, so that an endless one can't starve the others.
+pub fn State.hand_out(edit self, edit tx: Tx) -> (Text, Claim)? {
+  (domain, site) = try @next_site()
+  if tx.now < site.next_handout_at() { return none }
+
+  shape_id = @shapes.all_by(it => it.turn).under(domain).limit(1).keys().first()
+    else panic("a site that's ready has a shape that is")
+  url = @entries
+      .all_by(it => it.place)
+      .under((domain, StageKind.waiting.name, shape_id))
+      .limit(1)
+      .keys()
+      .first()
+    else panic("a shape that's ready has an address waiting")
+
+  held = Claim {
+    id: tx.new_id(),
+    volunteer: tx.user_id,
+    expires_at: tx.now + 1s * site.settings.claim_seconds,
+  }
+
+  @sites.put(domain, Site { ..site, pace: Pace { last_handout: Handout { url, at: tx.now } } })
+  @put_shape(shape_id, Shape { ..@stored_shape(shape_id), turn: @next_position() })
+  entry = @stored_entry(url)
+  @put_entry(url, Entry { ..entry, stage: :claimed(held), tries: entry.tries + 1 })
+  (url, held)
+}
