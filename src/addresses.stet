@@ -2,6 +2,7 @@
 import error
 import json { Json }
 import server/http { Request, Response }
+import server/members
 import server/verbs { Verbs }
 import ./access { Coordinator, Volunteer }
 import ./address { Address }
@@ -41,16 +42,42 @@ fn add_seeds(by: Coordinator, request: Request, batch: Batch) -> Response {
   })
 }
 
-data AddressView { url: Text, site: Text, shape: Text, state: StageKind }
+data AddressView {
+  url: Text,
+  site: Text,
+  shape: Text,
+  state: StageKind,
+  tries: Int,
+  last_fetch: FetchView?,
+}
+
 AddressView is Json { writes_null = true }
 
-fn view_of(url: Str, entry: Entry) -> AddressView {
-  AddressView { url, site: entry.site, shape: entry.shape, state: entry.stage.kind() }
+data FetchView { volunteer: Text, at: Moment, status: Int, fingerprint: Text? }
+FetchView is Json { writes_null = true }
+
+fn view_of(url: Str, entry: Entry, everyone: members.Members) -> AddressView {
+  last_fetch = entry.last_fetch.map(last => FetchView {
+    volunteer: everyone.get(last.volunteer)?.name else panic("a member is never removed"),
+    at: last.at,
+    status: last.status,
+    fingerprint: last.fingerprint,
+  })
+
+  AddressView {
+    url,
+    site: entry.site,
+    shape: entry.shape,
+    state: entry.stage.kind(),
+    tries: entry.tries,
+    last_fetch,
+  }
 }
 
 data Lookup is http.Query { url: Text }
 
 fn show(_: Volunteer, lookup: Lookup) -> AddressView {
   url = read_address("url", lookup.url).text
-  view_of(url, error.found(database.state().entries.get(url)))
+  entry = error.found(database.state().entries.get(url))
+  view_of(url, entry, database.members())
 }

@@ -1,11 +1,21 @@
 // The routes that volunteers' machines call.
+import error
 import json { Json }
 import server/http { Request, Response }
+import server/saved_state
 import server/verbs { Verbs }
 import ./access { Volunteer }
-import ./state { database }
+import ./address
+import ./fetch { Fingerprint, Status }
+import ./state { Found, StageKind, State, Tally, database }
 
-pub fn add_routes(edit router: http.Router<Text>) { router.write("POST /claims", take_address) }
+pub fn add_routes(edit router: http.Router<Text>) {
+  router.write("POST /claims", take_address)
+  router.with(http.Options { max_body: 4 << 20 }, group => {
+    group.write("POST /claims/:id/report", report)
+    group.write("POST /claims/:id/links", add_links)
+  })
+}
 
 data ClaimView is Json { id: Text, url: Text, expires_at: Moment }
 
@@ -35,4 +45,63 @@ fn take_address(by: Volunteer, request: Request) -> Response {
 
     http.json_of(200, ClaimReply { given: none, wait_ms: wait.ms() })
   })
+}
+
+// A page that has more, such as a sitemap, sends the rest to `add_links` before its report.
+type Links = List<Text> where it.size <= 2_000, "must have at most 2,000 links"
+
+data Report is Json { status: Status, fingerprint: Fingerprint? = none, links: Links = [] }
+data MoreLinks is Json { links: Links }
+
+data LinksAdded is Json { queued: Int, known: Int, excluded: Int, offsite: Int, ignored: Int }
+data Reported is Json { state: StageKind, links: LinksAdded }
+
+fn LinksAdded.new(tally: Tally, sent: Int) -> LinksAdded {
+  Tally { queued, known, excluded, offsite } = tally
+  LinksAdded {
+    queued,
+    known,
+    excluded,
+    offsite,
+    ignored: sent - queued - known - excluded - offsite,
+  }
+}
+
+fn report(by: Volunteer, request: Request, id: Str, given: Report) -> Response {
+  outcome = fetch.outcome_of(given.status)
+  if outcome is :saved {
+    _ = error.check_field("fingerprint", given.fingerprint, "is needed with a 2xx status")
+  }
+
+  found = read_links(by, request, id, if outcome.follows_links() { given.links[..] } else { [] })
+  database.write(request, by.caller, (state, tx) => {
+    url = held_url(state, tx, id)
+    stage = state.record_fetch(tx, url, given.status, given.fingerprint)
+    links = LinksAdded(state.add_addresses(found else fail no_claim()), given.links.size)
+    http.json_of(200, Reported { state: stage.kind(), links })
+  })
+}
+
+fn add_links(by: Volunteer, request: Request, id: Str, given: MoreLinks) -> Response {
+  found = read_links(by, request, id, given.links)
+  database.write(request, by.caller, (state, tx) => {
+    _ = held_url(state, tx, id)
+    http.json_of(200, LinksAdded(state.add_addresses(found else fail no_claim()), given.links.size))
+  })
+}
+
+// Normalizes links before their change begins, so that other writers don't wait for it. If the
+// claim has ended, this returns none and doesn't fail, since a repeated request still gets its
+// first reply.
+fn read_links(by: Volunteer, request: Request, id: Str, links: [Text]) -> List<Found>? {
+  page = try database.state().claimed_url(id, by.caller.id, Clock.now())
+  request.compute(() => links.filter_map(link => Found(try address.resolve(page, link))))
+}
+
+fn held_url(state: State, tx: saved_state.Tx, id: Str) -> Text {
+  state.claimed_url(id, tx.user_id, tx.now) else fail no_claim()
+}
+
+fn no_claim() -> error.Error {
+  error.new(404, "you have no such claim, or it has ended", code: "no_claim")
 }

@@ -175,3 +175,72 @@ test "shapes take turns, and each hands out its oldest address first" {
     expect paths == ["/day/3", "/about", "/post/1", "/day/1", "/post/2", "/day/2"]
   })
 }
+
+fn send_report(volunteer: TestClient, task: Task, body: Str) -> Reply {
+  volunteer.post("/claims/{task.id}/report", body)
+}
+
+fn save(volunteer: TestClient, task: Task, fingerprint: Str, links: [Str] = []) -> Reply {
+  body = json.object().put("status", 200).put("fingerprint", fingerprint).put("links", links)
+  send_report(volunteer, task, body.finish())
+}
+
+test "a report records the page, and queues its new links" {
+  with_site(["/dir/a"], (_, ann) => {
+    links: [Str] = ["b", "/dir/./b#x", "a", "http://elsewhere.example/", "mailto:x@old.example"]
+    expect save(ann, next_task(ann), "f1", links).json_at("links")
+      == `{"queued":1,"known":2,"excluded":0,"offsite":1,"ignored":1}`
+
+    page = look_up(ann, "/dir/a")
+    expect page.text_at("state") == "saved" and page.text_at("last_fetch.volunteer") == "ann"
+    expect page.text_at("last_fetch.fingerprint") == "f1"
+    expect next_task(ann).path == "/dir/b"
+  })
+}
+
+test "a redirect is followed, but an error page's links aren't" {
+  with_site(["/a"], (_, ann) => {
+    moved = send_report(ann, next_task(ann), `{"status":301,"links":["/b"]}`)
+    expect moved.text_at("state") == "redirected"
+    gone = send_report(ann, next_task(ann), `{"status":404,"links":["/c"]}`)
+    expect gone.text_at("state") == "missed" and gone.int_at("links.ignored") == 1
+    expect state_of(ann, "/b") == "missed" and look_up(ann, "/c").status() == 404
+  })
+}
+
+test "only its holder can use a claim, and only until they report" {
+  with_site(["/a"], (root, ann) => {
+    task = next_task(ann)
+    more = "/claims/{task.id}/links"
+    expect save(root, task, "f").status() == 404
+    expect root.post(more, `{"links":["b"]}`).status() == 404
+    expect send_report(ann, task, `{"status":200}`).text_at("field") == "fingerprint"
+    expect ann.post(more, `{"links":["b"]}`).int_at("queued") == 1
+
+    statuses = simulate(only: [], () => tasks.map_index(2, i => save(ann, task, "f{i}").status()))
+    expect statuses.sorted() == [200, 404]
+    expect ann.post(more, `{"links":["c"]}`).status() == 404
+  })
+}
+
+test "a link that two volunteers report at once is queued once" {
+  with_site(["/a", "/b"], (root, ann) => {
+    work = [(ann, next_task(ann), "/c#1"), (root, next_task(root), "./%63")]
+    replies = simulate(only: [], () => {
+      tasks.map_index(2, i => save(work[i].0, work[i].1, "f{i}", [work[i].2]))
+    })
+
+    expect replies.sum(reply => reply.int_at("links.queued")) == 1
+  })
+}
+
+test "whatever fails, a page is saved together with its links, and a retry gets its answer" {
+  with_site(["/a"], (_, ann) => {
+    (task, retrying) = (next_task(ann), ann.with_header("idempotency-key", "k"))
+    first = simulate(() => save(retrying, task, "f", ["/b"]))
+    is_saved = state_of(ann, "/a") == "saved"
+    expect is_saved == (look_up(ann, "/b").status() == 200)
+    expect is_saved or first.end is not :status(200)
+    expect save(retrying, task, "f", ["/b"]).int_at("links.queued") == 1
+  })
+}

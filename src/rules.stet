@@ -57,6 +57,15 @@ pub State is saved_state.Stored {
 
     tx.guard_rule("a site's handouts are at least its gap apart", gap_kept)
 
+    saved_by_holder = entries.all_changes(before.entries, (_, old_entry, new_entry) => {
+      if new_entry?.stage is not some(:saved) { return true }
+      old_entry?.stage is some(:claimed(held))
+        and held.volunteer == tx.user_id
+        and tx.now < held.expires_at
+    })
+
+    tx.guard_rule("only the holder of its claim can call an address saved", saved_by_holder)
+
     is_unsteered = scopes.all_changes(before.scopes, (_, _, _) => false)
       and sites.all_changes(
         before.sites,

@@ -1,12 +1,13 @@
 // The stored data. Only this module's parts change it, and rules.stet has the rules that they
 // follow.
-part queue, handouts, rules
+part queue, handouts, results, rules
 
 import json { Json }
 import server/saved_state { Tx }
 import server/store
 import ./access { Role }
 import ./address { Address }
+import ./fetch { Fingerprint, Status }
 import ./host
 import ./pace { GapMs, Handout, Pace }
 import ./scope { Scope }
@@ -95,34 +96,44 @@ pub fn State.stored_shape(self, id: Str) -> Shape {
 // ## Entries
 
 // What's known about one address. `tries` counts its handouts.
-pub data Entry { site: Text, shape: Text, stage: Stage, tries: Int = 0 }
+pub data Entry { site: Text, shape: Text, stage: Stage, tries: Int = 0, last_fetch: Fetch? = none }
+
+pub data Fetch { volunteer: Text, at: Moment, status: Status, fingerprint: Fingerprint? }
 
 pub data Claim { id: Text, volunteer: Text, expires_at: Moment }
 
 pub type Stage =
   | waiting(position: Int)  // in its shape's line, where the lowest position goes first
   | claimed(Claim)
+  | saved
+  | redirected
+  | missed
   | excluded  // by the site's scope
 
 // A stage without its details. Its name is part of an index's keys.
-pub type StageKind = waiting | claimed | excluded
+pub type StageKind = waiting | claimed | saved | redirected | missed | excluded
 
 pub fn Stage.kind(self) -> StageKind {
   match self {
     :waiting(_) => :waiting
     :claimed(_) => :claimed
+    :saved => :saved
+    :redirected => :redirected
+    :missed => :missed
     :excluded => :excluded
   }
 }
 
 pub data EntryIndexes {
   place: store.Index<(Text, Text, Text, Int)>,  // site, kind of stage, shape and position
+  claim_id: store.Index<Text>,
 }
 
 pub EntryIndexes is store.Indexes<Text, Entry> {
   fn add_keys(edit self, _url: Text, entry: Entry) {
     position = if entry.stage is :waiting(at) { at } else { 0 }
     @place.add((entry.site, entry.stage.kind().name, entry.shape, position))
+    if entry.stage is :claimed(held) { @claim_id.add_unique(held.id) }
   }
 }
 

@@ -1,0 +1,23 @@
+// What a volunteer's fetch of an address means.
+
+// An HTTP status, or 0 if the site gave no complete response.
+pub type Status = Int where it == 0 or 100 <= it <= 999, "must be an HTTP status, or 0 for none"
+
+// Any hash of a page's content. It's only ever compared with others.
+pub type Fingerprint = Text where 1 <= it.size <= 200
+
+pub type Outcome = saved | redirected | refused | failed
+
+// A fetch that `failed` may work another time.
+pub table outcome_of(status: Status) -> Outcome {
+  200..=299                    => :saved
+  300..=399                    => :redirected
+  0 or 408 or 429 or 500..=599 => :failed
+  else                         => :refused
+}
+
+// An error page's relative links would lead to more error pages, without end.
+pub fn Outcome.follows_links(self) -> Bool { self is :saved | :redirected }
+
+expect outcome_of(each(404, 403, 410, 101, 999)) == :refused
+expect outcome_of(each(0, 408, 429, 500, 503)) == :failed
