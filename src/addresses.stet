@@ -47,7 +47,7 @@ data AddressView {
   site: Text,
   shape: Text,
   state: StageKind,
-  tries: Int,
+  failures: Int,
   last_fetch: FetchView?,
 }
 
@@ -69,7 +69,7 @@ fn view_of(url: Str, entry: Entry, everyone: members.Members) -> AddressView {
     site: entry.site,
     shape: entry.shape,
     state: entry.stage.kind(),
-    tries: entry.tries,
+    failures: entry.failures,
     last_fetch,
   }
 }

@@ -2,6 +2,7 @@
 import error
 import json { Json }
 import server/http { Request, Response }
+import server/jobs
 import server/saved_state
 import server/verbs { Verbs }
 import ./access { Volunteer }
@@ -14,6 +15,14 @@ pub fn add_routes(edit router: http.Router<Text>) {
   router.with(http.Options { max_body: 4 << 20 }, group => {
     group.write("POST /claims/:id/report", report)
     group.write("POST /claims/:id/links", add_links)
+  })
+
+  router.background(() => {
+    jobs.when_due(
+      database,
+      state => state.entries.times(it => it.rejoins),
+      (state, _, url) => state.rejoin(url),
+    )
   })
 }
 

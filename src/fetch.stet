@@ -19,5 +19,14 @@ pub table outcome_of(status: Status) -> Outcome {
 // An error page's relative links would lead to more error pages, without end.
 pub fn Outcome.follows_links(self) -> Bool { self is :saved | :redirected }
 
+// How long an address rests after this many failed fetches. With none, it's given up as missed.
+pub table rest_after(failures: Int) -> Duration? {
+  1    => 1m
+  2    => 5m
+  3    => 30m
+  4    => 3h
+  else => none
+}
+
 expect outcome_of(each(404, 403, 410, 101, 999)) == :refused
 expect outcome_of(each(0, 408, 429, 500, 503)) == :failed

@@ -32,7 +32,6 @@ pub fn State.hand_out(edit self, edit tx: Tx) -> (Text, Claim)? {
 
   @sites.put(domain, Site { ..site, pace: Pace { last_handout: Handout { url, at: tx.now } } })
   @put_shape(shape_id, Shape { ..@stored_shape(shape_id), turn: @next_position() })
-  entry = @stored_entry(url)
-  @put_entry(url, Entry { ..entry, stage: :claimed(held), tries: entry.tries + 1 })
+  @put_entry(url, Entry { ..@stored_entry(url), stage: :claimed(held) })
   (url, held)
 }

@@ -244,3 +244,37 @@ test "whatever fails, a page is saved together with its links, and a retry gets 
     expect save(retrying, task, "f", ["/b"]).int_at("links.queued") == 1
   })
 }
+
+// Lets time pass cheaply, and gives the jobs a moment to notice.
+fn skip(time: Duration) {
+  move_clock(time)
+  wait(3s)
+}
+
+test "an expired claim's address goes to someone else, however often that happens" {
+  with_site(["/a"], (root, ann) => {
+    for _ in 0..6 {
+      task = next_task(ann)
+      skip(9m)
+      expect ask(root).status() == 200
+      skip(1m)
+      expect save(ann, task, "late").status() == 404
+    }
+
+    expect save(root, next_task(root), "f").text_at("state") == "saved"
+  })
+}
+
+test "a failed fetch is tried again after longer and longer rests, and then is missed" {
+  with_site(["/a"], (_, ann) => {
+    for rest in [1m, 5m, 30m, 3h] {
+      expect send_report(ann, next_task(ann), `{"status":503}`).text_at("state") == "resting"
+      skip(rest - 10s)
+      expect state_of(ann, "/a") == "resting"
+      skip(10s)
+    }
+
+    expect send_report(ann, next_task(ann), `{"status":0}`).text_at("state") == "missed"
+    expect look_up(ann, "/a").int_at("failures") == 5
+  })
+}

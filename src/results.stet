@@ -23,13 +23,29 @@ pub fn State.record_fetch(
   entry = @stored_entry(url)
   if not entry.stage.is_held_by(tx.user_id, tx.now) { panic("the caller has checked the claim") }
 
-  stage: Stage = match fetch.outcome_of(status) {
+  outcome = fetch.outcome_of(status)
+  failures = entry.failures + (if outcome is :failed { 1 } else { 0 })
+  stage: Stage = match outcome {
     :saved => :saved
     :redirected => :redirected
-    :refused | :failed => :missed
+    :refused => :missed
+    :failed => if fetch.rest_after(failures) is some(rest) {
+      :resting(tx.now + rest)
+    } else {
+      :missed
+    }
   }
 
   last_fetch = Fetch { volunteer: tx.user_id, at: tx.now, status, fingerprint }
-  @put_entry(url, Entry { ..entry, stage, last_fetch })
+  @put_entry(url, Entry { ..entry, stage, failures, last_fetch })
   stage
+}
+
+// Puts an address at the back of its shape's line, when its claim has expired or its rest is over.
+// An expiry isn't a failure, or one broken machine could get a whole site given up.
+pub fn State.rejoin(edit self, url: Str) {
+  entry = @stored_entry(url)
+  if entry.stage is not (:claimed(_) | :resting(_)) { panic("no other stage falls due") }
+  stage = @stage_on_joining(Scope(@scope_rules(entry.site)).allows(url))
+  @put_entry(url, Entry { ..entry, stage })
 }

@@ -95,8 +95,14 @@ pub fn State.stored_shape(self, id: Str) -> Shape {
 
 // ## Entries
 
-// What's known about one address. `tries` counts its handouts.
-pub data Entry { site: Text, shape: Text, stage: Stage, tries: Int = 0, last_fetch: Fetch? = none }
+// What's known about one address. `failures` counts the fetches of it that failed.
+pub data Entry {
+  site: Text,
+  shape: Text,
+  stage: Stage,
+  failures: Int = 0,
+  last_fetch: Fetch? = none,
+}
 
 pub data Fetch { volunteer: Text, at: Moment, status: Status, fingerprint: Fingerprint? }
 
@@ -105,18 +111,20 @@ pub data Claim { id: Text, volunteer: Text, expires_at: Moment }
 pub type Stage =
   | waiting(position: Int)  // in its shape's line, where the lowest position goes first
   | claimed(Claim)
+  | resting(until: Moment)  // after a failed fetch
   | saved
   | redirected
   | missed
   | excluded  // by the site's scope
 
 // A stage without its details. Its name is part of an index's keys.
-pub type StageKind = waiting | claimed | saved | redirected | missed | excluded
+pub type StageKind = waiting | claimed | resting | saved | redirected | missed | excluded
 
 pub fn Stage.kind(self) -> StageKind {
   match self {
     :waiting(_) => :waiting
     :claimed(_) => :claimed
+    :resting(_) => :resting
     :saved => :saved
     :redirected => :redirected
     :missed => :missed
@@ -127,13 +135,18 @@ pub fn Stage.kind(self) -> StageKind {
 pub data EntryIndexes {
   place: store.Index<(Text, Text, Text, Int)>,  // site, kind of stage, shape and position
   claim_id: store.Index<Text>,
+  rejoins: store.Due,
 }
 
 pub EntryIndexes is store.Indexes<Text, Entry> {
   fn add_keys(edit self, _url: Text, entry: Entry) {
     position = if entry.stage is :waiting(at) { at } else { 0 }
     @place.add((entry.site, entry.stage.kind().name, entry.shape, position))
-    if entry.stage is :claimed(held) { @claim_id.add_unique(held.id) }
+    if entry.stage is :resting(until) { @rejoins.add(until) }
+    if entry.stage is :claimed(held) {
+      @claim_id.add_unique(held.id)
+      @rejoins.add(held.expires_at)
+    }
   }
 }
 
