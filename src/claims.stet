@@ -8,6 +8,7 @@ import server/verbs { Verbs }
 import ./access { Volunteer }
 import ./address
 import ./fetch { Fingerprint, Status }
+import ./pace { Health }
 import ./state { Found, StageKind, State, Tally, database }
 
 pub fn add_routes(edit router: http.Router<Text>) {
@@ -59,7 +60,24 @@ fn take_address(by: Volunteer, request: Request) -> Response {
 // A page that has more, such as a sitemap, sends the rest to `add_links` before its report.
 type Links = List<Text> where it.size <= 2_000, "must have at most 2,000 links"
 
-data Report is Json { status: Status, fingerprint: Fingerprint? = none, links: Links = [] }
+type Count = Int where it >= 0
+
+data Report is Json {
+  status: Status,
+  fingerprint: Fingerprint? = none,
+  links: Links = [],
+  response_ms: Count = 0,
+  retry_after_seconds: Count = 0,
+}
+
+fn Report.health(self) -> Health {
+  Health {
+    is_strained: @retry_after_seconds > 0
+      or fetch.shows_strain(@status, Duration.from_ms(@response_ms)),
+    retry_after: Duration.from_seconds(@retry_after_seconds),
+  }
+}
+
 data MoreLinks is Json { links: Links }
 
 data LinksAdded is Json { queued: Int, known: Int, excluded: Int, offsite: Int, ignored: Int }
@@ -85,7 +103,7 @@ fn report(by: Volunteer, request: Request, id: Str, given: Report) -> Response {
   found = read_links(by, request, id, if outcome.follows_links() { given.links[..] } else { [] })
   database.write(request, by.caller, (state, tx) => {
     url = held_url(state, tx, id)
-    stage = state.record_fetch(tx, url, given.status, given.fingerprint)
+    stage = state.record_fetch(tx, url, given.status, given.fingerprint, given.health())
     links = LinksAdded(state.add_addresses(found else fail no_claim()), given.links.size)
     http.json_of(200, Reported { state: stage.kind(), links })
   })

@@ -19,6 +19,13 @@ pub table outcome_of(status: Status) -> Outcome {
 // An error page's relative links would lead to more error pages, without end.
 pub fn Outcome.follows_links(self) -> Bool { self is :saved | :redirected }
 
+const slow_response = 10s
+
+// `response_time` is how long the site took to begin its response.
+pub fn shows_strain(status: Status, response_time: Duration) -> Bool {
+  outcome_of(status) is :failed or response_time >= slow_response
+}
+
 // How long an address rests after this many failed fetches. With none, it's given up as missed.
 pub table rest_after(failures: Int) -> Duration? {
   1    => 1m

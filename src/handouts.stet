@@ -30,7 +30,11 @@ pub fn State.hand_out(edit self, edit tx: Tx) -> (Text, Claim)? {
     expires_at: tx.now + 1s * site.settings.claim_seconds,
   }
 
-  @sites.put(domain, Site { ..site, pace: Pace { last_handout: Handout { url, at: tx.now } } })
+  @sites.put(domain, Site {
+    ..site,
+    pace: Pace { ..site.pace, last_handout: Handout { url, at: tx.now } },
+  })
+
   @put_shape(shape_id, Shape { ..@stored_shape(shape_id), turn: @next_position() })
   @put_entry(url, Entry { ..@stored_entry(url), stage: :claimed(held) })
   (url, held)

@@ -278,3 +278,33 @@ test "a failed fetch is tried again after longer and longer rests, and then is m
     expect look_up(ann, "/a").int_at("failures") == 5
   })
 }
+
+test "a site that shows strain is slowed down, and recovers" {
+  strain = each(
+    `{"status":429}`,
+    `{"status":500}`,
+    `{"status":0}`,
+    `{"status":200,"fingerprint":"f","response_ms":10000}`,
+  )
+  with_site(["/a", "/b", "/c", "/d"], (root, ann) => {
+    _ = send_report(ann, next_task(ann), strain)
+    expect 1_900 < ask(root).int_at("wait_ms") <= 2_000
+    _ = send_report(ann, next_task(ann), strain)
+    expect 2_900 < ask(root).int_at("wait_ms") <= 3_000
+    _ = send_report(ann, next_task(ann), `{"status":404,"response_ms":9999}`)
+    expect 2_400 < ask(root).int_at("wait_ms") <= 2_500
+  })
+}
+
+test "a Retry-After holds the whole site, for up to an hour" {
+  (asked, held) = each((90, 90s), (Int.max_value(), 1h))
+  with_site(["/a", "/b", "/c"], (root, ann) => {
+    (first, second) = (next_task(ann), next_task(root))
+    _ = send_report(ann, first, "\{\"status\":429,\"retry_after_seconds\":{asked}}")
+    _ = save(root, second, "f")
+    skip(held - 5s)
+    expect ask(root).status() == 200
+    skip(0s)
+    expect ask(root).status() == 201
+  })
+}

@@ -19,9 +19,13 @@ pub fn State.record_fetch(
   url: Str,
   status: Status,
   fingerprint: Fingerprint?,
+  health: Health,
 ) -> Stage {
   entry = @stored_entry(url)
   if not entry.stage.is_held_by(tx.user_id, tx.now) { panic("the caller has checked the claim") }
+
+  site = @stored_site(entry.site)
+  @sites.put(entry.site, Site { ..site, pace: site.pace.after_fetch(health, tx.now) })
 
   outcome = fetch.outcome_of(status)
   failures = entry.failures + (if outcome is :failed { 1 } else { 0 })

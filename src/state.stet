@@ -9,7 +9,7 @@ import ./access { Role }
 import ./address { Address }
 import ./fetch { Fingerprint, Status }
 import ./host
-import ./pace { GapMs, Handout, Pace }
+import ./pace { GapMs, Handout, Health, Pace }
 import ./scope { Scope }
 import ./shape
 
