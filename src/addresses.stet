@@ -6,7 +6,7 @@ import server/members
 import server/verbs { Verbs }
 import ./access { Coordinator, Volunteer }
 import ./address { Address }
-import ./state { Entry, Found, StageKind, State, database }
+import ./state { Entry, Found, Standing, State, database }
 
 pub fn add_routes(edit router: http.Router<Text>) {
   router.read("GET /address", show)
@@ -46,7 +46,7 @@ data AddressView {
   url: Text,
   site: Text,
   shape: Text,
-  state: StageKind,
+  state: Standing,
   failures: Int,
   last_fetch: FetchView?,
 }
@@ -56,7 +56,7 @@ AddressView is Json { writes_null = true }
 data FetchView { volunteer: Text, at: Moment, status: Int, fingerprint: Text? }
 FetchView is Json { writes_null = true }
 
-fn view_of(url: Str, entry: Entry, everyone: members.Members) -> AddressView {
+fn view_of(state: State, url: Str, entry: Entry, everyone: members.Members) -> AddressView {
   last_fetch = entry.last_fetch.map(last => FetchView {
     volunteer: everyone.get(last.volunteer)?.name else panic("a member is never removed"),
     at: last.at,
@@ -68,7 +68,7 @@ fn view_of(url: Str, entry: Entry, everyone: members.Members) -> AddressView {
     url,
     site: entry.site,
     shape: entry.shape,
-    state: entry.stage.kind(),
+    state: state.standing_of(entry),
     failures: entry.failures,
     last_fetch,
   }
@@ -78,6 +78,6 @@ data Lookup is http.Query { url: Text }
 
 fn show(_: Volunteer, lookup: Lookup) -> AddressView {
   url = read_address("url", lookup.url).text
-  entry = error.found(database.state().entries.get(url))
-  view_of(url, entry, database.members())
+  state = database.state()
+  view_of(state, url, error.found(state.entries.get(url)), database.members())
 }

@@ -9,7 +9,7 @@ import ./access { Volunteer }
 import ./address
 import ./fetch { Fingerprint, Status }
 import ./pace { Health }
-import ./state { Found, StageKind, State, Tally, database }
+import ./state { Found, Standing, State, Tally, database }
 
 pub fn add_routes(edit router: http.Router<Text>) {
   router.write("POST /claims", take_address)
@@ -81,7 +81,7 @@ fn Report.health(self) -> Health {
 data MoreLinks is Json { links: Links }
 
 data LinksAdded is Json { queued: Int, known: Int, excluded: Int, offsite: Int, ignored: Int }
-data Reported is Json { state: StageKind, links: LinksAdded }
+data Reported is Json { state: Standing, links: LinksAdded }
 
 fn LinksAdded.new(tally: Tally, sent: Int) -> LinksAdded {
   Tally { queued, known, excluded, offsite } = tally

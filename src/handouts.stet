@@ -18,7 +18,7 @@ pub fn State.hand_out(edit self, edit tx: Tx) -> (Text, Claim)? {
     else panic("a site that's ready has a shape that is")
   url = @entries
       .all_by(it => it.place)
-      .under((domain, StageKind.waiting.name, shape_id))
+      .under((domain, Standing.waiting.name, shape_id))
       .limit(1)
       .keys()
       .first()

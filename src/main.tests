@@ -308,3 +308,48 @@ test "a Retry-After holds the whole site, for up to an hour" {
     expect ask(root).status() == 201
   })
 }
+
+// Saves the calendar's next day, which links to the day after.
+fn save_day(volunteer: TestClient, day: Int, fingerprint: Str) {
+  task = next_task(volunteer)
+  expect task.path == "/day/{day}"
+  expect save(volunteer, task, fingerprint, ["{day + 1}"]).status() == 200
+}
+
+test "an endless calendar is parked after ten repeats, and the rest of the site goes on" {
+  layouts = each(1, 2)  // An empty day may come in more than one form.
+  with_site(["/day/0"], (root, ann) => {
+    for day in 0..10 + layouts { save_day(ann, day, "empty {day % layouts}") }
+    expect state_of(ann, "/day/{10 + layouts}") == "parked"
+
+    _ = root.post("/seeds", urls_body(["/day/500", "/about"]))
+    expect state_of(ann, "/day/500") == "parked"
+    expect next_task(ann).path == "/about"
+    expect ask(ann).int_at("wait_ms") == 5_000
+  })
+}
+
+test "a page with new content starts the count again" {
+  with_site(["/day/0"], (_, ann) => {
+    for day in 0..20 {
+      save_day(ann, day, if day == 10 { "a party" } else { "empty" })
+    }
+
+    expect state_of(ann, "/day/20") == "waiting"
+  })
+}
+
+test "identical redirects and error pages aren't a trap" {
+  status = each(302, 404)
+  with_site(List.filled_by(13, day => "/day/{day}").map(path => path[..]), (_, ann) => {
+    for _ in 0..12 {
+      _ = send_report(
+        ann,
+        next_task(ann),
+        json.object().put("status", status).put("fingerprint", "f").finish(),
+      )
+    }
+
+    expect state_of(ann, "/day/12") == "waiting"
+  })
+}

@@ -28,6 +28,10 @@ pub fn State.record_fetch(
   @sites.put(entry.site, Site { ..site, pace: site.pace.after_fetch(health, tx.now) })
 
   outcome = fetch.outcome_of(status)
+  if outcome is :saved and fingerprint is some(content) {
+    @watch_page(entry.shape, content, site.settings.trap_repeats)
+  }
+
   failures = entry.failures + (if outcome is :failed { 1 } else { 0 })
   stage: Stage = match outcome {
     :saved => :saved
@@ -43,6 +47,12 @@ pub fn State.record_fetch(
   last_fetch = Fetch { volunteer: tx.user_id, at: tx.now, status, fingerprint }
   @put_entry(url, Entry { ..entry, stage, failures, last_fetch })
   stage
+}
+
+fn State.watch_page(edit self, shape_id: Str, fingerprint: Str, limit: RepeatLimit) {
+  is_repeat = @entries.count_by(it => it.content, (shape_id, fingerprint)) > 0
+  watched = @stored_shape(shape_id)
+  @put_shape(shape_id, Shape { ..watched, watch: watched.watch.after_page(is_repeat, limit) })
 }
 
 // Puts an address at the back of its shape's line, when its claim has expired or its rest is over.

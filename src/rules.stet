@@ -57,6 +57,15 @@ pub State is saved_state.Stored {
 
     tx.guard_rule("a site's handouts are at least its gap apart", gap_kept)
 
+    only_wanted = entries.all_changes(before.entries, (_, old_entry, new_entry) => {
+      entry = new_entry else return true
+      if entry.stage is not :claimed(_) or old_entry?.stage == entry.stage { return true }
+      old_entry?.stage is some(:waiting(_))
+        and before.shapes.get(entry.shape)?.watch.status != :parked
+    })
+
+    tx.guard_rule("only a waiting address that isn't parked is handed out", only_wanted)
+
     saved_by_holder = entries.all_changes(before.entries, (_, old_entry, new_entry) => {
       if new_entry?.stage is not some(:saved) { return true }
       old_entry?.stage is some(:claimed(held))

@@ -12,6 +12,7 @@ import ./host
 import ./pace { GapMs, Handout, Health, Pace }
 import ./scope { Scope }
 import ./shape
+import ./trap { RepeatLimit, Watch }
 
 pub type State {
   // by domain
@@ -41,7 +42,11 @@ pub data Site {
 
 pub type ClaimSeconds = Int where 1 <= it <= 86_400
 
-pub data Settings is Json { gap_ms: GapMs = 1_000, claim_seconds: ClaimSeconds = 600 }
+pub data Settings is Json {
+  gap_ms: GapMs = 1_000,
+  claim_seconds: ClaimSeconds = 600,
+  trap_repeats: RepeatLimit = 10,
+}
 
 pub fn Site.next_handout_at(self) -> Moment { @pace.next_handout_at(@settings.gap_ms) }
 
@@ -70,15 +75,17 @@ pub fn State.scope_rules(self, domain: Str) -> scope.Rules {
 
 // ## Shapes
 
+// Parking a shape leaves its entries as they are, waiting in a line that nobody is served from.
 pub data Shape {
   site: Text,
   pattern: Text,
   turn: Int,         // The site's ready shape with the lowest goes next.
   waiting: Int = 0,  // how many of its entries are in that stage
+  watch: Watch = Watch {},
 }
 
 fn Shape.ready_count(self) -> Int {
-  if @waiting > 0 { 1 } else { 0 }
+  if @waiting > 0 and @watch.status is not :parked { 1 } else { 0 }
 }
 
 pub data ShapeIndexes { turn: store.Index<(Text, Int)> }
@@ -117,10 +124,16 @@ pub type Stage =
   | missed
   | excluded  // by the site's scope
 
-// A stage without its details. Its name is part of an index's keys.
-pub type StageKind = waiting | claimed | resting | saved | redirected | missed | excluded
+// An address's state as clients see it. These names are part of an index's keys.
+pub type Standing = waiting | parked | claimed | resting | saved | redirected | missed | excluded
 
-pub fn Stage.kind(self) -> StageKind {
+pub fn State.standing_of(self, entry: Entry) -> Standing {
+  is_parked = entry.stage is :waiting(_) and @stored_shape(entry.shape).watch.status is :parked
+  if is_parked { :parked } else { entry.stage.kind() }
+}
+
+// This is never `parked`, which depends on the shape.
+pub fn Stage.kind(self) -> Standing {
   match self {
     :waiting(_) => :waiting
     :claimed(_) => :claimed
@@ -136,12 +149,17 @@ pub data EntryIndexes {
   place: store.Index<(Text, Text, Text, Int)>,  // site, kind of stage, shape and position
   claim_id: store.Index<Text>,
   rejoins: store.Due,
+  content: store.Index<(Text, Text)>,  // the shape and fingerprint of a saved page
 }
 
 pub EntryIndexes is store.Indexes<Text, Entry> {
   fn add_keys(edit self, _url: Text, entry: Entry) {
     position = if entry.stage is :waiting(at) { at } else { 0 }
     @place.add((entry.site, entry.stage.kind().name, entry.shape, position))
+    if entry.stage is :saved and entry.last_fetch?.fingerprint is some(fingerprint) {
+      @content.add((entry.shape, fingerprint))
+    }
+
     if entry.stage is :resting(until) { @rejoins.add(until) }
     if entry.stage is :claimed(held) {
       @claim_id.add_unique(held.id)
