@@ -13,6 +13,7 @@ import ./access { Role }
 import ./accounts
 import ./addresses
 import ./claims
+import ./shapes
 import ./sites
 import ./state { database }
 
@@ -21,6 +22,7 @@ fn add_routes(edit router: http.Router<Text>) {
   sites.add_routes(edit router)
   addresses.add_routes(edit router)
   claims.add_routes(edit router)
+  shapes.add_routes(edit router)
   router.health("/healthz", () => true)
 }
 

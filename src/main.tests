@@ -353,3 +353,36 @@ test "identical redirects and error pages aren't a trap" {
     expect state_of(ann, "/day/12") == "waiting"
   })
 }
+
+test "a coordinator releases a trap, which then stays released" {
+  with_site(["/day/0"], (root, ann) => {
+    for day in 0..11 { save_day(ann, day, "empty") }
+    kill()
+    start([])
+
+    parked = ann.get("/sites/old.example/shapes?status=parked")
+    expect parked.text_at("items.0.pattern") == at(`/day/{n}`)
+    expect parked.int_at("items.0.waiting") == 1 and parked.int_at("items.0.repeats") == 10
+
+    release = "/shapes/{parked.text_at("items.0.id")}/release"
+    expect ann.post(release, "").status() == 403
+    expect root.post(release, "").text_at("status") == "released"
+    for day in 11..25 { save_day(ann, day, "empty") }
+    expect ann.get("/sites/old.example/shapes?status=parked").int_at("items.size") == 0
+  })
+}
+
+test "a coordinator parks a shape by hand, and a claim in it that expires is parked too" {
+  with_site(["/day/1", "/about", "/day/2", "/day/3"], (root, ann) => {
+    _ = next_task(ann)
+    largest = ann.get("/sites/old.example/shapes?limit=1").text_at("items.0.id")
+    expect root.post("/shapes/{largest}/park", "").int_at("waiting") == 2
+    expect root.post("/shapes/unknown/park", "").status() == 404
+    skip(10m)
+    expect state_of(ann, "/day/1") == "parked"
+    expect next_task(ann).path == "/about"
+
+    _ = root.post("/shapes/{largest}/release", "")
+    expect List.filled_by(3, _ => next_task(ann).path) == ["/day/2", "/day/3", "/day/1"]
+  })
+}

@@ -80,6 +80,10 @@ pub State is saved_state.Stored {
         before.sites,
         (_, old_site, site) => old_site?.settings == site?.settings,
       )
+      and shapes.all_changes(before.shapes, (_, old_shape, new_shape) => {
+        old_shape?.watch.status != :parked or new_shape?.watch.status == :parked
+      })
+
     tx.guard_rule(
       "only a coordinator steers a site",
       tx.role >= Role.coordinator.rank or is_unsteered,

@@ -1,6 +1,6 @@
 // The stored data. Only this module's parts change it, and rules.stet has the rules that they
 // follow.
-part queue, handouts, results, rules
+part queue, handouts, results, steering, rules
 
 import json { Json }
 import server/saved_state { Tx }
@@ -88,11 +88,15 @@ fn Shape.ready_count(self) -> Int {
   if @waiting > 0 and @watch.status is not :parked { 1 } else { 0 }
 }
 
-pub data ShapeIndexes { turn: store.Index<(Text, Int)> }
+pub data ShapeIndexes {
+  turn: store.Index<(Text, Int)>,
+  size: store.Index<(Text, Text, Int)>,  // site and status, and then the most waiting first
+}
 
 pub ShapeIndexes is store.Indexes<Text, Shape> {
   fn add_keys(edit self, _id: Text, row: Shape) {
     if row.ready_count() > 0 { @turn.add((row.site, row.turn)) }
+    @size.add((row.site, row.watch.status.name, -row.waiting))
   }
 }
 

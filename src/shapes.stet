@@ -1,0 +1,64 @@
+// The routes for looking at shapes, and for parking and releasing them.
+import error
+import json { Json }
+import server/http { Request, Response }
+import server/verbs { Verbs }
+import ./access { Coordinator, Volunteer }
+import ./paging { Listing, PageSize }
+import ./state { Shape, State, database }
+import ./trap
+
+pub fn add_routes(edit router: http.Router<Text>) {
+  router.read("GET /sites/:domain/shapes", list)
+  router.write("POST /shapes/:id/park", park)
+  router.write("POST /shapes/:id/release", release)
+}
+
+// `waiting` counts its addresses that are in line, whether or not that's parked.
+data ShapeView is Json { id: Text, pattern: Text, status: trap.Status, repeats: Int, waiting: Int }
+
+fn view_of(id: Str, shape: Shape) -> ShapeView {
+  ShapeView {
+    id,
+    pattern: shape.pattern,
+    status: shape.watch.status,
+    repeats: shape.watch.repeats,
+    waiting: shape.waiting,
+  }
+}
+
+data ShapeQuery is http.Query {
+  status: trap.Status? = none,
+  from: Text = "",
+  limit: PageSize = 100,
+}
+
+// Within each status the longest line comes first, since that's where a trap is likeliest.
+fn list(_: Volunteer, request: Request, domain: Str, query: ShapeQuery) -> Listing<ShapeView> {
+  database.read(request, state => {
+    _ = error.found(state.sites.get(domain))
+    all = state.shapes.all_by(it => it.size)
+    wanted = if query.status is some(status) {
+      all.under((domain, status.name))
+    } else {
+      all.under(domain)
+    }
+
+    page = wanted.page(query.from, query.limit, (id, shape) => view_of(id, shape))
+    Listing { items: page.items, next: page.next }
+  })
+}
+
+fn park(by: Coordinator, request: Request, id: Str) -> Response {
+  database.write(request, by, (state, _) => judge(edit state, id, :parked))
+}
+
+fn release(by: Coordinator, request: Request, id: Str) -> Response {
+  database.write(request, by, (state, _) => judge(edit state, id, :released))
+}
+
+fn judge(edit state: State, id: Str, status: trap.Status) -> Response {
+  _ = error.found(state.shapes.get(id))
+  state.set_shape_status(id, status)
+  http.json_of(200, view_of(id, state.stored_shape(id)))
+}
