@@ -3,13 +3,16 @@ import error
 import json { Json }
 import server/http { Request, Response }
 import server/members
+import server/store
 import server/verbs { Verbs }
 import ./access { Coordinator, Volunteer }
 import ./address { Address }
+import ./paging { Listing, PageSize }
 import ./state { Entry, Found, Standing, State, database }
 
 pub fn add_routes(edit router: http.Router<Text>) {
   router.read("GET /address", show)
+  router.read("GET /sites/:domain/addresses", list)
   router.with(http.Options { max_body: 4 << 20 }, group => group.write("POST /seeds", add_seeds))
 }
 
@@ -80,4 +83,47 @@ fn show(_: Volunteer, lookup: Lookup) -> AddressView {
   url = read_address("url", lookup.url).text
   state = database.state()
   view_of(state, url, error.found(state.entries.get(url)), database.members())
+}
+
+data AddressQuery is http.Query {
+  state: Standing? = none,
+  shape: Text? = none,
+  from: Text = "",
+  limit: PageSize = 100,
+}
+
+fn list(_: Volunteer, request: Request, domain: Str, query: AddressQuery) -> Listing<AddressView> {
+  // The state is taken first, so that everyone who made one of its fetches is among the members.
+  snapshot = database.state()
+  everyone = database.members()
+  request.compute(() => {
+    _ = error.found(snapshot.sites.get(domain))
+    page = find_page(snapshot, domain, query)
+    Listing {
+      items: page.items.map(((url, entry)) => view_of(snapshot, url, entry, everyone)),
+      next: page.next,
+    }
+  })
+}
+
+fn find_page(state: State, domain: Str, query: AddressQuery) -> store.Page<(Text, Entry)> {
+  standing = query.state
+    else return state.entries
+      .all_with_key(it => it.site, domain)
+      .page(query.from, query.limit, (url, entry) => {
+        if query.shape is none or query.shape == entry.shape { (url, entry) } else { none }
+      })
+
+  // The index has parked addresses among the waiting ones.
+  kind = if standing is :parked { Standing.waiting } else { standing }
+  by_place = state.entries.all_by(it => it.place)
+  rows = if query.shape is some(id) {
+    by_place.under((domain, kind.name, id))
+  } else {
+    by_place.under((domain, kind.name))
+  }
+
+  rows.page(query.from, query.limit, (url, entry) => {
+    if state.standing_of(entry) == standing { (url, entry) } else { none }
+  })
 }

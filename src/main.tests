@@ -386,3 +386,47 @@ test "a coordinator parks a shape by hand, and a claim in it that expires is par
     expect List.filled_by(3, _ => next_task(ann).path) == ["/day/2", "/day/3", "/day/1"]
   })
 }
+
+// Reads every page of a list of addresses, two at a time.
+fn listed(client: TestClient, filter: Str) -> List<Text> {
+  var paths = List<Text>(), from = ""
+  loop {
+    page = client.get("/sites/old.example/addresses?limit=2&from={from}&{filter}")
+    for i in 0..page.int_at("items.size") {
+      paths.push(page.text_at("items.{i}.url").trim_prefix(at("")))
+    }
+
+    if page.json_at("next") == "null" { return paths.sorted() }
+    from = page.text_at("next")
+  }
+}
+
+test "a site's report counts and lists what's been saved and missed" {
+  with_site(["/a", "/b", "/c", "/d", "/e", "/f", "/day/1", "/day/2", "/day/3"], (root, ann) => {
+    _ = root.post("/sites", `{"domain":"other.example"}`)
+    _ = save(ann, next_task(ann), "f")
+    for status in [301, 404, 503] {
+      _ = send_report(ann, next_task(ann), "\{\"status\":{status}}")
+    }
+
+    _ = next_task(ann)
+    calendar = look_up(ann, "/day/1").text_at("shape")
+    _ = root.post("/shapes/{calendar}/park", "")
+    _ = root.post("/seeds", `{"urls":["http://other.example/"]}`)
+
+    report = ann.get("/sites/old.example")
+    expect report.json_at("addresses")
+      == `{"waiting":1,"parked":3,"claimed":1,"resting":1,"saved":1,"redirected":1,"missed":1,"excluded":0}`
+    expect report.int_at("slowdown_ms") == 1_000
+    expect ann.get("/sites").int_at("items.1.addresses.waiting") == 1
+
+    days: List<Text> = ["/day/1", "/day/2", "/day/3"]
+    expect listed(ann, "state=saved") == ["/a"] and listed(ann, "state=missed") == ["/c"]
+    expect listed(ann, "state=waiting") == ["/f"] and listed(ann, "state=parked") == days
+    expect listed(ann, "shape={calendar}") == days
+    expect listed(ann, "state=parked&shape={calendar}") == days
+    expect listed(ann, "state=waiting&shape={calendar}").is_empty()
+    expect listed(ann, "").size == 9
+    expect ann.get("/sites/new.example/addresses").status() == 404
+  })
+}

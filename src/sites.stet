@@ -1,14 +1,60 @@
-// The routes for setting up a site.
+// The routes for setting up a site, and reporting how far its rescue has got.
 import error
 import json { Json }
 import server/http { Created, Reply, Request, Response }
 import server/verbs { Verbs }
-import ./access { Coordinator }
+import ./access { Coordinator, Volunteer }
 import ./host
+import ./paging { Listing, PageSize }
 import ./scope
-import ./state { Settings, database }
+import ./state { Settings, Standing, State, database }
 
-pub fn add_routes(edit router: http.Router<Text>) { router.write("POST /sites", create) }
+pub fn add_routes(edit router: http.Router<Text>) {
+  router.read("GET /sites", list)
+  router.read("GET /sites/:domain", show)
+  router.write("POST /sites", create)
+}
+
+data SiteView {
+  domain: Text,
+  added_at: Moment,
+  settings: Settings,
+  scope: scope.Rules,
+  slowdown_ms: Int,
+  held_until: Moment?,
+  addresses: Map<Text, Int>,  // how many have each standing
+}
+
+SiteView is Json { writes_null = true }
+
+fn view_of(state: State, domain: Str, now: Moment) -> SiteView {
+  site = error.found(state.sites.get(domain))
+  SiteView {
+    domain,
+    added_at: site.added_at,
+    settings: site.settings,
+    scope: state.scope_rules(domain),
+    slowdown_ms: site.pace.slowdown_ms,
+    held_until: if site.pace.held_until > now { site.pace.held_until } else { none },
+    addresses: Map.of(
+      Standing.all,
+      standing => ("{standing.name}", state.count_of(domain, standing)),
+    ),
+  }
+}
+
+data SiteQuery is http.Query { from: Text = "", limit: PageSize = 100 }
+
+fn list(_: Volunteer, request: Request, query: SiteQuery) -> Listing<SiteView> {
+  now = Clock.now()
+  database.read(request, state => {
+    page =
+      state.sites.all().page(query.from, query.limit, (domain, _) => view_of(state, domain, now))
+    Listing { items: page.items, next: page.next }
+  })
+}
+
+fn show(_: Volunteer, domain: Str) -> SiteView { view_of(database.state(), domain, Clock.now()) }
 
 data NewSite is Json { domain: Text, settings: Settings = Settings {}, scope: scope.Rules = [] }
 
@@ -19,6 +65,6 @@ fn create(by: Coordinator, request: Request, new: NewSite) -> Response {
       fail error.conflict("that domain already belongs to a site", code: "already_covered")
     }
 
-    Created(NewSite { ..new, domain }).respond()
+    Created(view_of(state, domain, tx.now)).respond()
   })
 }

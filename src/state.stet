@@ -91,12 +91,14 @@ fn Shape.ready_count(self) -> Int {
 pub data ShapeIndexes {
   turn: store.Index<(Text, Int)>,
   size: store.Index<(Text, Text, Int)>,  // site and status, and then the most waiting first
+  parked: store.Index<Text>,             // by site, with a total of the addresses that are parked
 }
 
 pub ShapeIndexes is store.Indexes<Text, Shape> {
   fn add_keys(edit self, _id: Text, row: Shape) {
     if row.ready_count() > 0 { @turn.add((row.site, row.turn)) }
     @size.add((row.site, row.watch.status.name, -row.waiting))
+    if row.watch.status is :parked { @parked.add_amount(row.site, row.waiting) }
   }
 }
 
@@ -136,6 +138,14 @@ pub fn State.standing_of(self, entry: Entry) -> Standing {
   if is_parked { :parked } else { entry.stage.kind() }
 }
 
+// Counts a site's addresses without visiting them.
+pub fn State.count_of(self, domain: Str, standing: Standing) -> Int {
+  parked = Int(@shapes.sum_by(it => it.parked, domain))
+  if standing is :parked { return parked }
+  count = @entries.all_by(it => it.place).under((domain, standing.name)).count()
+  if standing is :waiting { count - parked } else { count }
+}
+
 // This is never `parked`, which depends on the shape.
 pub fn Stage.kind(self) -> Standing {
   match self {
@@ -150,6 +160,7 @@ pub fn Stage.kind(self) -> Standing {
 }
 
 pub data EntryIndexes {
+  site: store.Index<Text>,
   place: store.Index<(Text, Text, Text, Int)>,  // site, kind of stage, shape and position
   claim_id: store.Index<Text>,
   rejoins: store.Due,
@@ -158,6 +169,7 @@ pub data EntryIndexes {
 
 pub EntryIndexes is store.Indexes<Text, Entry> {
   fn add_keys(edit self, _url: Text, entry: Entry) {
+    @site.add(entry.site)
     position = if entry.stage is :waiting(at) { at } else { 0 }
     @place.add((entry.site, entry.stage.kind().name, entry.shape, position))
     if entry.stage is :saved and entry.last_fetch?.fingerprint is some(fingerprint) {
