@@ -430,3 +430,23 @@ test "a site's report counts and lists what's been saved and missed" {
     expect ann.get("/sites/new.example/addresses").status() == 404
   })
 }
+
+fn change_settings(by: TestClient, body: Str) -> Reply {
+  by.patch("/sites/old.example/settings", body)
+}
+
+test "a new gap applies from the last handout, and a paused site still takes reports" {
+  with_site(["/a", "/b"], (root, ann) => {
+    task = next_task(ann)
+    expect change_settings(ann, `{"gap_ms":1}`).status() == 403
+    expect change_settings(root, `{"gap_ms":0}`).status() == 400
+    expect change_settings(root, `{"gap_ms":4000}`).status() == 200
+    expect 3_900 < ask(ann).int_at("wait_ms") <= 4_000
+
+    expect change_settings(root, `{"paused":true}`).int_at("settings.gap_ms") == 4_000
+    wait(5s)
+    expect ask(ann).status() == 200 and save(ann, task, "f").status() == 200
+    _ = change_settings(root, `{"paused":false}`)
+    expect ask(ann).status() == 201
+  })
+}

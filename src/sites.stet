@@ -13,6 +13,7 @@ pub fn add_routes(edit router: http.Router<Text>) {
   router.read("GET /sites", list)
   router.read("GET /sites/:domain", show)
   router.write("POST /sites", create)
+  router.write("PATCH /sites/:domain/settings", change_settings)
 }
 
 data SiteView {
@@ -66,5 +67,18 @@ fn create(by: Coordinator, request: Request, new: NewSite) -> Response {
     }
 
     Created(view_of(state, domain, tx.now)).respond()
+  })
+}
+
+fn change_settings(
+  by: Coordinator,
+  request: Request,
+  domain: Str,
+  patch: http.Patch<Settings>,
+) -> Response {
+  database.write(request, by, (state, tx) => {
+    site = error.found(state.sites.get(domain))
+    state.set_settings(domain, patch.applied_to(site.settings))
+    http.json_of(200, view_of(state, domain, tx.now))
   })
 }

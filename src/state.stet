@@ -46,6 +46,7 @@ pub data Settings is Json {
   gap_ms: GapMs = 1_000,
   claim_seconds: ClaimSeconds = 600,
   trap_repeats: RepeatLimit = 10,
+  paused: Bool = false,
 }
 
 pub fn Site.next_handout_at(self) -> Moment { @pace.next_handout_at(@settings.gap_ms) }
@@ -54,7 +55,7 @@ pub data SiteIndexes { ready_at: store.Index<Moment> }
 
 pub SiteIndexes is store.Indexes<Text, Site> {
   fn add_keys(edit self, _domain: Text, site: Site) {
-    if site.ready_shapes > 0 { @ready_at.add(site.next_handout_at()) }
+    if site.ready_shapes > 0 and not site.settings.paused { @ready_at.add(site.next_handout_at()) }
   }
 }
 

@@ -6,3 +6,7 @@ pub fn State.set_shape_status(edit self, id: Str, status: trap.Status) {
   judged.watch.status = status
   @put_shape(id, judged)
 }
+
+pub fn State.set_settings(edit self, domain: Str, settings: Settings) {
+  @sites.put(domain, Site { ..@stored_site(domain), settings })
+}
