@@ -2,7 +2,7 @@
 import json
 import tasks
 import server/scenarios {
-  Reply, TestClient, anonymous, as_user, kill, move_clock, power_loss, start, wait,
+  Reply, TestClient, anonymous, as_user, kill, move_clock, power_loss, set_disk_fault, start, wait,
 }
 
 with scenarios
@@ -448,5 +448,42 @@ test "a new gap applies from the last handout, and a paused site still takes rep
     expect ask(ann).status() == 200 and save(ann, task, "f").status() == 200
     _ = change_settings(root, `{"paused":false}`)
     expect ask(ann).status() == 201
+  })
+}
+
+fn exclude(by: TestClient, path: Str) -> Reply {
+  rule = json.object().put("action", "exclude").put("path", path).finish()
+  by.put("/sites/old.example/scope", `{"scope":[` + rule + "]}")
+}
+
+test "a new scope applies to what's queued, and to a claim that expires" {
+  with_site(["/shop/a", "/shop/b", "/news"], (root, ann) => {
+    _ = next_task(ann)
+    expect exclude(ann, "/shop/*").status() == 403
+    expect exclude(root, "/shop/*").status() == 202
+    skip(10m)
+    expect listed(ann, "state=excluded") == ["/shop/a", "/shop/b"]
+
+    _ = exclude(root, "/news")
+    skip(0s)
+    expect listed(ann, "state=waiting") == ["/shop/a", "/shop/b"]
+    expect listed(ann, "state=excluded") == ["/news"]
+  })
+}
+
+test "a new scope reaches every address through a crash, before any is handed out" {
+  paths = List.filled_by(1_000, i => "/shop/{i}")
+  with_site(paths.map(path => path[..]), (root, ann) => {
+    _ = root.post("/seeds", urls_body(["/shop/9999", "/news"]))
+    set_disk_fault(:slow(1s))
+    _ = exclude(root, "/shop/*")
+    expect ask(ann).status() == 200
+    expect ann.get("/sites/old.example").json_at("applying_scope") == "true"
+    kill()
+    set_disk_fault(:ok)
+    start([])
+    skip(0s)
+    expect ann.get("/sites/old.example").int_at("addresses.excluded") == 1_001
+    expect next_task(ann).path == "/news"
   })
 }

@@ -66,6 +66,14 @@ pub State is saved_state.Stored {
 
     tx.guard_rule("only a waiting address that isn't parked is handed out", only_wanted)
 
+    in_scope = entries.all_changes(before.entries, (url, old_entry, new_entry) => {
+      entry = new_entry else return true
+      if entry.stage is not :claimed(_) or old_entry?.stage == entry.stage { return true }
+      Scope(after.scope_rules(entry.site)).allows(url)
+    })
+
+    tx.guard_rule("only an address that's in scope is handed out", in_scope)
+
     saved_by_holder = entries.all_changes(before.entries, (_, old_entry, new_entry) => {
       if new_entry?.stage is not some(:saved) { return true }
       old_entry?.stage is some(:claimed(held))

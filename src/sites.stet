@@ -2,6 +2,7 @@
 import error
 import json { Json }
 import server/http { Created, Reply, Request, Response }
+import server/jobs
 import server/verbs { Verbs }
 import ./access { Coordinator, Volunteer }
 import ./host
@@ -14,6 +15,14 @@ pub fn add_routes(edit router: http.Router<Text>) {
   router.read("GET /sites/:domain", show)
   router.write("POST /sites", create)
   router.write("PATCH /sites/:domain/settings", change_settings)
+  router.write("PUT /sites/:domain/scope", change_scope)
+  router.background(() => {
+    jobs.when_due(
+      database,
+      state => state.sites.times(it => it.reviews),
+      (state, _, domain) => state.continue_review(domain),
+    )
+  })
 }
 
 data SiteView {
@@ -21,6 +30,7 @@ data SiteView {
   added_at: Moment,
   settings: Settings,
   scope: scope.Rules,
+  applying_scope: Bool,
   slowdown_ms: Int,
   held_until: Moment?,
   addresses: Map<Text, Int>,  // how many have each standing
@@ -35,6 +45,7 @@ fn view_of(state: State, domain: Str, now: Moment) -> SiteView {
     added_at: site.added_at,
     settings: site.settings,
     scope: state.scope_rules(domain),
+    applying_scope: site.review is not none,
     slowdown_ms: site.pace.slowdown_ms,
     held_until: if site.pace.held_until > now { site.pace.held_until } else { none },
     addresses: Map.of(
@@ -80,5 +91,15 @@ fn change_settings(
     site = error.found(state.sites.get(domain))
     state.set_settings(domain, patch.applied_to(site.settings))
     http.json_of(200, view_of(state, domain, tx.now))
+  })
+}
+
+data NewScope is Json { scope: scope.Rules }
+
+fn change_scope(by: Coordinator, request: Request, domain: Str, new: NewScope) -> Response {
+  database.write(request, by, (state, tx) => {
+    _ = error.found(state.sites.get(domain))
+    state.set_scope(domain, new.scope, tx.now)
+    http.json_of(202, view_of(state, domain, tx.now))
   })
 }

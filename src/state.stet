@@ -38,7 +38,12 @@ pub data Site {
   settings: Settings,
   pace: Pace = Pace {},
   ready_shapes: Int = 0,  // how many of its shapes have an address to hand out
+  review: Review? = none,
 }
+
+// A new scope is applied to a site's entries a batch at a time, and nothing is handed out until
+// that's done. `after` is the last address that it has reached.
+pub data Review { due_at: Moment, after: Text = "" }
 
 pub type ClaimSeconds = Int where 1 <= it <= 86_400
 
@@ -51,11 +56,14 @@ pub data Settings is Json {
 
 pub fn Site.next_handout_at(self) -> Moment { @pace.next_handout_at(@settings.gap_ms) }
 
-pub data SiteIndexes { ready_at: store.Index<Moment> }
+pub data SiteIndexes { ready_at: store.Index<Moment>, reviews: store.Due }
 
 pub SiteIndexes is store.Indexes<Text, Site> {
   fn add_keys(edit self, _domain: Text, site: Site) {
-    if site.ready_shapes > 0 and not site.settings.paused { @ready_at.add(site.next_handout_at()) }
+    @reviews.add(site.review?.due_at)
+    if site.ready_shapes > 0 and not site.settings.paused and site.review is none {
+      @ready_at.add(site.next_handout_at())
+    }
   }
 }
 

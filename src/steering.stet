@@ -10,3 +10,33 @@ pub fn State.set_shape_status(edit self, id: Str, status: trap.Status) {
 pub fn State.set_settings(edit self, domain: Str, settings: Settings) {
   @sites.put(domain, Site { ..@stored_site(domain), settings })
 }
+
+pub fn State.set_scope(edit self, domain: Str, take rules: scope.Rules, now: Moment) {
+  @scopes.put(domain, SiteScope { rules })
+  @sites.put(domain, Site { ..@stored_site(domain), review: Review { due_at: now } })
+}
+
+// Applies a site's new scope to its next batch of entries. One that's claimed or resting is judged
+// when it rejoins its line.
+pub fn State.continue_review(edit self, domain: Str, batch_size: Int = 500) {
+  review = @stored_site(domain).review else panic("only a site under review falls due")
+  site_scope = Scope(@scope_rules(domain))
+  urls = @entries.all_with_key(it => it.site, domain).after(review.after).limit(batch_size).keys()
+  for url in urls {
+    entry = @stored_entry(url)
+    if entry.stage is not (:waiting(_) | :excluded) { continue }
+    is_in_scope = site_scope.allows(url)
+    if is_in_scope == (entry.stage is :excluded) {
+      @put_entry(url, Entry { ..entry, stage: @stage_on_joining(is_in_scope) })
+    }
+  }
+
+  var site = @stored_site(domain)
+  site.review = if urls.size == batch_size and urls.last() is some(after) {
+    Review { due_at: review.due_at + 1ms, after }
+  } else {
+    none
+  }
+
+  @sites.put(domain, site)
+}
