@@ -1,4 +1,4 @@
-// The routes for entering starting addresses and looking addresses up.
+// The routes for entering starting addresses, looking addresses up and having them fetched again.
 import error
 import json { Json }
 import server/http { Request, Response }
@@ -13,7 +13,10 @@ import ./state { Entry, Found, Standing, State, database }
 pub fn add_routes(edit router: http.Router<Text>) {
   router.read("GET /address", show)
   router.read("GET /sites/:domain/addresses", list)
-  router.with(http.Options { max_body: 4 << 20 }, group => group.write("POST /seeds", add_seeds))
+  router.with(http.Options { max_body: 4 << 20 }, group => {
+    group.write("POST /seeds", add_seeds)
+    group.write("POST /retries", retry)
+  })
 }
 
 type Urls = List<Text> where 1 <= it.size <= 1_000, "must have 1 to 1,000 addresses"
@@ -42,6 +45,23 @@ fn add_seeds(by: Coordinator, request: Request, batch: Batch) -> Response {
       known: tally.known,
       excluded: tally.excluded,
     })
+  })
+}
+
+data Retried is Json { retried: Int, skipped: Int }
+
+fn retry(by: Coordinator, request: Request, batch: Batch) -> Response {
+  urls = request.compute(() => {
+    List.filled_by(batch.urls.size, i => read_address("urls[{i}]", batch.urls[i]).text)
+  })
+
+  database.write(request, by, (state, _) => {
+    var retried = 0
+    for url in urls {
+      if state.requeue(url) { retried += 1 }
+    }
+
+    http.json_of(200, Retried { retried, skipped: urls.size - retried })
   })
 }
 

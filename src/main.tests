@@ -487,3 +487,22 @@ test "a new scope reaches every address through a crash, before any is handed ou
     expect next_task(ann).path == "/news"
   })
 }
+
+test "only a coordinator's retry has a finished address fetched again" {
+  with_site(["/a", "/b", "/c"], (root, ann) => {
+    _ = save(ann, next_task(ann), "f")
+    _ = send_report(ann, next_task(ann), `{"status":403}`)
+    _ = next_task(ann)
+    expect root.post("/seeds", urls_body(["/a", "/b", "/c"])).int_at("known") == 3
+
+    batch = urls_body(["/a", "/b", "/b", "/c", "/unknown"])
+    expect ann.post("/retries", batch).status() == 403
+    expect root.post("/retries", batch).body == `{"retried":2,"skipped":3}`
+    expect listed(ann, "state=waiting") == ["/a", "/b"]
+
+    // A page isn't a repeat of its own earlier copy.
+    _ = change_settings(root, `{"trap_repeats":1}`)
+    _ = save(ann, next_task(ann), "f")
+    expect ann.get("/sites/old.example/shapes?status=parked").int_at("items.size") == 0
+  })
+}

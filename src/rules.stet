@@ -8,6 +8,7 @@ pub State is saved_state.Stored {
   fn rules(before: State, after: State, edit tx: Tx) {
     // A new table won't compile until it's listed here.
     State { sites, scopes, shapes, entries, last_position: _ } = after
+    is_coordinator = tx.role >= Role.coordinator.rank
 
     none_lost = entries.all_changes(before.entries, (_, old_entry, new_entry) => {
       was = old_entry else return true
@@ -83,6 +84,12 @@ pub State is saved_state.Stored {
 
     tx.guard_rule("only the holder of its claim can call an address saved", saved_by_holder)
 
+    stays_finished = entries.all_old_rows(before.entries, entry => not entry.stage.is_finished())
+    tx.guard_rule(
+      "only a coordinator has a finished address fetched again",
+      is_coordinator or stays_finished,
+    )
+
     is_unsteered = scopes.all_changes(before.scopes, (_, _, _) => false)
       and sites.all_changes(
         before.sites,
@@ -92,9 +99,6 @@ pub State is saved_state.Stored {
         old_shape?.watch.status != :parked or new_shape?.watch.status == :parked
       })
 
-    tx.guard_rule(
-      "only a coordinator steers a site",
-      tx.role >= Role.coordinator.rank or is_unsteered,
-    )
+    tx.guard_rule("only a coordinator steers a site", is_coordinator or is_unsteered)
   }
 }

@@ -139,6 +139,8 @@ pub type Stage =
   | missed
   | excluded  // by the site's scope
 
+fn Stage.is_finished(self) -> Bool { self is :saved | :redirected | :missed }
+
 // An address's state as clients see it. These names are part of an index's keys.
 pub type Standing = waiting | parked | claimed | resting | saved | redirected | missed | excluded
 

@@ -40,3 +40,12 @@ pub fn State.continue_review(edit self, domain: Str, batch_size: Int = 500) {
 
   @sites.put(domain, site)
 }
+
+// Has a finished address fetched afresh. Returns false if it's unknown or isn't finished.
+pub fn State.requeue(edit self, url: Str) -> Bool {
+  entry = @entries.get(url) else return false
+  if not entry.stage.is_finished() { return false }
+  stage = @stage_on_joining(Scope(@scope_rules(entry.site)).allows(url))
+  @put_entry(url, Entry { ..entry, stage, failures: 0 })
+  true
+}
