@@ -1,0 +1,228 @@
+// The routes never break `State.rules`, so these tests break each rule on purpose.
+
+const domain = "old.example"
+const start = Moment.from_seconds(1_800_000_000)
+
+fn at(path: Str) -> Text { "http://old.example{path}" }
+
+fn found_at(path: Str) -> Found { Found(address.normalize(at(path)) else panic("it's valid")) }
+
+// At `start`, Ann was handed /held. /done was missed, /a and /b wait, /day/1 is parked, and /cart
+// is out of scope.
+fn sample() -> State {
+  var state = State {}, tx = saved_state.fake_tx("ann", start)
+  expect state.add_site(
+    domain,
+    Settings {},
+    [scope.Rule { action: :exclude, path: "/cart" }],
+    start,
+  )
+  paths: [Str] = ["/held", "/done", "/a", "/b", "/day/1", "/cart"]
+  _ = state.add_addresses(paths.map(path => found_at(path)))
+  expect state.hand_out(edit tx) is not none
+  set_stage(edit state, "/done", :missed)
+  state.set_shape_status(found_at("/day/1").shape_id, :parked)
+  state
+}
+
+fn set_stage(edit state: State, path: Str, take stage: Stage) {
+  state.put_entry(at(path), Entry { ..state.stored_entry(at(path)), stage })
+}
+
+// Hands an address out with no checks.
+fn force_handout(edit state: State, path: Str, now: Moment) {
+  set_stage(edit state, path, :claimed(Claim { id: path, volunteer: "ann", expires_at: now + 1m }))
+  _ = state.sites.update(domain, site => site.pace.last_handout = Handout {
+    url: at(path),
+    at: now,
+  })
+}
+
+// Returns the name of the rule that an edit of the sample breaks, or "" if it breaks none.
+fn broken_by(
+  make_edit: fn(edit State),
+  user: Str = "ann",
+  role: Role = :volunteer,
+  now: Moment = start + 1s,
+) -> Text {
+  before = sample()
+  var after = copy before, tx = saved_state.fake_tx(user, now, role.rank)
+  make_edit(edit after)
+  saved_state.run_rules(before, after, edit tx)
+  if tx.broken_rule is some(broken) { "{broken}" } else { "" }
+}
+
+test "an address is never removed, and the counts follow the rows" {
+  expect broken_by(state => state.entries.remove(at("/cart"))).contains("never removed")
+  expect broken_by(state => {
+    _ = state.entries.update(at("/a"), entry => entry.stage = :excluded)
+  }).contains("counts its waiting")
+
+  expect broken_by(state => {
+    _ = state.sites.update(domain, site => site.ready_shapes = 0)
+  }).contains("counts its ready")
+}
+
+test "a site's handouts are a gap apart" {
+  (early, due) = (start + 999ms, start + 1s)
+  expect broken_by(state => force_handout(edit state, "/a", due)) == ""
+  expect broken_by(state => force_handout(edit state, "/a", early), now: early).contains("gap")
+  expect broken_by(state => force_handout(edit state, "/a", due), now: early).contains("gap")
+  expect broken_by(state => { _ = state.sites.update(domain, site => site.pace = Pace {}) })
+    .contains("gap")
+  expect broken_by(state => {
+    force_handout(edit state, "/a", due)
+    force_handout(edit state, "/b", due)
+  }).contains("records each")
+}
+
+test "only a waiting address that's wanted is handed out" {
+  path = each("/day/1", "/cart", "/held", "/done")
+  expect broken_by(state => force_handout(edit state, path, start + 1s)).contains("only a waiting")
+  expect broken_by(state => {
+    state.set_scope(domain, [scope.Rule { action: :exclude }], start)
+    force_handout(edit state, "/a", start + 1s)
+  }, role: :coordinator).contains("in scope")
+}
+
+test "only the holder of a live claim saves its address" {
+  expect broken_by(state => set_stage(edit state, "/held", :saved)) == ""
+  expect broken_by(state => set_stage(edit state, "/held", :saved), user: "bo").contains("holder")
+  expect broken_by(state => set_stage(edit state, "/held", :saved), now: start + 10m)
+    .contains("holder")
+  expect broken_by(state => set_stage(edit state, "/a", :saved)).contains("holder")
+}
+
+type Steer = add_site | settings | scope | release | retry
+
+test "only a coordinator steers" {
+  (steer, role) = (each(Steer.all), each(Role.all))
+  broken = broken_by(
+    state => match steer {
+      :add_site => expect state.add_site("new.example", Settings {}, [], start)
+      :settings => state.set_settings(domain, Settings { gap_ms: 1 })
+      :scope => state.set_scope(domain, [], start)
+      :release => state.set_shape_status(found_at("/day/1").shape_id, :released)
+      :retry => expect state.requeue(at("/done"))
+    },
+    role: role,
+  )
+
+  expect if role is :coordinator | :admin {
+    broken == ""
+  } else {
+    broken.contains("only a coordinator")
+  }
+}
+
+// ## Whole rescues
+
+type Page = Int where 0 <= it < 9
+
+// Three shapes of three pages each.
+fn path_of(page: Page) -> Text { "/{"abc"[page % 3..page % 3 + 1]}/{page / 3}" }
+
+type Step =
+  | seed(Page)
+  | ask
+  | report(fetch.Outcome, links: (Page, Page))
+  | pass_time(ms: u16)
+  | park(Page)
+  | release(Page)
+  | exclude(Page)
+  | review
+  | retry(Page)
+
+// A State, and what someone watching from outside would know of it.
+type Rescue {
+  state: State = State {},
+  now: Moment = start,
+  discovered: Set<Text> = Set(),
+  taken: Set<Text> = Set(),  // handed out, with no reason since to hand it out again
+  last_handout: Moment = Moment.epoch(),
+}
+
+fn Rescue.discover(edit self, pages: [Page]) {
+  _ = @state.add_addresses(pages.map(page => found_at(path_of(page))))
+  for page in pages { @discovered.add(at(path_of(page))) }
+}
+
+fn Rescue.judge(edit self, page: Page, status: trap.Status) {
+  id = found_at(path_of(page)).shape_id
+  if @state.shapes.has(id) { @state.set_shape_status(id, status) }
+}
+
+fn Rescue.apply(edit self, step: Step) {
+  before = copy @state
+  var tx = saved_state.fake_tx("ann", @now, Role.coordinator.rank)
+  match step {
+    :seed(page) => @discover([page])
+    :ask => if @state.hand_out(edit tx) is some((url, _)) {
+      expect not @taken.has(url) and @now - @last_handout >= 1s
+      @taken.add(url)
+      @last_handout = @now
+    }
+    :report(outcome, links) => if @first_held() is some(url) {
+      status: Status = match outcome {
+        :saved => 200
+        :redirected => 301
+        :refused => 404
+        :failed => 503
+      }
+
+      _ = @state.record_fetch(tx, url, status, "same", Health { is_strained: outcome is :failed })
+      if outcome.follows_links() { @discover([links.0, links.1]) }
+    }
+    :pass_time(ms) => @pass_time(1ms * Int(ms))
+    :park(page) => @judge(page, :parked)
+    :release(page) => @judge(page, :released)
+    :exclude(page) =>
+      @state.set_scope(domain, [scope.Rule { action: :exclude, path: path_of(page) }], @now)
+    :review => if @is_under_review() { @state.continue_review(domain, batch_size: 4) }
+    :retry(page) => if @state.requeue(at(path_of(page))) {
+      _ = @taken.swap_remove(at(path_of(page)))
+    }
+  }
+
+  saved_state.run_rules(before, @state, edit tx)
+  expect tx.broken_rule is none
+  expect Standing.all.sum(standing => @state.count_of(domain, standing)) == @discovered.size
+}
+
+fn Rescue.is_under_review(self) -> Bool { @state.stored_site(domain).review is not none }
+
+fn Rescue.first_held(self) -> Text? {
+  @state.entries.all()
+    .keys()
+    .first_where(url => @state.stored_entry(url).stage.is_held_by("ann", @now))
+}
+
+fn Rescue.pass_time(edit self, time: Duration) {
+  @now += time
+  for url in @state.entries.all_by(it => it.rejoins.index).through(@now).keys() {
+    @state.rejoin(url)
+    _ = @taken.swap_remove(url)
+  }
+}
+
+test "after any steps, releasing everything lets every address be finished" (steps: List<Step>) {
+  var rescue = Rescue {}
+  expect rescue.state.add_site(domain, Settings { claim_seconds: 30, trap_repeats: 1 }, [], start)
+  rescue.discover([0, 1, 3, 6])
+  for step in steps {
+    rescue.apply(step)
+    rescue.apply(:ask)
+  }
+
+  rescue.state.set_scope(domain, [], rescue.now)
+  while rescue.is_under_review() { rescue.apply(:review) }
+  for page in 0..3 { rescue.apply(:release(page)) }
+  for _ in 0..rescue.discovered.size {
+    rescue.pass_time(4h)
+    rescue.apply(:ask)
+    rescue.apply(:report(:saved, (0, 0)))
+  }
+
+  expect rescue.discovered.all(url => rescue.state.stored_entry(url).stage.is_finished())
+  expect rescue.state.next_handout_at() is none
+}
