@@ -1,6 +1,8 @@
 // These tests run the real server on a simulated network, disk and clock.
 import json
 import tasks
+import server/access_test { Customer }
+import server/request_search
 import server/scenarios {
   Reply, TestClient, anonymous, as_user, kill, move_clock, power_loss, set_disk_fault, start, wait,
 }
@@ -505,4 +507,43 @@ test "only a coordinator's retry has a finished address fetched again" {
     _ = save(ann, next_task(ann), "f")
     expect ann.get("/sites/old.example/shapes?status=parked").int_at("items.size") == 0
   })
+}
+
+// A site in mid-rescue, with a member in each role. The next two tests find the routes by
+// themselves.
+fn set_up_team(name: Str) -> Customer {
+  root = log_in("root")
+  lead = with_role(root, "{name}-lead", "coordinator")
+  (volunteer, newcomer) = (with_role(lead, name, "volunteer"), sign_up("{name}-new"))
+  domain = "{name.lower_ascii()}.example"
+  settings = json.object().put("gap_ms", 1).put("trap_repeats", 1)
+  _ = lead.post("/sites", json.object().put("domain", domain).object("settings", settings).finish())
+  seeds = json.object().put("urls", List.filled_by(4, i => "http://{domain}/day/{i}")).finish()
+  _ = lead.post("/seeds", seeds)
+
+  _ = save(volunteer, next_task(volunteer), "f", ["/about"])
+  _ = lead.post("/retries", seeds)
+  _ = volunteer.post("/claims/{next_task(volunteer).id}/links", `{"links":["/news"]}`)
+  _ = volunteer.get("/address?url=http://{domain}/about")
+
+  spare = log_in(name)
+  Customer {
+    people: [lead, volunteer, newcomer],
+    refused: [
+      (newcomer, "/* except /join /login /logout /healthz"),
+      (volunteer, "POST PUT PATCH /* except /join /login /logout /claims/*"),
+      (volunteer, "GET /members"),
+    ],
+    leavers: [(spare, spare.new_request("POST", "/logout", ""))],
+  }
+}
+
+test "each route refuses the roles that may not use it" {
+  set_time_limit(5m)
+  access_test.run(with_server, set_up_team, [:shared("/*")])
+}
+
+test "no sequence of requests breaks a rule" (seed: request_search.Seed) {
+  set_time_limit(5m)
+  request_search.run(with_server, seed, set_up_team)
 }
