@@ -1,0 +1,95 @@
+// Checks the built server for what a simulation can't show: real sockets, files and cores, and the
+// largest requests. It's run in an empty folder, with the program in PROGRAM and its address in
+// URL.
+import exec
+import json { Json }
+import settings
+import tasks
+import web
+
+data Session is Json { token: Text }
+data Claim is Json { id: Text, url: Text, expires_at: Moment }
+data Offer { given: Claim? }
+Offer is Json { given as "claim" }
+data Site is Json { addresses: Map<Text, Int> }
+
+const gap_ms = 20
+
+// Starts the server, and waits until it says that it's ready.
+fn start() -> exec.Child {
+  program = settings.program("PROGRAM") else panic("PROGRAM isn't set")
+  admin: List<exec.Variable> = [
+    exec.Variable { name: "ADMIN_NAME", value: "root" },
+    exec.Variable { name: "ADMIN_PASSWORD", value: "a long password" },
+  ]
+  options = exec.Start {
+    output: :pipe,
+    error: :inherit,
+    env: admin,
+    overrides: exec.any_environment(),
+  }
+
+  :started(server) = exec.start(program, options) else panic("the server didn't start")
+  if Exec.stream(server, :output)?.next() is none { panic("the server didn't start") }
+  server
+}
+
+fn longest_addresses(folder: Str, count: Size) -> List<Text> {
+  List.filled_by(count, i => "http://old.example/{folder}/{i}/".pad_end(2_048, 'z'))
+}
+
+fn next_claim(api: web.Client) -> Claim {
+  for _ in 0..10_000 {
+    if api.post_json<Offer>("/claims", "\{}").given is some(given) { return given }
+    _ = tasks.sleep(5ms)
+  }
+
+  panic("nothing was handed out")
+}
+
+// Every claim lasts equally long, so their expiry times are as far apart as their handouts were.
+fn check_gap(claims: [Claim]) {
+  times = claims.map(given => given.expires_at).sorted()
+  for i in 1..times.size {
+    if times[i] - times[i - 1] < 1ms * gap_ms { panic("two handouts were too close") }
+  }
+
+  if Set.of(claims.map(given => given.url)).size != claims.size {
+    panic("an address went out twice")
+  }
+}
+
+fn main() {
+  url = settings.url("URL") else panic("URL isn't set")
+  var api = web.Client { site: web.site(url) }, server = start()
+  session = api.post_json<Session>("/login", `{"name":"root","password":"a long password"}`)
+  api.auth = web.bearer_from_secret(copy session.token, url)
+
+  pace = json.object().put("gap_ms", gap_ms)
+  _ = api.post(
+    "/sites",
+    :json(json.object().put("domain", "old.example").object("settings", pace).finish()),
+  )
+  _ = api.post(
+    "/seeds",
+    :json(json.object().put("urls", longest_addresses("seed", 1_000)).finish()),
+  )
+
+  claims = tasks.map_index(16, _ => next_claim(api))
+  check_gap(claims)
+
+  report = json.object()
+    .put("status", 200)
+    .put("fingerprint", "f")
+    .put("links", longest_addresses("link", 2_000))
+  _ = api.post("/claims/{claims[0].id}/report", :json(report.finish()))
+
+  _ = exec.stop(server, :kill, 0s)
+  server = start()
+  counts = api.get_json<Site>("/sites/old.example").addresses
+  if (counts["saved"], counts["claimed"], counts["waiting"]) != (1, 15, 2_984) {
+    panic("the restart changed the counts")
+  }
+
+  if exec.stop(server, :term, 10s) is not :exited(0) { panic("the server didn't stop cleanly") }
+}
