@@ -34,7 +34,8 @@ fn add_seeds(by: Coordinator, request: Request, batch: Batch) -> Response {
     List.filled_by(batch.urls.size, i => Found(read_address("urls[{i}]", batch.urls[i])))
   })
 
-  database.write(request, by, (state, _) => {
+  database.write(request, by, (state, tx) => {
+    access.check_coordinator(tx)
     for i, seed in seeds {
       _ = error.check_field("urls[{i}]", state.site_of(seed.host), "doesn't belong to any site")
     }
@@ -55,7 +56,8 @@ fn retry(by: Coordinator, request: Request, batch: Batch) -> Response {
     List.filled_by(batch.urls.size, i => read_address("urls[{i}]", batch.urls[i]).text)
   })
 
-  database.write(request, by, (state, _) => {
+  database.write(request, by, (state, tx) => {
+    access.check_coordinator(tx)
     var retried = 0
     for url in urls {
       if state.requeue(url) { retried += 1 }

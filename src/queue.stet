@@ -33,6 +33,11 @@ pub fn Found.new(found: Address) -> Found {
 pub data Tally { queued: Int = 0, known: Int = 0, excluded: Int = 0, offsite: Int = 0 }
 
 pub fn State.add_addresses(edit self, addresses: [Found]) -> Tally {
+  // Finding an address again never puts it back in line, whatever has become of it.
+  claim every url: Text {
+    if (old @entries).row(url) is some(was) { @entries.row(url) == some(was) }
+  }
+
   var tally = Tally {}, scopes = Map<Text, Scope>()
   for found in addresses {
     if @entries.has(found.url) {

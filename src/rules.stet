@@ -15,7 +15,8 @@ pub State is saved_state.Stored {
       new_entry is some(now) and now.site == was.site and now.shape == was.shape
     })
 
-    tx.guard_rule("an address is never removed or moved", none_lost)
+    kept_none_lost = tx.keeps_rule("an address is never removed or moved", none_lost)
+    proved require kept_none_lost
 
     waiting_adds_up = entries.totals_match(
       before.entries,
@@ -25,7 +26,8 @@ pub State is saved_state.Stored {
       totals_before: before.shapes,
       total: each_shape => each_shape.waiting,
     )
-    tx.guard_rule("a shape counts its waiting addresses", waiting_adds_up)
+    kept_waiting_adds_up = tx.keeps_rule("a shape counts its waiting addresses", waiting_adds_up)
+    proved require kept_waiting_adds_up
 
     ready_adds_up = shapes.totals_match(
       before.shapes,
@@ -35,7 +37,8 @@ pub State is saved_state.Stored {
       totals_before: before.sites,
       total: site => site.ready_shapes,
     )
-    tx.guard_rule("a site counts its ready shapes", ready_adds_up)
+    kept_ready_adds_up = tx.keeps_rule("a site counts its ready shapes", ready_adds_up)
+    proved require kept_ready_adds_up
 
     // The gap takes two rules. A site records just one handout, so no change can make two.
     handouts_recorded = entries.all_changes(before.entries, (url, old_entry, new_entry) => {
@@ -45,9 +48,10 @@ pub State is saved_state.Stored {
       last?.url == url and last != before.sites.get(entry.site)?.pace.last_handout
     })
 
-    tx.guard_rule("a site records each of its handouts", handouts_recorded)
+    kept_handouts_recorded = tx.keeps_rule("a site records each of its handouts", handouts_recorded)
+    proved require kept_handouts_recorded
 
-    gap_kept = sites.all_changes(before.sites, (_, old_site, new_site) => {
+    gap_apart = sites.all_changes(before.sites, (_, old_site, new_site) => {
       was = old_site else return true
       site = new_site else return false
       if site.pace.last_handout == was.pace.last_handout { return true }
@@ -56,7 +60,8 @@ pub State is saved_state.Stored {
       handout.at == tx.now and handout.at >= previous.at + 1ms * was.settings.gap_ms
     })
 
-    tx.guard_rule("a site's handouts are at least its gap apart", gap_kept)
+    kept_gap_apart = tx.keeps_rule("a site's handouts are at least its gap apart", gap_apart)
+    proved require kept_gap_apart
 
     only_wanted = entries.all_changes(before.entries, (_, old_entry, new_entry) => {
       entry = new_entry else return true
@@ -65,8 +70,11 @@ pub State is saved_state.Stored {
         and before.shapes.get(entry.shape)?.watch.status != :parked
     })
 
-    tx.guard_rule("only a waiting address that isn't parked is handed out", only_wanted)
+    kept_only_wanted =
+      tx.keeps_rule("only a waiting address that isn't parked is handed out", only_wanted)
+    proved require kept_only_wanted
 
+    // This one is only checked, since a proof would have to follow a whole review of the scope.
     in_scope = entries.all_changes(before.entries, (url, old_entry, new_entry) => {
       entry = new_entry else return true
       if entry.stage is not :claimed(_) or old_entry?.stage == entry.stage { return true }
@@ -82,13 +90,19 @@ pub State is saved_state.Stored {
         and tx.now < held.expires_at
     })
 
-    tx.guard_rule("only the holder of its claim can call an address saved", saved_by_holder)
+    kept_saved_by_holder =
+      tx.keeps_rule("only the holder of its claim can call an address saved", saved_by_holder)
+    proved require kept_saved_by_holder
 
-    stays_finished = entries.all_old_rows(before.entries, entry => not entry.stage.is_finished())
-    tx.guard_rule(
+    stays_finished = entries.all_old_rows(
+      before.entries,
+      entry => entry.stage is not (:saved | :redirected | :missed),
+    )
+    kept_stays_finished = tx.keeps_rule(
       "only a coordinator has a finished address fetched again",
       is_coordinator or stays_finished,
     )
+    proved require kept_stays_finished
 
     is_unsteered = scopes.all_changes(before.scopes, (_, _, _) => false)
       and sites.all_changes(
@@ -99,6 +113,8 @@ pub State is saved_state.Stored {
         old_shape?.watch.status != :parked or new_shape?.watch.status == :parked
       })
 
-    tx.guard_rule("only a coordinator steers a site", is_coordinator or is_unsteered)
+    kept_is_unsteered =
+      tx.keeps_rule("only a coordinator steers a site", is_coordinator or is_unsteered)
+    proved require kept_is_unsteered
   }
 }

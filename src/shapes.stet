@@ -2,6 +2,7 @@
 import error
 import json { Json }
 import server/http { Request, Response }
+import server/saved_state { Tx }
 import server/verbs { Verbs }
 import ./access { Coordinator, Volunteer }
 import ./paging { Listing, PageSize }
@@ -50,14 +51,15 @@ fn list(_: Volunteer, request: Request, domain: Str, query: ShapeQuery) -> Listi
 }
 
 fn park(by: Coordinator, request: Request, id: Str) -> Response {
-  database.write(request, by, (state, _) => judge(edit state, id, :parked))
+  database.write(request, by, (state, tx) => judge(edit state, tx, id, :parked))
 }
 
 fn release(by: Coordinator, request: Request, id: Str) -> Response {
-  database.write(request, by, (state, _) => judge(edit state, id, :released))
+  database.write(request, by, (state, tx) => judge(edit state, tx, id, :released))
 }
 
-fn judge(edit state: State, id: Str, status: trap.Status) -> Response {
+fn judge(edit state: State, tx: Tx, id: Str, status: trap.Status) -> Response {
+  access.check_coordinator(tx)
   _ = error.found(state.shapes.get(id))
   state.set_shape_status(id, status)
   http.json_of(200, view_of(id, state.stored_shape(id)))

@@ -73,6 +73,7 @@ data NewSite is Json { domain: Text, settings: Settings = Settings {}, scope: sc
 fn create(by: Coordinator, request: Request, new: NewSite) -> Response {
   domain = error.check_field("domain", host.normalize(new.domain), "must be a domain name")
   database.write(request, by, (state, tx) => {
+    access.check_coordinator(tx)
     if not state.add_site(domain, new.settings, new.scope, tx.now) {
       fail error.conflict("that domain already belongs to a site", code: "already_covered")
     }
@@ -88,6 +89,7 @@ fn change_settings(
   patch: http.Patch<Settings>,
 ) -> Response {
   database.write(request, by, (state, tx) => {
+    access.check_coordinator(tx)
     site = error.found(state.sites.get(domain))
     state.set_settings(domain, patch.applied_to(site.settings))
     http.json_of(200, view_of(state, domain, tx.now))
@@ -98,6 +100,7 @@ data NewScope is Json { scope: scope.Rules }
 
 fn change_scope(by: Coordinator, request: Request, domain: Str, new: NewScope) -> Response {
   database.write(request, by, (state, tx) => {
+    access.check_coordinator(tx)
     _ = error.found(state.sites.get(domain))
     state.set_scope(domain, new.scope, tx.now)
     http.json_of(202, view_of(state, domain, tx.now))

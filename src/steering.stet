@@ -2,6 +2,9 @@
 part of state
 
 pub fn State.set_shape_status(edit self, id: Str, status: trap.Status) {
+  claim @shapes.row(id)?.watch.status == status
+  claim identical(@entries, old @entries)
+
   var judged = @stored_shape(id)
   judged.watch.status = status
   @put_shape(id, judged)
