@@ -509,6 +509,18 @@ test "only a coordinator's retry has a finished address fetched again" {
   })
 }
 
+test "a volunteer who is dismissed can't report, and nor can one who has logged out" {
+  with_site(["/a"], (root, ann) => {
+    task = next_task(ann)
+    _ = give_role(root, "ann", "newcomer")
+    expect save(ann, task, "f").status() == 403
+    _ = give_role(root, "ann", "volunteer")
+    _ = ann.post("/logout", "")
+    expect save(ann, task, "f").status() == 401
+    expect save(log_in("ann"), task, "f").status() == 200
+  })
+}
+
 // A site in mid-rescue, with a member in each role. The next two tests find the routes by
 // themselves.
 fn set_up_team(name: Str) -> Customer {
@@ -526,15 +538,17 @@ fn set_up_team(name: Str) -> Customer {
   _ = volunteer.post("/claims/{next_task(volunteer).id}/links", `{"links":["/news"]}`)
   _ = volunteer.get("/address?url=http://{domain}/about")
 
-  spare = log_in(name)
+  _ = with_role(root, "{name}-deputy", "admin")
+  dismissed = with_role(lead, "{name}-gone", "volunteer")
+  _ = give_role(lead, "{name}-gone", "newcomer")
   Customer {
     people: [lead, volunteer, newcomer],
     refused: [
       (newcomer, "/* except /join /login /logout /healthz"),
+      (dismissed, "/* except /join /login /logout /healthz"),
       (volunteer, "POST PUT PATCH /* except /join /login /logout /claims/*"),
       (volunteer, "GET /members"),
     ],
-    leavers: [(spare, spare.new_request("POST", "/logout", ""))],
   }
 }
 
