@@ -12,3 +12,31 @@
 4. Nobody is sent to an address that is parked or out of scope.
 5. An address counts as saved only if the volunteer who held its claim said so.
 6. Only a coordinator changes a site's settings or scope, or releases a shape.
+
+## Other rules
+**Sites**
+- A domain that already belongs to a site can't be added. A parent domain can, and gets only the hosts that had no site.
+- A link to another site's host is queued under that site. One to a host with no site is counted as `offsite` and isn't kept, so add a site's other domains before crawling it.
+- After a scope changes, its site hands out nothing until `applying_scope` is false, which takes about 20 seconds for a million addresses. Claims that are already out stand.
+- One starting address that's invalid or has no site refuses its whole batch. Starting addresses obey the scope.
+
+**Normalizing**
+- Only http and https addresses on a named host are taken, of up to 2,048 bytes once normalized. Other links are counted as `ignored`.
+- The scheme and host are put in lower-case ASCII, `.` and `..` are resolved, escapes get one spelling, and the query is sorted by name.
+- The fragment, a user and password, a default port, `utm_*`, `fbclid`, `gclid`, `msclkid`, `phpsessid` and `jsessionid` are dropped.
+- http and https, `www.`, a path's case and a final slash all make different addresses.
+- Volunteers fetch the normalized text, and scope patterns are matched against it.
+
+**Pacing and claims**
+- The site that has been ready longest goes first. Its shapes take turns, and each gives its oldest address.
+- Strain is no response, a 408, 429 or 5xx, a response that took 10 seconds, or a Retry-After. It adds a slowdown to the gap, which starts at a second and doubles up to two minutes. Each other report takes a quarter off.
+- A Retry-After also holds the whole site for that long, up to an hour.
+- After no response, a 408, a 429 or a 5xx, an address rests for 1, 5, 30 and then 180 minutes, and the fifth failure makes it missed. Any other status but a 2xx or 3xx makes it missed at once.
+- A report's links are followed only with a 2xx or a 3xx.
+- An expired claim can't be reported. Its address rejoins the line, however often that happens.
+
+**Traps**
+- A shape is an address with its numbers, ids, English month names and query values taken out. Its path is cut short after six segments, or where a segment repeats.
+- A shape is parked after `trap_repeats` saved pages in a row whose fingerprints it had already yielded. Redirects and errors don't count either way.
+- Addresses that are found later in a parked shape are parked too.
+- A released shape is never parked again automatically.

@@ -1,6 +1,72 @@
 # Volunteer Crawl Frontier
 
-An HTTP service that hands web addresses to volunteer archivists' machines.
+An HTTP service for rescuing a website before it closes. It hands the site's addresses to volunteer archivists' machines at a polite pace, queues the links that they find, parks link traps and reports what's been saved and missed. It never fetches a page itself.
+
+## Running it
 
     stet build
     ADMIN_NAME=root ADMIN_PASSWORD='choose a long one' tmp/main
+
+It listens on `HOST`:`PORT` (127.0.0.1:8080) and keeps its data in `DATA` (data/). For a public server, set `HOSTS` to its names and put it behind TLS. Rows are held in memory, where a million short addresses took under 300 MB. Once memory or the disk is full, writes that add data get 507.
+
+A coordinator sets up a site, and approves a volunteer:
+
+    api=127.0.0.1:8080
+    field() { python3 -c "import json, sys; print(json.load(sys.stdin)$1)"; }
+    root=$(curl -s $api/login --json '{"name": "root", "password": "choose a long one"}' | field "['token']")
+    ann=$(curl -s $api/join --json '{"name": "ann", "password": "another long one"}' | field "['token']")
+    curl $api/members/ann/role -X PUT --oauth2-bearer $root --json '{"role": "volunteer"}'
+    curl $api/sites --oauth2-bearer $root --json '{"domain": "old.example", "scope": [{"action": "exclude", "path": "/cart*"}]}'
+    curl $api/seeds --oauth2-bearer $root --json '{"urls": ["https://old.example/"]}'
+
+The volunteer's machine claims an address, fetches it and reports, over and over:
+
+    id=$(curl -s $api/claims -X POST --oauth2-bearer $ann | field "['claim']['id']")
+    curl $api/claims/$id/report --oauth2-bearer $ann --json '{"status": 200, "fingerprint": "9f2c", "links": ["about", "/cart", "/cal/2027/1"]}'
+    curl $api/sites/old.example --oauth2-bearer $ann
+
+## Routes
+
+The roles are newcomer, volunteer, coordinator and admin, and each may do what the earlier ones may. Lists take `limit` and `from`, and return `{items, next}`. A write that repeats an `idempotency-key` header gets its first reply.
+
+| Route | Who | What it does |
+|-|-|-|
+| `POST /join`, `/login` | anyone | Takes `{name, password}`, and returns a `token` that lasts 30 days or until `POST /logout` |
+| `POST /claims` | volunteer | 201 with `claim: {id, url, expires_at}`, or 200 with a null `claim` and a `wait_ms` |
+| `POST /claims/:id/report` | its holder | Ends the claim. See below |
+| `POST /claims/:id/links` | its holder | Takes more `{links}` before the report, for a page with over 2,000 |
+| `GET /sites`, `/sites/:domain` | volunteer | Settings, scope, slowdown, and how many addresses are in each state |
+| `GET /sites/:domain/addresses` | volunteer | Lists addresses, by `state` and `shape` if they're given |
+| `GET /address?url=` | volunteer | One address, and who last fetched it |
+| `GET /sites/:domain/shapes` | volunteer | Lists shapes, by `status` if it's given: `watched`, `parked` or `released` |
+| `POST /sites` | coordinator | Takes `{domain, settings, scope}`, of which the last two are optional |
+| `PATCH /sites/:domain/settings` | coordinator | Changes `gap_ms` (1000), `claim_seconds` (600), `trap_repeats` (10) or `paused` |
+| `PUT /sites/:domain/scope` | coordinator | Replaces the `{scope}`, for queued and excluded addresses too |
+| `POST /seeds` | coordinator | Queues up to 1,000 starting `{urls}` |
+| `POST /retries` | coordinator | Has up to 1,000 saved, redirected or missed `{urls}` fetched again |
+| `POST /shapes/:id/release`, `/park` | coordinator | Releases or parks a shape with all of its addresses |
+| `GET /members`, `PUT /members/:name/role` | coordinator | Lists members, or sets the `{role}` of someone lower |
+
+**A report** has the HTTP `status`, which is 0 if no complete response came, and with a 2xx a `fingerprint`. It may add `links` as they're written in the page, `response_ms` to the first byte, and `retry_after_seconds`. Don't follow a redirect, but send its target as a link. All volunteers should fingerprint in the same way, ideally leaving out dates and adverts, since a trap is only noticed when fingerprints match.
+
+**An address** is `waiting`, `parked`, `claimed`, `resting` before another try, `saved`, `redirected`, `missed`, or `excluded` by the scope.
+
+**A scope** is up to 100 rules of the form `{action, host, path}`. The action is `include` or `exclude`. In the two patterns `*` stands for any text, and is the default. `path` has to match the whole path and query. The first rule that matches decides, and an address that matches none is included.
+
+NOTES.md has the details of normalizing, pacing and parking.
+
+## What's proved
+
+These are proved for every route and job, taking the store library's word for what it does:
+- A stored address is never removed. Adding addresses leaves each known one as it was, so the same text isn't queued twice.
+- A site's handouts are at least its `gap_ms` apart by the server's clock, whoever asks.
+- Only an address that's waiting, and whose shape isn't parked, is handed out.
+- An address becomes saved only in a change by the volunteer who holds its unexpired claim.
+- Only a coordinator or an admin adds a site, changes its settings or scope, releases a shape, or has a finished address fetched again.
+- The counts that the queue runs on change in step with the rows that they count.
+
+These are proved of the functions that decide them. That the routes give those the right facts, and act on their answers, is only tested:
+- Strain lengthens a site's slowdown until that's two minutes, and a healthy fetch shortens it. No report lifts a hold, or sets one more than an hour ahead.
+- A watched shape is parked when its run of repeats reaches the limit, and never by a page with new content.
+
+That a handout is in scope is checked on every call, and isn't proved. The rest is only tested: normalizing, which site and shape an address belongs to, matching the scope, that waiting and released addresses do get handed out, expiry and retries, reports, who may read, and surviving a crash. Nothing checks that a volunteer tells the truth.
