@@ -58,11 +58,7 @@ fn retry(by: Coordinator, request: Request, batch: Batch) -> Response {
 
   database.write(request, by, (state, tx) => {
     access.check_coordinator(tx)
-    var retried = 0
-    for url in urls {
-      if state.requeue(url) { retried += 1 }
-    }
-
+    retried = state.requeue(urls)
     http.json_of(200, Retried { retried, skipped: urls.size - retried })
   })
 }

@@ -38,6 +38,13 @@ pub fn State.add_addresses(edit self, addresses: [Found]) -> Tally {
     if (old @entries).row(url) is some(was) { @entries.row(url) == some(was) }
   }
 
+  // A new address has no history.
+  claim every url: Text {
+    if (old @entries).row(url) is none and @entries.row(url) is some(added) {
+      added.stage is (:waiting(_) | :excluded) and added.failures == 0 and added.last_fetch is none
+    }
+  }
+
   var tally = Tally {}, scopes = Map<Text, Scope>()
   for found in addresses {
     if @entries.has(found.url) {

@@ -42,11 +42,11 @@ pub State is saved_state.Stored {
       hands_out_in_scope(before, after),
     )
 
-    saved_by_holder = tx.keeps_rule(
-      "only the holder of its claim can call an address saved",
-      is_saved_by_holder(before, after, tx),
+    reported = tx.keeps_rule(
+      "an address's result is what the holder of its claim reported",
+      follows_reports(before, after, tx),
     )
-    proved require saved_by_holder
+    proved require reported
 
     stays_finished = tx.keeps_rule(
       "only a coordinator has a finished address fetched again",
@@ -137,13 +137,41 @@ fn hands_out_in_scope(before: State, after: State) -> Bool {
 
 // ## Claims
 
-fn is_saved_by_holder(before: State, after: State, tx: Tx) -> Bool {
+// Nothing else finishes an address, rests it, counts a failure against it or rewrites its last
+// fetch.
+fn follows_reports(before: State, after: State, tx: Tx) -> Bool {
   after.entries.all_changes(before.entries, (_, old_entry, new_entry) => {
-    if new_entry?.stage is not some(:saved) { return true }
-    old_entry?.stage is some(:claimed(held))
+    entry = new_entry else return true
+    has_result = entry.stage is not (:waiting(_) | :claimed(_) | :excluded)
+      or entry.last_fetch != old_entry?.last_fetch
+      or (entry.failures != 0 and entry.failures != old_entry?.failures)
+    if not has_result { return true }
+
+    was = old_entry else return false
+    report = entry.last_fetch else return false
+    was.stage is :claimed(held)
       and held.volunteer == tx.user_id
       and tx.now < held.expires_at
+      and report.volunteer == tx.user_id
+      and report.at == tx.now
+      and fits_status(was, entry, report.status)
   })
+}
+
+// This is written from NOTES.md. It doesn't call fetch.stet, so that it can catch a slip there.
+fn fits_status(was: Entry, entry: Entry, status: Status) -> Bool {
+  is_failure = status is 0 | 408 | 429 | 500..=599
+  if entry.failures != was.failures + (if is_failure { 1 } else { 0 }) { return false }
+
+  if status is 200..=299 {
+    entry.stage is :saved
+  } else if status is 300..=399 {
+    entry.stage is :redirected
+  } else if is_failure and entry.failures is 1..=4 {
+    entry.stage is :resting(_)
+  } else {
+    entry.stage is :missed
+  }
 }
 
 // ## What only a coordinator does

@@ -85,12 +85,63 @@ test "only a waiting address that's wanted is handed out" {
   }, role: :coordinator).contains("in scope")
 }
 
-test "only the holder of a live claim saves its address" {
-  expect broken_by(state => set_stage(edit state, "/held", :saved)) == ""
-  expect broken_by(state => set_stage(edit state, "/held", :saved), user: "bo").contains("holder")
-  expect broken_by(state => set_stage(edit state, "/held", :saved), now: start + 10m)
+// Records a fetch by Ann with no checks.
+fn force_result(
+  edit state: State,
+  path: Str,
+  status: Status,
+  take stage: Stage,
+  failures: Int = 0,
+  now: Moment = start + 1s,
+) {
+  last_fetch = Fetch { volunteer: "ann", at: now, status, fingerprint: "f" }
+  state.put_entry(at(path), Entry { ..state.stored_entry(at(path)), stage, failures, last_fetch })
+}
+
+// A status, with the stage and the count of failures that it leads to.
+const results: [(Status, Stage, Int)] = [
+  (200, :saved, 0),
+  (301, :redirected, 0),
+  (404, :missed, 0),
+  (503, :resting(start + 61s), 1),
+]
+
+test "only the holder of a live claim gives its address a result" {
+  (status, stage, failures) = each(results)
+  expect broken_by(state => force_result(edit state, "/held", status, stage, failures)) == ""
+  expect broken_by(state => force_result(edit state, "/held", status, stage, failures), user: "bo")
     .contains("holder")
-  expect broken_by(state => set_stage(edit state, "/a", :saved)).contains("holder")
+
+  late = start + 10m
+  expect broken_by(
+    state => force_result(edit state, "/held", status, stage, failures, late),
+    now: late,
+  ).contains("holder")
+}
+
+test "not even an admin gives a result to an address that's waiting, parked or excluded" {
+  (status, stage, failures) = each(results)
+  path = each("/a", "/day/1", "/cart")
+  expect broken_by(state => force_result(edit state, path, status, stage, failures), role: :admin)
+    .contains("holder")
+  expect broken_by(state => set_stage(edit state, path, stage), role: :admin).contains("holder")
+}
+
+test "a result has to be the one that was reported" {
+  (status, stage, failures) = each(results)
+  expect broken_by(state => set_stage(edit state, "/held", stage)).contains("reported")
+  expect broken_by(state => force_result(edit state, "/held", status, stage, failures + 1))
+    .contains("reported")
+  for (_, other, _) in results.filter(given => given.1 != stage) {
+    expect broken_by(state => force_result(edit state, "/held", status, other, failures))
+      .contains("reported")
+  }
+}
+
+test "only a report counts a failure" {
+  expect broken_by(state => {
+    _ = state.entries.update(at("/a"), entry => entry.failures = 4)
+  }).contains("reported")
 }
 
 type Steer = add_site | settings | scope | release | retry
@@ -103,7 +154,7 @@ test "only a coordinator steers" {
       :settings => state.set_settings(domain, Settings { gap_ms: 1 })
       :scope => state.set_scope(domain, [], start)
       :release => state.set_shape_status(found_at("/day/1").shape_id, :released)
-      :retry => expect state.requeue(at("/done"))
+      :retry => expect state.requeue([at("/done")]) == 1
     },
     role: role,
   )
@@ -179,7 +230,7 @@ fn Rescue.apply(edit self, step: Step) {
     :exclude(page) =>
       @state.set_scope(domain, [scope.Rule { action: :exclude, path: path_of(page) }], @now)
     :review => if @is_under_review() { @state.continue_review(domain, batch_size: 4) }
-    :retry(page) => if @state.requeue(at(path_of(page))) {
+    :retry(page) => if @state.requeue([at(path_of(page))]) == 1 {
       _ = @taken.swap_remove(at(path_of(page)))
     }
   }

@@ -44,11 +44,26 @@ pub fn State.continue_review(edit self, domain: Str, batch_size: Int = 500) {
   @sites.put(domain, site)
 }
 
-// Has a finished address fetched afresh. Returns false if it's unknown or isn't finished.
-pub fn State.requeue(edit self, url: Str) -> Bool {
-  entry = @entries.get(url) else return false
-  if not entry.stage.is_finished() { return false }
-  stage = @stage_on_joining(Scope(@scope_rules(entry.site)).allows(url))
-  @put_entry(url, Entry { ..entry, stage, failures: 0 })
-  true
+// Has the finished addresses among `urls` fetched afresh, and returns how many there were.
+pub fn State.requeue(edit self, urls: [Text]) -> Int {
+  spec original = @entries
+  var count = 0
+  for url in urls {
+    invariant every key: Text {
+      @entries.row(key) == original.row(key)
+        or (original.row(key) is some(was)
+          and @entries.row(key) is some(now)
+          and now.stage is (:waiting(_) | :excluded)
+          and was.stage.is_finished()
+          and now == Entry { ..was, stage: now.stage, failures: 0 })
+    }
+
+    entry = @entries.get(url) else continue
+    if not entry.stage.is_finished() { continue }
+    stage = @stage_on_joining(Scope(@scope_rules(entry.site)).allows(url))
+    @put_entry(url, Entry { ..entry, stage, failures: 0 })
+    count += 1
+  }
+
+  count
 }
