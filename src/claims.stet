@@ -22,7 +22,7 @@ pub fn add_routes(edit router: http.Router<Text>) {
     jobs.when_due(
       database,
       state => state.entries.times(it => it.rejoins),
-      (state, _, url) => state.rejoin(url),
+      (state, tx, url) => state.rejoin(url, tx.now),
     )
   })
 }

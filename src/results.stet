@@ -57,9 +57,11 @@ fn State.watch_page(edit self, shape_id: Str, fingerprint: Str, limit: RepeatLim
 
 // Puts an address at the back of its shape's line, when its claim has expired or its rest is over.
 // An expiry isn't a failure, or one broken machine could get a whole site given up.
-pub fn State.rejoin(edit self, url: Str) {
+pub fn State.rejoin(edit self, url: Str, now: Moment) {
   entry = @stored_entry(url)
-  if entry.stage is not (:claimed(_) | :resting(_)) { panic("no other stage falls due") }
+  due_at = entry.stage.rejoins_at() else panic("no other stage falls due")
+  if now < due_at { panic("the job waits until it's due") }
+
   stage = @stage_on_joining(Scope(@scope_rules(entry.site)).allows(url))
   @put_entry(url, Entry { ..entry, stage })
 }

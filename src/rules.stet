@@ -42,6 +42,18 @@ pub State is saved_state.Stored {
       hands_out_in_scope(before, after),
     )
 
+    claims_as_set = tx.keeps_rule(
+      "a claim goes to whoever asked, for as long as its site says",
+      grants_claims(before, after, tx),
+    )
+    proved require claims_as_set
+
+    claims_stand = tx.keeps_rule(
+      "only a report ends a live claim, and nothing cuts a rest short",
+      waits_until_due(before, after, tx.now),
+    )
+    proved require claims_stand
+
     reported = tx.keeps_rule(
       "an address's result is what the holder of its claim reported",
       follows_reports(before, after, tx),
@@ -136,6 +148,30 @@ fn hands_out_in_scope(before: State, after: State) -> Bool {
 }
 
 // ## Claims
+
+fn grants_claims(before: State, after: State, tx: Tx) -> Bool {
+  all_handouts(before, after, (_, entry) => {
+    entry.stage is :claimed(held)
+      and held.volunteer == tx.user_id
+      and before.sites.get(entry.site) is some(site)
+      and held.expires_at == tx.now + 1s * site.settings.claim_seconds
+  })
+}
+
+// `follows_reports` says who may give a claimed address one of the stages that this allows.
+fn waits_until_due(before: State, after: State, now: Moment) -> Bool {
+  after.entries.all_changes(before.entries, (_, old_entry, new_entry) => {
+    was = old_entry else return true
+    entry = new_entry else return false
+    match was.stage {
+      :claimed(held) => now >= held.expires_at
+        or entry.stage == was.stage
+        or entry.stage is :saved | :redirected | :missed | :resting(_)
+      :resting(until) => now >= until or entry.stage == was.stage
+      else => true
+    }
+  })
+}
 
 // Nothing else finishes an address, rests it, counts a failure against it or rewrites its last
 // fetch.

@@ -141,6 +141,14 @@ pub type Stage =
 
 fn Stage.is_finished(self) -> Bool { self is :saved | :redirected | :missed }
 
+fn Stage.rejoins_at(self) -> Moment? {
+  match self {
+    :claimed(held) => held.expires_at
+    :resting(until) => until
+    else => none
+  }
+}
+
 // An address's state as clients see it. These names are part of an index's keys.
 pub type Standing = waiting | parked | claimed | resting | saved | redirected | missed | excluded
 
@@ -187,11 +195,8 @@ pub EntryIndexes is store.Indexes<Text, Entry> {
       @content.add((entry.shape, fingerprint))
     }
 
-    if entry.stage is :resting(until) { @rejoins.add(until) }
-    if entry.stage is :claimed(held) {
-      @claim_id.add_unique(held.id)
-      @rejoins.add(held.expires_at)
-    }
+    if entry.stage is :claimed(held) { @claim_id.add_unique(held.id) }
+    @rejoins.add(entry.stage.rejoins_at())
   }
 }
 

@@ -7,8 +7,8 @@ fn at(path: Str) -> Text { "http://old.example{path}" }
 
 fn found_at(path: Str) -> Found { Found(address.normalize(at(path)) else panic("it's valid")) }
 
-// At `start`, Ann was handed /held. /done was missed, /a and /b wait, /day/1 is parked, and /cart
-// is out of scope.
+// At `start`, Ann was handed /held. /done was missed, /tired rests for a minute, /a and /b wait,
+// /day/1 is parked, and /cart is out of scope.
 fn sample() -> State {
   var state = State {}, tx = saved_state.fake_tx("ann", start)
   expect state.add_site(
@@ -17,10 +17,11 @@ fn sample() -> State {
     [scope.Rule { action: :exclude, path: "/cart" }],
     start,
   )
-  paths: [Str] = ["/held", "/done", "/a", "/b", "/day/1", "/cart"]
+  paths: [Str] = ["/held", "/done", "/tired", "/a", "/b", "/day/1", "/cart"]
   _ = state.add_addresses(paths.map(path => found_at(path)))
   expect state.hand_out(edit tx) is not none
   set_stage(edit state, "/done", :missed)
+  set_stage(edit state, "/tired", :resting(start + 1m))
   state.set_shape_status(found_at("/day/1").shape_id, :parked)
   state
 }
@@ -31,7 +32,7 @@ fn set_stage(edit state: State, path: Str, take stage: Stage) {
 
 // Hands an address out with no checks.
 fn force_handout(edit state: State, path: Str, now: Moment) {
-  set_stage(edit state, path, :claimed(Claim { id: path, volunteer: "ann", expires_at: now + 1m }))
+  set_stage(edit state, path, :claimed(Claim { id: path, volunteer: "ann", expires_at: now + 10m }))
   _ = state.sites.update(domain, site => site.pace.last_handout = Handout {
     url: at(path),
     at: now,
@@ -77,12 +78,36 @@ test "a site's handouts are a gap apart" {
 }
 
 test "only a waiting address that's wanted is handed out" {
-  path = each("/day/1", "/cart", "/held", "/done")
+  path = each("/day/1", "/cart", "/held", "/done", "/tired")
   expect broken_by(state => force_handout(edit state, path, start + 1s)).contains("only a waiting")
   expect broken_by(state => {
     state.set_scope(domain, [scope.Rule { action: :exclude }], start)
     force_handout(edit state, "/a", start + 1s)
   }, role: :coordinator).contains("in scope")
+}
+
+test "a claim is for whoever asked, and lasts as long as its site says" {
+  now = start + 1s
+  (volunteer, time) = each(("bo", 10m), ("ann", 599s), ("ann", 601s))
+  expect broken_by(state => {
+    force_handout(edit state, "/a", now)
+    set_stage(edit state, "/a", :claimed(Claim { id: "c", volunteer, expires_at: now + time }))
+  }).contains("whoever asked")
+}
+
+test "a claimed address rejoins its line only once the claim has expired" {
+  (user, role) = (each("ann", "bo", ""), each(Role.all))
+  expiry = start + 10m
+  expect broken_by(state => set_stage(edit state, "/held", :waiting(99)), user, role, expiry - 1ms)
+    .contains("live claim")
+  expect broken_by(state => state.rejoin(at("/held"), expiry), user, role, expiry) == ""
+}
+
+test "a resting address rejoins its line only once the rest is over" {
+  end = start + 1m
+  expect broken_by(state => set_stage(edit state, "/tired", :waiting(99)), now: end - 1ms)
+    .contains("rest short")
+  expect broken_by(state => state.rejoin(at("/tired"), end), now: end) == ""
 }
 
 // Records a fetch by Ann with no checks.
@@ -204,6 +229,7 @@ fn Rescue.judge(edit self, page: Page, status: trap.Status) {
 }
 
 fn Rescue.apply(edit self, step: Step) {
+  if step is :pass_time(ms) { @now += 1ms * Int(ms) }
   before = copy @state
   var tx = saved_state.fake_tx("ann", @now, Role.coordinator.rank)
   match step {
@@ -224,7 +250,7 @@ fn Rescue.apply(edit self, step: Step) {
       _ = @state.record_fetch(tx, url, status, "same", Health { is_strained: outcome is :failed })
       if outcome.follows_links() { @discover([links.0, links.1]) }
     }
-    :pass_time(ms) => @pass_time(1ms * Int(ms))
+    :pass_time(_) => @rejoin_due()
     :park(page) => @judge(page, :parked)
     :release(page) => @judge(page, :released)
     :exclude(page) =>
@@ -248,10 +274,9 @@ fn Rescue.first_held(self) -> Text? {
     .first_where(url => @state.stored_entry(url).stage.is_held_by("ann", @now))
 }
 
-fn Rescue.pass_time(edit self, time: Duration) {
-  @now += time
+fn Rescue.rejoin_due(edit self) {
   for url in @state.entries.all_by(it => it.rejoins.index).through(@now).keys() {
-    @state.rejoin(url)
+    @state.rejoin(url, @now)
     _ = @taken.swap_remove(url)
   }
 }
@@ -269,7 +294,8 @@ test "after any steps, releasing everything lets every address be finished" (ste
   while rescue.is_under_review() { rescue.apply(:review) }
   for page in 0..3 { rescue.apply(:release(page)) }
   for _ in 0..rescue.discovered.size {
-    rescue.pass_time(4h)
+    rescue.now += 4h
+    rescue.rejoin_due()
     rescue.apply(:ask)
     rescue.apply(:report(:saved, (0, 0)))
   }
