@@ -28,9 +28,7 @@ pub fn State.record_fetch(
   @sites.put(entry.site, Site { ..site, pace: site.pace.after_fetch(health, tx.now) })
 
   outcome = fetch.outcome_of(status)
-  if outcome is :saved and fingerprint is some(content) {
-    @watch_page(entry.shape, content, site.settings.trap_repeats)
-  }
+  if outcome is :saved and fingerprint is some(content) { @watch_page(entry.shape, content) }
 
   failures = entry.failures + (if outcome is :failed { 1 } else { 0 })
   stage: Stage = match outcome {
@@ -49,9 +47,10 @@ pub fn State.record_fetch(
   stage
 }
 
-fn State.watch_page(edit self, shape_id: Str, fingerprint: Str, limit: RepeatLimit) {
+fn State.watch_page(edit self, shape_id: Str, fingerprint: Str) {
   is_repeat = @entries.count_by(it => it.content, (shape_id, fingerprint)) > 0
   watched = @stored_shape(shape_id)
+  limit = @stored_site(watched.site).settings.trap_repeats
   @put_shape(shape_id, Shape { ..watched, watch: watched.watch.after_page(is_repeat, limit) })
 }
 

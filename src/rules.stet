@@ -226,6 +226,23 @@ fn is_unsteered(before: State, after: State) -> Bool {
       (_, old_site, site) => old_site?.settings == site?.settings,
     )
     and after.shapes.all_changes(before.shapes, (_, old_shape, new_shape) => {
-      old_shape?.watch.status != :parked or new_shape?.watch.status == :parked
+      edited = new_shape else return false
+      was = old_shape?.watch else Watch {}
+      limit = before.sites.get(edited.site)?.settings.trap_repeats
+      is_automatic(was, edited.watch, limit)
     })
+}
+
+// All that happens to a shape's status without a coordinator is that a watched one is parked, once
+// its run of repeats has reached the limit a page at a time.
+fn is_automatic(was: Watch, watch: Watch, limit: RepeatLimit?) -> Bool {
+  if watch.repeats != 0 and watch.repeats != was.repeats and watch.repeats != was.repeats + 1 {
+    return false
+  }
+
+  if watch.status == was.status { return true }
+  was.status is :watched
+    and watch.status is :parked
+    and limit is some(needed)
+    and watch.repeats >= needed
 }

@@ -22,7 +22,9 @@ fn sample() -> State {
   expect state.hand_out(edit tx) is not none
   set_stage(edit state, "/done", :missed)
   set_stage(edit state, "/tired", :resting(start + 1m))
-  state.set_shape_status(found_at("/day/1").shape_id, :parked)
+  set_watch(edit state, "/a", Watch { status: :watched, repeats: 9 })
+  set_watch(edit state, "/b", Watch { status: :released, repeats: 9 })
+  set_watch(edit state, "/day/1", Watch { status: :parked, repeats: 9 })
   state
 }
 
@@ -189,6 +191,41 @@ test "only a coordinator steers" {
   } else {
     broken.contains("only a coordinator")
   }
+}
+
+fn set_watch(edit state: State, path: Str, watch: Watch) {
+  id = found_at(path).shape_id
+  state.put_shape(id, Shape { ..state.stored_shape(id), watch })
+}
+
+test "a volunteer's change can park a watched shape, and can't give a shape any other status" {
+  (path, was) =
+    each(("/a", trap.Status.watched), ("/day/1", trap.Status.parked), ("/b", trap.Status.released))
+  watch = Watch { status: each(trap.Status.all), repeats: 10 }
+  expect broken_by(state => set_watch(edit state, path, watch), role: :coordinator) == ""
+
+  broken = broken_by(state => set_watch(edit state, path, watch))
+  if watch.status == was or (was is :watched and watch.status is :parked) {
+    expect broken == ""
+  } else {
+    expect broken.contains("only a coordinator")
+  }
+}
+
+test "a volunteer's change can't park a shape early" {
+  watch = each(Watch { status: :parked, repeats: 9 }, Watch { repeats: 11 })
+  expect broken_by(state => set_watch(edit state, "/a", watch)).contains("only a coordinator")
+}
+
+test "a volunteer's change can't add a shape that's already judged, or remove one" {
+  status = each(trap.Status.parked, trap.Status.released)
+  expect broken_by(state => {
+    _ = state.add_addresses([found_at("/new")])
+    set_watch(edit state, "/new", Watch { status })
+  }).contains("only a coordinator")
+
+  expect broken_by(state => state.shapes.remove(found_at("/done").shape_id))
+    .contains("only a coordinator")
 }
 
 // ## Whole rescues
