@@ -38,8 +38,13 @@ pub fn Pace.after_fetch(self, health: Health, now: Moment) -> Pace {
     result.slowdown_ms < @slowdown_ms or result.slowdown_ms == 0
   }
 
+  claim result.slowdown_ms >= @slowdown_ms * 3 / 4
+
   // No report lifts a hold, and none holds a site for over an hour.
   claim @held_until <= result.held_until <= max(@held_until, now + 1h)
+
+  // The site gets the time that it asked for.
+  claim if health.is_strained { result.held_until >= now + min(health.retry_after, 1h) }
 
   if not health.is_strained { return Pace { ..self, slowdown_ms: @slowdown_ms * 3 / 4 } }
 

@@ -45,8 +45,12 @@ pub fn State.add_addresses(edit self, addresses: [Found]) -> Tally {
     }
   }
 
+  claim @has_same_paces(old self)
+
   var tally = Tally {}, scopes = Map<Text, Scope>()
   for found in addresses {
+    invariant @has_same_paces(old self)
+
     if @entries.has(found.url) {
       tally.known += 1
     } else if @site_of(found.host) is some(domain) {

@@ -21,6 +21,17 @@ pub fn State.record_fetch(
   fingerprint: Fingerprint?,
   health: Health,
 ) -> Stage {
+  claim @entries.row(url)?.stage == result and result.is_result()
+
+  // The report bears on the pace of the address's own site, and of no other.
+  claim every domain: Text {
+    if (old @sites).row(domain) is some(was) and @entries.row(url)?.site == domain {
+      @sites.row(domain)?.pace == was.pace.after_fetch(health, tx.now)
+    } else {
+      @sites.row(domain)?.pace == (old @sites).row(domain)?.pace
+    }
+  }
+
   entry = @stored_entry(url)
   if not entry.stage.is_held_by(tx.user_id, tx.now) { panic("the caller has checked the claim") }
 

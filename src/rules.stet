@@ -30,6 +30,18 @@ pub State is saved_state.Stored {
     )
     proved require gap_apart
 
+    site_is_open = tx.keeps_rule(
+      "nothing is handed out during a slowdown, a hold or a pause",
+      spares_sites(before, after, tx.now),
+    )
+    proved require site_is_open
+
+    strain_stands = tx.keeps_rule(
+      "a hold is never lifted, and only a report eases a slowdown, by a quarter",
+      remembers_strain(before, after),
+    )
+    proved require strain_stands
+
     only_wanted = tx.keeps_rule(
       "only a waiting address that isn't parked is handed out",
       hands_out_waiting(before, after),
@@ -136,6 +148,31 @@ fn keeps_gap(before: State, after: State, now: Moment) -> Bool {
   })
 }
 
+fn spares_sites(before: State, after: State, now: Moment) -> Bool {
+  all_handouts(before, after, (_, entry) => {
+    site = before.sites.get(entry.site) else return false
+    if site.settings.paused or now < site.pace.held_until { return false }
+    previous = site.pace.last_handout else return true
+    now >= previous.at + 1ms * (site.settings.gap_ms + site.pace.slowdown_ms)
+  })
+}
+
+// Without this, one change could clear a hold or a slowdown, and the next hand an address out.
+fn remembers_strain(before: State, after: State) -> Bool {
+  has_report = after.entries.total_change(before.entries, entry => if entry.stage.is_result() {
+    1
+  } else {
+    0
+  }) > 0
+
+  after.sites.all_changes(before.sites, (_, old_site, new_site) => {
+    was = old_site else return true
+    site = new_site else return false
+    least_ms = if has_report { was.pace.slowdown_ms * 3 / 4 } else { was.pace.slowdown_ms }
+    site.pace.held_until >= was.pace.held_until and site.pace.slowdown_ms >= least_ms
+  })
+}
+
 fn hands_out_waiting(before: State, after: State) -> Bool {
   all_handouts(before, after, (url, entry) => {
     before.entries.get(url)?.stage is some(:waiting(_))
@@ -158,15 +195,16 @@ fn grants_claims(before: State, after: State, tx: Tx) -> Bool {
   })
 }
 
-// `follows_reports` says who may give a claimed address one of the stages that this allows.
+// `follows_reports` lets only a report give an address such a stage.
+fn Stage.is_result(self) -> Bool { self is not (:waiting(_) | :claimed(_) | :excluded) }
+
 fn waits_until_due(before: State, after: State, now: Moment) -> Bool {
   after.entries.all_changes(before.entries, (_, old_entry, new_entry) => {
     was = old_entry else return true
     entry = new_entry else return false
     match was.stage {
-      :claimed(held) => now >= held.expires_at
-        or entry.stage == was.stage
-        or entry.stage is :saved | :redirected | :missed | :resting(_)
+      :claimed(held) =>
+        now >= held.expires_at or entry.stage == was.stage or entry.stage.is_result()
       :resting(until) => now >= until or entry.stage == was.stage
       else => true
     }
@@ -178,7 +216,7 @@ fn waits_until_due(before: State, after: State, now: Moment) -> Bool {
 fn follows_reports(before: State, after: State, tx: Tx) -> Bool {
   after.entries.all_changes(before.entries, (_, old_entry, new_entry) => {
     entry = new_entry else return true
-    has_result = entry.stage is not (:waiting(_) | :claimed(_) | :excluded)
+    has_result = entry.stage.is_result()
       or entry.last_fetch != old_entry?.last_fetch
       or (entry.failures != 0 and entry.failures != old_entry?.failures)
     if not has_result { return true }

@@ -71,6 +71,10 @@ fn State.stored_site(self, domain: Str) -> Site {
   @sites.get(domain) else panic("a site is never removed")
 }
 
+spec fn State.has_same_paces(self, other: State) -> Bool {
+  every domain: Text { @sites.row(domain)?.pace == other.sites.row(domain)?.pace }
+}
+
 pub data SiteScope { rules: scope.Rules }
 
 // Returns the domain of the site that a host belongs to.

@@ -48,7 +48,16 @@ fn broken_by(
   role: Role = :volunteer,
   now: Moment = start + 1s,
 ) -> Text {
-  before = sample()
+  broken_from(sample(), make_edit, user, role, now)
+}
+
+fn broken_from(
+  before: State,
+  make_edit: fn(edit State),
+  user: Str = "ann",
+  role: Role = :volunteer,
+  now: Moment = start + 1s,
+) -> Text {
   var after = copy before, tx = saved_state.fake_tx(user, now, role.rank)
   make_edit(edit after)
   saved_state.run_rules(before, after, edit tx)
@@ -77,6 +86,47 @@ test "a site's handouts are a gap apart" {
     force_handout(edit state, "/a", due)
     force_handout(edit state, "/b", due)
   }).contains("records each")
+}
+
+fn set_pace(edit state: State, slowdown_ms: pace.SlowdownMs = 0, held_until: Moment = start) {
+  _ = state.sites.update(domain, site => site.pace = Pace { ..site.pace, slowdown_ms, held_until })
+}
+
+test "a handout waits for a slowdown or a hold to pass" {
+  (early, due) = (start + 4_999ms, start + 5s)
+  var before = sample()
+  if each(true, false) {
+    set_pace(edit before, slowdown_ms: 4_000)
+  } else {
+    set_pace(edit before, held_until: due)
+  }
+
+  expect broken_from(before, state => force_handout(edit state, "/a", due), now: due) == ""
+  expect broken_from(before, state => force_handout(edit state, "/a", early), now: early)
+    .contains("during a slowdown, a hold")
+}
+
+test "a paused site hands nothing out" {
+  var before = sample()
+  before.set_settings(domain, Settings { paused: true })
+  expect broken_from(before, state => force_handout(edit state, "/a", start + 1s)).contains("pause")
+}
+
+test "not even an admin lifts a hold or clears a slowdown" {
+  end = start + 1m
+  var before = sample()
+  set_pace(edit before, 4_000, end)
+  expect broken_from(before, state => set_pace(edit state, 3_000, end), role: :admin)
+    .contains("only a report eases")
+
+  (slowdown_ms, held_until, is_allowed) =
+    each((3_000, end, true), (2_999, end, false), (3_000, end - 1ms, false))
+  broken = broken_from(before, state => {
+    force_result(edit state, "/held", 200, :saved)
+    set_pace(edit state, slowdown_ms, held_until)
+  }, role: :admin)
+
+  expect if is_allowed { broken == "" } else { broken.contains("never lifted") }
 }
 
 test "only a waiting address that's wanted is handed out" {

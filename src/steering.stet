@@ -22,10 +22,14 @@ pub fn State.set_scope(edit self, domain: Str, take rules: scope.Rules, now: Mom
 // Applies a site's new scope to its next batch of entries. One that's claimed or resting is judged
 // when it rejoins its line.
 pub fn State.continue_review(edit self, domain: Str, batch_size: Int = 500) {
+  claim @has_same_paces(old self)
+
   review = @stored_site(domain).review else panic("only a site under review falls due")
   site_scope = Scope(@scope_rules(domain))
   urls = @entries.all_with_key(it => it.site, domain).after(review.after).limit(batch_size).keys()
   for url in urls {
+    invariant @has_same_paces(old self)
+
     entry = @stored_entry(url)
     if entry.stage is not (:waiting(_) | :excluded) { continue }
     is_in_scope = site_scope.allows(url)
@@ -46,9 +50,12 @@ pub fn State.continue_review(edit self, domain: Str, batch_size: Int = 500) {
 
 // Has the finished addresses among `urls` fetched afresh, and returns how many there were.
 pub fn State.requeue(edit self, urls: [Text]) -> Int {
+  claim @has_same_paces(old self)
+
   spec original = @entries
   var count = 0
   for url in urls {
+    invariant @has_same_paces(old self)
     invariant every key: Text {
       @entries.row(key) == original.row(key)
         or (original.row(key) is some(was)
