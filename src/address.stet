@@ -4,8 +4,21 @@ import ./host
 
 pub const max_size = 2_048
 
-// Only this module makes one, so its text is always normalized.
 pub type Address { pub readonly text: Text }
+  claim is_normalized(@text)
+
+// Whether normalizing something gives this text. That normalizing it again changes nothing isn't
+// proved, so the store checks that of each new address.
+pub spec fn is_normalized(text: Text) -> Bool {
+  opaque
+  any absolute: Str { normalizes_to(absolute, text) }
+}
+
+// The double negative makes this false for a call that doesn't return.
+spec fn normalizes_to(absolute: Str, text: Text) -> Bool {
+  opaque
+  not (if normal_text(absolute) returns some(normal) { normal != text })
+}
 
 // Returns none unless `written` is a whole http or https address that fits in `max_size`.
 pub fn normalize(written: Str) -> Address? { normalize_absolute(as_a_browser_reads(written)) }
@@ -39,12 +52,19 @@ fn has_scheme(link: Str) -> Bool {
 }
 
 fn normalize_absolute(absolute: Str) -> Address? {
+  text = try normal_text(absolute)
+  prove normalizes_to(absolute, text) by { unfold normalizes_to(absolute, text) }
+  prove is_normalized(text) by { unfold is_normalized(text) }
+  Address { text }
+}
+
+fn normal_text(absolute: Str) -> Text? {
   (location, query) = absolute.cut('?')
   (scheme, rest) = location.cut_text("://")
   (authority, path) = (try rest).cut('/')
   origin = try normalize_origin(scheme.lower_ascii(), authority)
   text = origin + normalize_path("/{path else ""}") + normalize_query(query else "")
-  if text.size <= max_size { Address { text } } else { none }
+  if text.size <= max_size { text } else { none }
 }
 
 // The pieces of a normalized address. `target` is the path with its query.

@@ -70,3 +70,39 @@ test "a normalized address stays as it is, and is valid" (picks: List<u8>, tail:
     expect split(text).origin + split(text).target == text
   }
 }
+
+const host_pieces: [Str] = [
+  "a",
+  "B",
+  "1",
+  "0x",
+  "-",
+  "_",
+  ".",
+  "。",
+  "．",
+  "é",
+  "İ",
+  "ß",
+  "\u{ff0f}",
+  "＠",
+  "xn--",
+  "%41",
+  "@",
+  ":",
+  "0",
+  "80",
+  "443",
+  " ",
+]
+
+// The store refuses an address that would change again, along with the report that it came in.
+test "a normalized origin stays as it is" (picks: List<u8>, is_secure: Bool) {
+  pieces = picks.first_items(6).map(pick => host_pieces[Int(pick) % host_pieces.size]).join("")
+  for authority in ["{pieces}old.example", "old.example{pieces}"] {
+    if normal("{if is_secure { "HTTPS" } else { "http" }}://{authority}") is some(text) {
+      expect normal(text) == text
+      expect url.parse(text)?.raw_host == split(text).host
+    }
+  }
+}

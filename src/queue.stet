@@ -18,6 +18,7 @@ pub fn State.add_site(
 
 // An address with its shape, which can be worked out before a change so that it holds up no others.
 pub type Found { pub readonly url: Text, pub readonly host: Text, pattern: Text, shape_id: Text }
+  claim address.is_normalized(@url)
 
 pub fn Found.new(found: Address) -> Found {
   pattern = shape.pattern_of(found.text)

@@ -83,6 +83,12 @@ pub State is saved_state.Stored {
       is_coordinator or is_unsteered(before, after),
     )
     proved require unsteered
+
+    if not tx.skips_proof {
+      proved require if before.has_normal_keys() { after.has_normal_keys() }
+    }
+
+    tx.guard_rule("an address is stored under its normalized text", adds_normal_keys(before, after))
   }
 }
 
@@ -92,6 +98,13 @@ fn loses_none(before: State, after: State) -> Bool {
   after.entries.all_changes(before.entries, (_, old_entry, new_entry) => {
     was = old_entry else return true
     new_entry is some(now) and now.site == was.site and now.shape == was.shape
+  })
+}
+
+// So no two keys normalize to the same text.
+fn adds_normal_keys(before: State, after: State) -> Bool {
+  after.entries.all_changes(before.entries, (url, old_entry, _) => {
+    old_entry is not none or address.normalize(url)?.text == url
   })
 }
 

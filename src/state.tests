@@ -75,6 +75,17 @@ test "an address is never removed, and the counts follow the rows" {
   }).contains("counts its ready")
 }
 
+test "an address can't be stored again under another spelling" {
+  url = each(
+    "http://OLD.example/a",
+    "http://old.example:80/a",
+    "http://old.example/%61",
+    "http://old.example/a#top",
+  )
+  expect broken_by(state => state.put_entry(url, state.stored_entry(at("/a"))))
+    .contains("normalized")
+}
+
 test "a site's handouts are a gap apart" {
   (early, due) = (start + 999ms, start + 1s)
   expect broken_by(state => force_handout(edit state, "/a", due)) == ""
