@@ -70,7 +70,15 @@ fn normal_text(absolute: Str) -> Text? {
 // The pieces of a normalized address. `target` is the path with its query.
 pub data Parts { origin: Str, host: Str, target: Str }
 
+// What's between "://" and the port or the path.
+pub spec fn host_of(text: Text) -> [u8] {
+  opaque
+  (text.cut_text("://").1 else "").cut('/').0.cut(':').0
+}
+
 pub fn split(text: Str) -> Parts {
+  claim result.host == host_of(text)
+
   rest = text.cut_text("://").1 else panic("a normalized address has a scheme")
   authority = rest.cut('/').0
   target = rest[authority.size..]

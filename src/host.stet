@@ -26,18 +26,24 @@ pub fn normalize(written: Str) -> Host? {
   Host.of(folded.trim_suffix(".").split('.').map(label => punycode.to_ascii(label)).join("."))
 }
 
-// Returns the host and then each domain that it's under, nearest first.
-pub fn with_parents(host: Str) -> List<Str> {
-  var domains = List<Str>(), rest = host
-  while rest.cut('.').1 is some(parent) {
-    domains.push(rest)
-    rest = parent
+// Whether `name` is `domain` or one of its subdomains. A single label, such as "org", isn't a
+// domain.
+pub spec fn is_under(name: [u8], domain: [u8]) -> Bool {
+  decreases name.size
+
+  parent = name.cut('.').1 else return false
+  name == domain or is_under(parent, domain)
+}
+
+pub proof fn domains_nest(name: [u8], one: [u8], other: [u8]) {
+  decreases name.size
+  claim if is_under(name, one) and is_under(name, other) {
+    is_under(one, other) or is_under(other, one)
   }
 
-  domains
+  if name.cut('.').1 is some(parent) { domains_nest(parent, one, other) }
 }
 
 expect normalize("WWW.Example.COM.") == "www.example.com"
 expect normalize(each("MÜNCHEN.de", "mu\u{308}nchen。de")) == "xn--mnchen-3ya.de"
 expect normalize(each("", "localhost", "10.0.0.1", "0x7f.1", "a..b", "a.b..", "a b.c")) is none
-expect with_parents("a.b.example") == ["a.b.example", "b.example"]

@@ -10,7 +10,23 @@ pub fn State.add_site(
   take rules: scope.Rules,
   now: Moment,
 ) -> Bool {
+  claim if (old self).has_right_sites() { @has_right_sites() }
+
   if @site_of(domain) is not none { return false }
+
+  // An address under the new domain has a site that's nearer, since it can't have one that's wider.
+  prove every url: Text {
+    if @entries.row(url) is some(entry)
+        and host.is_under(address.host_of(url), entry.site)
+        and host.is_under(address.host_of(url), domain) {
+      host.is_under(entry.site, domain) or host.is_under(domain, entry.site)
+    }
+  } by {
+    if @entries.row(url) is some(entry) {
+      host.domains_nest(address.host_of(url), entry.site, domain)
+    }
+  }
+
   @sites.insert(domain, Site { added_at: now, settings })
   @scopes.insert(domain, SiteScope { rules })
   true
@@ -19,6 +35,7 @@ pub fn State.add_site(
 // An address with its shape, which can be worked out before a change so that it holds up no others.
 pub type Found { pub readonly url: Text, pub readonly host: Text, pattern: Text, shape_id: Text }
   claim address.is_normalized(@url)
+  claim @host == address.host_of(@url)
 
 pub fn Found.new(found: Address) -> Found {
   pattern = shape.pattern_of(found.text)

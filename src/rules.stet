@@ -86,9 +86,12 @@ pub State is saved_state.Stored {
 
     if not tx.skips_proof {
       proved require if before.has_normal_keys() { after.has_normal_keys() }
+      proved require if before.has_right_sites() { after.has_right_sites() }
     }
 
     tx.guard_rule("an address is stored under its normalized text", adds_normal_keys(before, after))
+    tx.guard_rule("an address is stored under its host's site", files_by_host(before, after))
+    tx.guard_rule("a new site takes no host from another", takes_no_host(before, after))
   }
 }
 
@@ -105,6 +108,18 @@ fn loses_none(before: State, after: State) -> Bool {
 fn adds_normal_keys(before: State, after: State) -> Bool {
   after.entries.all_changes(before.entries, (url, old_entry, _) => {
     old_entry is not none or address.normalize(url)?.text == url
+  })
+}
+
+fn files_by_host(before: State, after: State) -> Bool {
+  after.entries.all_changes(before.entries, (url, old_entry, new_entry) => {
+    old_entry is not none or new_entry?.site == after.site_of(address.split(url).host)
+  })
+}
+
+fn takes_no_host(before: State, after: State) -> Bool {
+  after.sites.all_changes(before.sites, (domain, old_site, _) => {
+    old_site is not none or before.site_of(domain) is none
   })
 }
 

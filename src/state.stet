@@ -79,7 +79,30 @@ pub data SiteScope { rules: scope.Rules }
 
 // Returns the domain of the site that a host belongs to.
 pub fn State.site_of(self, host_name: Str) -> Text? {
-  host.with_parents(host_name).first_where(domain => @sites.has(domain))
+  claim if result is some(domain) {
+    @sites.row(domain) is not none and host.is_under(host_name, domain)
+  }
+
+  // Of all the sites that the host is under, it's the nearest.
+  claim every other: Text {
+    if @sites.row(other) is not none and host.is_under(host_name, other) {
+      result is some(domain) and host.is_under(domain, other)
+    }
+  }
+
+  var rest = host_name
+  while rest.cut('.').1 is some(parent) {
+    invariant every other: Text {
+      if @sites.row(other) is not none {
+        host.is_under(host_name, other) == host.is_under(rest, other)
+      }
+    }
+
+    if @sites.has(rest) { return rest }
+    rest = parent
+  }
+
+  none
 }
 
 pub fn State.scope_rules(self, domain: Str) -> scope.Rules {

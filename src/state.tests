@@ -86,6 +86,31 @@ test "an address can't be stored again under another spelling" {
     .contains("normalized")
 }
 
+test "a host belongs to the nearest site that it's under, by whole labels" {
+  var state = State {}
+  for each_domain in ["www.old.example", "old.example"] {
+    expect state.add_site(each_domain, Settings {}, [], start)
+  }
+
+  expect state.site_of(each("www.old.example", "a.b.www.old.example")) == "www.old.example"
+  expect state.site_of(each("old.example", "awww.old.example")) == "old.example"
+  expect state.site_of(each("", "example", "bold.example", "old.example.org")) is none
+}
+
+test "an address can't be stored under another site, where it would have a second gap" {
+  var before = sample()
+  expect before.add_site("other.example", Settings {}, [], start)
+  url = each("http://other.example/a", "http://bold.example/a")
+  expect broken_from(before, state => state.put_entry(url, state.stored_entry(at("/a"))))
+    .contains("its host's site")
+}
+
+test "a subdomain of a site can't become a site" {
+  expect broken_by(state => {
+    state.sites.insert("www.old.example", Site { added_at: start, settings: Settings {} })
+  }, role: :admin).contains("takes no host")
+}
+
 test "a site's handouts are a gap apart" {
   (early, due) = (start + 999ms, start + 1s)
   expect broken_by(state => force_handout(edit state, "/a", due)) == ""
