@@ -21,23 +21,50 @@ pub data Rule is Json { action: Action, host: HostPattern = "*", path: PathPatte
 
 pub type Rules = List<Rule> where it.size <= 100, "must have at most 100 rules"
 
-// The rules with their patterns spelled as normalized addresses are, ready to test many of those.
-pub type Scope { rules: List<Prepared> }
+// The first rule that matches decides. An address that matches none is in scope.
+pub spec fn includes(rules: [Rule], url: Text) -> Bool {
+  opaque
 
-data Prepared { action: Action, host: Text, target: Text }
+  first = rules.find_where(rule => rule.matches(url)) else return true
+  rules[first].action is :include
+}
 
-pub fn Scope.new(rules: [Rule]) -> Scope {
-  Scope {
-    rules: rules.map(rule => Prepared {
-      action: rule.action,
-      host: rule.host,
-      target: address.normalize_escapes(rule.path).replace("?", "\\?"),
-    }),
+spec fn Rule.matches(self, url: Text) -> Bool {
+  if @prepared() returns patterns and address.split(url) returns parts {
+    glob.matches_wildcard(patterns.host, parts.host)
+      and glob.matches_wildcard(patterns.target, parts.target)
   }
 }
 
-// The first rule that matches decides. An address that matches none is in scope.
+// A rule with its patterns spelled as normalized addresses are.
+data Prepared { action: Action, host: Text, target: Text }
+
+fn Rule.prepared(self) -> Prepared {
+  claim result.action == @action
+
+  Prepared {
+    action: @action,
+    host: @host,
+    target: address.normalize_escapes(@path).replace("?", "\\?"),
+  }
+}
+
+// The rules of `source`, ready to test many addresses.
+pub type Scope { pub readonly source: ProofOnly<List<Rule>>, rules: List<Prepared> }
+  claim @rules.size == @source.size
+  claim every i in 0..@rules.size {
+    @source[i].prepared() returns _ and @rules[i] == @source[i].prepared()
+  }
+
+pub fn Scope.new(rules: [Rule]) -> Scope {
+  claim result.source == rules
+
+  Scope { source: proof_only(rules), rules: rules.map(rule => rule.prepared()) }
+}
+
 pub fn Scope.allows(self, url: Str) -> Bool {
+  claim result == includes(@source, url)
+
   parts = address.split(url)
   first = @rules.first_where(rule => {
     glob.matches_wildcard(rule.host, parts.host)
