@@ -34,7 +34,7 @@ pub fn State.add_site(
 
 // An address with its shape, which can be worked out before a change so that it holds up no others.
 pub type Found { pub readonly url: Text, pub readonly host: Text, pattern: Text, shape_id: Text }
-  claim address.is_normalized(@url)
+  claim address.is_normalized(@url) and @url > ""
   claim @host == address.host_of(@url)
 
 pub fn Found.new(found: Address) -> Found {
@@ -56,10 +56,14 @@ pub fn State.add_addresses(edit self, addresses: [Found]) -> Tally {
     if (old @entries).row(url) is some(was) { @entries.row(url) == some(was) }
   }
 
-  // A new address has no history.
+  // A new address has no history, and is judged by its site's scope.
   claim every url: Text {
     if (old @entries).row(url) is none and @entries.row(url) is some(added) {
-      added.stage is (:waiting(_) | :excluded) and added.failures == 0 and added.last_fetch is none
+      added.stage is (:waiting(_) | :excluded)
+        and added.failures == 0
+        and added.last_fetch is none
+        and url > ""
+        and @is_judged_rightly(url, added)
     }
   }
 
@@ -68,6 +72,9 @@ pub fn State.add_addresses(edit self, addresses: [Found]) -> Tally {
   var tally = Tally {}, scopes = Map<Text, Scope>()
   for found in addresses {
     invariant @has_same_paces(old self)
+    invariant every domain, cached in scopes {
+      @scopes.row(domain) is some(stored) and cached.source == stored.rules
+    }
 
     if @entries.has(found.url) {
       tally.known += 1

@@ -48,12 +48,6 @@ pub State is saved_state.Stored {
     )
     proved require only_wanted
 
-    // This one is only checked, since a proof would have to follow a whole review of the scope.
-    tx.guard_rule(
-      "only an address that's in scope is handed out",
-      hands_out_in_scope(before, after),
-    )
-
     claims_as_set = tx.keeps_rule(
       "a claim goes to whoever asked, for as long as its site says",
       grants_claims(before, after, tx),
@@ -84,14 +78,26 @@ pub State is saved_state.Stored {
     )
     proved require unsteered
 
+    // These rest on rows that a change doesn't read, so valid.stet states them of the whole store.
     if not tx.skips_proof {
       proved require if before.has_normal_keys() { after.has_normal_keys() }
       proved require if before.has_right_sites() { after.has_right_sites() }
+      proved require if before.follows_scopes() { after.follows_scopes() }
+      proved require if before.follows_scopes() { after.has_obeyed_scopes(before) }
     }
 
+    // The same rules, as they're checked of the rows that changed.
     tx.guard_rule("an address is stored under its normalized text", adds_normal_keys(before, after))
     tx.guard_rule("an address is stored under its host's site", files_by_host(before, after))
     tx.guard_rule("a new site takes no host from another", takes_no_host(before, after))
+    tx.guard_rule(
+      "only an address that's in scope is handed out",
+      hands_out_in_scope(before, after),
+    )
+    tx.guard_rule(
+      "only an address that's out of scope is excluded",
+      excludes_by_scope(before, after),
+    )
   }
 }
 
@@ -121,6 +127,26 @@ fn takes_no_host(before: State, after: State) -> Bool {
   after.sites.all_changes(before.sites, (domain, old_site, _) => {
     old_site is not none or before.site_of(domain) is none
   })
+}
+
+// This goes a site at a time, since a scope takes longer to prepare than to match.
+fn excludes_by_scope(before: State, after: State) -> Bool {
+  after.entries.all_new_values(
+    before.entries,
+    entry => entry.excluded_from(),
+    excluded_from => {
+      domain = excluded_from else return true
+      site_scope = Scope(after.scope_rules(domain))
+      after.entries.all_changes(before.entries, (url, old_entry, new_entry) => {
+        is_new = new_entry?.excluded_from() == domain and old_entry?.excluded_from() != domain
+        not (is_new and site_scope.allows(url))
+      })
+    },
+  )
+}
+
+fn Entry.excluded_from(self) -> Text? {
+  if @stage is :excluded { @site } else { none }
 }
 
 // ## Counts

@@ -29,10 +29,12 @@ pub spec fn includes(rules: [Rule], url: Text) -> Bool {
   rules[first].action is :include
 }
 
+// The store's proofs need this to have a value even if a call doesn't return.
 spec fn Rule.matches(self, url: Text) -> Bool {
-  if @prepared() returns patterns and address.split(url) returns parts {
-    glob.matches_wildcard(patterns.host, parts.host)
-      and glob.matches_wildcard(patterns.target, parts.target)
+  if @prepared() returns patterns
+      and address.split(url) returns parts
+      and patterns.fit(parts) returns is_match {
+    is_match
   }
 }
 
@@ -47,6 +49,13 @@ fn Rule.prepared(self) -> Prepared {
     host: @host,
     target: address.normalize_escapes(@path).replace("?", "\\?"),
   }
+}
+
+fn Prepared.fit(self, parts: address.Parts) -> Bool {
+  claim never panics
+  claim terminates
+
+  glob.matches_wildcard(@host, parts.host) and glob.matches_wildcard(@target, parts.target)
 }
 
 // The rules of `source`, ready to test many addresses.
@@ -66,10 +75,5 @@ pub fn Scope.allows(self, url: Str) -> Bool {
   claim result == includes(@source, url)
 
   parts = address.split(url)
-  first = @rules.first_where(rule => {
-    glob.matches_wildcard(rule.host, parts.host)
-      and glob.matches_wildcard(rule.target, parts.target)
-  })
-
-  first?.action != :exclude
+  @rules.first_where(rule => rule.fit(parts))?.action != :exclude
 }

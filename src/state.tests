@@ -174,6 +174,23 @@ test "only a waiting address that's wanted is handed out" {
   }, role: :coordinator).contains("in scope")
 }
 
+test "an address is excluded only if it's out of scope" {
+  path = each("/a", "/day/1", "/done")
+  expect broken_by(state => set_stage(edit state, path, :excluded), role: :admin)
+    .contains("out of scope")
+  expect broken_by(state => {
+    state.set_scope(domain, [scope.Rule { action: :exclude, path }], start)
+    set_stage(edit state, path, :excluded)
+  }, role: :coordinator) == ""
+}
+
+test "a new address can't be stored as excluded if it's in scope" {
+  expect broken_by(state => {
+    _ = state.add_addresses([found_at("/new")])
+    set_stage(edit state, "/new", :excluded)
+  }).contains("out of scope")
+}
+
 test "a claim is for whoever asked, and lasts as long as its site says" {
   now = start + 1s
   (volunteer, time) = each(("bo", 10m), ("ann", 599s), ("ann", 601s))

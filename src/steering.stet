@@ -22,13 +22,36 @@ pub fn State.set_scope(edit self, domain: Str, take rules: scope.Rules, now: Mom
 // Applies a site's new scope to its next batch of entries. One that's claimed or resting is judged
 // when it rejoins its line.
 pub fn State.continue_review(edit self, domain: Str, batch_size: Int = 500) {
+  require batch_size > 0
+  claim if (old self).follows_scopes() { @follows_scopes() }
+  claim @has_obeyed_scopes(old self)
   claim @has_same_paces(old self)
 
   review = @stored_site(domain).review else panic("only a site under review falls due")
   site_scope = Scope(@scope_rules(domain))
   urls = @entries.all_with_key(it => it.site, domain).after(review.after).limit(batch_size).keys()
-  for url in urls {
+
+  // The batch skips no address.
+  prove every key: Text {
+    if @entries.row(key)?.site == domain and key > review.after {
+      urls.has(key) or (urls.size == batch_size and key > urls[urls.size - 1])
+    }
+  }
+
+  for done, url in urls {
+    invariant every key: Text {
+      if @entries.row(key) is some(now) {
+        (old @entries).row(key) == now or @is_judged_rightly(key, now)
+      }
+    }
+
     invariant @has_same_paces(old self)
+    invariant @has_obeyed_scopes(old self)
+    invariant every key: Text { @entries.row(key)?.site == (old @entries).row(key)?.site }
+    invariant every key: Text { @sites.row(key)?.review == (old @sites).row(key)?.review }
+    invariant every i in 0..done {
+      @entries.row(urls[i]) is some(seen) and @is_judged_rightly(urls[i], seen)
+    }
 
     entry = @stored_entry(url)
     if entry.stage is not (:waiting(_) | :excluded) { continue }
@@ -62,6 +85,7 @@ pub fn State.requeue(edit self, urls: [Text]) -> Int {
           and @entries.row(key) is some(now)
           and now.stage is (:waiting(_) | :excluded)
           and was.stage.is_finished()
+          and @is_judged_rightly(key, now)
           and now == Entry { ..was, stage: now.stage, failures: 0 })
     }
 

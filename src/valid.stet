@@ -23,7 +23,44 @@ spec fn State.has_right_sites(self) -> Bool {
   }
 }
 
+// Whether an address is in its site's scope, or none if the site has no row in `scopes`.
+spec fn State.verdict_on(self, url: Text, entry: Entry) -> Bool? {
+  scope.includes((try @scopes.row(entry.site)).rules, url)
+}
+
+// An address that's in line is in scope, and one that's excluded isn't.
+spec fn State.is_judged_rightly(self, url: Text, entry: Entry) -> Bool {
+  match entry.stage {
+    :waiting(_) => @verdict_on(url, entry) == true
+    :excluded => @verdict_on(url, entry) == false
+    else => true
+  }
+}
+
+// Each address is judged rightly, unless a review has yet to reach it.
+spec fn State.follows_scopes(self) -> Bool {
+  every url: Text {
+    if @entries.row(url) is some(entry) {
+      // A review starts after "", so it would miss that key.
+      url > ""
+        and (@is_judged_rightly(url, entry)
+          or (@sites.row(entry.site)?.review is some(review) and url > review.after))
+    }
+  }
+}
+
+// What a change hands out is in scope, and what it excludes isn't, even during a review.
+spec fn State.has_obeyed_scopes(self, before: State) -> Bool {
+  every url: Text {
+    if @entries.row(url) is some(entry) and before.entries.row(url)?.stage != entry.stage {
+      @is_judged_rightly(url, entry)
+        and (if entry.stage is :claimed(_) { @verdict_on(url, entry) == true })
+    }
+  }
+}
+
 pub proof fn new_state_is_valid() {
   claim State {}.has_normal_keys()
   claim State {}.has_right_sites()
+  claim State {}.follows_scopes()
 }
