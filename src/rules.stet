@@ -13,6 +13,10 @@ pub State is saved_state.Stored {
     none_lost = tx.keeps_rule("an address is never removed or moved", loses_none(before, after))
     proved require none_lost
 
+    lines_kept =
+      tx.keeps_rule("a shape or a scope is never removed or moved", keeps_lines(before, after))
+    proved require lines_kept
+
     waiting_adds_up =
       tx.keeps_rule("a shape counts its waiting addresses", counts_waiting(before, after))
     proved require waiting_adds_up
@@ -98,6 +102,9 @@ pub State is saved_state.Stored {
       "only an address that's out of scope is excluded",
       excludes_by_scope(before, after),
     )
+
+    // This one can't be proved, since two patterns could have the same hash.
+    tx.guard_rule("an address's shape belongs to its site", joins_own_site(before, after))
   }
 }
 
@@ -108,6 +115,23 @@ fn loses_none(before: State, after: State) -> Bool {
     was = old_entry else return true
     new_entry is some(now) and now.site == was.site and now.shape == was.shape
   })
+}
+
+// An address that's claimed or resting needs both of them to rejoin its line.
+fn keeps_lines(before: State, after: State) -> Bool {
+  after.scopes.all_changes(before.scopes, (_, _, new_scope) => new_scope is not none)
+    and after.shapes.all_changes(before.shapes, (_, old_shape, new_shape) => {
+      old_shape is none or new_shape?.site == old_shape?.site
+    })
+}
+
+// An address in another site's line would never be handed out.
+fn joins_own_site(before: State, after: State) -> Bool {
+  after.entries.all_new_values(
+    before.entries,
+    entry => (entry.shape, entry.site),
+    ((id, domain)) => after.shapes.get(id)?.site == domain,
+  )
 }
 
 // So no two keys normalize to the same text.

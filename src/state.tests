@@ -75,6 +75,25 @@ test "an address is never removed, and the counts follow the rows" {
   }).contains("counts its ready")
 }
 
+test "an address always has a line of its own site to join" {
+  id = found_at("/held").shape_id
+  expect broken_by(state => state.shapes.remove(id), role: each(Role.all))
+    .contains("a shape or a scope")
+  expect broken_by(state => state.scopes.remove(domain), role: :admin)
+    .contains("a shape or a scope")
+  expect broken_by(state => {
+    _ = state.shapes.update(id, moved => moved.site = "other.example")
+  }, role: :admin).contains("a shape or a scope")
+
+  expect broken_by(state => {
+    state.put_entry("https://old.example/cart", Entry {
+      site: domain,
+      shape: "unknown",
+      stage: :excluded,
+    })
+  }).contains("belongs to its site")
+}
+
 test "an address can't be stored again under another spelling" {
   url = each(
     "http://OLD.example/a",
@@ -320,15 +339,12 @@ test "a volunteer's change can't park a shape early" {
   expect broken_by(state => set_watch(edit state, "/a", watch)).contains("only a coordinator")
 }
 
-test "a volunteer's change can't add a shape that's already judged, or remove one" {
+test "a volunteer's change can't add a shape that's already judged" {
   status = each(trap.Status.parked, trap.Status.released)
   expect broken_by(state => {
     _ = state.add_addresses([found_at("/new")])
     set_watch(edit state, "/new", Watch { status })
   }).contains("only a coordinator")
-
-  expect broken_by(state => state.shapes.remove(found_at("/done").shape_id))
-    .contains("only a coordinator")
 }
 
 // ## Whole rescues
