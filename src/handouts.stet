@@ -8,9 +8,34 @@ fn State.next_site(self) -> (Text, Site)? {
   @sites.all_by(it => it.ready_at).limit(1).to_list().first()
 }
 
+spec fn Site.is_ready(self, now: Moment) -> Bool {
+  @ready_shapes > 0
+    and not @settings.paused
+    and @review is none
+    and now >= @pace.held_until
+    and (if @pace.last_handout is some(last) {
+      now >= last.at + 1ms * (@settings.gap_ms + @pace.slowdown_ms)
+    })
+}
+
 // Gives the change's user an address from the site that has been ready longest, and returns it with
 // their claim. That site's shapes take turns, so that an endless one can't starve the others.
 pub fn State.hand_out(edit self, edit tx: Tx) -> (Text, Claim)? {
+  // Nobody is turned away while a site is ready.
+  claim every domain: Text {
+    if (old @sites).row(domain) is some(each_site) and each_site.is_ready(tx.now) {
+      result is not none
+    }
+  }
+
+  // What it returns is the new claim that it stored, so the store's rules are true of that.
+  claim if result is some((given, its_claim)) {
+    (old @entries).row(given)?.stage is some(:waiting(_))
+      and @entries.row(given)?.stage == :claimed(its_claim)
+  } else {
+    identical(self, old self)
+  }
+
   (domain, site) = try @next_site()
   if tx.now < site.next_handout_at() { return none }
 

@@ -56,6 +56,11 @@ pub fn State.add_addresses(edit self, addresses: [Found]) -> Tally {
     if (old @entries).row(url) is some(was) { @entries.row(url) == some(was) }
   }
 
+  // None is dropped, unless its host is under no site.
+  claim every given in addresses {
+    @entries.row(given.url) is not none or (old self).has_no_site_for(given.host)
+  }
+
   // A new address has no history, and is judged by its site's scope.
   claim every url: Text {
     if (old @entries).row(url) is none and @entries.row(url) is some(added) {
@@ -70,7 +75,11 @@ pub fn State.add_addresses(edit self, addresses: [Found]) -> Tally {
   claim @has_same_paces(old self)
 
   var tally = Tally {}, scopes = Map<Text, Scope>()
-  for found in addresses {
+  for done, found in addresses {
+    invariant every i in 0..done {
+      @entries.row(addresses[i].url) is not none or (old self).has_no_site_for(addresses[i].host)
+    }
+
     invariant @has_same_paces(old self)
     invariant every domain, cached in scopes {
       @scopes.row(domain) is some(stored) and cached.source == stored.rules
@@ -89,6 +98,12 @@ pub fn State.add_addresses(edit self, addresses: [Found]) -> Tally {
   }
 
   tally
+}
+
+spec fn State.has_no_site_for(self, host_name: Text) -> Bool {
+  every domain: Text {
+    @sites.row(domain) is none or not host.is_under(host_name, domain)
+  }
 }
 
 fn State.add_entry(edit self, domain: Str, found: Found, is_in_scope: Bool) {

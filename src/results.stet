@@ -22,6 +22,9 @@ pub fn State.record_fetch(
   health: Health,
 ) -> Stage {
   claim @entries.row(url)?.stage == result and result.is_result()
+  claim @entries.row(url)?.last_fetch is some(last)
+    and last.status == status
+    and last.fingerprint == fingerprint
 
   // The report bears on the pace of the address's own site, and of no other.
   claim every domain: Text {
