@@ -267,6 +267,49 @@ test "an expired claim's address goes to someone else, however often that happen
   })
 }
 
+test "as a claim expires, either its report is taken or its address goes to someone else" {
+  time = each(1_990ms, 1_999ms, 2s, 2_010ms)
+  with_site(["/a"], (root, ann) => {
+    _ = change_settings(root, `{"claim_seconds":2}`)
+    task = next_task(ann)
+    _ = change_settings(root, `{"claim_seconds":600}`)  // so that the next claim stays live
+    replies = simulate(only: [], () => {
+      wait(time)
+      tasks.map_index(2, i => if i == 0 { save(ann, task, "f") } else { ask(root) })
+    })
+
+    skip(0s)
+    handouts = [replies[1].status(), ask(root).status()].count(status => status == 201)
+    ending = (replies[0].status(), handouts, state_of(ann, "/a"))
+    expect ending == (200, 0, "saved") or ending == (404, 1, "claimed")
+  })
+}
+
+test "a claim outlasts a power failure, a new scope and its shape's parking" {
+  with_site(["/a"], (root, ann) => {
+    task = next_task(ann)
+    shape = look_up(ann, "/a").text_at("shape")
+    expect root.post("/shapes/{shape}/park", "").status() == 200
+    expect exclude(root, "/a").status() == 202
+    power_loss()
+    start([])
+    skip(9m)
+    expect state_of(ann, "/a") == "claimed"
+    expect save(ann, task, "f").text_at("state") == "saved"
+  })
+}
+
+test "a clock that's set back doesn't revive a claim that has ended" {
+  with_site(["/a"], (root, ann) => {
+    first = next_task(ann)
+    skip(10m)
+    second = next_task(root)
+    move_clock(-9m)
+    expect save(ann, first, "f").status() == 404
+    expect save(root, second, "f").status() == 200
+  })
+}
+
 test "a failed fetch is tried again after longer and longer rests, and then is missed" {
   with_site(["/a"], (_, ann) => {
     for rest in [1m, 5m, 30m, 3h] {
@@ -470,6 +513,33 @@ test "a new scope applies to what's queued, and to a claim that expires" {
     skip(0s)
     expect listed(ann, "state=waiting") == ["/shop/a", "/shop/b"]
     expect listed(ann, "state=excluded") == ["/news"]
+  })
+}
+
+test "a parked address that leaves the scope and returns is still parked, until it's released" {
+  with_site(["/day/1"], (root, ann) => {
+    shape = look_up(ann, "/day/1").text_at("shape")
+    _ = root.post("/shapes/{shape}/park", "")
+    for (path, expected) in [("/day/*", "excluded"), ("/cart", "parked")] {
+      _ = exclude(root, path)
+      skip(0s)
+      expect state_of(ann, "/day/1") == expected and ask(ann).status() == 200
+    }
+
+    _ = root.post("/shapes/{shape}/release", "")
+    expect next_task(ann).path == "/day/1"
+  })
+}
+
+test "a link to another site follows that site's scope and pace" {
+  with_site(["/a"], (root, ann) => {
+    _ = root.post("/sites", `{"domain":"other.example","scope":[{"action":"exclude","path":"/b"}]}`)
+    links: [Str] = ["/b", "//other.example/b", "//www.other.example/c"]
+    expect save(ann, next_task(ann), "f", links).json_at("links")
+      == `{"queued":2,"known":0,"excluded":1,"offsite":0,"ignored":0}`
+    expect ask(ann).text_at("claim.url") == "http://www.other.example/c"
+    expect ask(ann).status() == 200
+    expect next_task(ann).path == "/b"
   })
 }
 

@@ -364,6 +364,16 @@ type Step =
   | exclude(Page)
   | review
   | retry(Page)
+  | pause(Bool)
+
+// The lowest role that may take the step. A job has no user, and a newcomer's rank.
+fn Step.role(self) -> Role {
+  match self {
+    :pass_time(_) | :review => :newcomer
+    :ask | :report(_, _) => :volunteer
+    else => :coordinator
+  }
+}
 
 // A State, and what someone watching from outside would know of it.
 type Rescue {
@@ -372,6 +382,9 @@ type Rescue {
   discovered: Set<Text> = Set(),
   taken: Set<Text> = Set(),  // handed out, with no reason since to hand it out again
   last_handout: Moment = Moment.epoch(),
+  slowdown_ms: Int = 0,
+  is_paused: Bool = false,
+  unwanted: Text = "",  // the one address that's out of scope
 }
 
 fn Rescue.discover(edit self, pages: [Page]) {
@@ -387,14 +400,11 @@ fn Rescue.judge(edit self, page: Page, status: trap.Status) {
 fn Rescue.apply(edit self, step: Step) {
   if step is :pass_time(ms) { @now += 1ms * Int(ms) }
   before = copy @state
-  var tx = saved_state.fake_tx("ann", @now, Role.coordinator.rank)
+  var tx =
+    saved_state.fake_tx(if step.role() is :newcomer { "" } else { "ann" }, @now, step.role().rank)
   match step {
     :seed(page) => @discover([page])
-    :ask => if @state.hand_out(edit tx) is some((url, _)) {
-      expect not @taken.has(url) and @now - @last_handout >= 1s
-      @taken.add(url)
-      @last_handout = @now
-    }
+    :ask => @ask(edit tx)
     :report(outcome, links) => if @first_held() is some(url) {
       status: Status = match outcome {
         :saved => 200
@@ -404,13 +414,25 @@ fn Rescue.apply(edit self, step: Step) {
       }
 
       _ = @state.record_fetch(tx, url, status, "same", Health { is_strained: outcome is :failed })
+      @slowdown_ms = if outcome is :failed {
+        (@slowdown_ms * 2).clamp(1_000, 120_000)
+      } else {
+        @slowdown_ms * 3 / 4
+      }
+
       if outcome.follows_links() { @discover([links.0, links.1]) }
     }
     :pass_time(_) => @rejoin_due()
     :park(page) => @judge(page, :parked)
     :release(page) => @judge(page, :released)
-    :exclude(page) =>
+    :exclude(page) => {
       @state.set_scope(domain, [scope.Rule { action: :exclude, path: path_of(page) }], @now)
+      @unwanted = at(path_of(page))
+    }
+    :pause(paused) => {
+      @state.set_settings(domain, Settings { ..@state.stored_site(domain).settings, paused })
+      @is_paused = paused
+    }
     :review => if @is_under_review() { @state.continue_review(domain, batch_size: 4) }
     :retry(page) => if @state.requeue([at(path_of(page))]) == 1 {
       _ = @taken.swap_remove(at(path_of(page)))
@@ -420,6 +442,23 @@ fn Rescue.apply(edit self, step: Step) {
   saved_state.run_rules(before, @state, edit tx)
   expect tx.broken_rule is none
   expect Standing.all.sum(standing => @state.count_of(domain, standing)) == @discovered.size
+}
+
+// Works out what may be handed out by reading every address, with no count or index.
+fn Rescue.ask(edit self, edit tx: Tx) {
+  is_open =
+    not @is_paused and not @is_under_review() and @now >= @last_handout + 1s + 1ms * @slowdown_ms
+  available = @discovered.keys().filter(url => {
+    is_open and url != @unwanted and @state.standing_of(@state.stored_entry(url)) is :waiting
+  })
+
+  given = @state.hand_out(edit tx)
+  expect (given is none) == available.is_empty()
+  if given is some((url, _)) {
+    expect available.has(url) and not @taken.has(url)
+    @taken.add(url)
+    @last_handout = @now
+  }
 }
 
 fn Rescue.is_under_review(self) -> Bool { @state.stored_site(domain).review is not none }
@@ -447,6 +486,8 @@ test "after any steps, releasing everything lets every address be finished" (ste
   }
 
   rescue.state.set_scope(domain, [], rescue.now)
+  rescue.unwanted = ""
+  rescue.apply(:pause(false))
   while rescue.is_under_review() { rescue.apply(:review) }
   for page in 0..3 { rescue.apply(:release(page)) }
   for _ in 0..rescue.discovered.size {
