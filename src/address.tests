@@ -12,6 +12,12 @@ test "spellings of one address give one text" {
   expect normal(written) == "http://old.example/~ann/caf%C3%A9?a=1&b=2"
 }
 
+test "each tracking parameter is dropped, and so is a line break" {
+  name =
+    each("utm_medium", "fbclid", "gclid", "msclkid", "jsessionid", "phpsessid", "GCLID", "%67clid")
+  expect normal("http://old.example/a\r\nb?{name}=1") == "http://old.example/ab"
+}
+
 test "what a site could tell apart is kept" {
   written = each(
     "https://old.example/",

@@ -36,4 +36,4 @@ pub table rest_after(failures: Int) -> Duration? {
 }
 
 expect outcome_of(each(404, 403, 410, 101, 999)) == :refused
-expect outcome_of(each(0, 408, 429, 500, 503)) == :failed
+expect outcome_of(each(0, 408, 429, 500, 503, 599)) == :failed

@@ -354,6 +354,14 @@ test "a Retry-After holds the whole site, for up to an hour" {
   })
 }
 
+test "a Retry-After is strain even with a healthy status" {
+  with_site(["/a", "/b"], (root, ann) => {
+    _ = send_report(ann, next_task(ann), `{"status":301,"retry_after_seconds":4}`)
+    expect 3_900 < ask(root).int_at("wait_ms") <= 4_000
+    expect root.get("/sites/old.example").int_at("slowdown_ms") == 1_000
+  })
+}
+
 // Saves the calendar's next day, which links to the day after.
 fn save_day(volunteer: TestClient, day: Int, fingerprint: Str) {
   task = next_task(volunteer)
@@ -381,6 +389,14 @@ test "a page with new content starts the count again" {
     }
 
     expect state_of(ann, "/day/20") == "waiting"
+  })
+}
+
+test "a page isn't a repeat of one in another shape" {
+  with_site(["/a", "/b"], (root, ann) => {
+    _ = change_settings(root, `{"trap_repeats":1}`)
+    for _ in 0..2 { expect save(ann, next_task(ann), "same").status() == 200 }
+    expect ann.get("/sites/old.example/shapes?status=watched").int_at("items.size") == 2
   })
 }
 
@@ -576,6 +592,14 @@ test "only a coordinator's retry has a finished address fetched again" {
     _ = change_settings(root, `{"trap_repeats":1}`)
     _ = save(ann, next_task(ann), "f")
     expect ann.get("/sites/old.example/shapes?status=parked").int_at("items.size") == 0
+  })
+}
+
+test "a retry finds an address however it's spelled" {
+  with_site(["/a"], (root, ann) => {
+    _ = send_report(ann, next_task(ann), `{"status":404}`)
+    expect root.post("/retries", urls_body([":80/%61#top"])).int_at("retried") == 1
+    expect next_task(ann).path == "/a"
   })
 }
 
