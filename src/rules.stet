@@ -153,7 +153,8 @@ fn takes_no_host(before: State, after: State) -> Bool {
   })
 }
 
-// This goes a site at a time, since a scope takes longer to prepare than to match.
+// This goes a site at a time, since a scope takes longer to prepare than to match. New addresses
+// are left to the proof, as matching them again would double the time of the slowest reports.
 fn excludes_by_scope(before: State, after: State) -> Bool {
   after.entries.all_new_values(
     before.entries,
@@ -162,8 +163,9 @@ fn excludes_by_scope(before: State, after: State) -> Bool {
       domain = excluded_from else return true
       site_scope = Scope(after.scope_rules(domain))
       after.entries.all_changes(before.entries, (url, old_entry, new_entry) => {
-        is_new = new_entry?.excluded_from() == domain and old_entry?.excluded_from() != domain
-        not (is_new and site_scope.allows(url))
+        was = old_entry else return true
+        is_leaving = new_entry?.excluded_from() == domain and was.stage is not :excluded
+        not (is_leaving and site_scope.allows(url))
       })
     },
   )

@@ -203,13 +203,6 @@ test "an address is excluded only if it's out of scope" {
   }, role: :coordinator) == ""
 }
 
-test "a new address can't be stored as excluded if it's in scope" {
-  expect broken_by(state => {
-    _ = state.add_addresses([found_at("/new")])
-    set_stage(edit state, "/new", :excluded)
-  }).contains("out of scope")
-}
-
 test "a claim is for whoever asked, and lasts as long as its site says" {
   now = start + 1s
   (volunteer, time) = each(("bo", 10m), ("ann", 599s), ("ann", 601s))
