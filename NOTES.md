@@ -6,12 +6,12 @@
 - **What about a calendar whose pages all differ?** The spec parks only identical content, so such a calendar isn't parked automatically. Shapes take turns, so it can't starve the rest, and a coordinator can park it by hand.
 
 ## Rules that must always hold
-1. An address is queued only once, however it was spelled and whoever found it.
-2. Two handouts for a site are never closer than its gap, across all volunteers together.
-3. No address is lost. A parked one is kept, and is handed out once it's released.
-4. Nobody is sent to an address that is parked or out of scope.
-5. An address counts as saved only if the volunteer who held its claim said so.
-6. Only a coordinator changes a site's settings or scope, or releases a shape.
+1. An address is queued only once, however it was spelled and whoever found it. It's kept under its normalized text, and under the site that its host belongs to.
+2. Two handouts for a site are never closer than its gap plus its slowdown, across all volunteers together. A site that's paused or held hands out nothing. Nobody can lift a hold, and only a report eases a slowdown.
+3. No address is lost. A parked one is kept, and is handed out once it's released. One is excluded only if it's out of scope.
+4. Nobody is sent to an address that is parked, resting or out of scope, or that has a live claim.
+5. An address counts as saved, redirected or missed only by the report of the volunteer who held its claim. Nothing else ends a claim before it expires.
+6. Only a coordinator adds a site, changes its settings or scope, releases a shape, parks one that's released or under its limit, or has a finished address fetched again.
 
 ## Other rules
 **Sites**

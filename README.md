@@ -57,16 +57,28 @@ NOTES.md has the details of normalizing, pacing and parking.
 
 ## What's proved
 
-These are proved for every route and job, taking the store library's word for what it does:
-- A stored address is never removed. Adding addresses leaves each known one as it was, so the same text isn't queued twice.
-- A site's handouts are at least its `gap_ms` apart by the server's clock, whoever asks.
-- Only an address that's waiting, and whose shape isn't parked, is handed out.
-- An address becomes saved only in a change by the volunteer who holds its unexpired claim.
-- Only a coordinator or an admin adds a site, changes its settings or scope, releases a shape, or has a finished address fetched again.
+**Proved for every route and job,** taking the store library's word for what it does. Times are by the server's clock. The rules are in src/rules.stet and src/valid.stet.
+- A stored address is never removed. It's kept under a text that the normalizer produced, and under the nearest site that its host belongs to. No new site takes it over.
+- An address becomes saved, redirected, missed or resting only in a change by the volunteer who holds its unexpired claim, and only as the status that's recorded with it calls for. So a waiting or parked address leaves its line only by being handed out, or by being out of scope.
+- Until a claim expires, only that report ends it, so nobody else is given its address. A claim is for whoever asked, and lasts its site's `claim_seconds`. No rest is cut short.
+- A site's handouts are at least its `gap_ms` plus its slowdown apart, whoever asks, and there are none while it's paused or held. A hold is never shortened. A slowdown eases only in a change that records a report, and by at most a quarter, rounded up.
+- Only an address that's waiting, in scope and in a shape that isn't parked is handed out, and only one that's out of scope becomes excluded. Once `applying_scope` is false, every waiting or parked address of that site is in scope, and no excluded one is.
+- Only a coordinator or an admin adds a site, changes its settings or scope, releases a shape, parks a released one, or has a finished address fetched again. Anyone else's change can only park a watched shape whose repeats have reached `trap_repeats`.
 - The counts that the queue runs on change in step with the rows that they count.
 
-These are proved of the functions that decide them. That the routes give those the right facts, and act on their answers, is only tested:
-- Strain lengthens a site's slowdown until that's two minutes, and a healthy fetch shortens it. No report lifts a hold, or sets one more than an hour ahead.
-- A watched shape is parked when its run of repeats reaches the limit, and never by a page with new content.
+The proofs about keys, sites and scope start from an empty store, and show that each change keeps them true. Nothing checks them of rows that an older build saved.
 
-That a handout is in scope is checked on every call, and isn't proved. The rest is only tested: normalizing, which site and shape an address belongs to, matching the scope, that waiting and released addresses do get handed out, expiry and retries, reports, who may read, and surviving a crash. Nothing checks that a volunteer tells the truth.
+**Proved of the functions that decide them,** for calls that don't panic. That the routes give those the right facts, and send their answers, is only tested.
+- Adding addresses stores each one whose host has a site, and leaves each known one as it was, so the same text isn't queued twice.
+- Whoever asks gets an address if some site is due, isn't paused or applying a scope, and counts a shape as ready. It's the address whose claim was stored.
+- A report stores the status and fingerprint that it was given, and changes the pace of that address's site alone.
+- Strain lengthens a site's slowdown until that's two minutes, and a healthy fetch shortens it. A Retry-After holds the site for as long as it asks, and never sets a hold more than an hour ahead.
+- A watched shape is parked when its run of repeats reaches the limit, and never by a page with new content.
+- The first scope rule that matches decides, and an address that matches none is in scope.
+
+**Checked on every call.** A change that fails one of these saves nothing.
+- A new address's text stays the same if it's normalized again.
+- A new address's shape belongs to its site.
+- The job that requeues an address tests that its claim or rest is over. The proof above rests on that test, and not on the library's timer.
+
+**Only tested:** which spellings normalize to the same text, which shape an address has, whether a scope's pattern matches an address, what counts as strain or as a repeat, how long a rest is, that claims do expire and a new scope does finish applying, that each waiting or released address is handed out in the end, the order of handouts, the counts and lists that are reported, who may claim or read, and surviving a crash. Nothing checks that a volunteer tells the truth, or stops fetching when a claim expires.
