@@ -18,6 +18,15 @@ test "each tracking parameter is dropped, and so is a line break" {
   expect normal("http://old.example/a\r\nb?{name}=1") == "http://old.example/ab"
 }
 
+test "a session is dropped from among parameters that a ; separates" {
+  (written, expected) = each(
+    ("/index.php?PHPSESSID=9f;topic=12", "/index.php?topic=12"),
+    ("/index.php?topic=12;PHPSESSID=9f", "/index.php?topic=12"),
+    ("/show;jsessionid=1A;id=12", "/show;id=12"),
+  )
+  expect normal("http://old.example{written}") == "http://old.example{expected}"
+}
+
 test "what a site could tell apart is kept" {
   written = each(
     "https://old.example/",
