@@ -27,6 +27,26 @@ test "a session is dropped from among parameters that a ; separates" {
   expect normal("http://old.example{written}") == "http://old.example{expected}"
 }
 
+const page_parameters: [Str] = ["topic=1", "topic=2", "id=", "print", "sid=4", "q=utm_a"]
+const trackers: [Str] = ["PHPSESSID=9f", "jsessionid=1A", "utm_source=mail", "gclid="]
+
+test "a tracker goes and every parameter stays, wherever it's put" (picks: List<u8>, place: u8) {
+  (start, separator, end, tracker) = each(
+    ("/a?", "&", "", each(trackers)),
+    ("/a?", ";", each("", "&z=1"), each(trackers)),
+    ("/a;", ";", each("", "/b"), "JSESSIONID=1A"),
+  )
+
+  var parameters = picks.map(pick => page_parameters[Int(pick) % page_parameters.size])
+  parameters.truncate(4)
+  parameters.push("page=3")
+  plain = linked("{start}{parameters.join(separator)}{end}") else panic("it's valid")
+  expect parameters.all(parameter => plain.contains(parameter))
+
+  parameters.insert(Int(place) % (parameters.size + 1), tracker)
+  expect linked("{start}{parameters.join(separator)}{end}") == plain
+}
+
 test "what a site could tell apart is kept" {
   written = each(
     "https://old.example/",
