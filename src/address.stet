@@ -117,16 +117,26 @@ fn normalize_path(path: Str) -> Text {
 
 // Java's servers put a session in the path, as in /cart;jsessionid=1A2B.
 fn without_session(segment: Str) -> Text {
-  segment[..segment.lower_ascii().find_bytes(";jsessionid=") else segment.size]
+  (name, parameters) = segment.cut(';')
+  kept = (parameters else return segment).split(';')
+    .filter(parameter => not parameter.lower_ascii().starts_with("jsessionid="))
+  if kept.is_empty() { name } else { "{name};{kept.join(";")}" }
 }
 
 // Returns "" or a query with its "?". The sort is stable, so a repeated name's values keep their
 // order, which often matters to the site.
 fn normalize_query(query: Str) -> Text {
   escaped = normalize_escapes(query)
-  var pairs = escaped.split('&').filter(pair => not pair.is_empty() and not is_tracking(pair))
+  var pairs = escaped.split('&').map(pair => without_tracking(pair))
+  pairs.retain(pair => not pair.is_empty())
   pairs.sort_by(pair => pair.cut('=').0)
   if pairs.is_empty() { "" } else { "?" + pairs.join("&") }
+}
+
+// Some sites separate parameters with ";", as in PHPSESSID=9f;topic=12. To others it's part of a
+// value, so what it separates is never sorted.
+fn without_tracking(pairs: Str) -> Text {
+  pairs.split(';').filter(pair => not is_tracking(pair)).join(";")
 }
 
 // These say who is visiting, and not which page is wanted. "sid" isn't here, since many sites use
