@@ -70,6 +70,11 @@ test "links are resolved against their page" {
   expect linked(each("", "#top")) == "https://old.example/a/b/c?x=1"
 }
 
+test "a link with too few or too many slashes is followed, as it is in a browser" {
+  expect linked("https:/d.html") == "https://old.example/d.html"
+  expect linked("https:///old.example/d.html") == "https://old.example/d.html"
+}
+
 test "only a web address on a named host is accepted" {
   expect normal(each("", "/a", "old.example/a")) is none
   link = each(
