@@ -75,6 +75,22 @@ test "a link with too few or too many slashes is followed, as it is in a browser
   expect linked("https:///old.example/d.html") == "https://old.example/d.html"
 }
 
+// The answers are those of the URL Standard's parser.
+test "a link leads where a browser goes, with any scheme and any run of slashes" {
+  (scheme, count) = (each("", "https:", "HTTPS:", "http:", "Http:"), each(0..5))
+  link = scheme + each("/", "\\").repeat(count) + "b.example/d?y"
+  expect linked(link)
+    == if scheme.lower_ascii() == "http:" {
+      "http://b.example/d?y"
+    } else if count == 0 {
+      "https://old.example/a/b/b.example/d?y"
+    } else if count == 1 {
+      "https://old.example/b.example/d?y"
+    } else {
+      "https://b.example/d?y"
+    }
+}
+
 test "only a web address on a named host is accepted" {
   expect normal(each("", "/a", "old.example/a")) is none
   link = each(
