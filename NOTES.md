@@ -22,6 +22,7 @@
 
 **Normalizing**
 - Only http and https addresses on a named host are taken, of up to 2,048 bytes once normalized. Other links are counted as `ignored`.
+- A link leads where it would in a browser, so on an http page `http:/a` is `/a`, and `///old.example/a` names a host.
 - The scheme and host are put in lower-case ASCII, `.` and `..` are resolved, escapes get one spelling, and the query is sorted by name.
 - The fragment, a user and password, a default port, `utm_*`, `fbclid`, `gclid`, `msclkid`, `phpsessid` and `jsessionid` are dropped. Such a parameter ends at the next `&` or `;`.
 - http and https, `www.`, a path's case and a final slash all make different addresses.

@@ -26,14 +26,19 @@ pub fn normalize(written: Str) -> Address? { normalize_absolute(as_a_browser_rea
 // The same for a link, which may be relative to `page`, a normalized address. `url.resolve` would
 // refuse many links that browsers follow.
 pub fn resolve(page: Str, written: Str) -> Address? {
-  link = as_a_browser_reads(written)
+  whole = as_a_browser_reads(written)
+  scheme = page.cut('/').0
+  if has_scheme(whole) and not whole.lower_ascii().starts_with(scheme) {
+    return normalize_absolute(whole)
+  }
+
+  // With the page's own scheme, a link is read as if it had none.
+  link = if has_scheme(whole) { whole[scheme.size..] } else { whole[..] }
   location = page.cut('?').0
   base = if link.is_empty() {
     page
-  } else if has_scheme(link) {
-    ""
   } else if link.starts_with("//") {
-    page.cut('/').0
+    scheme
   } else if link.starts_with("/") {
     split(page).origin
   } else if link.starts_with("?") {
@@ -60,8 +65,9 @@ fn normalize_absolute(absolute: Str) -> Address? {
 
 fn normal_text(absolute: Str) -> Text? {
   (location, query) = absolute.cut('?')
-  (scheme, rest) = location.cut_text("://")
-  (authority, path) = (try rest).cut('/')
+  (scheme, rest) = location.cut(':')
+  slashed = try rest
+  (authority, path) = slashed[slashed.skip(0, "/")..].cut('/')  // Browsers take any number of them.
   origin = try normalize_origin(scheme.lower_ascii(), authority)
   text = origin + normalize_path("/{path else ""}") + normalize_query(query else "")
   if text.size <= max_size { text } else { none }

@@ -73,6 +73,7 @@ test "links are resolved against their page" {
 test "a link with too few or too many slashes is followed, as it is in a browser" {
   expect linked("https:/d.html") == "https://old.example/d.html"
   expect linked("https:///old.example/d.html") == "https://old.example/d.html"
+  expect linked("https:Talk:Tea") == "https://old.example/a/b/Talk:Tea"
 }
 
 // The answers are those of the URL Standard's parser.
