@@ -14,6 +14,10 @@ test "ids are taken out" {
   expect shape("/page2") == `/page{n}`
 }
 
+test "a UUID is taken out when a hyphen follows it" {
+  expect shape("/cal/0b5e1c52-8f0a-4f6e-9d57-2c3b1a0e7d44-2027") == `/cal/{id}-{n}`
+}
+
 test "words are kept" {
   target = each("/", "/about/", "/wiki/Caf%C3%A9", "/mayor", "/internationalization")
   expect shape(target) == target
