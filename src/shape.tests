@@ -1,3 +1,5 @@
+import codec
+
 fn shape(target: Str) -> Text {
   pattern_of("http://old.example{target}").trim_prefix("http://old.example")
 }
@@ -16,6 +18,17 @@ test "ids are taken out" {
 
 test "a UUID is taken out when a hyphen follows it" {
   expect shape("/cal/0b5e1c52-8f0a-4f6e-9d57-2c3b1a0e7d44-2027") == `/cal/{id}-{n}`
+}
+
+fn uuid_of(random: [u8; 16]) -> Text {
+  hex = codec.hex(random)
+  "{hex[..8]}-{hex[8..12]}-{hex[12..16]}-{hex[16..20]}-{hex[20..]}"
+}
+
+test "addresses that differ only in a UUID share a shape" (one: [u8; 16], other: [u8; 16]) {
+  lead = each("/", "/event", "/face-", "/v2", "/a%20", "/a_", "/?", "/?id=")
+  tail = each("", "-", "-2027", "-tea", "de", "x", ".png", "/a")
+  expect shape("{lead}{uuid_of(one)}{tail}") == shape("{lead}{uuid_of(other)}{tail}")
 }
 
 test "words are kept" {
