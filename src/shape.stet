@@ -42,7 +42,6 @@ fn query_pattern(query: Str) -> Text {
 }
 
 const hex_digits = ascii_set("0123456789abcdefABCDEF")
-const in_uuid = ascii_set("0123456789abcdefABCDEF-")
 const decimal_digits = ascii_set("0123456789")
 const letters = ascii_set_where(c => c is 'a'..='z' | 'A'..='Z')
 const in_word = ascii_set_where(c => c is 'a'..='z' | 'A'..='Z' | '0'..='9')
@@ -62,9 +61,11 @@ fn generalize(segment: Str) -> Text {
 // Returns the size of the piece that `text` begins with, and its placeholder if it has one.
 fn first_piece(text: Str) -> (Int, Str?) {
   if text.starts_with("%") { return (3, none) }  // An escape's digits aren't a number.
-  if text.first_bytes(37).skip(0, in_uuid) == 36 { return (36, `{id}`) }
+  if starts_with_uuid(text) { return (uuid_form.size, `{id}`) }
 
-  word = text[..text.skip(0, in_word)]
+  // A word may run into the eight digits that begin a UUID.
+  end = text.skip(0, in_word)
+  word = text[..if end > 8 and starts_with_uuid(text[end - 8..]) { end - 8 } else { end }]
   number_size = word.skip(0, decimal_digits)
   letter_count = word.skip(0, letters)
   if word.is_empty() {
@@ -77,6 +78,14 @@ fn first_piece(text: Str) -> (Int, Str?) {
     (letter_count, `{month}`)
   } else {
     (letter_count, none)
+  }
+}
+
+const uuid_form = "xxxxxxxx-xxxx-xxxx-xxxx-xxxxxxxxxxxx"
+
+fn starts_with_uuid(text: Str) -> Bool {
+  text.size >= uuid_form.size and every i in 0..uuid_form.size {
+    if uuid_form[i] == '-' { text[i] == '-' } else { hex_digits.has(text[i]) }
   }
 }
 
