@@ -210,6 +210,13 @@ test "a redirect is followed, but an error page's links aren't" {
   })
 }
 
+test "a page that redirects to itself with a session is missed" {
+  with_site(["/a"], (_, ann) => {
+    _ = send_report(ann, next_task(ann), `{"status":302,"links":["/a;jsessionid=1A"]}`)
+    expect listed(ann, "state=missed") == ["/a"]
+  })
+}
+
 test "only its holder can use a claim, and only until they report" {
   with_site(["/a"], (root, ann) => {
     task = next_task(ann)
