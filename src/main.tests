@@ -217,6 +217,18 @@ test "a page that redirects to itself with a session is missed" {
   })
 }
 
+test "a redirect leaves either its target waiting or its page missed" {
+  status = each(301, 307)
+  target = each("/a?y=2&x=1", "?x=1&y=2&PHPSESSID=9", "/%61?x=1&y=2", "#top", "/a?x=1", "/a/")
+  with_site(["/a?x=1&y=2"], (_, ann) => {
+    links: [Str] = [target, "mailto:ann@old.example"]
+    report = json.object().put("status", status).put("links", links).finish()
+    _ = send_report(ann, next_task(ann), report)
+    site = ann.get("/sites/old.example")
+    expect site.int_at("addresses.waiting") + site.int_at("addresses.missed") == 1
+  })
+}
+
 test "only its holder can use a claim, and only until they report" {
   with_site(["/a"], (root, ann) => {
     task = next_task(ann)
