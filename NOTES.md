@@ -33,7 +33,7 @@
 - Strain is no response, a 408, 429 or 5xx, a response that took 10 seconds, or a Retry-After. It adds a slowdown to the gap, which starts at a second and doubles up to two minutes. Each other report takes a quarter off.
 - A Retry-After also holds the whole site for that long, up to an hour.
 - After no response, a 408, a 429 or a 5xx, an address rests for 1, 5, 30 and then 180 minutes, and the fifth failure makes it missed. Any other status but a 2xx or 3xx makes it missed at once.
-- A report's links are followed only with a 2xx or a 3xx.
+- A report's links are followed only with a 2xx or a 3xx. A redirect that leads only to a spelling of its own address makes it missed.
 - An expired claim can't be reported. Its address rejoins the line, however often that happens.
 
 **Traps**

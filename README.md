@@ -59,7 +59,7 @@ NOTES.md has the details of normalizing, pacing and parking.
 
 **Proved for every route and job,** taking the store library's word for what it does. Times are by the server's clock. The rules are in src/rules.stet and src/valid.stet.
 - A stored address is never removed. It's kept under a text that the normalizer produced, and under the nearest site that its host belongs to. No new site takes it over.
-- An address becomes saved, redirected, missed or resting only in a change by the volunteer who holds its unexpired claim, and only as the status that's recorded with it calls for. So a waiting or parked address leaves its line only by being handed out, or by being out of scope.
+- An address becomes saved, redirected, missed or resting only in a change by the volunteer who holds its unexpired claim, and only as the report that's recorded with it calls for. So a waiting or parked address leaves its line only by being handed out, or by being out of scope.
 - Until a claim expires, only that report ends it, so nobody else is given its address. A claim is for whoever asked, and lasts its site's `claim_seconds`. No rest is cut short.
 - A site's handouts are at least its `gap_ms` plus its slowdown apart, whoever asks, and there are none while it's paused or held. A hold is never shortened. A slowdown eases only in a change that records a report, and by at most a quarter, rounded up.
 - Only an address that's waiting, in scope and in a shape that isn't parked is handed out, and only one that's out of scope becomes excluded. Once `applying_scope` is false, every waiting or parked address of that site is in scope, and no excluded one is.
@@ -81,4 +81,4 @@ The proofs about keys, sites and scope start from an empty store, and show that 
 - A new address's shape belongs to its site.
 - The job that requeues an address tests that its claim or rest is over. The proof above rests on that test, and not on the library's timer.
 
-**Only tested:** which spellings normalize to the same text, which shape an address has, whether a scope's pattern matches an address, what counts as strain or as a repeat, how long a rest is, that claims do expire and a new scope does finish applying, that each waiting or released address is handed out in the end, the order of handouts, the counts and lists that are reported, who may claim or read, and surviving a crash. Nothing checks that a volunteer tells the truth, or stops fetching when a claim expires.
+**Only tested:** which spellings normalize to the same text, which shape an address has, whether a scope's pattern matches an address, what counts as strain, as a repeat or as a redirect to itself, how long a rest is, that claims do expire and a new scope does finish applying, that each waiting or released address is handed out in the end, the order of handouts, the counts and lists that are reported, who may claim or read, and surviving a crash. Nothing checks that a volunteer tells the truth, or stops fetching when a claim expires.

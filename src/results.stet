@@ -20,11 +20,13 @@ pub fn State.record_fetch(
   status: Status,
   fingerprint: Fingerprint?,
   health: Health,
+  leads_back: Bool = false,
 ) -> Stage {
   claim @entries.row(url)?.stage == result and result.is_result()
   claim @entries.row(url)?.last_fetch is some(last)
     and last.status == status
     and last.fingerprint == fingerprint
+    and last.leads_back == leads_back
 
   // The report bears on the pace of the address's own site, and of no other.
   claim every domain: Text {
@@ -47,7 +49,7 @@ pub fn State.record_fetch(
   failures = entry.failures + (if outcome is :failed { 1 } else { 0 })
   stage: Stage = match outcome {
     :saved => :saved
-    :redirected => :redirected
+    :redirected => if leads_back { :missed } else { :redirected }
     :refused => :missed
     :failed => if fetch.rest_after(failures) is some(rest) {
       :resting(tx.now + rest)
@@ -56,7 +58,7 @@ pub fn State.record_fetch(
     }
   }
 
-  last_fetch = Fetch { volunteer: tx.user_id, at: tx.now, status, fingerprint }
+  last_fetch = Fetch { volunteer: tx.user_id, at: tx.now, status, fingerprint, leads_back }
   @put_entry(url, Entry { ..entry, stage, failures, last_fetch })
   stage
 }

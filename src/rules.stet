@@ -308,18 +308,19 @@ fn follows_reports(before: State, after: State, tx: Tx) -> Bool {
       and tx.now < held.expires_at
       and report.volunteer == tx.user_id
       and report.at == tx.now
-      and fits_status(was, entry, report.status)
+      and fits_report(was, entry, report)
   })
 }
 
 // This is written from NOTES.md. It doesn't call fetch.stet, so that it can catch a slip there.
-fn fits_status(was: Entry, entry: Entry, status: Status) -> Bool {
+fn fits_report(was: Entry, entry: Entry, report: Fetch) -> Bool {
+  status = report.status
   is_failure = status is 0 | 408 | 429 | 500..=599
   if entry.failures != was.failures + (if is_failure { 1 } else { 0 }) { return false }
 
   if status is 200..=299 {
     entry.stage is :saved
-  } else if status is 300..=399 {
+  } else if status is 300..=399 and not report.leads_back {
     entry.stage is :redirected
   } else if is_failure and entry.failures is 1..=4 {
     entry.stage is :resting(_)

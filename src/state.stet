@@ -153,7 +153,13 @@ pub data Entry {
   last_fetch: Fetch? = none,
 }
 
-pub data Fetch { volunteer: Text, at: Moment, status: Status, fingerprint: Fingerprint? }
+pub data Fetch {
+  volunteer: Text,
+  at: Moment,
+  status: Status,
+  fingerprint: Fingerprint?,
+  leads_back: Bool = false,  // It had links, and each was a spelling of its own address.
+}
 
 pub data Claim { id: Text, volunteer: Text, expires_at: Moment }
 

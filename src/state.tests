@@ -280,6 +280,18 @@ test "a result has to be the one that was reported" {
   }
 }
 
+test "a redirect that only leads back has to be missed" {
+  stage = each(Stage.redirected, Stage.missed)
+  broken = broken_by(state => {
+    force_result(edit state, "/held", 301, stage)
+    _ = state.entries.update(at("/held"), entry => {
+      if edit entry.last_fetch is some(last) { last.leads_back = true }
+    })
+  })
+
+  expect if stage is :missed { broken == "" } else { broken.contains("reported") }
+}
+
 test "only a report counts a failure" {
   expect broken_by(state => {
     _ = state.entries.update(at("/a"), entry => entry.failures = 4)
