@@ -411,6 +411,27 @@ test "a page with new content starts the count again" {
   })
 }
 
+// Crawls a site that gives the same page for every path, and expects to run out of addresses after
+// at most `limit` of them.
+fn crawl_copies(volunteer: TestClient, links: [Str], limit: Int) {
+  for _ in 0..=limit {
+    wait(1s)
+    reply = ask(volunteer)
+    if reply.status() == 200 { return }
+    task = Task { id: reply.text_at("claim.id"), path: "" }
+    expect save(volunteer, task, "same", links).status() == 200
+  }
+
+  panic("the crawl goes on")
+}
+
+test "a page whose menu leads to copies of it, ever deeper, is parked" {
+  with_site(["/index.php/"], (_, ann) => {
+    crawl_copies(ann, ["about/", "news/", "shop/", "help/"], limit: 50)
+    expect ann.get("/sites/old.example").int_at("addresses.parked") > 0
+  })
+}
+
 test "a page isn't a repeat of one in another shape" {
   with_site(["/a", "/b"], (root, ann) => {
     _ = change_settings(root, `{"trap_repeats":1}`)
