@@ -432,6 +432,16 @@ test "a page whose menu leads to copies of it, ever deeper, is parked" {
   })
 }
 
+// The page, two levels of copies, and a run of repeats are all that it may cost.
+test "any menu of links to copies soon stops, wherever it starts" {
+  first = each("/", "/post/7/index.html")
+  (size, ending) = each((1, "/"), (3, "/"), (3, "/index.html"), (2, "/?lang=en"))
+  menu = ["about", "news", "shop"].first_items(size).map(name => "{name}{ending}")
+  with_site([first], (_, ann) => {
+    crawl_copies(ann, menu.map(link => link[..]), limit: 1 + size + size * size + 11)
+  })
+}
+
 test "a page isn't a repeat of one in another shape" {
   with_site(["/a", "/b"], (root, ann) => {
     _ = change_settings(root, `{"trap_repeats":1}`)
