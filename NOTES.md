@@ -37,7 +37,8 @@
 - An expired claim can't be reported. Its address rejoins the line, however often that happens.
 
 **Traps**
-- A shape is an address with its numbers, ids, English month names and query values taken out. Its path is cut short after six segments, or where a segment repeats.
+- A shape is an address with the numbers, ids and English month names taken out of its path and query, and with no query values. Its path is cut short after six segments, or where a segment repeats.
+- If a saved page is a copy of one that's two or more folders higher, the new links in its report that go deeper still share one shape. That's cut short at the original's depth, as in `/index.php/**`.
 - A shape is parked after `trap_repeats` saved pages in a row whose fingerprints it had already yielded. Redirects and errors don't count either way.
 - Addresses that are found later in a parked shape are parked too.
 - A released shape is never parked again automatically.

@@ -442,6 +442,22 @@ test "any menu of links to copies soon stops, wherever it starts" {
   })
 }
 
+test "a link keeps its own shape unless it goes deeper from a copy two folders down" {
+  (page, fingerprint, link, pattern) = each(
+    ("/a/b/", "same", "c/", "/**"),
+    ("/a/b/", "new", "c/", "/a/b/c/"),
+    ("/a/b", "same", "c/", "/a/c/"),
+    ("/a/b/", "same", "c", "/a/b/c"),
+    ("/a/b/", "same", "/a/bb/c/", "/a/bb/c/"),
+  )
+  with_site(["/", page], (_, ann) => {
+    _ = save(ann, next_task(ann), "same")
+    expect save(ann, next_task(ann), fingerprint, [link]).int_at("links.queued") == 1
+    expect ann.get("/sites/old.example/shapes").text_at("items.0.pattern") == at(pattern)
+    expect ask(ann).int_at("wait_ms") <= 1_000
+  })
+}
+
 test "a page isn't a repeat of one in another shape" {
   with_site(["/a", "/b"], (root, ann) => {
     _ = change_settings(root, `{"trap_repeats":1}`)

@@ -47,6 +47,32 @@ pub fn Found.new(found: Address) -> Found {
   }
 }
 
+// Where a site gives the same page for any path, a menu of relative links leads to ever deeper
+// copies, and each order of its names would be a new shape. So the deeper links of such a copy
+// share one shape, which is parked like any other if it only yields more copies.
+pub fn State.group_loop(self, page: Str, edit links: List<Found>) {
+  depth = @depth_of_original(page) else return
+
+  // One folder isn't enough, since /docs/ is often a copy of /docs.
+  if shape.depth_of(page) < depth + 2 { return }
+
+  for edit link in links {
+    if shape.is_below(link.url, page) {
+      link.pattern = shape.pattern_under(link.url, depth)
+      link.shape_id = shape.id_of(link.pattern)
+    }
+  }
+}
+
+// The depth of the site's shallowest page with the same content, or none if `page` isn't saved.
+fn State.depth_of_original(self, page: Str) -> Int? {
+  entry = @stored_entry(page)
+  if entry.stage is not :saved { return none }
+  fingerprint = try entry.last_fetch?.fingerprint
+  copies = @entries.all_by(it => it.copies).under((entry.site, fingerprint))
+  shape.depth_of(try copies.limit(1).keys().first())
+}
+
 // What became of some addresses. An `offsite` one belongs to no site, and isn't stored.
 pub data Tally { queued: Int = 0, known: Int = 0, excluded: Int = 0, offsite: Int = 0 }
 

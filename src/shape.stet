@@ -12,7 +12,24 @@ const max_segments = 6
 pub fn pattern_of(url: Str) -> Text {
   parts = address.split(url)
   (path, query) = parts.target.cut('?')
-  parts.origin + path_pattern(path) + (if query is some(given) { query_pattern(given) } else { "" })
+  parts.origin
+    + path_pattern(path, max_segments)
+    + (if query is some(given) { query_pattern(given) } else { "" })
+}
+
+// How many folders a normalized address is in, which is 0 for http://old.example/a.
+pub fn depth_of(url: Str) -> Int { url.cut('?').0.count("/") - 3 }
+
+// Whether `url` is in a subfolder of the folder that `page` is in.
+pub fn is_below(url: Str, page: Str) -> Bool {
+  folder = page.cut('?').0.cut_last('/').0
+  url.starts_with("{folder}/") and depth_of(url) > depth_of(page)
+}
+
+// Returns the one shape for everything under an address's first `depth` folders.
+pub fn pattern_under(url: Str, depth: Int) -> Text {
+  parts = address.split(url)
+  parts.origin + path_pattern(parts.target.cut('?').0, min(depth, max_segments))
 }
 
 // A name for a shape that's short, and safe in a path.
@@ -20,12 +37,12 @@ pub fn id_of(pattern: Str) -> Text { codec.hex(sha256.sha256(pattern)[..12]) }
 
 // A path is cut short where it gets very deep or repeats a segment, as a broken relative link makes
 // it do. Otherwise each turn around such a loop would be a new shape.
-fn path_pattern(path: Str) -> Text {
+fn path_pattern(path: Str, most_segments: Int) -> Text {
   var pattern = "", seen = List<Str>()
   for segment in path.trim_prefix("/").split('/') {
     general = generalize(segment)
     is_loop = general == segment and seen.has(segment)
-    if is_loop or seen.size == max_segments { return pattern + "/**" }
+    if is_loop or seen.size == most_segments { return pattern + "/**" }
     pattern.add("/{general}")
     seen.push(segment)
   }

@@ -216,16 +216,18 @@ pub data EntryIndexes {
   place: store.Index<(Text, Text, Text, Int)>,  // site, kind of stage, shape and position
   claim_id: store.Index<Text>,
   rejoins: store.Due,
-  content: store.Index<(Text, Text)>,  // the shape and fingerprint of a saved page
+  content: store.Index<(Text, Text)>,      // the shape and fingerprint of a saved page
+  copies: store.Index<(Text, Text, Int)>,  // the site, fingerprint and depth of a saved page
 }
 
 pub EntryIndexes is store.Indexes<Text, Entry> {
-  fn add_keys(edit self, _url: Text, entry: Entry) {
+  fn add_keys(edit self, url: Text, entry: Entry) {
     @site.add(entry.site)
     position = if entry.stage is :waiting(at) { at } else { 0 }
     @place.add((entry.site, entry.stage.kind().name, entry.shape, position))
     if entry.stage is :saved and entry.last_fetch?.fingerprint is some(fingerprint) {
       @content.add((entry.shape, fingerprint))
+      @copies.add((entry.site, fingerprint, shape.depth_of(url)))
     }
 
     if entry.stage is :claimed(held) { @claim_id.add_unique(held.id) }
