@@ -661,6 +661,15 @@ test "only a coordinator's retry has a finished address fetched again" {
   })
 }
 
+test "a retry skips a saved page that's now out of scope" {
+  with_site(["/a"], (root, ann) => {
+    _ = save(ann, next_task(ann), "f")
+    _ = exclude(root, "/a")
+    expect root.post("/retries", urls_body(["/a"])).body == `{"retried":0,"skipped":1}`
+    expect state_of(ann, "/a") == "saved"
+  })
+}
+
 test "a retry finds an address however it's spelled" {
   with_site(["/a"], (root, ann) => {
     _ = send_report(ann, next_task(ann), `{"status":404}`)
