@@ -75,6 +75,11 @@ pub fn State.continue_review(edit self, domain: Str, batch_size: Int = 500) {
 pub fn State.requeue(edit self, urls: [Text]) -> Int {
   claim @has_same_paces(old self)
 
+  // An address gives up its result only to be fetched again.
+  claim every key: Text {
+    @entries.row(key) == (old @entries).row(key) or @entries.row(key)?.stage is some(:waiting(_))
+  }
+
   spec original = @entries
   var count = 0
   for url in urls {
