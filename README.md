@@ -43,7 +43,7 @@ The roles are newcomer, volunteer, coordinator and admin, and each may do what t
 | `PATCH /sites/:domain/settings` | coordinator | Changes `gap_ms` (1000), `claim_seconds` (600), `trap_repeats` (10) or `paused` |
 | `PUT /sites/:domain/scope` | coordinator | Replaces the `{scope}`, for queued and excluded addresses too |
 | `POST /seeds` | coordinator | Queues up to 1,000 starting `{urls}` |
-| `POST /retries` | coordinator | Has up to 1,000 saved, redirected or missed `{urls}` fetched again |
+| `POST /retries` | coordinator | Has up to 1,000 saved, redirected or missed `{urls}` fetched again, and skips any that are out of scope |
 | `POST /shapes/:id/release`, `/park` | coordinator | Releases or parks a shape with all of its addresses |
 | `GET /members`, `PUT /members/:name/role` | coordinator | Lists members, or sets the `{role}` of someone lower |
 
@@ -72,6 +72,7 @@ The proofs about keys, sites and scope start from an empty store, and show that 
 - Adding addresses stores each one whose host has a site, and leaves each known one as it was, so the same text isn't queued twice.
 - Whoever asks gets an address if some site is due, isn't paused or applying a scope, and counts a shape as ready. It's the address whose claim was stored.
 - A report stores the status and fingerprint that it was given, and changes the pace of that address's site alone.
+- A retry either puts an address in line or leaves it as it was.
 - Strain lengthens a site's slowdown until that's two minutes, and a healthy fetch shortens it. A Retry-After holds the site for as long as it asks, and never sets a hold more than an hour ahead.
 - A watched shape is parked when its run of repeats reaches the limit, and never by a page with new content.
 - The first scope rule that matches decides, and an address that matches none is in scope.

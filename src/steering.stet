@@ -71,7 +71,7 @@ pub fn State.continue_review(edit self, domain: Str, batch_size: Int = 500) {
   @sites.put(domain, site)
 }
 
-// Has the finished addresses among `urls` fetched afresh, and returns how many there were.
+// Has those of `urls` that are finished and in scope fetched afresh, and returns how many they are.
 pub fn State.requeue(edit self, urls: [Text]) -> Int {
   claim @has_same_paces(old self)
 
@@ -88,7 +88,7 @@ pub fn State.requeue(edit self, urls: [Text]) -> Int {
       @entries.row(key) == original.row(key)
         or (original.row(key) is some(was)
           and @entries.row(key) is some(now)
-          and now.stage is (:waiting(_) | :excluded)
+          and now.stage is :waiting(_)
           and was.stage.is_finished()
           and @is_judged_rightly(key, now)
           and now == Entry { ..was, stage: now.stage, failures: 0 })
@@ -96,7 +96,8 @@ pub fn State.requeue(edit self, urls: [Text]) -> Int {
 
     entry = @entries.get(url) else continue
     if not entry.stage.is_finished() { continue }
-    stage = @stage_on_joining(Scope(@scope_rules(entry.site)).allows(url))
+    if not Scope(@scope_rules(entry.site)).allows(url) { continue }
+    stage = Stage.waiting(@next_position())
     @put_entry(url, Entry { ..entry, stage, failures: 0 })
     count += 1
   }
