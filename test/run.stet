@@ -59,11 +59,26 @@ fn check_gap(claims: [Claim]) {
   }
 }
 
+// A volunteer who works on one site at the default gap makes this many writes in a day.
+const daily_writes = 2 * 86_400
+
+fn send_keyed_writes(api: web.Client) {
+  _ = tasks.map_index(daily_writes, max_tasks: 128, i => {
+    key = "write-{i}"
+    api.request("/claims", web.Request {
+      method: "POST",
+      headers: [("idempotency-key", key[..])],
+    }).status
+  })
+}
+
 fn main() {
   url = settings.url("URL") else panic("URL isn't set")
   var api = web.Client { site: web.site(url) }, server = start()
   session = api.post_json<Session>("/login", `{"name":"root","password":"a long password"}`)
   api.auth = web.bearer_from_secret(copy session.token, url)
+
+  send_keyed_writes(api)
 
   pace = json.object().put("gap_ms", gap_ms)
   _ = api.post(
