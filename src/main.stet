@@ -30,9 +30,12 @@ fn sign_in(request: http.SignInRequest) -> auth.SignIn<Text> {
   members.identify_caller(request, database.members())
 }
 
-// One volunteer may run many machines, each with a session of its own.
+// One volunteer may run many machines, each with a session of its own, and send a key with every
+// claim and report. Keys are held in memory, so they're limited by age and not by number.
 const store_options: saved_state.Options = saved_state.Options {
   members: members.Options { max_sessions_per_member: 200 },
+  idempotency_key_ttl: 1h,
+  max_idempotency_keys_per_caller: system.no_limit,
 }
 
 fn main() {

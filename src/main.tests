@@ -272,6 +272,17 @@ fn skip(time: Duration) {
   wait(3s)
 }
 
+test "an idempotency key lasts an hour, and a later repeat does no harm" {
+  with_site(["/a"], (_, ann) => {
+    (task, retrying) = (next_task(ann), ann.with_header("idempotency-key", "k"))
+    first = save(retrying, task, "f")
+    skip(59m)
+    expect save(retrying, task, "f").body == first.body
+    skip(1h)
+    expect save(retrying, task, "f").status() == 404 and state_of(ann, "/a") == "saved"
+  })
+}
+
 test "an expired claim's address goes to someone else, however often that happens" {
   with_site(["/a"], (root, ann) => {
     for _ in 0..6 {
