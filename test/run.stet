@@ -12,6 +12,8 @@ data Claim is Json { id: Text, url: Text, expires_at: Moment }
 data Offer { given: Claim? }
 Offer is Json { given as "claim" }
 data Site is Json { addresses: Map<Text, Int> }
+data Rule is Json { action: Text, path: Text }
+data Retried is Json { retried: Int }
 
 const gap_ms = 20
 
@@ -72,6 +74,24 @@ fn send_keyed_writes(api: web.Client) {
   })
 }
 
+// Pauses old.example, and retries the most addresses at once on a site with the largest scope.
+fn check_largest_retry(api: web.Client) {
+  pause = web.Request { method: "PATCH", body: :json(`{"paused":true}`) }
+  _ = api.request("/sites/old.example/settings", pause)
+
+  rules = List.filled_by(100, i => Rule { action: "exclude", path: "*{"ж".repeat(98)}{i}*" })
+  site = json.object().put("domain", "big.example").put("scope", rules)
+  _ = api.post("/sites", :json(site.object("settings", json.object().put("gap_ms", 1)).finish()))
+  urls = List.filled_by(1_000, i => "http://big.example/{i}/{"ж".repeat(330)}")
+  batch = json.object().put("urls", urls).finish()
+  _ = api.post("/seeds", :json(batch))
+  for _ in urls {
+    _ = api.post("/claims/{next_claim(api).id}/report", :json(`{"status":404}`))
+  }
+
+  if api.post_json<Retried>("/retries", batch).retried != urls.size { panic("some were skipped") }
+}
+
 fn main() {
   url = settings.url("URL") else panic("URL isn't set")
   var api = web.Client { site: web.site(url) }, server = start()
@@ -106,5 +126,6 @@ fn main() {
     panic("the restart changed the counts")
   }
 
+  check_largest_retry(api)
   if exec.stop(server, :term, 10s) is not :exited(0) { panic("the server didn't stop cleanly") }
 }
