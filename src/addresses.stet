@@ -10,10 +10,14 @@ import ./address { Address }
 import ./paging { Listing, PageSize }
 import ./state { Entry, Found, Standing, State, database }
 
+// For the routes that take many addresses. Matching the longest against the largest scope can take
+// more than the second that a change would otherwise get.
+pub const bulk: http.Options = http.Options { max_body: 4 << 20, cpu: 10s }
+
 pub fn add_routes(edit router: http.Router<Text>) {
   router.read("GET /address", show)
   router.read("GET /sites/:domain/addresses", list)
-  router.with(http.Options { max_body: 4 << 20 }, group => {
+  router.with(bulk, group => {
     group.write("POST /seeds", add_seeds)
     group.write("POST /retries", retry)
   })

@@ -7,13 +7,14 @@ import server/saved_state
 import server/verbs { Verbs }
 import ./access { Volunteer }
 import ./address
+import ./addresses
 import ./fetch { Fingerprint, Status }
 import ./pace { Health }
 import ./state { Found, Standing, State, Tally, database }
 
 pub fn add_routes(edit router: http.Router<Text>) {
   router.write("POST /claims", take_address)
-  router.with(http.Options { max_body: 4 << 20 }, group => {
+  router.with(addresses.bulk, group => {
     group.write("POST /claims/:id/report", report)
     group.write("POST /claims/:id/links", add_links)
   })

@@ -81,9 +81,13 @@ pub fn State.requeue(edit self, urls: [Text]) -> Int {
   }
 
   spec original = @entries
-  var count = 0
+  var count = 0, scopes = Map<Text, Scope>()
   for url in urls {
     invariant @has_same_paces(old self)
+    invariant every domain, cached in scopes {
+      @scopes.row(domain) is some(stored) and cached.source == stored.rules
+    }
+
     invariant every key: Text {
       @entries.row(key) == original.row(key)
         or (original.row(key) is some(was)
@@ -96,7 +100,8 @@ pub fn State.requeue(edit self, urls: [Text]) -> Int {
 
     entry = @entries.get(url) else continue
     if not entry.stage.is_finished() { continue }
-    if not Scope(@scope_rules(entry.site)).allows(url) { continue }
+    if not scopes.has(entry.site) { scopes[entry.site] = Scope(@scope_rules(entry.site)) }
+    if not scopes[entry.site].allows(url) { continue }
     stage = Stage.waiting(@next_position())
     @put_entry(url, Entry { ..entry, stage, failures: 0 })
     count += 1

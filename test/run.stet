@@ -74,8 +74,9 @@ fn send_keyed_writes(api: web.Client) {
   })
 }
 
-// Pauses old.example, and retries the most addresses at once on a site with the largest scope.
-fn check_largest_retry(api: web.Client) {
+// Pauses old.example, and sends the largest seeds, retry and report to a site with the largest
+// scope.
+fn check_largest_scope(api: web.Client) {
   pause = web.Request { method: "PATCH", body: :json(`{"paused":true}`) }
   _ = api.request("/sites/old.example/settings", pause)
 
@@ -90,6 +91,10 @@ fn check_largest_retry(api: web.Client) {
   }
 
   if api.post_json<Retried>("/retries", batch).retried != urls.size { panic("some were skipped") }
+
+  links = List.filled_by(2_000, i => "/more/{i}/{"ж".repeat(330)}")
+  report = json.object().put("status", 200).put("fingerprint", "f").put("links", links)
+  _ = api.post("/claims/{next_claim(api).id}/report", :json(report.finish()))
 }
 
 fn main() {
@@ -126,6 +131,6 @@ fn main() {
     panic("the restart changed the counts")
   }
 
-  check_largest_retry(api)
+  check_largest_scope(api)
   if exec.stop(server, :term, 10s) is not :exited(0) { panic("the server didn't stop cleanly") }
 }
