@@ -4,6 +4,12 @@
 - **Who may volunteer?** The spec doesn't say. A stranger could report a whole site as saved, so anyone may join, but a coordinator has to approve them before they can claim.
 - **What is a site?** Here it's a domain with all of its subdomains, on any scheme and port, since those usually share servers.
 - **What about a calendar whose pages all differ?** The spec parks only identical content, so such a calendar isn't parked automatically. Shapes take turns, so it can't starve the rest, and a coordinator can park it by hand.
+- **Should other kinds of trap be parked?** These aren't, and need a coordinator. An endless chain of redirects has one shape, which can be parked by hand. Endless subdomains, and a broken relative menu whose pages all differ, make ever more shapes, so they can crowd out the real pages until a scope rule excludes them.
+- **Should one volunteer's word be final?** Here it is. If a site bans a volunteer's machine, each 403 that it reports is missed at once, and only a coordinator's retry brings those back. A second volunteer could be asked first, at the cost of more requests.
+- **Should a retry keep the record of an earlier copy?** Here the latest report replaces it. So retrying a saved page after its site has closed leaves it missed, and forgets who saved it.
+- **What about a site that insists on its own spelling?** If it redirects the normalized text to a session or another order of parameters, the page is missed, and nothing can get it saved. Handing out the site's spelling would. A loop through a second address, such as a cookie check, still counts as redirected.
+- **Should offsite links be kept?** They aren't. If www.old.example is the site and it redirects to old.example, the rescue ends with nothing saved and nothing missed.
+- **Should a volunteer have a quota?** None does, and no address is ever removed. So one faulty machine can fill the memory with links, and then only more memory lets new ones in.
 
 ## Rules that must always hold
 1. An address is queued only once, however it was spelled and whoever found it. It's kept under its normalized text, and under the site that its host belongs to.
