@@ -354,6 +354,62 @@ test "a failed fetch is tried again after longer and longer rests, and then is m
   })
 }
 
+// Has a volunteer claim /p and report a status. Returns the address's state and its failures.
+fn answer(volunteer: TestClient, status: Int) -> (Text, Int) {
+  task = next_task(volunteer)
+  expect task.path == "/p"
+  state =
+    send_report(volunteer, task, json.object().put("status", status).finish()).text_at("state")
+  (state, look_up(volunteer, "/p").int_at("failures"))
+}
+
+fn expect_rest(client: TestClient, rest: Duration) {
+  skip(rest - 10s)
+  expect state_of(client, "/p") == "resting"
+  skip(10s)
+  expect state_of(client, "/p") == "waiting"
+}
+
+test "a page that's forbidden to one volunteer rests, and another saves it" {
+  with_site(["/p"], (root, ann) => {
+    bob = with_role(root, "bob", "volunteer")
+    forbidden = send_report(ann, next_task(ann), `{"status":403,"links":["/q"]}`)
+    expect forbidden.text_at("state") == "resting" and forbidden.int_at("links.ignored") == 1
+    expect look_up(ann, "/p").int_at("failures") == 1 and look_up(ann, "/q").status() == 404
+    expect ann.get("/sites/old.example").int_at("slowdown_ms") == 0
+    expect_rest(ann, 1m)
+    expect save(bob, next_task(bob), "f").text_at("state") == "saved"
+  })
+}
+
+test "a second volunteer's 403 makes a page missed, unless a retry came between" {
+  with_site(["/p"], (root, ann) => {
+    (bob, cat) = (with_role(root, "bob", "volunteer"), with_role(root, "cat", "volunteer"))
+    expect answer(ann, 403) == ("resting", 1)
+    expect_rest(ann, 1m)
+    expect answer(ann, 403) == ("resting", 2)
+    expect_rest(ann, 5m)
+    expect answer(bob, 403) == ("missed", 3)
+
+    expect root.post("/retries", urls_body(["/p"])).int_at("retried") == 1
+    expect answer(cat, 403) == ("resting", 1)
+    expect_rest(cat, 1m)
+  })
+}
+
+test "two volunteers' 403s don't make a page missed if another failure came between" {
+  with_site(["/p"], (root, ann) => {
+    (bob, cat) = (with_role(root, "bob", "volunteer"), with_role(root, "cat", "volunteer"))
+    expect answer(ann, 403) == ("resting", 1)
+    expect_rest(ann, 1m)
+    expect answer(bob, 503) == ("resting", 2)
+    expect_rest(ann, 5m)
+    expect answer(cat, 403) == ("resting", 3)
+    expect_rest(ann, 30m)
+    expect answer(ann, 404) == ("missed", 3)
+  })
+}
+
 test "a site that shows strain is slowed down, and recovers" {
   strain = each(
     `{"status":429}`,
