@@ -70,6 +70,12 @@ pub State is saved_state.Stored {
     )
     proved require reported
 
+    bans_doubted = tx.keeps_rule(
+      "one volunteer's 403s don't make an address missed before its fifth failure",
+      outlasts_one_ban(before, after),
+    )
+    proved require bans_doubted
+
     stays_finished = tx.keeps_rule(
       "only a coordinator has a finished address fetched again",
       is_coordinator or leaves_finished(before, after),
@@ -327,6 +333,18 @@ fn fits_report(was: Entry, entry: Entry, report: Fetch) -> Bool {
   } else {
     entry.stage is :missed
   }
+}
+
+// A site may have banned just one machine, so it takes a second volunteer to give a page up.
+fn outlasts_one_ban(before: State, after: State) -> Bool {
+  after.entries.all_changes(before.entries, (_, old_entry, new_entry) => {
+    entry = new_entry else return true
+    report = entry.last_fetch else return true
+    if entry.stage is not :missed or report.status != 403 or entry.failures >= 5 { return true }
+    old_entry?.last_fetch is some(previous)
+      and previous.status == 403
+      and previous.volunteer != report.volunteer
+  })
 }
 
 // ## What only a coordinator does

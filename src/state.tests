@@ -352,6 +352,89 @@ test "a volunteer's change can't add a shape that's already judged" {
   }).contains("only a coordinator")
 }
 
+// ## One address's reports
+
+type Reporter = ann | bob | cat
+
+// An event is a coordinator's retry, or a report with a status of each kind.
+type Event = retry | report(Reporter, Answer)
+
+table Answer | status: Status {
+  page       | 200
+  no_content | 204
+  forbidden  | 403
+  gone       | 410
+  busy       | 503
+  silent     | 0
+}
+
+// The address /p, and the reports that it has had since any retry.
+type History { state: State, now: Moment = start, reports: List<(Reporter, Status)> = [] }
+
+fn History.new() -> History {
+  var state = State {}
+  expect state.add_site(domain, Settings {}, [], start)
+  _ = state.add_addresses([found_at("/p")])
+  History { state }
+}
+
+fn History.entry(self) -> Entry { @state.stored_entry(at("/p")) }
+
+// Returns false if the address is in no state for the event.
+fn History.apply(edit self, event: Event) -> Bool {
+  if (event is :retry) != @entry().stage.is_finished() { return false }
+  :report(reporter, answer) = event else {
+    @reports.clear()
+    return @state.requeue([at("/p")]) == 1
+  }
+
+  @now += 4h
+  if @entry().stage is :resting(_) { @state.rejoin(at("/p"), @now) }
+  var tx = saved_state.fake_tx(reporter.name, @now, Role.volunteer.rank)
+  expect @state.hand_out(edit tx) is not none
+
+  before = copy @state
+  _ = @state.record_fetch(tx, at("/p"), answer.status, "f{@now}", Health { is_strained: false })
+  saved_state.run_rules(before, @state, edit tx)
+  expect tx.broken_rule is none
+  @reports.push((reporter, answer.status))
+  true
+}
+
+// Works out the address's state and failures from all of its reports, as NOTES.md words it.
+fn History.expected(self) -> (Standing, Int) {
+  failures = @reports.count(((_, status)) => status is 0 | 403 | 503)
+  (reporter, status) = @reports.last() else return (:waiting, 0)
+  is_seconded = @reports.get(@reports.size - 2) is some((other, 403)) and other != reporter
+  standing: Standing = match status {
+    200 | 204 => :saved
+    410 => :missed
+    403 if is_seconded => :missed
+    else => if failures == 5 { :missed } else { :resting }
+  }
+
+  (standing, failures)
+}
+
+fn check_history(events: [Event]) {
+  var history = History()
+  for event in events {
+    if history.apply(event) {
+      expect (history.entry().stage.kind(), history.entry().failures) == history.expected()
+    }
+  }
+}
+
+test "an address's state follows from its reports since any retry" (events: List<Event>) {
+  check_history(events)
+}
+
+test "an address's state follows from any run of 403s and 503s" {
+  check_history(List.filled_by(5, _ => {
+    Event.report(each(Reporter.ann, Reporter.bob), each(Answer.forbidden, Answer.busy))
+  }))
+}
+
 // ## Whole rescues
 
 type Page = Int where 0 <= it < 9
