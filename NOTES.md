@@ -5,7 +5,6 @@
 - **What is a site?** Here it's a domain with all of its subdomains, on any scheme and port, since those usually share servers.
 - **What about a calendar whose pages all differ?** The spec parks only identical content, so such a calendar isn't parked automatically. Shapes take turns, so it can't starve the rest, and a coordinator can park it by hand.
 - **Should other kinds of trap be parked?** These aren't, and need a coordinator. An endless chain of redirects has one shape, which can be parked by hand. Endless subdomains, and a broken relative menu whose pages all differ, make ever more shapes, so they can crowd out the real pages until a scope rule excludes them.
-- **Should one volunteer's word be final?** Here it is. If a site bans a volunteer's machine, each 403 that it reports is missed at once, and only a coordinator's retry brings those back. A second volunteer could be asked first, at the cost of more requests.
 - **Should a retry keep the record of an earlier copy?** Here the latest report replaces it. So retrying a saved page after its site has closed leaves it missed, and forgets who saved it.
 - **What about a site that insists on its own spelling?** If it redirects the normalized text to a session or another order of parameters, the page is missed, and nothing can get it saved. Handing out the site's spelling would. A loop through a second address, such as a cookie check, still counts as redirected.
 - **Should offsite links be kept?** They aren't. If www.old.example is the site and it redirects to old.example, the rescue ends with nothing saved and nothing missed.
@@ -18,6 +17,7 @@
 4. Nobody is sent to an address that is parked, resting or out of scope, or that has a live claim.
 5. An address counts as saved, redirected or missed only by the report of the volunteer who held its claim. Nothing else ends a claim before it expires.
 6. Only a coordinator adds a site, changes its settings or scope, releases a shape, parks one that's released or under its limit, or has a finished address fetched again.
+7. Short of five failures, 403s from just one volunteer never make an address missed.
 
 ## Other rules
 **Sites**
@@ -36,9 +36,10 @@
 
 **Pacing and claims**
 - The site that has been ready longest goes first. Its shapes take turns, and each gives its oldest address.
-- Strain is no response, a 408, 429 or 5xx, a response that took 10 seconds, or a Retry-After. It adds a slowdown to the gap, which starts at a second and doubles up to two minutes. Each other report takes a quarter off.
+- Strain is no response, a 408, 429 or 5xx, a response that took 10 seconds, or a Retry-After. A 403 alone isn't. Strain adds a slowdown to the gap, which starts at a second and doubles up to two minutes. Each other report takes a quarter off.
 - A Retry-After also holds the whole site for that long, up to an hour.
-- After no response, a 408, a 429 or a 5xx, an address rests for 1, 5, 30 and then 180 minutes, and the fifth failure makes it missed. Any other status but a 2xx or 3xx makes it missed at once.
+- A failure is no response, a 403, a 408, a 429 or a 5xx. After one, an address rests for 1, 5, 30 and then 180 minutes, and the fifth of any kind makes it missed. A retry starts the count again.
+- A 403 makes an address missed at once only if its previous report, since any retry, was another volunteer's 403. Any other status that isn't a failure, a 2xx or a 3xx always does.
 - A report's links are followed only with a 2xx or a 3xx. A redirect that leads only to a spelling of its own address makes it missed.
 - An expired claim can't be reported. Its address rejoins the line, however often that happens.
 

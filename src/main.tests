@@ -712,7 +712,7 @@ test "a new scope reaches every address through a crash, before any is handed ou
 test "only a coordinator's retry has a finished address fetched again" {
   with_site(["/a", "/b", "/c"], (root, ann) => {
     _ = save(ann, next_task(ann), "f")
-    _ = send_report(ann, next_task(ann), `{"status":403}`)
+    _ = send_report(ann, next_task(ann), `{"status":404}`)
     _ = next_task(ann)
     expect root.post("/seeds", urls_body(["/a", "/b", "/c"])).int_at("known") == 3
 

@@ -46,12 +46,13 @@ pub fn State.record_fetch(
   outcome = fetch.outcome_of(status)
   if outcome is :saved and fingerprint is some(content) { @watch_page(entry.shape, content) }
 
-  failures = entry.failures + (if outcome is :failed { 1 } else { 0 })
+  failures = entry.failures + (if outcome.is_failure() { 1 } else { 0 })
   stage: Stage = match outcome {
     :saved => :saved
     :redirected => if leads_back { :missed } else { :redirected }
     :refused => :missed
-    :failed => if fetch.rest_after(failures) is some(rest) {
+    :forbidden if entry.was_forbidden_to_another(tx.user_id) => :missed
+    :forbidden | :failed => if fetch.rest_after(failures) is some(rest) {
       :resting(tx.now + rest)
     } else {
       :missed
@@ -61,6 +62,15 @@ pub fn State.record_fetch(
   last_fetch = Fetch { volunteer: tx.user_id, at: tx.now, status, fingerprint, leads_back }
   @put_entry(url, Entry { ..entry, stage, failures, last_fetch })
   stage
+}
+
+// Whether its previous report, since any retry, was a 403 from someone other than `volunteer`. A
+// retry keeps the last fetch but clears the failures, so a 403 from before one isn't among them.
+fn Entry.was_forbidden_to_another(self, volunteer: Str) -> Bool {
+  @failures > 0
+    and @last_fetch is some(last)
+    and fetch.outcome_of(last.status) is :forbidden
+    and last.volunteer != volunteer
 }
 
 fn State.watch_page(edit self, shape_id: Str, fingerprint: Str) {

@@ -321,14 +321,20 @@ fn follows_reports(before: State, after: State, tx: Tx) -> Bool {
 // This is written from NOTES.md. It doesn't call fetch.stet, so that it can catch a slip there.
 fn fits_report(was: Entry, entry: Entry, report: Fetch) -> Bool {
   status = report.status
-  is_failure = status is 0 | 408 | 429 | 500..=599
+  is_failure = status is 0 | 403 | 408 | 429 | 500..=599
   if entry.failures != was.failures + (if is_failure { 1 } else { 0 }) { return false }
+
+  is_seconded = status == 403
+    and was.failures > 0
+    and was.last_fetch is some(previous)
+    and previous.status == 403
+    and previous.volunteer != report.volunteer
 
   if status is 200..=299 {
     entry.stage is :saved
   } else if status is 300..=399 and not report.leads_back {
     entry.stage is :redirected
-  } else if is_failure and entry.failures is 1..=4 {
+  } else if is_failure and entry.failures is 1..=4 and not is_seconded {
     entry.stage is :resting(_)
   } else {
     entry.stage is :missed

@@ -144,7 +144,7 @@ pub fn State.stored_shape(self, id: Str) -> Shape {
 
 // ## Entries
 
-// What's known about one address. `failures` counts the fetches of it that failed.
+// What's known about one address. `failures` counts the fetches of it that failed since any retry.
 pub data Entry {
   site: Text,
   shape: Text,

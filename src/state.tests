@@ -245,6 +245,7 @@ const results: [(Status, Stage, Int)] = [
   (200, :saved, 0),
   (301, :redirected, 0),
   (404, :missed, 0),
+  (403, :resting(start + 61s), 1),
   (503, :resting(start + 61s), 1),
 ]
 
@@ -290,6 +291,30 @@ test "a redirect that only leads back has to be missed" {
   })
 
   expect if stage is :missed { broken == "" } else { broken.contains("reported") }
+}
+
+test "a 403 has to be missed after another volunteer's, or as a fifth failure, and not otherwise" {
+  (volunteer, status, failures, is_missed) = each(
+    ("bo", 403, 1, true),
+    ("ann", 403, 4, true),
+    ("ann", 403, 3, false),
+    ("bo", 503, 1, false),
+    ("bo", 403, 0, false),  // before a retry
+  )
+  last_fetch = Fetch { volunteer, at: start, status, fingerprint: none }
+  var before = sample()
+  before.put_entry(at("/held"), Entry { ..before.stored_entry(at("/held")), failures, last_fetch })
+
+  stage = each(Stage.missed, Stage.resting(start + 1h))
+  broken = broken_from(before, state => force_result(edit state, "/held", 403, stage, failures + 1))
+  expect if (stage is :missed) == is_missed { broken == "" } else { broken.contains("reported") }
+}
+
+test "a first 403 can't make an address missed, whatever the other rules allow" {
+  before = sample()
+  var after = copy before
+  force_result(edit after, "/held", 403, :missed, failures: 1)
+  expect not outlasts_one_ban(before, after)
 }
 
 test "only a report counts a failure" {
@@ -498,6 +523,7 @@ fn Rescue.apply(edit self, step: Step) {
         :saved => 200
         :redirected => 301
         :refused => 404
+        :forbidden => 403
         :failed => 503
       }
 

@@ -75,9 +75,12 @@ pub fn State.continue_review(edit self, domain: Str, batch_size: Int = 500) {
 pub fn State.requeue(edit self, urls: [Text]) -> Int {
   claim @has_same_paces(old self)
 
-  // An address gives up its result only to be fetched again.
+  // An address gives up its result only to be fetched again, with no failures against it.
   claim every key: Text {
-    @entries.row(key) == (old @entries).row(key) or @entries.row(key)?.stage is some(:waiting(_))
+    @entries.row(key) == (old @entries).row(key)
+      or (@entries.row(key) is some(retried)
+        and retried.stage is :waiting(_)
+        and retried.failures == 0)
   }
 
   spec original = @entries
