@@ -229,6 +229,40 @@ test "a redirect leaves either its target waiting or its page missed" {
   })
 }
 
+fn redirect(volunteer: TestClient, status: Int, links: [Str]) -> Reply {
+  body = json.object().put("status", status).put("links", links)
+  send_report(volunteer, next_task(volunteer), body.finish())
+}
+
+test "a redirect to a host with no site is missed, until that's added and the page is retried" {
+  with_site(["/"], (root, ann) => {
+    links: [Str] = ["mailto:x@old.example", "HTTP://B.example"]
+    expect redirect(ann, 301, links).body
+      == `{"state":"missed","links":{"queued":0,"known":0,"excluded":0,"offsite":1,"ignored":1}}`
+    expect look_up(ann, "/").text_at("last_fetch.redirect_to") == "http://b.example/"
+
+    expect root.post("/sites", `{"domain":"b.example"}`).status() == 201
+    expect root.post("/retries", urls_body(["/"])).int_at("retried") == 1
+    expect redirect(ann, 301, links).text_at("state") == "redirected"
+    expect ask(ann).text_at("claim.url") == "http://b.example/"
+  })
+}
+
+test "a redirect's target may be excluded, but it has to have one" {
+  with_site(["/p", "/q", "/r"], (root, ann) => {
+    _ = exclude(root, "/cart*")
+    skip(0s)
+    expect redirect(ann, 302, ["/cart"]).text_at("state") == "redirected"
+    expect redirect(ann, 301, []).text_at("state") == "missed"
+    expect save(ann, next_task(ann), "f", ["/s"]).text_at("state") == "saved"
+
+    expect look_up(ann, "/p").text_at("last_fetch.redirect_to") == at("/cart")
+    for path in ["/q", "/r"] {
+      expect look_up(ann, path).json_at("last_fetch.redirect_to") == "null"
+    }
+  })
+}
+
 test "only its holder can use a claim, and only until they report" {
   with_site(["/a"], (root, ann) => {
     task = next_task(ann)
