@@ -263,6 +263,49 @@ test "a redirect's target may be excluded, but it has to have one" {
   })
 }
 
+// Each kind of link that /p may redirect to, with its normalized text unless it's ignored, and
+// whether it's another address that we keep.
+data Target { link: Str, text: Str?, is_kept: Bool }
+
+const targets: [Target] = [
+  Target { link: "ftp://old.example/p", text: none, is_kept: false },
+  Target { link: "/%70#top", text: "http://old.example/p", is_kept: false },
+  Target { link: "//Bold.example", text: "http://bold.example/", is_kept: false },
+  Target { link: "new", text: "http://old.example/new", is_kept: true },
+  Target { link: "/gone", text: "http://old.example/gone", is_kept: true },
+  Target { link: "//www.other.example/", text: "http://www.other.example/", is_kept: true },
+  Target { link: "//other.example/cart", text: "http://other.example/cart", is_kept: true },
+]
+
+test "a page is redirected just if some link is another address that we keep, and says where to" {
+  given = [each(targets), each(targets)]
+  with_site(["/gone", "/p"], (root, ann) => {
+    _ = root.post(
+      "/sites",
+      `{"domain":"other.example","scope":[{"action":"exclude","path":"/cart"}]}`,
+    )
+    _ = send_report(ann, next_task(ann), `{"status":404}`)
+    _ = redirect(ann, 308, given.map(target => target.link))
+
+    page = look_up(ann, "/p")
+    expect page.text_at("state")
+      == if given.any(target => target.is_kept) { "redirected" } else { "missed" }
+    expect page.json_at("last_fetch.redirect_to") == json.encode(given[0].text else given[1].text)
+  })
+}
+
+test "only a redirect's own report can give it a target" {
+  status = each(301, 404)
+  with_site(["/p"], (_, ann) => {
+    task = next_task(ann)
+    expect ann.post("/claims/{task.id}/links", `{"links":["/early"]}`).int_at("queued") == 1
+    links: [Str] = if status == 404 { ["/early"] } else { [] }
+    report = json.object().put("status", status).put("links", links).finish()
+    expect send_report(ann, task, report).text_at("state") == "missed"
+    expect look_up(ann, "/p").json_at("last_fetch.redirect_to") == "null"
+  })
+}
+
 test "only its holder can use a claim, and only until they report" {
   with_site(["/a"], (root, ann) => {
     task = next_task(ann)
