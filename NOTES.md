@@ -7,7 +7,6 @@
 - **Should other kinds of trap be parked?** These aren't, and need a coordinator. An endless chain of redirects has one shape, which can be parked by hand. Endless subdomains, and a broken relative menu whose pages all differ, make ever more shapes, so they can crowd out the real pages until a scope rule excludes them.
 - **Should a retry keep the record of an earlier copy?** Here the latest report replaces it. So retrying a saved page after its site has closed leaves it missed, and forgets who saved it.
 - **What about a site that insists on its own spelling?** If it redirects the normalized text to a session or another order of parameters, the page is missed, and nothing can get it saved. Handing out the site's spelling would. A loop through a second address, such as a cookie check, still counts as redirected.
-- **Should offsite links be kept?** They aren't. If www.old.example is the site and it redirects to old.example, the rescue ends with nothing saved and nothing missed.
 - **Should a volunteer have a quota?** None does, and no address is ever removed. So one faulty machine can fill the memory with links, and then only more memory lets new ones in.
 
 ## Rules that must always hold
@@ -18,6 +17,7 @@
 5. An address counts as saved, redirected or missed only by the report of the volunteer who held its claim. Nothing else ends a claim before it expires.
 6. Only a coordinator adds a site, changes its settings or scope, releases a shape, parks one that's released or under its limit, or has a finished address fetched again.
 7. Short of five failures, 403s from just one volunteer never make an address missed.
+8. An address becomes redirected only if its report leads to another address that we keep.
 
 ## Other rules
 **Sites**
@@ -40,7 +40,9 @@
 - A Retry-After also holds the whole site for that long, up to an hour.
 - A failure is no response, a 403, a 408, a 429 or a 5xx. After one, an address rests for 1, 5, 30 and then 180 minutes, and the fifth of any kind makes it missed. A retry starts the count again.
 - A 403 makes an address missed at once only if its previous report, since any retry, was another volunteer's 403. Any other status that isn't a failure, a 2xx or a 3xx always does.
-- A report's links are followed only with a 2xx or a 3xx. A redirect that leads only to a spelling of its own address makes it missed.
+- A report's links are followed only with a 2xx or a 3xx.
+- A 3xx is redirected if a link in that report is another address that we keep, new or known, in any state and under any site. Otherwise it's missed. Links that were sent before the report don't count.
+- A redirect that an older build stored keeps its state, and has no `redirect_to`.
 - An expired claim can't be reported. Its address rejoins the line, however often that happens.
 
 **Traps**

@@ -51,6 +51,8 @@ The roles are newcomer, volunteer, coordinator and admin, and each may do what t
 
 **An address** is `waiting`, `parked`, `claimed`, `resting` before another try, `saved`, `redirected`, `missed`, or `excluded` by the scope.
 
+Its `last_fetch` has the `volunteer`, `at`, `status` and `fingerprint` of its latest report. For a 3xx, `redirect_to` there is the normalized text of the first link that wasn't ignored, even an offsite one, and otherwise it's null.
+
 **A scope** is up to 100 rules of the form `{action, host, path}`. The action is `include` or `exclude`. In the two patterns `*` stands for any text, and is the default. `path` has to match the whole path and query. The first rule that matches decides, and an address that matches none is included.
 
 NOTES.md has the details of normalizing, pacing and parking.

@@ -78,7 +78,7 @@ data AddressView {
 
 AddressView is Json { writes_null = true }
 
-data FetchView { volunteer: Text, at: Moment, status: Int, fingerprint: Text? }
+data FetchView { volunteer: Text, at: Moment, status: Int, fingerprint: Text?, redirect_to: Text? }
 FetchView is Json { writes_null = true }
 
 fn view_of(state: State, url: Str, entry: Entry, everyone: members.Members) -> AddressView {
@@ -87,6 +87,7 @@ fn view_of(state: State, url: Str, entry: Entry, everyone: members.Members) -> A
     at: last.at,
     status: last.status,
     fingerprint: last.fingerprint,
+    redirect_to: last.redirect_to,
   })
 
   AddressView {

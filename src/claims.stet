@@ -105,8 +105,7 @@ fn report(by: Volunteer, request: Request, id: Str, given: Report) -> Response {
   database.write(request, by.caller, (state, tx) => {
     url = held_url(state, tx, id)
     var targets = copy (found else fail no_claim())
-    leads_back = not targets.is_empty() and targets.all(target => target.url == url)
-    stage = state.record_fetch(tx, url, given.status, given.fingerprint, given.health(), leads_back)
+    stage = state.record_fetch(tx, url, given.status, given.fingerprint, given.health(), targets)
     state.group_loop(url, edit targets)
     links = LinksAdded(state.add_addresses(targets), given.links.size)
     http.json_of(200, Reported { state: stage.kind(), links })

@@ -617,7 +617,11 @@ test "identical redirects and error pages aren't a trap" {
       _ = send_report(
         ann,
         next_task(ann),
-        json.object().put("status", status).put("fingerprint", "f").finish(),
+        json.object()
+          .put("status", status)
+          .put("fingerprint", "f")
+          .put("links", ["/day/12"])
+          .finish(),
       )
     }
 
@@ -676,7 +680,8 @@ test "a site's report counts and lists what's been saved and missed" {
   with_site(["/a", "/b", "/c", "/d", "/e", "/f", "/day/1", "/day/2", "/day/3"], (root, ann) => {
     _ = root.post("/sites", `{"domain":"other.example"}`)
     _ = save(ann, next_task(ann), "f")
-    for status in [301, 404, 503] {
+    _ = redirect(ann, 301, ["/a"])
+    for status in [404, 503] {
       _ = send_report(ann, next_task(ann), "\{\"status\":{status}}")
     }
 

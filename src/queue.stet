@@ -126,6 +126,11 @@ pub fn State.add_addresses(edit self, addresses: [Found]) -> Tally {
   tally
 }
 
+// Whether an address is stored already, or would be if it were added.
+fn State.keeps(self, found: Found) -> Bool {
+  @entries.has(found.url) or @site_of(found.host) is not none
+}
+
 spec fn State.has_no_site_for(self, host_name: Text) -> Bool {
   every domain: Text {
     @sites.row(domain) is none or not host.is_under(host_name, domain)

@@ -13,6 +13,7 @@ fn Stage.is_held_by(self, volunteer: Str, now: Moment) -> Bool {
 }
 
 // Ends the claim on `url` with what its volunteer reported, and returns the address's new stage.
+// The caller has to add the report's `links` in the same change.
 pub fn State.record_fetch(
   edit self,
   tx: Tx,
@@ -20,13 +21,20 @@ pub fn State.record_fetch(
   status: Status,
   fingerprint: Fingerprint?,
   health: Health,
-  leads_back: Bool = false,
+  links: [Found] = [],
 ) -> Stage {
   claim @entries.row(url)?.stage == result and result.is_result()
   claim @entries.row(url)?.last_fetch is some(last)
     and last.status == status
     and last.fingerprint == fingerprint
-    and last.leads_back == leads_back
+    and last.redirect_to == if status is 300..=399 { links.first()?.url } else { none }
+
+  // A redirect counts just if one of its links is another address that's stored, or has a site.
+  claim (result is :redirected)
+    == (status is 300..=399 and any link in links {
+      link.url != url
+        and ((old @entries).row(link.url) is not none or not (old self).has_no_site_for(link.host))
+    })
 
   // The report bears on the pace of the address's own site, and of no other.
   claim every domain: Text {
@@ -46,10 +54,12 @@ pub fn State.record_fetch(
   outcome = fetch.outcome_of(status)
   if outcome is :saved and fingerprint is some(content) { @watch_page(entry.shape, content) }
 
+  targets = if outcome is :redirected { links } else { [] }
+  kept_target = targets.first_where(target => target.url != url and @keeps(target))?.url
   failures = entry.failures + (if outcome.is_failure() { 1 } else { 0 })
   stage: Stage = match outcome {
     :saved => :saved
-    :redirected => if leads_back { :missed } else { :redirected }
+    :redirected => if kept_target is none { :missed } else { :redirected }
     :refused => :missed
     :forbidden if entry.was_forbidden_to_another(tx.user_id) => :missed
     :forbidden | :failed => if fetch.rest_after(failures) is some(rest) {
@@ -59,7 +69,15 @@ pub fn State.record_fetch(
     }
   }
 
-  last_fetch = Fetch { volunteer: tx.user_id, at: tx.now, status, fingerprint, leads_back }
+  last_fetch = Fetch {
+    volunteer: tx.user_id,
+    at: tx.now,
+    status,
+    fingerprint,
+    redirect_to: targets.first()?.url,
+    kept_target,
+  }
+
   @put_entry(url, Entry { ..entry, stage, failures, last_fetch })
   stage
 }

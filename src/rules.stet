@@ -76,6 +76,12 @@ pub State is saved_state.Stored {
     )
     proved require bans_doubted
 
+    leads_on = tx.keeps_rule(
+      "a redirected address leads to another that's kept",
+      keeps_targets(before, after),
+    )
+    proved require leads_on
+
     stays_finished = tx.keeps_rule(
       "only a coordinator has a finished address fetched again",
       is_coordinator or leaves_finished(before, after),
@@ -332,7 +338,7 @@ fn fits_report(was: Entry, entry: Entry, report: Fetch) -> Bool {
 
   if status is 200..=299 {
     entry.stage is :saved
-  } else if status is 300..=399 and not report.leads_back {
+  } else if status is 300..=399 and report.kept_target is not none {
     entry.stage is :redirected
   } else if is_failure and entry.failures is 1..=4 and not is_seconded {
     entry.stage is :resting(_)
@@ -350,6 +356,15 @@ fn outlasts_one_ban(before: State, after: State) -> Bool {
     old_entry?.last_fetch is some(previous)
       and previous.status == 403
       and previous.volunteer != report.volunteer
+  })
+}
+
+// Otherwise a page would leave the site's report with nothing in its place.
+fn keeps_targets(before: State, after: State) -> Bool {
+  after.entries.all_changes(before.entries, (url, _, new_entry) => {
+    entry = new_entry else return true
+    if entry.stage is not :redirected { return true }
+    entry.last_fetch?.kept_target is some(target) and target != url and after.entries.has(target)
   })
 }
 

@@ -158,8 +158,12 @@ pub data Fetch {
   at: Moment,
   status: Status,
   fingerprint: Fingerprint?,
-  leads_back: Bool = false,  // It had links, and each was a spelling of its own address.
+  // These two are only for a 3xx. Older builds recorded neither.
+  redirect_to: Text? = none,  // its first link that wasn't ignored
+  kept_target: Text? = none,  // its first link to another address that we keep
 }
+
+pub Fetch is store.Row { removed = ["leads_back"] }
 
 pub data Claim { id: Text, volunteer: Text, expires_at: Moment }
 

@@ -236,7 +236,8 @@ fn force_result(
   failures: Int = 0,
   now: Moment = start + 1s,
 ) {
-  last_fetch = Fetch { volunteer: "ann", at: now, status, fingerprint: "f" }
+  kept_target: Text? = if status == 301 { at("/a") } else { none }
+  last_fetch = Fetch { volunteer: "ann", at: now, status, fingerprint: "f", kept_target }
   state.put_entry(at(path), Entry { ..state.stored_entry(at(path)), stage, failures, last_fetch })
 }
 
@@ -281,16 +282,22 @@ test "a result has to be the one that was reported" {
   }
 }
 
-test "a redirect that only leads back has to be missed" {
-  stage = each(Stage.redirected, Stage.missed)
+test "an address is redirected only to another that's kept" {
+  (target, stage, rule): (Str?, Stage, Str) = each(
+    (some("/cart"), Stage.redirected, ""),
+    (none, Stage.missed, ""),
+    (none, Stage.redirected, "reported"),
+    (some("/held"), Stage.redirected, "another that's kept"),
+    (some("/unknown"), Stage.redirected, "another that's kept"),
+  )
   broken = broken_by(state => {
     force_result(edit state, "/held", 301, stage)
     _ = state.entries.update(at("/held"), entry => {
-      if edit entry.last_fetch is some(last) { last.leads_back = true }
+      if edit entry.last_fetch is some(last) { last.kept_target = target.map(path => at(path)) }
     })
   })
 
-  expect if stage is :missed { broken == "" } else { broken.contains("reported") }
+  expect if rule == "" { broken == "" } else { broken.contains(rule) }
 }
 
 test "a 403 has to be missed after another volunteer's, or as a fifth failure, and not otherwise" {
@@ -527,7 +534,9 @@ fn Rescue.apply(edit self, step: Step) {
         :failed => 503
       }
 
-      _ = @state.record_fetch(tx, url, status, "same", Health { is_strained: outcome is :failed })
+      health = Health { is_strained: outcome is :failed }
+      found = [links.0, links.1].map(page => found_at(path_of(page)))
+      _ = @state.record_fetch(tx, url, status, "same", health, found)
       @slowdown_ms = if outcome is :failed {
         (@slowdown_ms * 2).clamp(1_000, 120_000)
       } else {
