@@ -29,8 +29,10 @@ pub fn shows_strain(status: Status, response_time: Duration) -> Bool {
   outcome_of(status) is :failed or response_time >= slow_response
 }
 
+type FailureCount = Int where it >= 1
+
 // How long an address rests after this many failed fetches. With none, it's given up as missed.
-pub table rest_after(failures: Int) -> Duration? {
+pub table rest_after(failures: FailureCount) -> Duration? {
   1    => 1m
   2    => 5m
   3    => 30m
