@@ -810,6 +810,44 @@ test "only a coordinator's retry has a finished address fetched again" {
   })
 }
 
+test "a saved copy stays on record through retries and a crash, until the page is saved again" {
+  with_site(["/p", "/q"], (root, ann) => {
+    (bob, cat) = (with_role(root, "bob", "volunteer"), with_role(root, "cat", "volunteer"))
+    _ = save(ann, next_task(ann), "f1")
+    _ = send_report(ann, next_task(ann), `{"status":404,"fingerprint":"f0"}`)
+    anns_copy = json.object()
+      .put("volunteer", "ann")
+      .put("at", look_up(ann, "/p").text_at("last_fetch.at"))
+      .put("status", 200)
+      .put("fingerprint", "f1")
+      .finish()
+
+    _ = root.post("/retries", urls_body(["/p"]))
+    expect answer(bob, 410) == ("missed", 0)
+    if each(false, true) {
+      power_loss()
+      start([])
+    }
+
+    page = look_up(ann, "/p")
+    expect page.text_at("last_fetch.volunteer") == "bob" and page.json_at("last_saved") == anns_copy
+    missed = ann.get("/sites/old.example/addresses?state=missed")
+    expect missed.json_at("items.0.last_saved") == anns_copy
+    expect missed.json_at("items.1.last_saved") == "null"
+    site = ann.get("/sites/old.example")
+    expect site.int_at("addresses.saved") == 0 and site.int_at("addresses.missed") == 2
+    expect site.int_at("ever_saved") == 1
+
+    _ = root.post("/retries", urls_body(["/p"]))
+    _ = save(cat, next_task(cat), "f2")
+    expect look_up(ann, "/p").text_at("last_saved.volunteer") == "cat"
+    expect look_up(ann, "/p").text_at("last_saved.fingerprint") == "f2"
+    _ = root.post("/sites", `{"domain":"other.example"}`)
+    sites = ann.get("/sites")
+    expect sites.int_at("items.0.ever_saved") == 1 and sites.int_at("items.1.ever_saved") == 0
+  })
+}
+
 test "a retry skips a saved page that's now out of scope" {
   with_site(["/a"], (root, ann) => {
     _ = save(ann, next_task(ann), "f")
