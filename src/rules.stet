@@ -82,6 +82,12 @@ pub State is saved_state.Stored {
     )
     proved require leads_on
 
+    copy_stands = tx.keeps_rule(
+      "only a later 2xx replaces the record of a saved copy",
+      remembers_copies(before, after),
+    )
+    proved require copy_stands
+
     stays_finished = tx.keeps_rule(
       "only a coordinator has a finished address fetched again",
       is_coordinator or leaves_finished(before, after),
@@ -365,6 +371,15 @@ fn keeps_targets(before: State, after: State) -> Bool {
     entry = new_entry else return true
     if entry.stage is not :redirected { return true }
     entry.last_fetch?.kept_target is some(target) and target != url and after.entries.has(target)
+  })
+}
+
+// `follows_reports` lets only a new report change the last fetch.
+fn remembers_copies(before: State, after: State) -> Bool {
+  after.entries.all_changes(before.entries, (_, old_entry, new_entry) => {
+    entry = new_entry else return true
+    is_copy = entry.last_fetch is some(report) and report.status is 200..=299
+    entry.last_saved() == if is_copy { entry.last_fetch } else { old_entry?.last_saved() }
   })
 }
 

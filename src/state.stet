@@ -153,6 +153,11 @@ pub data Entry {
   last_fetch: Fetch? = none,
 }
 
+// Returns its latest 2xx report.
+pub fn Entry.last_saved(self) -> Fetch? {
+  if @last_fetch is some(last) and fetch.outcome_of(last.status) is :saved { last } else { none }
+}
+
 pub data Fetch {
   volunteer: Text,
   at: Moment,

@@ -400,8 +400,13 @@ table Answer | status: Status {
   silent     | 0
 }
 
-// The address /p, and the reports that it has had since any retry.
-type History { state: State, now: Moment = start, reports: List<(Reporter, Status)> = [] }
+// The address /p, the reports that it has had since any retry, and every copy that was ever saved.
+type History {
+  state: State,
+  now: Moment = start,
+  reports: List<(Reporter, Status)> = [],
+  copies: List<Fetch> = [],
+}
 
 fn History.new() -> History {
   var state = State {}
@@ -426,10 +431,21 @@ fn History.apply(edit self, event: Event) -> Bool {
   expect @state.hand_out(edit tx) is not none
 
   before = copy @state
-  _ = @state.record_fetch(tx, at("/p"), answer.status, "f{@now}", Health { is_strained: false })
+  report = Fetch {
+    volunteer: reporter.name,
+    at: @now,
+    status: answer.status,
+    fingerprint: "f{@now}",
+  }
+
+  _ = @state.record_fetch(tx, at("/p"), report.status, report.fingerprint, Health {
+    is_strained: false,
+  })
+
   saved_state.run_rules(before, @state, edit tx)
   expect tx.broken_rule is none
   @reports.push((reporter, answer.status))
+  if answer is :page | :no_content { @copies.push(report) }
   true
 }
 
@@ -453,11 +469,12 @@ fn check_history(events: [Event]) {
   for event in events {
     if history.apply(event) {
       expect (history.entry().stage.kind(), history.entry().failures) == history.expected()
+      expect history.entry().last_saved() == history.copies.last()
     }
   }
 }
 
-test "an address's state follows from its reports since any retry" (events: List<Event>) {
+test "an address's state and latest copy follow from its reports" (events: List<Event>) {
   check_history(events)
 }
 
@@ -465,6 +482,11 @@ test "an address's state follows from any run of 403s and 503s" {
   check_history(List.filled_by(5, _ => {
     Event.report(each(Reporter.ann, Reporter.bob), each(Answer.forbidden, Answer.busy))
   }))
+}
+
+test "the latest copy outlasts any two later answers" {
+  (second, third) = (each(Answer.all), each(Answer.all))
+  check_history([:report(:ann, :page), :retry, :report(:bob, second), :retry, :report(:cat, third)])
 }
 
 // ## Whole rescues
