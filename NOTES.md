@@ -5,7 +5,6 @@
 - **What is a site?** Here it's a domain with all of its subdomains, on any scheme and port, since those usually share servers.
 - **What about a calendar whose pages all differ?** The spec parks only identical content, so such a calendar isn't parked automatically. Shapes take turns, so it can't starve the rest, and a coordinator can park it by hand.
 - **Should other kinds of trap be parked?** These aren't, and need a coordinator. An endless chain of redirects has one shape, which can be parked by hand. Endless subdomains, and a broken relative menu whose pages all differ, make ever more shapes, so they can crowd out the real pages until a scope rule excludes them.
-- **Should a retry keep the record of an earlier copy?** Here the latest report replaces it. So retrying a saved page after its site has closed leaves it missed, and forgets who saved it.
 - **What about a site that insists on its own spelling?** If it redirects the normalized text to a session or another order of parameters, the page is missed, and nothing can get it saved. Handing out the site's spelling would. A loop through a second address, such as a cookie check, still counts as redirected.
 - **Should a volunteer have a quota?** None does, and no address is ever removed. So one faulty machine can fill the memory with links, and then only more memory lets new ones in.
 
@@ -18,6 +17,7 @@
 6. Only a coordinator adds a site, changes its settings or scope, releases a shape, parks one that's released or under its limit, or has a finished address fetched again.
 7. Short of five failures, 403s from just one volunteer never make an address missed.
 8. An address becomes redirected only if its report leads to another address that we keep.
+9. Once a page has been saved, the record of its latest copy is never lost. Only a later 2xx replaces it.
 
 ## Other rules
 **Sites**
@@ -42,7 +42,7 @@
 - A 403 makes an address missed at once only if its previous report, since any retry, was another volunteer's 403. Any other status that isn't a failure, a 2xx or a 3xx always does.
 - A report's links are followed only with a 2xx or a 3xx.
 - A 3xx is redirected if a link in that report is another address that we keep, new or known, in any state and under any site. Otherwise it's missed. Links that were sent before the report don't count.
-- A redirect that an older build stored keeps its state, and has no `redirect_to`.
+- A redirect that an older build stored keeps its state, and has no `redirect_to`. An address from such a build has a `last_saved` only if its last fetch was a 2xx.
 - An expired claim can't be reported. Its address rejoins the line, however often that happens.
 
 **Traps**

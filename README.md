@@ -35,9 +35,9 @@ The roles are newcomer, volunteer, coordinator and admin, and each may do what t
 | `POST /claims` | volunteer | 201 with `claim: {id, url, expires_at}`, or 200 with a null `claim` and a `wait_ms` |
 | `POST /claims/:id/report` | its holder | Ends the claim. See below |
 | `POST /claims/:id/links` | its holder | Takes more `{links}` before the report, for a page with over 2,000 |
-| `GET /sites`, `/sites/:domain` | volunteer | Settings, scope, slowdown, and how many addresses are in each state |
+| `GET /sites`, `/sites/:domain` | volunteer | Settings, scope, slowdown, how many `addresses` are in each state, and `ever_saved`, which counts those with a `last_saved` |
 | `GET /sites/:domain/addresses` | volunteer | Lists addresses, by `state` and `shape` if they're given |
-| `GET /address?url=` | volunteer | One address, and who last fetched it |
+| `GET /address?url=` | volunteer | One address, and who last fetched and saved it |
 | `GET /sites/:domain/shapes` | volunteer | Lists shapes, by `status` if it's given: `watched`, `parked` or `released` |
 | `POST /sites` | coordinator | Takes `{domain, settings, scope}`, of which the last two are optional |
 | `PATCH /sites/:domain/settings` | coordinator | Changes `gap_ms` (1000), `claim_seconds` (600), `trap_repeats` (10) or `paused` |
@@ -51,7 +51,7 @@ The roles are newcomer, volunteer, coordinator and admin, and each may do what t
 
 **An address** is `waiting`, `parked`, `claimed`, `resting` before another try, `saved`, `redirected`, `missed`, or `excluded` by the scope.
 
-Its `last_fetch` has the `volunteer`, `at`, `status` and `fingerprint` of its latest report. For a 3xx, `redirect_to` there is the normalized text of the first link that wasn't ignored, even an offsite one, and otherwise it's null.
+Its `last_fetch` has the `volunteer`, `at`, `status` and `fingerprint` of its latest report. For a 3xx, `redirect_to` there is the normalized text of the first link that wasn't ignored, even an offsite one, and otherwise it's null. Its `last_saved` has the `volunteer`, `at`, `status` and `fingerprint` of its latest 2xx report, or is null if it has had none. So a page can be missed after a retry, and still have a copy.
 
 **A scope** is up to 100 rules of the form `{action, host, path}`. The action is `include` or `exclude`. In the two patterns `*` stands for any text, and is the default. `path` has to match the whole path and query. The first rule that matches decides, and an address that matches none is included.
 

@@ -74,6 +74,7 @@ data AddressView {
   state: Standing,
   failures: Int,
   last_fetch: FetchView?,
+  last_saved: CopyView?,
 }
 
 AddressView is Json { writes_null = true }
@@ -81,13 +82,26 @@ AddressView is Json { writes_null = true }
 data FetchView { volunteer: Text, at: Moment, status: Int, fingerprint: Text?, redirect_to: Text? }
 FetchView is Json { writes_null = true }
 
+data CopyView is Json { volunteer: Text, at: Moment, status: Int, fingerprint: Text? }
+
+fn name_of(member_id: Str, everyone: members.Members) -> Text {
+  everyone.get(member_id)?.name else panic("a member is never removed")
+}
+
 fn view_of(state: State, url: Str, entry: Entry, everyone: members.Members) -> AddressView {
   last_fetch = entry.last_fetch.map(last => FetchView {
-    volunteer: everyone.get(last.volunteer)?.name else panic("a member is never removed"),
+    volunteer: name_of(last.volunteer, everyone),
     at: last.at,
     status: last.status,
     fingerprint: last.fingerprint,
     redirect_to: last.redirect_to,
+  })
+
+  last_saved = entry.last_saved().map(last => CopyView {
+    volunteer: name_of(last.volunteer, everyone),
+    at: last.at,
+    status: last.status,
+    fingerprint: last.fingerprint,
   })
 
   AddressView {
@@ -97,6 +111,7 @@ fn view_of(state: State, url: Str, entry: Entry, everyone: members.Members) -> A
     state: state.standing_of(entry),
     failures: entry.failures,
     last_fetch,
+    last_saved,
   }
 }
 

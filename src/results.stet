@@ -78,7 +78,8 @@ pub fn State.record_fetch(
     kept_target,
   }
 
-  @put_entry(url, Entry { ..entry, stage, failures, last_fetch })
+  earlier_copy = if outcome is :saved { none } else { entry.last_saved() }
+  @put_entry(url, Entry { ..entry, stage, failures, last_fetch, earlier_copy })
   stage
 }
 

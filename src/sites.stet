@@ -34,6 +34,7 @@ data SiteView {
   slowdown_ms: Int,
   held_until: Moment?,
   addresses: Map<Text, Int>,  // how many have each standing
+  ever_saved: Int,            // how many have a saved copy, whatever their standing
 }
 
 SiteView is Json { writes_null = true }
@@ -52,6 +53,7 @@ fn view_of(state: State, domain: Str, now: Moment) -> SiteView {
       Standing.all,
       standing => ("{standing.name}", state.count_of(domain, standing)),
     ),
+    ever_saved: state.count_ever_saved(domain),
   }
 }
 

@@ -151,11 +151,16 @@ pub data Entry {
   stage: Stage,
   failures: Int = 0,
   last_fetch: Fetch? = none,
+  earlier_copy: Fetch? = none,  // its latest 2xx report, if that's no longer the last fetch
 }
 
 // Returns its latest 2xx report.
 pub fn Entry.last_saved(self) -> Fetch? {
-  if @last_fetch is some(last) and fetch.outcome_of(last.status) is :saved { last } else { none }
+  if @last_fetch is some(last) and fetch.outcome_of(last.status) is :saved {
+    last
+  } else {
+    @earlier_copy
+  }
 }
 
 pub data Fetch {
@@ -207,6 +212,8 @@ pub fn State.count_of(self, domain: Str, standing: Standing) -> Int {
   if standing is :waiting { count - parked } else { count }
 }
 
+pub fn State.count_ever_saved(self, domain: Str) -> Int { @entries.sum_by(it => it.site, domain) }
+
 // This is never `parked`, which depends on the shape.
 pub fn Stage.kind(self) -> Standing {
   match self {
@@ -221,7 +228,7 @@ pub fn Stage.kind(self) -> Standing {
 }
 
 pub data EntryIndexes {
-  site: store.Index<Text>,
+  site: store.Index<Text>,                      // with a total of those that have ever been saved
   place: store.Index<(Text, Text, Text, Int)>,  // site, kind of stage, shape and position
   claim_id: store.Index<Text>,
   rejoins: store.Due,
@@ -231,7 +238,7 @@ pub data EntryIndexes {
 
 pub EntryIndexes is store.Indexes<Text, Entry> {
   fn add_keys(edit self, url: Text, entry: Entry) {
-    @site.add(entry.site)
+    @site.add_amount(entry.site, if entry.last_saved() is none { 0 } else { 1 })
     position = if entry.stage is :waiting(at) { at } else { 0 }
     @place.add((entry.site, entry.stage.kind().name, entry.shape, position))
     if entry.stage is :saved and entry.last_fetch?.fingerprint is some(fingerprint) {

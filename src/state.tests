@@ -470,6 +470,7 @@ fn check_history(events: [Event]) {
     if history.apply(event) {
       expect (history.entry().stage.kind(), history.entry().failures) == history.expected()
       expect history.entry().last_saved() == history.copies.last()
+      expect history.state.count_ever_saved(domain) == min(history.copies.size, 1)
     }
   }
 }
@@ -487,6 +488,22 @@ test "an address's state follows from any run of 403s and 503s" {
 test "the latest copy outlasts any two later answers" {
   (second, third) = (each(Answer.all), each(Answer.all))
   check_history([:report(:ann, :page), :retry, :report(:bob, second), :retry, :report(:cat, third)])
+}
+
+test "not even an admin drops, rewrites or makes up the record of a copy" {
+  var history = History()
+  events: [Event] = [:report(:ann, :page), :retry, :report(:bob, :gone), :retry]
+  for event in events { expect history.apply(event) }
+
+  other = Fetch { volunteer: "bob", at: start, status: 200, fingerprint: "f" }
+  (before, path, earlier_copy) = each<(State, Str, Fetch?)>(
+    (history.state, "/p", none),
+    (history.state, "/p", some(other)),
+    (sample(), "/a", some(other)),
+  )
+  expect broken_from(before, state => {
+    _ = state.entries.update(at(path), entry => entry.earlier_copy = earlier_copy)
+  }, role: :admin).contains("saved copy")
 }
 
 // ## Whole rescues
