@@ -55,6 +55,37 @@ test "a host belongs to just one site, even after a crash" {
   })
 }
 
+// Calls every route that takes a domain.
+fn call_site_routes(root: TestClient, domain: Str) -> List<Reply> {
+  site = "/sites/{domain.percent_encode()}"
+  [
+    root.get(site),
+    root.patch("{site}/settings", `{"paused":true}`),
+    root.put("{site}/scope", `{"scope":[]}`),
+    root.get("{site}/addresses"),
+    root.get("{site}/shapes"),
+  ]
+}
+
+test "a site can be reached by the name that it was given" {
+  (given, domain) =
+    each(("Big.Example", "big.example"), ("Bücher.Example", "xn--bcher-kva.example"))
+  with_server(() => {
+    root = log_in("root")
+    _ = root.post("/sites", json.object().put("domain", given).finish())
+    _ = root.post("/seeds", json.object().put("urls", ["http://{domain}/"]).finish())
+    replies = call_site_routes(root, given)
+    expect replies.map(reply => reply.status()) == [200, 200, 202, 200, 200]
+    expect replies[..3].all(reply => reply.text_at("domain") == domain)
+    expect replies[3..].all(reply => reply.int_at("items.size") == 1)
+    expect root.get("/sites/{domain}").json_at("settings.paused") == "true"
+
+    for other in ["www.{domain}", "not a domain"] {
+      expect call_site_routes(root, other).all(reply => reply.status() == 404)
+    }
+  })
+}
+
 fn with_role(root: TestClient, name: Str, role: Str) -> TestClient {
   member = sign_up(name)
   expect give_role(root, name, role).status() == 200
