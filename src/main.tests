@@ -86,6 +86,25 @@ test "a site can be reached by the name that it was given" {
   })
 }
 
+test "every route takes just the spellings of a domain that adding a site takes" {
+  label = each("A", "Ａ", "Ü", "u\u{308}", "XN--TDA", "a\u{85}\u{200b}\u{202e}", "a ", "%61", "")
+  given = label + each(".", "。") + each("example", "EXAMPLE.", "example..")
+  with_server(() => {
+    root = log_in("root")
+    added = root.post("/sites", json.object().put("domain", given).finish())
+
+    // which a spelling that's refused may be close to
+    _ = root.post("/sites", `{"domain":"a.example"}`)
+    replies = call_site_routes(root, given)
+    if added.status() == 201 {
+      expect replies.map(reply => reply.status()) == [200, 200, 202, 200, 200]
+      expect replies[..3].all(reply => reply.text_at("domain") == added.text_at("domain"))
+    } else {
+      expect added.status() == 400 and replies.all(reply => reply.status() == 404)
+    }
+  })
+}
+
 fn with_role(root: TestClient, name: Str, role: Str) -> TestClient {
   member = sign_up(name)
   expect give_role(root, name, role).status() == 200
