@@ -27,7 +27,7 @@ The volunteer's machine claims an address, fetches it and reports, over and over
 
 ## Routes
 
-The roles are newcomer, volunteer, coordinator and admin, and each may do what the earlier ones may. Lists take `limit` and `from`, and return `{items, next}`. A write that repeats an `idempotency-key` header within an hour gets its first reply.
+The roles are newcomer, volunteer, coordinator and admin, and each may do what the earlier ones may. A `:domain` may have any spelling that `POST /sites` accepts, percent-encoded. Lists take `limit` and `from`, and return `{items, next}`. A write that repeats an `idempotency-key` header within an hour gets its first reply.
 
 | Route | Who | What it does |
 |-|-|-|

@@ -7,6 +7,7 @@ import server/store
 import server/verbs { Verbs }
 import ./access { Coordinator, Volunteer }
 import ./address { Address }
+import ./host { Domain }
 import ./paging { Listing, PageSize }
 import ./state { Entry, Found, Standing, State, database }
 
@@ -130,13 +131,18 @@ data AddressQuery is http.Query {
   limit: PageSize = 100,
 }
 
-fn list(_: Volunteer, request: Request, domain: Str, query: AddressQuery) -> Listing<AddressView> {
+fn list(
+  _: Volunteer,
+  request: Request,
+  domain: Domain,
+  query: AddressQuery,
+) -> Listing<AddressView> {
   // The state is taken first, so that everyone who made one of its fetches is among the members.
   snapshot = database.state()
   everyone = database.members()
   request.compute(() => {
-    _ = error.found(snapshot.sites.get(domain))
-    page = find_page(snapshot, domain, query)
+    _ = error.found(snapshot.sites.get(domain.name))
+    page = find_page(snapshot, domain.name, query)
     Listing {
       items: page.items.map(((url, entry)) => view_of(snapshot, url, entry, everyone)),
       next: page.next,

@@ -26,6 +26,18 @@ pub fn normalize(written: Str) -> Host? {
   Host.of(folded.trim_suffix(".").split('.').map(label => punycode.to_ascii(label)).join("."))
 }
 
+// A route takes this for the `:domain` in its path, so that it's given any spelling as the one
+// that's stored. What isn't a host name gets 404.
+pub type Domain { pub readonly name: Host }
+
+pub Domain is Shown {
+  fn text(self) -> Text { @name }
+}
+
+pub Domain is FromText {
+  fn read(written: Str) -> Domain? { Domain { name: try normalize(written) } }
+}
+
 // Whether `name` is `domain` or one of its subdomains. A single label, such as "org", isn't a
 // domain.
 pub spec fn is_under(name: [u8], domain: [u8]) -> Bool {

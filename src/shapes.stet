@@ -5,6 +5,7 @@ import server/http { Request, Response }
 import server/saved_state { Tx }
 import server/verbs { Verbs }
 import ./access { Coordinator, Volunteer }
+import ./host { Domain }
 import ./paging { Listing, PageSize }
 import ./state { Shape, State, database }
 import ./trap
@@ -35,14 +36,14 @@ data ShapeQuery is http.Query {
 }
 
 // Within each status the longest line comes first, since that's where a trap is likeliest.
-fn list(_: Volunteer, request: Request, domain: Str, query: ShapeQuery) -> Listing<ShapeView> {
+fn list(_: Volunteer, request: Request, domain: Domain, query: ShapeQuery) -> Listing<ShapeView> {
   database.read(request, state => {
-    _ = error.found(state.sites.get(domain))
+    _ = error.found(state.sites.get(domain.name))
     all = state.shapes.all_by(it => it.size)
     wanted = if query.status is some(status) {
-      all.under((domain, status.name))
+      all.under((domain.name, status.name))
     } else {
-      all.under(domain)
+      all.under(domain.name)
     }
 
     page = wanted.page(query.from, query.limit, (id, shape) => view_of(id, shape))

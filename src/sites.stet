@@ -5,7 +5,7 @@ import server/http { Created, Reply, Request, Response }
 import server/jobs
 import server/verbs { Verbs }
 import ./access { Coordinator, Volunteer }
-import ./host
+import ./host { Domain }
 import ./paging { Listing, PageSize }
 import ./scope
 import ./state { Settings, Standing, State, database }
@@ -68,7 +68,9 @@ fn list(_: Volunteer, request: Request, query: SiteQuery) -> Listing<SiteView> {
   })
 }
 
-fn show(_: Volunteer, domain: Str) -> SiteView { view_of(database.state(), domain, Clock.now()) }
+fn show(_: Volunteer, domain: Domain) -> SiteView {
+  view_of(database.state(), domain.name, Clock.now())
+}
 
 data NewSite is Json { domain: Text, settings: Settings = Settings {}, scope: scope.Rules = [] }
 
@@ -87,24 +89,24 @@ fn create(by: Coordinator, request: Request, new: NewSite) -> Response {
 fn change_settings(
   by: Coordinator,
   request: Request,
-  domain: Str,
+  domain: Domain,
   patch: http.Patch<Settings>,
 ) -> Response {
   database.write(request, by, (state, tx) => {
     access.check_coordinator(tx)
-    site = error.found(state.sites.get(domain))
-    state.set_settings(domain, patch.applied_to(site.settings))
-    http.json_of(200, view_of(state, domain, tx.now))
+    site = error.found(state.sites.get(domain.name))
+    state.set_settings(domain.name, patch.applied_to(site.settings))
+    http.json_of(200, view_of(state, domain.name, tx.now))
   })
 }
 
 data NewScope is Json { scope: scope.Rules }
 
-fn change_scope(by: Coordinator, request: Request, domain: Str, new: NewScope) -> Response {
+fn change_scope(by: Coordinator, request: Request, domain: Domain, new: NewScope) -> Response {
   database.write(request, by, (state, tx) => {
     access.check_coordinator(tx)
-    _ = error.found(state.sites.get(domain))
-    state.set_scope(domain, new.scope, tx.now)
-    http.json_of(202, view_of(state, domain, tx.now))
+    _ = error.found(state.sites.get(domain.name))
+    state.set_scope(domain.name, new.scope, tx.now)
+    http.json_of(202, view_of(state, domain.name, tx.now))
   })
 }
