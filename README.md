@@ -7,7 +7,7 @@ An HTTP service for rescuing a website before it closes. It hands the site's add
     stet build
     ADMIN_NAME=root ADMIN_PASSWORD='choose a long one' tmp/main
 
-It listens on `HOST`:`PORT` (127.0.0.1:8080) and keeps its data in `DATA` (data/). For a public server, set `HOSTS` to its names and put it behind TLS. Rows are held in memory, where a million short addresses took under 300 MB. Once memory or the disk is full, writes that add data get 507.
+It listens on `HOST`:`PORT` (127.0.0.1:8080) and keeps its data in `DATA` (data/). For a public server, set `HOSTS` to its names and put it behind TLS. Rows are held in memory, where a million short addresses took under 300 MB. `STET_MEMORY` sets the memory limit, as in `STET_MEMORY=2G`. Once memory or the disk is full, writes that add data get 507. As memory runs out, a large one may get 500 with the `error` `unsure` instead.
 
 A coordinator sets up a site, and approves a volunteer:
 
@@ -48,6 +48,13 @@ The roles are newcomer, volunteer, coordinator and admin, and each may do what t
 | `GET /members`, `PUT /members/:name/role` | coordinator | Lists members, or sets the `{role}` of someone lower |
 
 **A report** has the HTTP `status`, which is 0 if no complete response came, and with a 2xx a `fingerprint`. It may add `links` as they're written in the page, `response_ms` to the first byte, and `retry_after_seconds`. Don't follow a redirect, but send its target as a link. All volunteers should fingerprint in the same way, ideally leaving out dates and adverts, since a trap is only noticed when fingerprints match.
+
+**After a 507 or a 500 `unsure`,** a machine should keep its page and links, and try again. A 507 saved nothing. After `unsure`, either all of the request was saved or none of it was.
+1. Wait, and send the same request again with the same `idempotency-key`. If it was saved, that gets its reply. Without a key a repeat is still harmless: links count as `known`, and a report that was saved gets 404 `no_claim`.
+2. If it keeps failing, send the links to `/claims/:id/links` in smaller batches, such as 100, and then the report. Don't report before they've all been taken, or the page is saved without them. A 3xx's report still needs its target.
+3. If those fail too, stop claiming and tell a coordinator, since the server needs more memory or disk. The claim expires, and its address is handed out again.
+
+A report that gets `no_claim` may also have come too late. `GET /address` shows whether it's the `last_fetch`.
 
 **An address** is `waiting`, `parked`, `claimed`, `resting` before another try, `saved`, `redirected`, `missed`, or `excluded` by the scope.
 
