@@ -1,12 +1,7 @@
 # Notes
 
 ## Open questions
-- **Who may volunteer?** The spec doesn't say. A stranger could report a whole site as saved, so anyone may join, but a coordinator has to approve them before they can claim.
-- **What is a site?** Here it's a domain with all of its subdomains, on any scheme and port, since those usually share servers.
-- **What about a calendar whose pages all differ?** The spec parks only identical content, so such a calendar isn't parked automatically. Shapes take turns, so it can't starve the rest, and a coordinator can park it by hand.
-- **Should other kinds of trap be parked?** These aren't, and need a coordinator. An endless chain of redirects has one shape, which can be parked by hand. Endless subdomains, and a broken relative menu whose pages all differ, make ever more shapes, so they can crowd out the real pages until a scope rule excludes them.
-- **What about a site that insists on its own spelling?** If it redirects the normalized text to a session or another order of parameters, the page is missed, and nothing can get it saved. Handing out the site's spelling would. A loop through a second address, such as a cookie check, still counts as redirected.
-- **Should a volunteer have a quota?** None does, and no address is ever removed. So one faulty machine can fill the memory with links, and then only more memory lets new ones in.
+- **Should an address be kept from a volunteer who got 403 for it?** It isn't, so a banned machine can be handed the same address five times, and then it's missed. With three volunteers taking turns on 300 pages, and one of them banned, that lost 1 page. A machine that asks more often would lose more. A retry brings them back.
 
 ## Rules that must always hold
 1. An address is queued only once, however it was spelled and whoever found it. It's kept under its normalized text, and under the site that its host belongs to.
@@ -22,7 +17,7 @@
 ## Other rules
 **Sites**
 - A domain that already belongs to a site can't be added. A parent domain can, and gets only the hosts that had no site.
-- A link to another site's host is queued under that site. One to a host with no site is counted as `offsite` and isn't kept, so add a site's other domains before crawling it.
+- A link to another site's host is queued under that site.
 - After a scope changes, its site hands out nothing until `applying_scope` is false, which takes about 20 seconds for a million addresses. Claims that are already out stand.
 - One starting address that's invalid or has no site refuses its whole batch. Starting addresses obey the scope.
 

@@ -64,6 +64,16 @@ Its `last_fetch` has the `volunteer`, `at`, `status` and `fingerprint` of its la
 
 NOTES.md has the details of normalizing, pacing and parking.
 
+## Limits
+
+- **Volunteers need approval.** Anyone may join, but can't claim until a coordinator makes them a volunteer.
+- **Volunteers have no quota,** and no address is ever removed. So one faulty machine can fill the memory with links, and then only more memory lets new ones in.
+- **A site is a domain with its subdomains,** on any scheme and port. They share one gap and one scope.
+- **Offsite links aren't queued.** A link to a host with no site is only counted, as `offsite`, so add a site's other domains before crawling it. A page that redirects only to such a host is missed. Add the site that its `redirect_to` names, and retry it.
+- **A page that insists on its own spelling is missed.** If it redirects the normalized text to a session or another order of parameters, nothing can get it saved.
+- **A redirect loop through a second address counts as redirected,** as with a cookie check, though neither page is saved.
+- **Traps whose pages all differ need a coordinator.** Such a calendar, or an endless chain of redirects, has one shape, which takes turns with the rest and can be parked by hand. Endless subdomains, and a broken relative menu whose pages all differ, make ever more shapes, so they can crowd out the real pages until a scope rule excludes them.
+
 ## What's proved
 
 **Proved for every route and job,** taking the store library's word for what it does. Times are by the server's clock. The rules are in src/rules.stet and src/valid.stet.
