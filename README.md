@@ -79,6 +79,9 @@ NOTES.md has the details of normalizing, pacing and parking.
 **Proved for every route and job,** taking the store library's word for what it does. Times are by the server's clock. The rules are in src/rules.stet and src/valid.stet.
 - A stored address is never removed. It's kept under a text that the normalizer produced, and under the nearest site that its host belongs to. No new site takes it over.
 - An address becomes saved, redirected, missed or resting only in a change by the volunteer who holds its unexpired claim, and only as the report that's recorded with it calls for. So a waiting or parked address leaves its line only by being handed out, or by being out of scope.
+- Short of five failures, a 403 makes an address missed only if its previous report was another volunteer's 403.
+- An address becomes redirected only if its report is recorded with a target that's another stored address.
+- Each 2xx report becomes its address's `last_saved`, and nothing else changes that.
 - Until a claim expires, only that report ends it, so nobody else is given its address. A claim is for whoever asked, and lasts its site's `claim_seconds`. No rest is cut short.
 - A site's handouts are at least its `gap_ms` plus its slowdown apart, whoever asks, and there are none while it's paused or held. A hold is never shortened. A slowdown eases only in a change that records a report, and by at most a quarter, rounded up.
 - Only an address that's waiting, in scope and in a shape that isn't parked is handed out, and only one that's out of scope becomes excluded. Once `applying_scope` is false, every waiting or parked address of that site is in scope, and no excluded one is.
@@ -91,7 +94,8 @@ The proofs about keys, sites and scope start from an empty store, and show that 
 - Adding addresses stores each one whose host has a site, and leaves each known one as it was, so the same text isn't queued twice.
 - Whoever asks gets an address if some site is due, isn't paused or applying a scope, and counts a shape as ready. It's the address whose claim was stored.
 - A report stores the status and fingerprint that it was given, and changes the pace of that address's site alone.
-- A retry either puts an address in line or leaves it as it was.
+- A 3xx is redirected just if one of its links is another address that's stored or has a site. Its `redirect_to` is its first link, and no other report has one.
+- A retry either puts an address in line with no failures, or leaves it as it was.
 - Strain lengthens a site's slowdown until that's two minutes, and a healthy fetch shortens it. A Retry-After holds the site for as long as it asks, and never sets a hold more than an hour ahead.
 - A watched shape is parked when its run of repeats reaches the limit, and never by a page with new content.
 - The first scope rule that matches decides, and an address that matches none is in scope.
@@ -101,4 +105,4 @@ The proofs about keys, sites and scope start from an empty store, and show that 
 - A new address's shape belongs to its site.
 - The job that requeues an address tests that its claim or rest is over. The proof above rests on that test, and not on the library's timer.
 
-**Only tested:** which spellings normalize to the same text, which shape an address has, whether a scope's pattern matches an address, what counts as strain, as a repeat or as a redirect to itself, how long a rest is, that claims do expire and a new scope does finish applying, that each waiting or released address is handed out in the end, the order of handouts, the counts and lists that are reported, who may claim or read, and surviving a crash. Nothing checks that a volunteer tells the truth, or stops fetching when a claim expires.
+**Only tested:** which spellings normalize to the same text, which shape an address has, whether a scope's pattern matches an address, which links are ignored, what counts as strain or as a repeat, how long a rest is, that claims do expire and a new scope does finish applying, that each waiting or released address is handed out in the end, the order of handouts, the counts and lists that are reported, including `ever_saved`, who may claim or read, and surviving a crash. Nothing checks that a volunteer tells the truth, or stops fetching when a claim expires.
