@@ -94,7 +94,7 @@ The proofs about keys, sites and scope start from an empty store, and show that 
 - Adding addresses stores each one whose host has a site, and leaves each known one as it was, so the same text isn't queued twice.
 - Whoever asks gets an address if some site is due, isn't paused or applying a scope, and counts a shape as ready. It's the address whose claim was stored.
 - A report stores the status and fingerprint that it was given, and changes the pace of that address's site alone.
-- A 3xx is redirected just if one of its links is another address that's stored or has a site. Its `redirect_to` is its first link, and no other report has one.
+- A 3xx is redirected just if one of its links is another address that's stored or has a site. Its `redirect_to` is its first link that isn't ignored, and no other report has one.
 - A retry either puts an address in line with no failures, or leaves it as it was.
 - Strain lengthens a site's slowdown until that's two minutes, and a healthy fetch shortens it. A Retry-After holds the site for as long as it asks, and never sets a hold more than an hour ahead.
 - A watched shape is parked when its run of repeats reaches the limit, and never by a page with new content.
