@@ -1,24 +1,25 @@
 # Notes
 
 ## Open questions
-- **Should an address be kept from a volunteer who got 403 for it?** It isn't, so a banned machine can be handed the same address five times, and then it's missed. With three volunteers taking turns on 300 pages, and one of them banned, that lost 1 page. A machine that asks more often would lose more. A retry brings them back.
+None.
 
 ## Rules that must always hold
 1. An address is queued only once, however it was spelled and whoever found it. It's kept under its normalized text, and under the site that its host belongs to.
 2. Two handouts for a site are never closer than its gap plus its slowdown, across all volunteers together. A site that's paused or held hands out nothing. Nobody can lift a hold, and only a report eases a slowdown.
-3. No address is lost. A parked one is kept, and is handed out once it's released. One is excluded only if it's out of scope.
-4. Nobody is sent to an address that is parked, resting or out of scope, or that has a live claim.
+3. No address is lost, even to a limit on depth or a budget. A parked one is kept, and is handed out once it's released. One is excluded only if it's out of scope, and deferred only while it's too deep.
+4. Nobody is sent to an address that is parked, resting, out of scope or deeper than its site's limit, or that has a live claim.
 5. An address counts as saved, redirected or missed only by the report of the volunteer who held its claim. Nothing else ends a claim before it expires.
-6. Only a coordinator adds a site, changes its settings or scope, releases a shape, parks one that's released or under its limit, or has a finished address fetched again.
+6. Only a coordinator adds a site or a starting address, changes a site's settings or scope, releases a shape, or has a finished address fetched again. Without one, a shape is parked only if it's watched and has reached its limit of repeats or its budget.
 7. Short of five failures, 403s from just one volunteer never make an address missed.
 8. An address becomes redirected only if its report leads to another address that we keep.
 9. Once a page has been saved, the record of its latest copy is never lost. Only a later 2xx replaces it.
+10. An address's depth never grows, and following `found_on` always ends at a starting address.
 
 ## Other rules
 **Sites**
 - A domain that already belongs to a site can't be added. A parent domain can, and gets only the hosts that had no site.
 - A link to another site's host is queued under that site.
-- After a scope changes, its site hands out nothing until `applying_scope` is false, which takes about 20 seconds for a million addresses. Claims that are already out stand.
+- After a scope or a `max_depth` changes, its site hands out nothing until `applying_scope` is false, which takes about 20 seconds for a million addresses. Claims that are already out stand.
 - One starting address that's invalid or has no site refuses its whole batch. Starting addresses obey the scope.
 
 **Normalizing**
@@ -28,6 +29,14 @@
 - The fragment, a user and password, a default port, `utm_*`, `fbclid`, `gclid`, `msclkid`, `phpsessid` and `jsessionid` are dropped. Such a parameter ends at the next `&` or `;`.
 - http and https, `www.`, a path's case and a final slash all make different addresses.
 - Volunteers fetch the normalized text, and scope patterns are matched against it.
+
+**Depth**
+- Whether a known link has its page's own shape goes by the shapes that the two are stored under.
+- A shape counts as cut short if its path ends in `/**`, with or without a query, even where an address really ends that way.
+- A known address that's found again at the same depth keeps its `found_on`, unless it's entered as a starting address.
+- Setting `max_depth` to the value that it already has applies nothing.
+- Addresses that a new limit lets in join their lines in the order of their text.
+- An address from an older build counts as a starting address.
 
 **Pacing and claims**
 - The site that has been ready longest goes first. Its shapes take turns, and each gives its oldest address.
@@ -44,5 +53,7 @@
 - A shape is an address with the numbers, ids and English month names taken out of its path and query, and with no query values. Its path is cut short after six segments, or where a segment repeats.
 - If a saved page is a copy of one that's two or more folders higher, the new links in its report that go deeper still share one shape. That's cut short at the original's depth, as in `/index.php/**`.
 - A shape is parked after `trap_repeats` saved pages in a row whose fingerprints it had already yielded. Redirects and errors don't count either way.
+- A shape's `fetched` counts every 2xx and 3xx report, even a 3xx that's missed, and even while the shape is parked or released. A 3xx can park a shape for its budget, but never for repeats.
+- A shape from an older build starts with `fetched` 0. If it was parked, its `parked_for` is null until a coordinator parks it again.
 - Addresses that are found later in a parked shape are parked too.
 - A released shape is never parked again automatically.
