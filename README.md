@@ -68,6 +68,7 @@ NOTES.md has the details of normalizing, pacing and parking.
 
 - **Volunteers need approval.** Anyone may join, but can't claim until a coordinator makes them a volunteer.
 - **Volunteers have no quota,** and no address is ever removed. So one faulty machine can fill the memory with links, and then only more memory lets new ones in.
+- **An address isn't kept from a volunteer who got 403 for it.** So a banned machine can be handed the same address five times, and then it's missed. The sign is many `resting` or `missed` addresses whose `last_fetch` is a 403 from one volunteer. Have them stop that machine, or make them a `newcomer` by `PUT /members/:name/role`, which stops all of their machines on every site. Then send those that were missed to `POST /retries`. Resting and claimed ones come back by themselves.
 - **A site is a domain with its subdomains,** on any scheme and port. They share one gap and one scope.
 - **Offsite links aren't queued.** A link to a host with no site is only counted, as `offsite`, so add a site's other domains before crawling it. A page that redirects only to such a host is missed. Add the site that its `redirect_to` names, and retry it.
 - **A page that insists on its own spelling is missed.** If it redirects the normalized text to a session or another order of parameters, nothing can get it saved.
