@@ -45,7 +45,7 @@ fn add_seeds(by: Coordinator, request: Request, batch: Batch) -> Response {
       _ = error.check_field("urls[{i}]", state.site_of(seed.host), "doesn't belong to any site")
     }
 
-    tally = state.add_addresses(seeds)
+    tally = state.add_addresses(seeds, found_on: none)
     http.json_of(200, SeedsAdded {
       queued: tally.queued,
       known: tally.known,
@@ -73,6 +73,8 @@ data AddressView {
   site: Text,
   shape: Text,
   state: Standing,
+  depth: Int,
+  found_on: Text?,
   failures: Int,
   last_fetch: FetchView?,
   last_saved: CopyView?,
@@ -110,6 +112,8 @@ fn view_of(state: State, url: Str, entry: Entry, everyone: members.Members) -> A
     site: entry.site,
     shape: entry.shape,
     state: state.standing_of(entry),
+    depth: entry.trail.depth,
+    found_on: entry.trail.found_on,
     failures: entry.failures,
     last_fetch,
     last_saved,

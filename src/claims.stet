@@ -107,7 +107,7 @@ fn report(by: Volunteer, request: Request, id: Str, given: Report) -> Response {
     var targets = copy (found else fail no_claim())
     stage = state.record_fetch(tx, url, given.status, given.fingerprint, given.health(), targets)
     state.group_loop(url, edit targets)
-    links = LinksAdded(state.add_addresses(targets), given.links.size)
+    links = LinksAdded(state.add_addresses(targets, found_on: url), given.links.size)
     http.json_of(200, Reported { state: stage.kind(), links })
   })
 }
@@ -115,8 +115,9 @@ fn report(by: Volunteer, request: Request, id: Str, given: Report) -> Response {
 fn add_links(by: Volunteer, request: Request, id: Str, given: MoreLinks) -> Response {
   found = read_links(by, request, id, given.links)
   database.write(request, by.caller, (state, tx) => {
-    _ = held_url(state, tx, id)
-    http.json_of(200, LinksAdded(state.add_addresses(found else fail no_claim()), given.links.size))
+    url = held_url(state, tx, id)
+    tally = state.add_addresses(found else fail no_claim(), found_on: url)
+    http.json_of(200, LinksAdded(tally, given.links.size))
   })
 }
 

@@ -927,6 +927,105 @@ test "a volunteer who is dismissed can't report, and nor can one who has logged 
   })
 }
 
+// Has a volunteer claim `path`, and save it with a fingerprint of its own.
+fn visit(volunteer: TestClient, path: Str, links: [Str] = []) -> Reply {
+  task = next_task(volunteer)
+  expect task.path == path
+  reply = save(volunteer, task, path, links)
+  expect reply.status() == 200
+  reply
+}
+
+// An address's depth, and the path of the page that it was found on, which is "" for a null.
+fn trail_of(client: TestClient, path: Str) -> (Int, Text) {
+  page = look_up(client, path)
+  is_seed = page.json_at("found_on") == "null"
+  (page.int_at("depth"), if is_seed { "" } else { page.text_at("found_on").trim_prefix(at("")) })
+}
+
+test "a link is one deeper than its page, unless it has the page's own shape" {
+  with_site(["/"], (_, ann) => {
+    _ = visit(ann, "/", ["/list?page=1"])
+    task = next_task(ann)
+    expect ann.post("/claims/{task.id}/links", `{"links":["/t?id=7"]}`).int_at("queued") == 1
+    _ = save(ann, task, "f", ["?page=2"])
+    expect trail_of(ann, "/list?page=1") == (1, "/")
+    expect trail_of(ann, "/list?page=2") == (1, "/list?page=1")
+    expect trail_of(ann, "/t?id=7") == (2, "/list?page=1")
+
+    expect visit(ann, "/list?page=2", ["/t?id=7", "/", "?page=1"]).int_at("links.known") == 3
+    expect trail_of(ann, "/") == (0, "") and trail_of(ann, "/list?page=1") == (1, "/")
+    waiting = ann.get("/sites/old.example/addresses?state=waiting")
+    expect waiting.text_at("items.0.url") == at("/t?id=7") and waiting.int_at("items.0.depth") == 2
+    expect waiting.text_at("items.0.found_on") == at("/list?page=1")
+  })
+}
+
+test "a link in its page's own shape is still deeper if that shape is cut short" {
+  (page, link, depth) = each(
+    ("/x/x/", "/x/x/x/", 1),
+    ("/x/x/?lang=en", "/x/x/y/?lang=en", 1),
+    ("/a/b/c/d/e/f/g", "/a/b/c/d/e/f/h", 1),
+    ("/**/1", "/**/2", 0),
+    ("/1?/**", "/2?/**", 0),
+  )
+  with_site([page], (_, ann) => {
+    _ = visit(ann, page, [link])
+    expect look_up(ann, link).text_at("shape") == look_up(ann, page).text_at("shape")
+    expect trail_of(ann, link) == (depth, page)
+  })
+}
+
+test "a known link's depth goes by the shape that it's stored under" {
+  with_site(["/", "/a/b/", "/a/b/1/"], (_, ann) => {
+    _ = save(ann, next_task(ann), "same")
+    _ = save(ann, next_task(ann), "same", ["2/"])  // which is grouped under /**
+    _ = visit(ann, "/a/b/1/", ["/a/b/2/"])
+    expect trail_of(ann, "/a/b/2/") == (1, "/a/b/")
+  })
+}
+
+test "a known address takes a smaller depth in any state, and those found on it stay as they are" {
+  (status, state) = each(
+    (some(200), "saved"),
+    (some(301), "redirected"),
+    (some(404), "missed"),
+    (some(403), "resting"),
+    (none, "claimed"),
+  )
+  with_site(["/"], (root, ann) => {
+    _ = visit(ann, "/", ["/a"])
+    _ = visit(ann, "/a", ["/b"])
+    task = next_task(ann)
+    _ = ann.post("/claims/{task.id}/links", `{"links":["/c"]}`)
+    if status is some(given) {
+      report = json.object().put("status", given).put("fingerprint", "f").put("links", ["/c"])
+      _ = send_report(ann, task, report.finish())
+    }
+
+    _ = visit(ann, "/c")
+    _ = root.post("/seeds", urls_body(["/map"]))
+    expect redirect(ann, 301, ["/b"]).int_at("links.known") == 1
+    expect trail_of(ann, "/b") == (1, "/map") and trail_of(ann, "/c") == (3, "/b")
+    expect state_of(ann, "/b") == state and listed(ann, "state=waiting").is_empty()
+
+    // A report goes by the depth that its page has now, and not when it was claimed.
+    if status is none {
+      _ = save(ann, task, "f", ["/c"])
+      expect trail_of(ann, "/c") == (2, "/b")
+    }
+  })
+}
+
+test "a known address becomes a starting one, even if its depth is already 0" {
+  with_site(["/list/1"], (root, ann) => {
+    _ = visit(ann, "/list/1", ["2", "/a"])
+    expect trail_of(ann, "/list/2") == (0, "/list/1")
+    expect root.post("/seeds", urls_body(["/list/2", "/a"])).int_at("known") == 2
+    expect trail_of(ann, "/list/2") == (0, "") and trail_of(ann, "/a") == (0, "")
+  })
+}
+
 // A site in mid-rescue, with a member in each role. The next two tests find the routes by
 // themselves.
 fn set_up_team(name: Str) -> Customer {

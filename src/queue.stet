@@ -76,10 +76,13 @@ fn State.depth_of_original(self, page: Str) -> Int? {
 // What became of some addresses. An `offsite` one belongs to no site, and isn't stored.
 pub data Tally { queued: Int = 0, known: Int = 0, excluded: Int = 0, offsite: Int = 0 }
 
-pub fn State.add_addresses(edit self, addresses: [Found]) -> Tally {
+// Adds the links of the page `found_on`, or if that's none, starting addresses.
+pub fn State.add_addresses(edit self, addresses: [Found], found_on: Str?) -> Tally {
   // Finding an address again never puts it back in line, whatever has become of it.
   claim every url: Text {
-    if (old @entries).row(url) is some(was) { @entries.row(url) == some(was) }
+    if (old @entries).row(url) is some(was) {
+      @entries.row(url) is some(now) and now == Entry { ..was, trail: now.trail }
+    }
   }
 
   // None is dropped, unless its host is under no site.
@@ -100,6 +103,7 @@ pub fn State.add_addresses(edit self, addresses: [Found]) -> Tally {
 
   claim @has_same_paces(old self)
 
+  referrer = found_on.map(page => @referrer_at(page))
   var tally = Tally {}, scopes = Map<Text, Scope>()
   for done, found in addresses {
     invariant every i in 0..done {
@@ -111,12 +115,14 @@ pub fn State.add_addresses(edit self, addresses: [Found]) -> Tally {
       @scopes.row(domain) is some(stored) and cached.source == stored.rules
     }
 
-    if @entries.has(found.url) {
+    if @entries.get(found.url) is some(known) {
       tally.known += 1
+      offered = Trail(referrer, known.shape)
+      if offered.replaces(known.trail) { @put_entry(found.url, Entry { ..known, trail: offered }) }
     } else if @site_of(found.host) is some(domain) {
       if not scopes.has(domain) { scopes[domain] = Scope(@scope_rules(domain)) }
       is_in_scope = scopes[domain].allows(found.url)
-      @add_entry(domain, found, is_in_scope)
+      @add_entry(domain, found, Trail(referrer, found.shape_id), is_in_scope)
       if is_in_scope { tally.queued += 1 } else { tally.excluded += 1 }
     } else {
       tally.offsite += 1
@@ -124,6 +130,16 @@ pub fn State.add_addresses(edit self, addresses: [Found]) -> Tally {
   }
 
   tally
+}
+
+fn State.referrer_at(self, url: Str) -> Referrer {
+  page = @stored_entry(url)
+  is_cut_short = shape.is_cut_short(@stored_shape(page.shape).pattern)
+  Referrer {
+    url,
+    depth: page.trail.depth,
+    paging_shape: if is_cut_short { none } else { page.shape },
+  }
 }
 
 // Whether an address is stored already, or would be if it were added.
@@ -137,14 +153,14 @@ spec fn State.has_no_site_for(self, host_name: Text) -> Bool {
   }
 }
 
-fn State.add_entry(edit self, domain: Str, found: Found, is_in_scope: Bool) {
+fn State.add_entry(edit self, domain: Str, found: Found, take its_trail: Trail, is_in_scope: Bool) {
   if not @shapes.has(found.shape_id) {
     turn = @next_position()
     @shapes.insert(found.shape_id, Shape { site: domain, pattern: found.pattern, turn })
   }
 
   stage = @stage_on_joining(is_in_scope)
-  @put_entry(found.url, Entry { site: domain, shape: found.shape_id, stage })
+  @put_entry(found.url, Entry { site: domain, shape: found.shape_id, stage, trail: its_trail })
 }
 
 fn State.stage_on_joining(edit self, is_in_scope: Bool) -> Stage {

@@ -88,6 +88,12 @@ pub State is saved_state.Stored {
     )
     proved require copy_stands
 
+    leads_back = tx.keeps_rule(
+      "an address's depth never grows, and it's found on a known page that's no deeper",
+      shortens_trails(before, after),
+    )
+    proved require leads_back
+
     stays_finished = tx.keeps_rule(
       "only a coordinator has a finished address fetched again",
       is_coordinator or leaves_finished(before, after),
@@ -99,6 +105,12 @@ pub State is saved_state.Stored {
       is_coordinator or is_unsteered(before, after),
     )
     proved require unsteered
+
+    seeds_entered = tx.keeps_rule(
+      "a starting address has to come from a coordinator",
+      is_coordinator or adds_no_seed(before, after),
+    )
+    proved require seeds_entered
 
     // These rest on rows that a change doesn't read, so valid.stet states them of the whole store.
     if not tx.skips_proof {
@@ -191,6 +203,23 @@ fn excludes_by_scope(before: State, after: State) -> Bool {
 
 fn Entry.excluded_from(self) -> Text? {
   if @stage is :excluded { @site } else { none }
+}
+
+// ## Trails
+
+fn shortens_trails(before: State, after: State) -> Bool {
+  after.entries.all_changes(before.entries, (_, old_entry, new_entry) => {
+    entry = new_entry else return false
+    if old_entry?.trail == entry.trail { return true }
+    page = entry.trail.found_on else return entry.trail.depth == 0
+    if old_entry is some(was) and was.trail.depth <= entry.trail.depth { return false }
+    before.entries.get(page) is some(referrer) and referrer.trail.depth <= entry.trail.depth
+  })
+}
+
+// Whether an edit left all but the trail as it was, which any address may have shortened.
+fn is_same_but_for_trail(old_entry: Entry?, entry: Entry) -> Bool {
+  old_entry is some(was) and entry == Entry { ..was, trail: entry.trail }
 }
 
 // ## Counts
@@ -314,6 +343,7 @@ fn waits_until_due(before: State, after: State, now: Moment) -> Bool {
 fn follows_reports(before: State, after: State, tx: Tx) -> Bool {
   after.entries.all_changes(before.entries, (_, old_entry, new_entry) => {
     entry = new_entry else return true
+    if is_same_but_for_trail(old_entry, entry) { return true }
     has_result = entry.stage.is_result()
       or entry.last_fetch != old_entry?.last_fetch
       or (entry.failures != 0 and entry.failures != old_entry?.failures)
@@ -357,6 +387,7 @@ fn fits_report(was: Entry, entry: Entry, report: Fetch) -> Bool {
 fn outlasts_one_ban(before: State, after: State) -> Bool {
   after.entries.all_changes(before.entries, (_, old_entry, new_entry) => {
     entry = new_entry else return true
+    if is_same_but_for_trail(old_entry, entry) { return true }
     report = entry.last_fetch else return true
     if entry.stage is not :missed or report.status != 403 or entry.failures >= 5 { return true }
     old_entry?.last_fetch is some(previous)
@@ -367,9 +398,9 @@ fn outlasts_one_ban(before: State, after: State) -> Bool {
 
 // Otherwise a page would leave the site's report with nothing in its place.
 fn keeps_targets(before: State, after: State) -> Bool {
-  after.entries.all_changes(before.entries, (url, _, new_entry) => {
+  after.entries.all_changes(before.entries, (url, old_entry, new_entry) => {
     entry = new_entry else return true
-    if entry.stage is not :redirected { return true }
+    if entry.stage is not :redirected or is_same_but_for_trail(old_entry, entry) { return true }
     entry.last_fetch?.kept_target is some(target) and target != url and after.entries.has(target)
   })
 }
@@ -386,10 +417,18 @@ fn remembers_copies(before: State, after: State) -> Bool {
 // ## What only a coordinator does
 
 fn leaves_finished(before: State, after: State) -> Bool {
-  after.entries.all_old_rows(
-    before.entries,
-    entry => entry.stage is not (:saved | :redirected | :missed),
-  )
+  after.entries.all_changes(before.entries, (_, old_entry, new_entry) => {
+    was = old_entry else return true
+    was.stage is not (:saved | :redirected | :missed)
+      or (new_entry is some(entry) and is_same_but_for_trail(old_entry, entry))
+  })
+}
+
+fn adds_no_seed(before: State, after: State) -> Bool {
+  after.entries.all_changes(before.entries, (_, old_entry, new_entry) => {
+    entry = new_entry else return true
+    entry.trail.found_on is not none or old_entry?.trail == entry.trail
+  })
 }
 
 fn is_unsteered(before: State, after: State) -> Bool {

@@ -32,6 +32,9 @@ pub fn pattern_under(url: Str, depth: Int) -> Text {
   parts.origin + path_pattern(parts.target.cut('?').0, min(depth, max_segments))
 }
 
+// Whether a shape stands for everything under some folder.
+pub fn is_cut_short(pattern: Str) -> Bool { pattern.cut('?').0.ends_with("/**") }
+
 // A name for a shape that's short, and safe in a path.
 pub fn id_of(pattern: Str) -> Text { codec.hex(sha256.sha256(pattern)[..12]) }
 

@@ -12,6 +12,7 @@ import ./host
 import ./pace { GapMs, Handout, Health, Pace }
 import ./scope { Scope }
 import ./shape
+import ./trail { Referrer, Trail }
 import ./trap { RepeatLimit, Watch }
 
 pub type State {
@@ -152,6 +153,7 @@ pub data Entry {
   failures: Int = 0,
   last_fetch: Fetch? = none,
   earlier_copy: Fetch? = none,  // its latest 2xx report, if that's no longer the last fetch
+  trail: Trail = Trail {},
 }
 
 // Returns its latest 2xx report.
@@ -232,8 +234,9 @@ pub data EntryIndexes {
   place: store.Index<(Text, Text, Text, Int)>,  // site, kind of stage, shape and position
   claim_id: store.Index<Text>,
   rejoins: store.Due,
-  content: store.Index<(Text, Text)>,      // the shape and fingerprint of a saved page
-  copies: store.Index<(Text, Text, Int)>,  // the site, fingerprint and depth of a saved page
+  content: store.Index<(Text, Text)>,  // the shape and fingerprint of a saved page
+  // the site, fingerprint and depth in folders of a saved page
+  copies: store.Index<(Text, Text, Int)>,
 }
 
 pub EntryIndexes is store.Indexes<Text, Entry> {

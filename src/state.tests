@@ -18,7 +18,7 @@ fn sample() -> State {
     start,
   )
   paths: [Str] = ["/held", "/done", "/tired", "/a", "/b", "/day/1", "/cart"]
-  _ = state.add_addresses(paths.map(path => found_at(path)))
+  _ = state.add_addresses(paths.map(path => found_at(path)), found_on: none)
   expect state.hand_out(edit tx) is not none
   set_stage(edit state, "/done", :missed)
   set_stage(edit state, "/tired", :resting(start + 1m))
@@ -91,7 +91,7 @@ test "an address always has a line of its own site to join" {
       shape: "unknown",
       stage: :excluded,
     })
-  }).contains("belongs to its site")
+  }, role: :admin).contains("belongs to its site")
 }
 
 test "an address can't be stored again under another spelling" {
@@ -101,7 +101,7 @@ test "an address can't be stored again under another spelling" {
     "http://old.example/%61",
     "http://old.example/a#top",
   )
-  expect broken_by(state => state.put_entry(url, state.stored_entry(at("/a"))))
+  expect broken_by(state => state.put_entry(url, state.stored_entry(at("/a"))), role: :admin)
     .contains("normalized")
 }
 
@@ -120,8 +120,11 @@ test "an address can't be stored under another site, where it would have a secon
   var before = sample()
   expect before.add_site("other.example", Settings {}, [], start)
   url = each("http://other.example/a", "http://bold.example/a")
-  expect broken_from(before, state => state.put_entry(url, state.stored_entry(at("/a"))))
-    .contains("its host's site")
+  expect broken_from(
+    before,
+    state => state.put_entry(url, state.stored_entry(at("/a"))),
+    role: :admin,
+  ).contains("its host's site")
 }
 
 test "a subdomain of a site can't become a site" {
@@ -379,9 +382,71 @@ test "a volunteer's change can't park a shape early" {
 test "a volunteer's change can't add a shape that's already judged" {
   status = each(trap.Status.parked, trap.Status.released)
   expect broken_by(state => {
-    _ = state.add_addresses([found_at("/new")])
+    _ = state.add_addresses([found_at("/new")], found_on: at("/held"))
     set_watch(edit state, "/new", Watch { status })
   }).contains("only a coordinator")
+}
+
+// ## Trails
+
+// The sample, in which /held leads to /list/1 and then /list/2 at depth 1, and that to /topic at 2.
+fn sample_with_links() -> State {
+  var state = sample()
+  for (page, link) in [("/held", "/list/1"), ("/list/1", "/list/2"), ("/list/2", "/topic")] {
+    _ = state.add_addresses([found_at(link)], found_on: at(page))
+  }
+
+  state
+}
+
+fn set_trail(edit state: State, path: Str, depth: trail.Depth, page: Str) {
+  _ = state.entries.update(at(path), entry => entry.trail = Trail { depth, found_on: at(page) })
+}
+
+test "not even an admin makes an address deeper, or gives it a trail that loops or breaks off" {
+  before = sample_with_links()
+  expect broken_from(before, state => set_trail(edit state, "/topic", 1, "/held")) == ""
+
+  (path, depth, page) = each(
+    ("/topic", 3, "/list/2"),
+    ("/a", 1, "/held"),
+    ("/topic", 1, "/topic"),
+    ("/list/1", 1, "/list/2"),
+    ("/list/1", 0, "/list/2"),
+    ("/topic", 1, "/unknown"),
+  )
+  expect broken_from(before, state => set_trail(edit state, path, depth, page), role: :admin)
+    .contains("depth never grows")
+}
+
+test "only a coordinator makes a starting address, whether it's new or known" {
+  (seed, role) = (found_at(each("/new", "/topic")), each(Role.all))
+  broken = broken_from(sample_with_links(), state => {
+    _ = state.add_addresses([seed], found_on: none)
+  }, role: role)
+
+  expect if role is :coordinator | :admin { broken == "" } else { broken.contains("starting") }
+}
+
+test "an address with a result may get a shorter trail, but nothing else with it" {
+  (status, stage) = each(
+    (200, Stage.saved),
+    (302, Stage.redirected),  // with no target, as an older build stored it
+    (403, Stage.missed),
+    (503, Stage.resting(start + 1m)),
+  )
+  var before = sample_with_links()
+  force_result(edit before, "/topic", status, stage)
+  expect broken_from(before, state => set_trail(edit state, "/topic", 1, "/held")) == ""
+  expect broken_from(before, state => {
+    set_trail(edit state, "/topic", 1, "/held")
+    set_stage(edit state, "/topic", :waiting(99))
+  }).contains(if stage.is_finished() { "fetched again" } else { "rest short" })
+
+  expect broken_from(before, state => {
+    set_trail(edit state, "/topic", 1, "/held")
+    force_result(edit state, "/topic", status + 1, stage)
+  }).contains("reported")
 }
 
 // ## One address's reports
@@ -411,7 +476,7 @@ type History {
 fn History.new() -> History {
   var state = State {}
   expect state.add_site(domain, Settings {}, [], start)
-  _ = state.add_addresses([found_at("/p")])
+  _ = state.add_addresses([found_at("/p")], found_on: none)
   History { state }
 }
 
@@ -546,8 +611,8 @@ type Rescue {
   unwanted: Text = "",  // the one address that's out of scope
 }
 
-fn Rescue.discover(edit self, pages: [Page]) {
-  _ = @state.add_addresses(pages.map(page => found_at(path_of(page))))
+fn Rescue.discover(edit self, pages: [Page], found_on: Str? = none) {
+  _ = @state.add_addresses(pages.map(page => found_at(path_of(page))), found_on)
   for page in pages { @discovered.add(at(path_of(page))) }
 }
 
@@ -582,7 +647,7 @@ fn Rescue.apply(edit self, step: Step) {
         @slowdown_ms * 3 / 4
       }
 
-      if outcome.follows_links() { @discover([links.0, links.1]) }
+      if outcome.follows_links() { @discover([links.0, links.1], found_on: url) }
     }
     :pass_time(_) => @rejoin_due()
     :park(page) => @judge(page, :parked)
