@@ -81,17 +81,26 @@ fn Report.health(self) -> Health {
 
 data MoreLinks is Json { links: Links }
 
-data LinksAdded is Json { queued: Int, known: Int, excluded: Int, offsite: Int, ignored: Int }
+data LinksAdded is Json {
+  queued: Int,
+  known: Int,
+  excluded: Int,
+  deferred: Int,
+  offsite: Int,
+  ignored: Int,
+}
+
 data Reported is Json { state: Standing, links: LinksAdded }
 
 fn LinksAdded.new(tally: Tally, sent: Int) -> LinksAdded {
-  Tally { queued, known, excluded, offsite } = tally
+  Tally { queued, known, excluded, deferred, offsite } = tally
   LinksAdded {
     queued,
     known,
     excluded,
+    deferred,
     offsite,
-    ignored: sent - queued - known - excluded - offsite,
+    ignored: sent - queued - known - excluded - deferred - offsite,
   }
 }
 

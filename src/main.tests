@@ -241,7 +241,7 @@ test "a report records the page, and queues its new links" {
   with_site(["/dir/a"], (_, ann) => {
     links: [Str] = ["b", "/dir/./b#x", "a", "http://elsewhere.example/", "mailto:x@old.example"]
     expect save(ann, next_task(ann), "f1", links).json_at("links")
-      == `{"queued":1,"known":2,"excluded":0,"offsite":1,"ignored":1}`
+      == `{"queued":1,"known":2,"excluded":0,"deferred":0,"offsite":1,"ignored":1}`
 
     page = look_up(ann, "/dir/a")
     expect page.text_at("state") == "saved" and page.text_at("last_fetch.volunteer") == "ann"
@@ -288,7 +288,7 @@ test "a redirect to a host with no site is missed, until that's added and the pa
   with_site(["/"], (root, ann) => {
     links: [Str] = ["mailto:x@old.example", "HTTP://B.example"]
     expect redirect(ann, 301, links).body
-      == `{"state":"missed","links":{"queued":0,"known":0,"excluded":0,"offsite":1,"ignored":1}}`
+      == `{"state":"missed","links":{"queued":0,"known":0,"excluded":0,"deferred":0,"offsite":1,"ignored":1}}`
     expect look_up(ann, "/").text_at("last_fetch.redirect_to") == "http://b.example/"
 
     expect root.post("/sites", `{"domain":"b.example"}`).status() == 201
@@ -742,7 +742,7 @@ test "a site's report counts and lists what's been saved and missed" {
 
     report = ann.get("/sites/old.example")
     expect report.json_at("addresses")
-      == `{"waiting":1,"parked":3,"claimed":1,"resting":1,"saved":1,"redirected":1,"missed":1,"excluded":0}`
+      == `{"waiting":1,"parked":3,"claimed":1,"resting":1,"saved":1,"redirected":1,"missed":1,"excluded":0,"deferred":0}`
     expect report.int_at("slowdown_ms") == 1_000
     expect ann.get("/sites").int_at("items.1.addresses.waiting") == 1
 
@@ -817,7 +817,7 @@ test "a link to another site follows that site's scope and pace" {
     _ = root.post("/sites", `{"domain":"other.example","scope":[{"action":"exclude","path":"/b"}]}`)
     links: [Str] = ["/b", "//other.example/b", "//www.other.example/c"]
     expect save(ann, next_task(ann), "f", links).json_at("links")
-      == `{"queued":2,"known":0,"excluded":1,"offsite":0,"ignored":0}`
+      == `{"queued":2,"known":0,"excluded":1,"deferred":0,"offsite":0,"ignored":0}`
     expect ask(ann).text_at("claim.url") == "http://www.other.example/c"
     expect ask(ann).status() == 200
     expect next_task(ann).path == "/b"
@@ -1023,6 +1023,136 @@ test "a known address becomes a starting one, even if its depth is already 0" {
     expect trail_of(ann, "/list/2") == (0, "/list/1")
     expect root.post("/seeds", urls_body(["/list/2", "/a"])).int_at("known") == 2
     expect trail_of(ann, "/list/2") == (0, "") and trail_of(ann, "/a") == (0, "")
+  })
+}
+
+// Sets `max_depth`, and waits for it to be applied.
+fn limit_depth(root: TestClient, limit: Int?) {
+  expect change_settings(root, `{"max_depth":` + json.encode(limit) + "}").status() == 200
+  skip(0s)
+  site = root.get("/sites/old.example")
+  expect site.json_at("applying_scope") == "false"
+  expect site.json_at("settings.max_depth") == json.encode(limit)
+}
+
+test "an address that's too deep is deferred, for as long as the limit says" {
+  with_site(["/"], (root, ann) => {
+    _ = exclude(root, "/cart*")
+    limit_depth(root, 1)
+    _ = visit(ann, "/", ["/a"])
+    expect visit(ann, "/a", ["/b", "/cart", "/"]).json_at("links")
+      == `{"queued":0,"known":1,"excluded":1,"deferred":1,"offsite":0,"ignored":0}`
+    if each(false, true) {
+      power_loss()
+      start([])
+    }
+
+    skip(0s)
+    expect ask(ann).status() == 200 and listed(ann, "state=deferred") == ["/b"]
+    expect ann.get("/sites/old.example").int_at("addresses.deferred") == 1
+
+    for (limit, expected) in [(2, "waiting"), (0, "deferred")] {
+      limit_depth(root, limit)
+      expect state_of(ann, "/b") == expected and state_of(ann, "/cart") == "excluded"
+    }
+
+    expect root.post("/retries", urls_body(["/a"])).body == `{"retried":0,"skipped":1}`
+    expect state_of(ann, "/a") == "saved"
+    limit_depth(root, none)
+    expect next_task(ann).path == "/b" and state_of(ann, "/cart") == "excluded"
+  })
+}
+
+test "a deferred address joins its line once it's found near enough" {
+  with_site(["/"], (root, ann) => {
+    limit_depth(root, 1)
+    _ = visit(ann, "/", ["/a"])
+    _ = visit(ann, "/a", ["/b", "/c", "/d"])
+    _ = root.post("/seeds", urls_body(["/map"]))
+    expect visit(ann, "/map", ["/b"]).json_at("links")
+      == `{"queued":0,"known":1,"excluded":0,"deferred":0,"offsite":0,"ignored":0}`
+    expect state_of(ann, "/b") == "waiting" and trail_of(ann, "/b") == (1, "/map")
+    _ = visit(ann, "/b")
+
+    expect root.post("/seeds", urls_body(["/a"])).body == `{"queued":0,"known":1,"excluded":0}`
+    expect state_of(ann, "/a") == "saved" and trail_of(ann, "/a") == (0, "")
+    expect state_of(ann, "/c") == "deferred" and trail_of(ann, "/c") == (2, "/a")
+    _ = root.post("/retries", urls_body(["/a"]))
+    _ = visit(ann, "/a", ["/c"])
+    expect state_of(ann, "/c") == "waiting" and trail_of(ann, "/c") == (1, "/a")
+
+    expect root.post("/seeds", urls_body(["/d"])).int_at("known") == 1
+    expect state_of(ann, "/d") == "waiting"
+  })
+}
+
+test "a redirect may lead to a deferred address, and a link goes by its own site's limit" {
+  with_site(["/", "/p"], (root, ann) => {
+    _ = root.post("/sites", `{"domain":"b.example"}`)
+    limit_depth(root, 0)
+    expect redirect(ann, 301, ["/home"]).text_at("state") == "redirected"
+    _ = visit(ann, "/p", ["http://b.example/i"])
+    other = ann.get("/address?url=http://b.example/i")
+    expect other.text_at("state") == "waiting" and other.int_at("depth") == 1
+    expect other.text_at("found_on") == at("/p")
+
+    shape = look_up(ann, "/home").text_at("shape")
+    parked = root.post("/shapes/{shape}/park", "")
+    expect parked.int_at("waiting") == 0 and state_of(ann, "/home") == "deferred"
+    limit_depth(root, 1)
+    expect state_of(ann, "/home") == "parked"
+    _ = root.post("/shapes/{shape}/release", "")
+    expect state_of(ann, "/home") == "waiting"
+  })
+}
+
+test "a new limit lets claims and rests stand, and judges their addresses when they rejoin" {
+  with_site(["/"], (root, ann) => {
+    _ = visit(ann, "/", ["/a", "/b", "/c"])
+    (first, _) = (next_task(ann), next_task(ann))
+    _ = send_report(ann, next_task(ann), `{"status":503}`)
+    limit_depth(root, 0)
+    expect listed(ann, "state=claimed") == ["/a", "/b"] and state_of(ann, "/c") == "resting"
+    expect ann.post("/claims/{first.id}/links", `{"links":["/d"]}`).int_at("deferred") == 1
+    expect save(ann, first, "f").text_at("state") == "saved"
+    skip(10m)
+    expect listed(ann, "state=deferred") == ["/b", "/c", "/d"]
+
+    for (path, expected) in [("/b", "excluded"), ("/cart", "deferred")] {
+      _ = exclude(root, path)
+      skip(0s)
+      expect state_of(ann, "/b") == expected and ask(ann).status() == 200
+    }
+  })
+}
+
+test "a deferred address joins the back of its line, and those that are waiting keep their places" {
+  with_site(["/"], (root, ann) => {
+    limit_depth(root, 0)
+    _ = visit(ann, "/", ["/t/1", "/t/2"])
+    _ = root.post("/seeds", urls_body(["/t/4", "/t/3", "/t/2"]))
+    limit_depth(root, 1)
+    expect List.filled_by(4, _ => next_task(ann).path) == ["/t/4", "/t/3", "/t/2", "/t/1"]
+  })
+}
+
+test "max_depth is null or from 0 to 1,000, and only a change to it has to be applied" {
+  with_site(["/"], (root, _) => {
+    expect root.get("/sites/old.example").json_at("settings.max_depth") == "null"
+    for bad in ["-1", "1001", "1.5", `"1"`, "true"] {
+      settings = `{"max_depth":` + bad + "}"
+      expect change_settings(root, settings).status() == 400
+      expect root.post("/sites", `{"domain":"b.example","settings":` + settings + "}").status()
+        == 400
+    }
+
+    expect change_settings(root, `{"max_depth":1000}`).json_at("applying_scope") == "true"
+    skip(0s)
+    for same in [`{"max_depth":1000}`, `{"gap_ms":5}`] {
+      site = change_settings(root, same)
+      expect site.json_at("applying_scope") == "false"
+        and site.int_at("settings.max_depth") == 1_000
+    }
   })
 }
 

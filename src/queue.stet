@@ -74,14 +74,23 @@ fn State.depth_of_original(self, page: Str) -> Int? {
 }
 
 // What became of some addresses. An `offsite` one belongs to no site, and isn't stored.
-pub data Tally { queued: Int = 0, known: Int = 0, excluded: Int = 0, offsite: Int = 0 }
+pub data Tally {
+  queued: Int = 0,
+  known: Int = 0,
+  excluded: Int = 0,
+  deferred: Int = 0,
+  offsite: Int = 0,
+}
 
 // Adds the links of the page `found_on`, or if that's none, starting addresses.
 pub fn State.add_addresses(edit self, addresses: [Found], found_on: Str?) -> Tally {
-  // Finding an address again never puts it back in line, whatever has become of it.
+  // Finding an address again changes only its trail, unless it was deferred.
   claim every url: Text {
     if (old @entries).row(url) is some(was) {
-      @entries.row(url) is some(now) and now == Entry { ..was, trail: now.trail }
+      @entries.row(url) is some(now)
+        and now == Entry { ..was, stage: now.stage, trail: now.trail }
+        and (now.stage == was.stage
+          or (was.stage is :deferred and now.stage is (:waiting(_) | :excluded)))
     }
   }
 
@@ -90,10 +99,10 @@ pub fn State.add_addresses(edit self, addresses: [Found], found_on: Str?) -> Tal
     @entries.row(given.url) is not none or (old self).has_no_site_for(given.host)
   }
 
-  // A new address has no history, and is judged by its site's scope.
+  // A new address has no history, and is judged by its site's scope and limit on depth.
   claim every url: Text {
     if (old @entries).row(url) is none and @entries.row(url) is some(added) {
-      added.stage is (:waiting(_) | :excluded)
+      added.stage is (:waiting(_) | :excluded | :deferred)
         and added.failures == 0
         and added.last_fetch is none
         and url > ""
@@ -118,12 +127,23 @@ pub fn State.add_addresses(edit self, addresses: [Found], found_on: Str?) -> Tal
     if @entries.get(found.url) is some(known) {
       tally.known += 1
       offered = Trail(referrer, known.shape)
-      if offered.replaces(known.trail) { @put_entry(found.url, Entry { ..known, trail: offered }) }
+      if not offered.replaces(known.trail) { continue }
+      var nearer = Entry { ..known, trail: offered }
+      if known.stage is :deferred {
+        if not scopes.has(known.site) { scopes[known.site] = Scope(@scope_rules(known.site)) }
+        nearer.stage =
+          @stage_on_joining(known.site, offered.depth, scopes[known.site].allows(found.url))
+      }
+
+      @put_entry(found.url, nearer)
     } else if @site_of(found.host) is some(domain) {
       if not scopes.has(domain) { scopes[domain] = Scope(@scope_rules(domain)) }
       is_in_scope = scopes[domain].allows(found.url)
-      @add_entry(domain, found, Trail(referrer, found.shape_id), is_in_scope)
-      if is_in_scope { tally.queued += 1 } else { tally.excluded += 1 }
+      match @add_entry(domain, found, Trail(referrer, found.shape_id), is_in_scope) {
+        :excluded => tally.excluded += 1
+        :deferred => tally.deferred += 1
+        else => tally.queued += 1
+      }
     } else {
       tally.offsite += 1
     }
@@ -153,18 +173,31 @@ spec fn State.has_no_site_for(self, host_name: Text) -> Bool {
   }
 }
 
-fn State.add_entry(edit self, domain: Str, found: Found, take its_trail: Trail, is_in_scope: Bool) {
+// Returns the stage that the address starts in.
+fn State.add_entry(
+  edit self,
+  domain: Str,
+  found: Found,
+  take its_trail: Trail,
+  is_in_scope: Bool,
+) -> Stage {
   if not @shapes.has(found.shape_id) {
     turn = @next_position()
     @shapes.insert(found.shape_id, Shape { site: domain, pattern: found.pattern, turn })
   }
 
-  stage = @stage_on_joining(is_in_scope)
+  stage = @stage_on_joining(domain, its_trail.depth, is_in_scope)
   @put_entry(found.url, Entry { site: domain, shape: found.shape_id, stage, trail: its_trail })
+  stage
 }
 
-fn State.stage_on_joining(edit self, is_in_scope: Bool) -> Stage {
-  if is_in_scope { :waiting(@next_position()) } else { :excluded }
+fn State.stage_on_joining(edit self, domain: Str, depth: Int, is_in_scope: Bool) -> Stage {
+  if not is_in_scope { return :excluded }
+  if @is_too_deep(domain, depth) { :deferred } else { :waiting(@next_position()) }
+}
+
+fn State.is_too_deep(self, domain: Str, depth: Int) -> Bool {
+  @stored_site(domain).settings.max_depth is some(limit) and depth > limit
 }
 
 fn State.next_position(edit self) -> Int {

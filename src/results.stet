@@ -106,6 +106,7 @@ pub fn State.rejoin(edit self, url: Str, now: Moment) {
   due_at = entry.stage.rejoins_at() else panic("no other stage falls due")
   if now < due_at { panic("the job waits until it's due") }
 
-  stage = @stage_on_joining(Scope(@scope_rules(entry.site)).allows(url))
+  is_in_scope = Scope(@scope_rules(entry.site)).allows(url)
+  stage = @stage_on_joining(entry.site, entry.trail.depth, is_in_scope)
   @put_entry(url, Entry { ..entry, stage })
 }

@@ -132,6 +132,11 @@ pub State is saved_state.Stored {
       "only an address that's out of scope is excluded",
       excludes_by_scope(before, after),
     )
+    tx.guard_rule(
+      "nothing deeper than its site's limit is handed out",
+      hands_out_within_depth(before, after),
+    )
+    tx.guard_rule("only an address that's too deep is deferred", defers_by_depth(before, after))
 
     // This one can't be proved, since two patterns could have the same hash.
     tx.guard_rule("an address's shape belongs to its site", joins_own_site(before, after))
@@ -214,6 +219,14 @@ fn shortens_trails(before: State, after: State) -> Bool {
     page = entry.trail.found_on else return entry.trail.depth == 0
     if old_entry is some(was) and was.trail.depth <= entry.trail.depth { return false }
     before.entries.get(page) is some(referrer) and referrer.trail.depth <= entry.trail.depth
+  })
+}
+
+fn defers_by_depth(before: State, after: State) -> Bool {
+  after.entries.all_changes(before.entries, (_, _, new_entry) => {
+    entry = new_entry else return true
+    if entry.stage is not :deferred { return true }
+    after.sites.get(entry.site)?.settings.max_depth is some(limit) and entry.trail.depth > limit
   })
 }
 
@@ -311,6 +324,13 @@ fn hands_out_in_scope(before: State, after: State) -> Bool {
   all_handouts(before, after, (url, entry) => Scope(after.scope_rules(entry.site)).allows(url))
 }
 
+fn hands_out_within_depth(before: State, after: State) -> Bool {
+  all_handouts(before, after, (_, entry) => {
+    limit = after.sites.get(entry.site)?.settings.max_depth else return true
+    entry.trail.depth <= limit
+  })
+}
+
 // ## Claims
 
 fn grants_claims(before: State, after: State, tx: Tx) -> Bool {
@@ -323,7 +343,9 @@ fn grants_claims(before: State, after: State, tx: Tx) -> Bool {
 }
 
 // `follows_reports` lets only a report give an address such a stage.
-fn Stage.is_result(self) -> Bool { self is not (:waiting(_) | :claimed(_) | :excluded) }
+fn Stage.is_result(self) -> Bool {
+  self is not (:waiting(_) | :claimed(_) | :excluded | :deferred)
+}
 
 fn waits_until_due(before: State, after: State, now: Moment) -> Bool {
   after.entries.all_changes(before.entries, (_, old_entry, new_entry) => {

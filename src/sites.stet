@@ -95,7 +95,7 @@ fn change_settings(
   database.write(request, by, (state, tx) => {
     access.check_coordinator(tx)
     site = error.found(state.sites.get(domain.name))
-    state.set_settings(domain.name, patch.applied_to(site.settings))
+    state.set_settings(domain.name, patch.applied_to(site.settings), tx.now)
     http.json_of(200, view_of(state, domain.name, tx.now))
   })
 }

@@ -42,18 +42,22 @@ pub data Site {
   review: Review? = none,
 }
 
-// A new scope is applied to a site's entries a batch at a time, and nothing is handed out until
-// that's done. `after` is the last address that it has reached.
+// A new scope or limit on depth is applied to a site's entries a batch at a time, and nothing is
+// handed out until that's done. `after` is the last address that it has reached.
 pub data Review { due_at: Moment, after: Text = "" }
 
 pub type ClaimSeconds = Int where 1 <= it <= 86_400
+pub type DepthLimit = Int where 0 <= it <= 1_000
 
-pub data Settings is Json {
+pub data Settings {
   gap_ms: GapMs = 1_000,
   claim_seconds: ClaimSeconds = 600,
   trap_repeats: RepeatLimit = 10,
   paused: Bool = false,
+  max_depth: DepthLimit? = none,
 }
+
+pub Settings is Json { writes_null = true }
 
 pub fn Site.next_handout_at(self) -> Moment { @pace.next_handout_at(@settings.gap_ms) }
 
@@ -187,6 +191,7 @@ pub type Stage =
   | redirected
   | missed
   | excluded  // by the site's scope
+  | deferred  // in scope, but deeper than the site's limit
 
 fn Stage.is_finished(self) -> Bool { self is :saved | :redirected | :missed }
 
@@ -199,7 +204,16 @@ fn Stage.rejoins_at(self) -> Moment? {
 }
 
 // An address's state as clients see it. These names are part of an index's keys.
-pub type Standing = waiting | parked | claimed | resting | saved | redirected | missed | excluded
+pub type Standing =
+  | waiting
+  | parked
+  | claimed
+  | resting
+  | saved
+  | redirected
+  | missed
+  | excluded
+  | deferred
 
 pub fn State.standing_of(self, entry: Entry) -> Standing {
   is_parked = entry.stage is :waiting(_) and @stored_shape(entry.shape).watch.status is :parked
@@ -226,6 +240,7 @@ pub fn Stage.kind(self) -> Standing {
     :redirected => :redirected
     :missed => :missed
     :excluded => :excluded
+    :deferred => :deferred
   }
 }
 

@@ -166,7 +166,7 @@ test "a handout waits for a slowdown or a hold to pass" {
 
 test "a paused site hands nothing out" {
   var before = sample()
-  before.set_settings(domain, Settings { paused: true })
+  before.set_settings(domain, Settings { paused: true }, start)
   expect broken_from(before, state => force_handout(edit state, "/a", start + 1s)).contains("pause")
 }
 
@@ -340,7 +340,7 @@ test "only a coordinator steers" {
   broken = broken_by(
     state => match steer {
       :add_site => expect state.add_site("new.example", Settings {}, [], start)
-      :settings => state.set_settings(domain, Settings { gap_ms: 1 })
+      :settings => state.set_settings(domain, Settings { gap_ms: 1 }, start)
       :scope => state.set_scope(domain, [], start)
       :release => state.set_shape_status(found_at("/day/1").shape_id, :released)
       :retry => expect state.requeue([at("/done")]) == 1
@@ -447,6 +447,31 @@ test "an address with a result may get a shorter trail, but nothing else with it
     set_trail(edit state, "/topic", 1, "/held")
     force_result(edit state, "/topic", status + 1, stage)
   }).contains("reported")
+}
+
+test "an address is handed out only within the limit on depth, and deferred only past it" {
+  max_depth = each<DepthLimit?>(none, 1, 2)
+  var before = sample_with_links()
+  before.set_settings(domain, Settings { max_depth }, start)
+  by_handout = broken_from(before, state => force_handout(edit state, "/topic", start + 1s))
+  by_deferral = broken_from(before, state => set_stage(edit state, "/topic", :deferred))
+  if max_depth == 1 {
+    expect by_handout.contains("deeper than its site's limit") and by_deferral == ""
+  } else {
+    expect by_handout == "" and by_deferral.contains("too deep")
+  }
+}
+
+test "an address that's found nearer while a new scope is being applied is judged by that scope" {
+  var before = sample_with_links()
+  before.set_settings(domain, Settings { max_depth: 1 }, start)
+  before.continue_review(domain)
+  expect before.stored_entry(at("/topic")).stage is :deferred
+  before.set_scope(domain, [scope.Rule { action: :exclude, path: "/topic" }], start)
+  expect broken_from(before, state => {
+    _ = state.add_addresses([found_at("/topic")], found_on: at("/held"))
+    expect state.stored_entry(at("/topic")).stage is :excluded
+  }) == ""
 }
 
 // ## One address's reports
@@ -657,7 +682,7 @@ fn Rescue.apply(edit self, step: Step) {
       @unwanted = at(path_of(page))
     }
     :pause(paused) => {
-      @state.set_settings(domain, Settings { ..@state.stored_site(domain).settings, paused })
+      @state.set_settings(domain, Settings { ..@state.stored_site(domain).settings, paused }, @now)
       @is_paused = paused
     }
     :review => if @is_under_review() { @state.continue_review(domain, batch_size: 4) }

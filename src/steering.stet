@@ -10,8 +10,11 @@ pub fn State.set_shape_status(edit self, id: Str, status: trap.Status) {
   @put_shape(id, judged)
 }
 
-pub fn State.set_settings(edit self, domain: Str, settings: Settings) {
-  @sites.put(domain, Site { ..@stored_site(domain), settings })
+pub fn State.set_settings(edit self, domain: Str, settings: Settings, now: Moment) {
+  var site = @stored_site(domain)
+  if settings.max_depth != site.settings.max_depth { site.review = Review { due_at: now } }
+  site.settings = settings
+  @sites.put(domain, site)
 }
 
 pub fn State.set_scope(edit self, domain: Str, take rules: scope.Rules, now: Moment) {
@@ -19,8 +22,8 @@ pub fn State.set_scope(edit self, domain: Str, take rules: scope.Rules, now: Mom
   @sites.put(domain, Site { ..@stored_site(domain), review: Review { due_at: now } })
 }
 
-// Applies a site's new scope to its next batch of entries. One that's claimed or resting is judged
-// when it rejoins its line.
+// Applies a site's scope and limit on depth to its next batch of entries. One that's claimed or
+// resting is judged when it rejoins its line.
 pub fn State.continue_review(edit self, domain: Str, batch_size: Int = 500) {
   require batch_size > 0
   claim if (old self).follows_scopes() { @follows_scopes() }
@@ -54,11 +57,11 @@ pub fn State.continue_review(edit self, domain: Str, batch_size: Int = 500) {
     }
 
     entry = @stored_entry(url)
-    if entry.stage is not (:waiting(_) | :excluded) { continue }
-    is_in_scope = site_scope.allows(url)
-    if is_in_scope == (entry.stage is :excluded) {
-      @put_entry(url, Entry { ..entry, stage: @stage_on_joining(is_in_scope) })
-    }
+    if entry.stage is not (:waiting(_) | :excluded | :deferred) { continue }
+    stage = @stage_on_joining(domain, entry.trail.depth, site_scope.allows(url))
+
+    // One that's still waiting keeps its place.
+    if stage.kind() != entry.stage.kind() { @put_entry(url, Entry { ..entry, stage }) }
   }
 
   var site = @stored_site(domain)
@@ -71,7 +74,8 @@ pub fn State.continue_review(edit self, domain: Str, batch_size: Int = 500) {
   @sites.put(domain, site)
 }
 
-// Has those of `urls` that are finished and in scope fetched afresh, and returns how many they are.
+// Has those of `urls` that are finished, in scope and not too deep fetched afresh, and returns how
+// many they are.
 pub fn State.requeue(edit self, urls: [Text]) -> Int {
   claim @has_same_paces(old self)
 
@@ -102,7 +106,7 @@ pub fn State.requeue(edit self, urls: [Text]) -> Int {
     }
 
     entry = @entries.get(url) else continue
-    if not entry.stage.is_finished() { continue }
+    if not entry.stage.is_finished() or @is_too_deep(entry.site, entry.trail.depth) { continue }
     if not scopes.has(entry.site) { scopes[entry.site] = Scope(@scope_rules(entry.site)) }
     if not scopes[entry.site].allows(url) { continue }
     stage = Stage.waiting(@next_position())

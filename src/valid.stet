@@ -28,10 +28,16 @@ spec fn State.verdict_on(self, url: Text, entry: Entry) -> Bool? {
   scope.includes((try @scopes.row(entry.site)).rules, url)
 }
 
-// An address that's in line is in scope, and one that's excluded isn't.
+spec fn State.is_past_limit(self, entry: Entry) -> Bool {
+  @sites.row(entry.site)?.settings.max_depth is some(limit) and entry.trail.depth > limit
+}
+
+// An address that's excluded is out of scope. One that's in line or deferred is in scope, and it's
+// deferred just if it's too deep.
 spec fn State.is_judged_rightly(self, url: Text, entry: Entry) -> Bool {
   match entry.stage {
-    :waiting(_) => @verdict_on(url, entry) == true
+    :waiting(_) => @verdict_on(url, entry) == true and not @is_past_limit(entry)
+    :deferred => @verdict_on(url, entry) == true and @is_past_limit(entry)
     :excluded => @verdict_on(url, entry) == false
     else => true
   }
@@ -49,12 +55,15 @@ spec fn State.follows_scopes(self) -> Bool {
   }
 }
 
-// What a change hands out is in scope, and what it excludes isn't, even during a review.
+// Even during a review, what a change hands out is in scope and not too deep, and what it queues,
+// excludes or defers is judged rightly.
 spec fn State.has_obeyed_scopes(self, before: State) -> Bool {
   every url: Text {
     if @entries.row(url) is some(entry) and before.entries.row(url)?.stage != entry.stage {
       @is_judged_rightly(url, entry)
-        and (if entry.stage is :claimed(_) { @verdict_on(url, entry) == true })
+        and (if entry.stage is :claimed(_) {
+          @verdict_on(url, entry) == true and not @is_past_limit(entry)
+        })
     }
   }
 }
