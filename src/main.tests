@@ -1099,6 +1099,7 @@ test "a redirect may lead to a deferred address, and a link goes by its own site
     shape = look_up(ann, "/home").text_at("shape")
     parked = root.post("/shapes/{shape}/park", "")
     expect parked.int_at("waiting") == 0 and state_of(ann, "/home") == "deferred"
+    expect parked.text_at("parked_for") == "coordinator"
     limit_depth(root, 1)
     expect state_of(ann, "/home") == "parked"
     _ = root.post("/shapes/{shape}/release", "")
@@ -1152,6 +1153,94 @@ test "max_depth is null or from 0 to 1,000, and only a change to it has to be ap
       site = change_settings(root, same)
       expect site.json_at("applying_scope") == "false"
         and site.int_at("settings.max_depth") == 1_000
+    }
+  })
+}
+
+// The status, `fetched` and `parked_for` of the site's only shape.
+fn watch_of(client: TestClient) -> (Text, Int, Text) {
+  listing = client.get("/sites/old.example/shapes")
+  expect listing.int_at("items.size") == 1
+  reason = listing.json_at("items.0.parked_for").replace("\"", "")
+  (listing.text_at("items.0.status"), listing.int_at("items.0.fetched"), reason)
+}
+
+test "a calendar whose months all differ is parked for its budget, until it's released" {
+  with_site(["/cal?m=1"], (root, ann) => {
+    _ = change_settings(root, `{"shape_budget":3}`)
+    _ = visit(ann, "/cal?m=1", ["?m=2", "?m=3"])
+    _ = send_report(ann, next_task(ann), `{"status":404}`)
+    _ = redirect(ann, 302, ["?m=4"])
+    expect watch_of(ann) == ("watched", 2, "null")
+    _ = visit(ann, "/cal?m=4", ["?m=5"])
+    expect watch_of(ann) == ("parked", 3, "budget") and state_of(ann, "/cal?m=5") == "parked"
+
+    _ = change_settings(root, `{"shape_budget":4}`)
+    power_loss()
+    start([])
+    expect watch_of(ann) == ("parked", 3, "budget") and state_of(ann, "/cal?m=5") == "parked"
+
+    _ = root.post("/shapes/{look_up(ann, "/cal?m=5").text_at("shape")}/release", "")
+    _ = visit(ann, "/cal?m=5")
+    expect watch_of(ann) == ("released", 4, "null")
+  })
+}
+
+test "a new budget waits for a report, and one that reaches both limits parks for repeats" {
+  (fingerprint, reason) = each(("x", "repeats"), ("z", "budget"))
+  with_site(["/t/1", "/t/2", "/t/3", "/t/4"], (root, ann) => {
+    _ = change_settings(root, `{"trap_repeats":1}`)
+    for content in ["x", "y"] { _ = save(ann, next_task(ann), content) }
+    _ = change_settings(root, `{"shape_budget":1}`)
+    expect watch_of(ann) == ("watched", 2, "null")
+    _ = save(ann, next_task(ann), fingerprint)
+    expect watch_of(ann) == ("parked", 3, reason)
+  })
+}
+
+test "retries and missed redirects count as fetched, and no report changes a coordinator's reason" {
+  with_site(["/t/1"], (root, ann) => {
+    _ = change_settings(root, `{"trap_repeats":1,"shape_budget":2}`)
+    expect redirect(ann, 301, []).text_at("state") == "missed"
+    _ = root.post("/retries", urls_body(["/t/1"]))
+    _ = root.post("/seeds", urls_body(["/t/2"]))
+    (first, second) = (next_task(ann), next_task(ann))
+    _ = save(ann, first, "same")
+    expect watch_of(ann) == ("parked", 2, "budget")
+
+    _ = root.post("/shapes/{look_up(ann, "/t/1").text_at("shape")}/park", "")
+    _ = save(ann, second, "same")
+    expect watch_of(ann) == ("parked", 3, "coordinator")
+  })
+}
+
+test "two reports at once both count, and a link in both gets the smaller depth" {
+  with_site(["/"], (root, ann) => {
+    _ = change_settings(root, `{"shape_budget":2}`)
+    limit_depth(root, 1)
+    _ = visit(ann, "/", ["/t/1"])
+    _ = root.post("/seeds", urls_body(["/t/2"]))
+    work = [(ann, next_task(ann)), (root, next_task(root))]
+    _ = simulate(only: [], () => {
+      tasks.map_index(2, i => save(work[i].0, work[i].1, "f{i}", ["/a", "/t/3"]))
+    })
+
+    expect trail_of(ann, "/a") == (1, "/t/2") and state_of(ann, "/a") == "waiting"
+    expect trail_of(ann, "/t/3") == (0, "/t/2") and state_of(ann, "/t/3") == "parked"
+  })
+}
+
+test "shape_budget is null or from 1 to 1,000,000" {
+  with_site(["/"], (root, _) => {
+    expect root.get("/sites/old.example").json_at("settings.shape_budget") == "null"
+    for bad in ["0", "1000001", "1.5", `"1"`] {
+      expect change_settings(root, `{"shape_budget":` + bad + "}").status() == 400
+    }
+
+    for good in ["1", "1000000", "null"] {
+      site = change_settings(root, `{"shape_budget":` + good + "}")
+      expect site.json_at("settings.shape_budget") == good
+      expect site.json_at("applying_scope") == "false"
     }
   })
 }

@@ -52,7 +52,8 @@ pub fn State.record_fetch(
   @sites.put(entry.site, Site { ..site, pace: site.pace.after_fetch(health, tx.now) })
 
   outcome = fetch.outcome_of(status)
-  if outcome is :saved and fingerprint is some(content) { @watch_page(entry.shape, content) }
+  if outcome is :saved { @watch_fetch(entry.shape, fingerprint) }
+  if outcome is :redirected { @watch_fetch(entry.shape, none) }
 
   targets = if outcome is :redirected { links } else { [] }
   kept_target = targets.first_where(target => target.url != url and @keeps(target))?.url
@@ -92,11 +93,17 @@ fn Entry.was_forbidden_to_another(self, volunteer: Str) -> Bool {
     and last.volunteer != volunteer
 }
 
-fn State.watch_page(edit self, shape_id: Str, fingerprint: Str) {
-  is_repeat = @entries.count_by(it => it.content, (shape_id, fingerprint)) > 0
-  watched = @stored_shape(shape_id)
-  limit = @stored_site(watched.site).settings.trap_repeats
-  @put_shape(shape_id, Shape { ..watched, watch: watched.watch.after_page(is_repeat, limit) })
+// Repeats are counted first, so they're the reason if a page reaches both limits.
+fn State.watch_fetch(edit self, shape_id: Str, saved_content: Fingerprint?) {
+  var watched = @stored_shape(shape_id)
+  settings = @stored_site(watched.site).settings
+  if saved_content is some(fingerprint) {
+    is_repeat = @entries.count_by(it => it.content, (shape_id, fingerprint)) > 0
+    watched.watch = watched.watch.after_page(is_repeat, settings.trap_repeats)
+  }
+
+  watched.watch = watched.watch.after_fetch(settings.shape_budget)
+  @put_shape(shape_id, watched)
 }
 
 // Puts an address at the back of its shape's line, when its claim has expired or its rest is over.

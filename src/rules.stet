@@ -462,21 +462,26 @@ fn is_unsteered(before: State, after: State) -> Bool {
     and after.shapes.all_changes(before.shapes, (_, old_shape, new_shape) => {
       edited = new_shape else return false
       was = old_shape?.watch else Watch {}
-      limit = before.sites.get(edited.site)?.settings.trap_repeats
-      is_automatic(was, edited.watch, limit)
+      is_automatic(was, edited.watch, before.sites.get(edited.site)?.settings)
     })
 }
 
 // All that happens to a shape's status without a coordinator is that a watched one is parked, once
-// its run of repeats has reached the limit a page at a time.
-fn is_automatic(was: Watch, watch: Watch, limit: RepeatLimit?) -> Bool {
+// its repeats or its fetches have reached their limit a report at a time. It says which of them
+// did.
+fn is_automatic(was: Watch, watch: Watch, settings: Settings?) -> Bool {
   if watch.repeats != 0 and watch.repeats != was.repeats and watch.repeats != was.repeats + 1 {
     return false
   }
 
-  if watch.status == was.status { return true }
-  was.status is :watched
-    and watch.status is :parked
-    and limit is some(needed)
-    and watch.repeats >= needed
+  if watch.fetched != was.fetched and watch.fetched != was.fetched + 1 { return false }
+  if watch.status == was.status { return watch.parked_for == was.parked_for }
+  if was.status is not :watched or watch.status is not :parked { return false }
+
+  limits = settings else return false
+  match watch.parked_for {
+    some(:repeats) => watch.repeats >= limits.trap_repeats
+    some(:budget) => limits.shape_budget is some(budget) and watch.fetched >= budget
+    else => false
+  }
 }

@@ -17,14 +17,26 @@ pub fn add_routes(edit router: http.Router<Text>) {
 }
 
 // `waiting` counts its addresses that are in line, whether or not that's parked.
-data ShapeView is Json { id: Text, pattern: Text, status: trap.Status, repeats: Int, waiting: Int }
+data ShapeView {
+  id: Text,
+  pattern: Text,
+  status: trap.Status,
+  parked_for: trap.Reason?,
+  repeats: Int,
+  fetched: Int,
+  waiting: Int,
+}
+
+ShapeView is Json { writes_null = true }
 
 fn view_of(id: Str, shape: Shape) -> ShapeView {
   ShapeView {
     id,
     pattern: shape.pattern,
     status: shape.watch.status,
+    parked_for: shape.watch.parked_for,
     repeats: shape.watch.repeats,
+    fetched: shape.watch.fetched,
     waiting: shape.waiting,
   }
 }

@@ -13,7 +13,7 @@ import ./pace { GapMs, Handout, Health, Pace }
 import ./scope { Scope }
 import ./shape
 import ./trail { Referrer, Trail }
-import ./trap { RepeatLimit, Watch }
+import ./trap { Budget, RepeatLimit, Watch }
 
 pub type State {
   // by domain
@@ -55,6 +55,7 @@ pub data Settings {
   trap_repeats: RepeatLimit = 10,
   paused: Bool = false,
   max_depth: DepthLimit? = none,
+  shape_budget: Budget? = none,
 }
 
 pub Settings is Json { writes_null = true }

@@ -24,7 +24,7 @@ fn sample() -> State {
   set_stage(edit state, "/tired", :resting(start + 1m))
   set_watch(edit state, "/a", Watch { status: :watched, repeats: 9 })
   set_watch(edit state, "/b", Watch { status: :released, repeats: 9 })
-  set_watch(edit state, "/day/1", Watch { status: :parked, repeats: 9 })
+  set_watch(edit state, "/day/1", Watch { status: :parked, repeats: 9, parked_for: :repeats })
   state
 }
 
@@ -363,7 +363,8 @@ fn set_watch(edit state: State, path: Str, watch: Watch) {
 test "a volunteer's change can park a watched shape, and can't give a shape any other status" {
   (path, was) =
     each(("/a", trap.Status.watched), ("/day/1", trap.Status.parked), ("/b", trap.Status.released))
-  watch = Watch { status: each(trap.Status.all), repeats: 10 }
+  status = each(trap.Status.all)
+  watch = Watch { status, repeats: 10, parked_for: if status is :parked { :repeats } else { none } }
   expect broken_by(state => set_watch(edit state, path, watch), role: :coordinator) == ""
 
   broken = broken_by(state => set_watch(edit state, path, watch))
@@ -375,8 +376,31 @@ test "a volunteer's change can park a watched shape, and can't give a shape any 
 }
 
 test "a volunteer's change can't park a shape early" {
-  watch = each(Watch { status: :parked, repeats: 9 }, Watch { repeats: 11 })
+  watch = each(
+    Watch { status: :parked, repeats: 9 },
+    Watch { status: :parked, repeats: 9, parked_for: :repeats },
+    Watch { repeats: 11 },
+    Watch { fetched: 2 },
+  )
   expect broken_by(state => set_watch(edit state, "/a", watch)).contains("only a coordinator")
+}
+
+test "a volunteer's change parks a shape for its budget only if it's watched and has reached that" {
+  (path, shape_budget) = (each("/a", "/b"), each<Budget?>(none, 1, 2))
+  parked_for = each(trap.Reason.all)
+  var before = sample()
+  before.set_settings(domain, Settings { shape_budget }, start)
+  broken = broken_from(before, state => {
+    set_watch(edit state, path, Watch { status: :parked, fetched: 1, parked_for })
+  })
+
+  is_due = path == "/a" and shape_budget == 1 and parked_for is :budget
+  expect if is_due { broken == "" } else { broken.contains("only a coordinator") }
+}
+
+test "a volunteer's change can't alter why a shape was parked" {
+  watch = Watch { status: :parked, parked_for: each<trap.Reason?>(none, :budget, :coordinator) }
+  expect broken_by(state => set_watch(edit state, "/day/1", watch)).contains("only a coordinator")
 }
 
 test "a volunteer's change can't add a shape that's already judged" {

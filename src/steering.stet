@@ -7,6 +7,7 @@ pub fn State.set_shape_status(edit self, id: Str, status: trap.Status) {
 
   var judged = @stored_shape(id)
   judged.watch.status = status
+  judged.watch.parked_for = if status is :parked { :coordinator } else { none }
   @put_shape(id, judged)
 }
 
