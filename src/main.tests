@@ -1245,6 +1245,39 @@ test "shape_budget is null or from 1 to 1,000,000" {
   })
 }
 
+// A forum of 1,000 topics, beside a broken relative menu and an endless calendar.
+fn forum_links(path: Str) -> List<Text> {
+  if path == "/" { return ["/list?page=1", "/x/", "/cal?m=1"] }
+  if path.starts_with("/x/") { return ["news/", "help/", "shop/", "about/", "faq/"] }
+  (kind, value) = path.cut('=')
+  number = value?.to_int() else panic("every other page has a number")
+  if kind == "/cal?m" { return ["?m={number + 1}"] }
+  if kind == "/t?id" { return [] }
+
+  var links = List.filled_by(20, i => "/t?id={number * 20 + i}")
+  if number < 50 { links.push("?page={number + 1}") }
+  links
+}
+
+test "with both limits, a rescue ends by itself and saves the whole forum" {
+  set_time_limit(5m)
+  with_site(["/"], (root, ann) => {
+    _ = change_settings(root, `{"gap_ms":1,"shape_budget":2000}`)
+    limit_depth(root, 4)
+    for _ in 0..3_207 {
+      task = next_task(ann)
+      links = forum_links(task.path)
+      expect save(ann, task, task.path, links.map(link => link[..])).status() == 200
+    }
+
+    expect ask(ann).body == `{"claim":null,"wait_ms":5000}`
+    expect ann.get("/sites/old.example").json_at("addresses")
+      == `{"waiting":0,"parked":1,"claimed":0,"resting":0,"saved":3207,"redirected":0,"missed":0,"excluded":0,"deferred":625}`
+    expect listed(ann, "state=parked") == ["/cal?m=2001"]
+    expect listed(ann, "state=deferred").all(path => path.starts_with("/x/"))
+  })
+}
+
 // A site in mid-rescue, with a member in each role. The next two tests find the routes by
 // themselves.
 fn set_up_team(name: Str) -> Customer {

@@ -627,6 +627,9 @@ type Page = Int where 0 <= it < 9
 // Three shapes of three pages each.
 fn path_of(page: Page) -> Text { "/{"abc"[page % 3..page % 3 + 1]}/{page / 3}" }
 
+type ShallowLimit = Int where 0 <= it <= 2
+type SmallBudget = Int where 1 <= it <= 3
+
 type Step =
   | seed(Page)
   | ask
@@ -638,6 +641,8 @@ type Step =
   | review
   | retry(Page)
   | pause(Bool)
+  | limit_depth(ShallowLimit?)
+  | set_budget(SmallBudget?)
 
 // The lowest role that may take the step. A job has no user, and a newcomer's rank.
 fn Step.role(self) -> Role {
@@ -658,11 +663,41 @@ type Rescue {
   slowdown_ms: Int = 0,
   is_paused: Bool = false,
   unwanted: Text = "",  // the one address that's out of scope
+  max_depth: Int? = none,
+  trails: Map<Text, (Int, Text?)> = Map(),  // each address's depth and `found_on`
+  fetched: Map<Text, Int> = Map(),          // by `folder_of`
 }
+
+// Each of the three shapes has a folder of its own.
+fn folder_of(url: Str) -> Str { url.cut_last('/').0 }
 
 fn Rescue.discover(edit self, pages: [Page], found_on: Str? = none) {
   _ = @state.add_addresses(pages.map(page => found_at(path_of(page))), found_on)
-  for page in pages { @discovered.add(at(path_of(page))) }
+  for page in pages {
+    url = at(path_of(page))
+    @discovered.add(url)
+    if found_on is some(source) {
+      depth = @trails[source].0 + (if folder_of(source) == folder_of(url) { 0 } else { 1 })
+      if not @trails.has(url) or depth < @trails[url].0 { @trails[url] = (depth, source) }
+    } else {
+      @trails[url] = (0, none)
+    }
+  }
+}
+
+fn Rescue.is_too_deep(self, url: Str) -> Bool {
+  @max_depth is some(limit) and @trails[url].0 > limit
+}
+
+fn Rescue.check_limits(self) {
+  for url, expected in @trails {
+    entry = @state.stored_entry(url)
+    expect (entry.trail.depth, entry.trail.found_on) == expected
+    expect @state.stored_shape(entry.shape).watch.fetched == (@fetched.get(folder_of(url)) else 0)
+    if entry.stage is (:waiting(_) | :deferred) and not @is_under_review() {
+      expect url != @unwanted and (entry.stage is :deferred) == @is_too_deep(url)
+    }
+  }
 }
 
 fn Rescue.judge(edit self, page: Page, status: trap.Status) {
@@ -696,6 +731,7 @@ fn Rescue.apply(edit self, step: Step) {
         @slowdown_ms * 3 / 4
       }
 
+      if outcome is :saved | :redirected { @fetched.increment(folder_of(url)) }
       if outcome.follows_links() { @discover([links.0, links.1], found_on: url) }
     }
     :pass_time(_) => @rejoin_due()
@@ -709,6 +745,19 @@ fn Rescue.apply(edit self, step: Step) {
       @state.set_settings(domain, Settings { ..@state.stored_site(domain).settings, paused }, @now)
       @is_paused = paused
     }
+    :limit_depth(max_depth) => {
+      @state.set_settings(
+        domain,
+        Settings { ..@state.stored_site(domain).settings, max_depth },
+        @now,
+      )
+      @max_depth = max_depth
+    }
+    :set_budget(shape_budget) => @state.set_settings(
+      domain,
+      Settings { ..@state.stored_site(domain).settings, shape_budget },
+      @now,
+    )
     :review => if @is_under_review() { @state.continue_review(domain, batch_size: 4) }
     :retry(page) => if @state.requeue([at(path_of(page))]) == 1 {
       _ = @taken.swap_remove(at(path_of(page)))
@@ -718,6 +767,7 @@ fn Rescue.apply(edit self, step: Step) {
   saved_state.run_rules(before, @state, edit tx)
   expect tx.broken_rule is none
   expect Standing.all.sum(standing => @state.count_of(domain, standing)) == @discovered.size
+  @check_limits()
 }
 
 // Works out what may be handed out by reading every address, with no count or index.
@@ -731,7 +781,7 @@ fn Rescue.ask(edit self, edit tx: Tx) {
   given = @state.hand_out(edit tx)
   expect (given is none) == available.is_empty()
   if given is some((url, _)) {
-    expect available.has(url) and not @taken.has(url)
+    expect available.has(url) and not @taken.has(url) and not @is_too_deep(url)
     @taken.add(url)
     @last_handout = @now
   }
@@ -764,6 +814,7 @@ test "after any steps, releasing everything lets every address be finished" (ste
   rescue.state.set_scope(domain, [], rescue.now)
   rescue.unwanted = ""
   rescue.apply(:pause(false))
+  rescue.apply(:limit_depth(none))
   while rescue.is_under_review() { rescue.apply(:review) }
   for page in 0..3 { rescue.apply(:release(page)) }
   for _ in 0..rescue.discovered.size {
