@@ -105,11 +105,36 @@ pub fn State.add_addresses(edit self, addresses: [Found], found_on: Str?) -> Tal
       added.stage is (:waiting(_) | :excluded | :deferred)
         and added.failures == 0
         and added.last_fetch is none
+        and added.earlier_copy is none
         and url > ""
         and @is_judged_rightly(url, added)
     }
   }
 
+  // Each address ends up no deeper than this makes it, and a starting address is found on nothing.
+  claim every given in addresses {
+    if @entries.row(given.url) is some(now) {
+      now.trail.depth <= (old self).depth_from(found_on, now.shape)
+        and (if found_on is none { now.trail.found_on is none })
+    }
+  }
+
+  // Any new trail is this one, and a link gives it to a known address only if it's less deep.
+  claim every url: Text {
+    if @entries.row(url) is some(now) and (old @entries).row(url)?.trail != now.trail {
+      now.trail.found_on == found_on
+        and now.trail.depth == (old self).depth_from(found_on, now.shape)
+        and (if found_on is not none and (old @entries).row(url) is some(was) {
+          now.trail.depth < was.trail.depth
+        })
+    }
+  }
+
+  // No shape is parked or released, or has anything counted against it.
+  claim @has_same_watches(old self)
+
+  claim if (old self).follows_scopes() { @follows_scopes() }
+  claim @has_same_settings(old self)
   claim @has_same_paces(old self)
 
   referrer = found_on.map(page => @referrer_at(page))
@@ -119,6 +144,9 @@ pub fn State.add_addresses(edit self, addresses: [Found], found_on: Str?) -> Tal
       @entries.row(addresses[i].url) is not none or (old self).has_no_site_for(addresses[i].host)
     }
 
+    invariant if (old self).follows_scopes() { @follows_scopes() }
+    invariant @has_same_watches(old self)
+    invariant @has_same_settings(old self)
     invariant @has_same_paces(old self)
     invariant every domain, cached in scopes {
       @scopes.row(domain) is some(stored) and cached.source == stored.rules
@@ -150,6 +178,16 @@ pub fn State.add_addresses(edit self, addresses: [Found], found_on: Str?) -> Tal
   }
 
   tally
+}
+
+// The depth of an address with this shape, by way of the page `found_on`.
+spec fn State.depth_from(self, found_on: Str?, shape_id: Text) -> Int {
+  url = found_on else return 0
+  page = @entries.row(url) else return 0
+  is_paging = page.shape == shape_id
+    and @shapes.row(shape_id) is some(own)
+    and not own.pattern.cut('?').0.ends_with("/**")
+  page.trail.depth + (if is_paging { 0 } else { 1 })
 }
 
 fn State.referrer_at(self, url: Str) -> Referrer {

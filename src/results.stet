@@ -45,6 +45,23 @@ pub fn State.record_fetch(
     }
   }
 
+  // Just a 2xx or a 3xx counts as fetched, and leaves no shape watched that's at its budget.
+  claim (old @entries).row(url) is some(reported)
+    and (if (old @shapes).row(reported.shape) is some(was) {
+      @shapes.row(reported.shape) is some(now)
+        and (if status is 200..=399 {
+          now.watch.fetched == was.watch.fetched + 1
+            and (if (old @sites).row(was.site)?.settings.shape_budget is some(budget) {
+              now.watch.fetched < budget or now.watch.status is not :watched
+            })
+        } else {
+          now.watch == was.watch
+        })
+    })
+
+  claim if (old self).follows_scopes() { @follows_scopes() }
+  claim @has_same_settings(old self)
+
   entry = @stored_entry(url)
   if not entry.stage.is_held_by(tx.user_id, tx.now) { panic("the caller has checked the claim") }
 

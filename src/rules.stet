@@ -118,6 +118,7 @@ pub State is saved_state.Stored {
       proved require if before.has_right_sites() { after.has_right_sites() }
       proved require if before.follows_scopes() { after.follows_scopes() }
       proved require if before.follows_scopes() { after.has_obeyed_scopes(before) }
+      proved require after.has_shortened_trails(before)
     }
 
     // The same rules, as they're checked of the rows that changed.

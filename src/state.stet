@@ -1,6 +1,6 @@
 // The stored data. Only this module's parts change it, and rules.stet has the rules that they
 // follow.
-part queue, handouts, results, steering, rules, valid
+part queue, handouts, results, steering, rules, valid, trail_proof
 
 import json { Json }
 import server/saved_state { Tx }
@@ -81,6 +81,12 @@ spec fn State.has_same_paces(self, other: State) -> Bool {
   every domain: Text { @sites.row(domain)?.pace == other.sites.row(domain)?.pace }
 }
 
+spec fn State.has_same_settings(self, other: State) -> Bool {
+  every domain: Text {
+    @sites.row(domain)?.settings == other.sites.row(domain)?.settings
+  }
+}
+
 pub data SiteScope { rules: scope.Rules }
 
 // Returns the domain of the site that a host belongs to.
@@ -146,6 +152,13 @@ pub ShapeIndexes is store.Indexes<Text, Shape> {
 
 pub fn State.stored_shape(self, id: Str) -> Shape {
   @shapes.get(id) else panic("a shape is never removed")
+}
+
+// A shape that isn't stored yet counts as one that has just been added.
+spec fn State.has_same_watches(self, other: State) -> Bool {
+  every id: Text {
+    (@shapes.row(id)?.watch else Watch {}) == (other.shapes.row(id)?.watch else Watch {})
+  }
 }
 
 // ## Entries

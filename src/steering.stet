@@ -3,6 +3,8 @@ part of state
 
 pub fn State.set_shape_status(edit self, id: Str, status: trap.Status) {
   claim @shapes.row(id)?.watch.status == status
+  claim @shapes.row(id)?.watch.parked_for
+    == if status is :parked { some(:coordinator) } else { none }
   claim identical(@entries, old @entries)
 
   var judged = @stored_shape(id)

@@ -21,6 +21,8 @@ pub fn Watch.after_page(self, is_repeat: Bool, limit: RepeatLimit) -> Watch {
 
   // A page with new content never parks a shape, and no page undoes a coordinator's decision.
   claim if not is_repeat or @status is not :watched { result.status == @status }
+  claim result.parked_for == if result.status == @status { @parked_for } else { some(:repeats) }
+  claim result.fetched == @fetched
 
   repeats = if is_repeat { @repeats + 1 } else { 0 }
   Watch { ..self, repeats }.parked_if(repeats >= limit, :repeats)
@@ -28,7 +30,7 @@ pub fn Watch.after_page(self, is_repeat: Bool, limit: RepeatLimit) -> Watch {
 
 // Counts a 2xx or a 3xx report against the budget.
 pub fn Watch.after_fetch(self, budget: Budget?) -> Watch {
-  claim result.fetched == @fetched + 1
+  claim result.fetched == @fetched + 1 and result.repeats == @repeats
   claim if @status is :watched and budget is some(limit) and result.fetched >= limit {
     result.status is :parked and result.parked_for == :budget
   } else {

@@ -68,7 +68,65 @@ spec fn State.has_obeyed_scopes(self, before: State) -> Bool {
   }
 }
 
+// Whether following `found_on` from an address comes to a starting address within `steps`.
+spec fn State.reaches_start(self, url: Text, steps: Int) -> Bool {
+  decreases steps
+
+  entry = @entries.row(url) else return false
+  page = entry.trail.found_on else return entry.trail.depth == 0
+  steps > 0 and @reaches_start(page, steps - 1)
+}
+
+spec data Steps { count: Int }
+
+spec fn State.leads_to_start(self, url: Text) -> Bool {
+  any steps: Steps { @reaches_start(url, steps.count) }
+}
+
+// Following `found_on` always ends at a starting address, and never goes deeper on the way.
+spec fn State.has_whole_trails(self) -> Bool {
+  every url: Text {
+    if @entries.row(url) is some(entry) {
+      @leads_to_start(url)
+        and (if entry.trail.found_on is some(page) {
+          @entries.row(page) is some(referrer) and referrer.trail.depth <= entry.trail.depth
+        })
+    }
+  }
+}
+
+// What `shortens_trails` tests of the rows that changed, said of every row.
+spec fn State.has_shortened_trails(self, before: State) -> Bool {
+  every url: Text {
+    if @entries.row(url) is some(entry) {
+      before.entries.row(url)?.trail == entry.trail
+        or (if entry.trail.found_on is some(page) {
+          before.entries.row(page) is some(referrer)
+            and referrer.trail.depth <= entry.trail.depth
+            and (if before.entries.row(url) is some(was) { entry.trail.depth < was.trail.depth })
+        } else {
+          entry.trail.depth == 0
+        })
+    } else {
+      before.entries.row(url) is none
+    }
+  }
+}
+
+// `State.rules` proves `has_shortened_trails` of each change, and the rest follows from that.
+pub proof fn trails_stay_whole(before: State, after: State) {
+  require before.has_whole_trails(), after.has_shortened_trails(before)
+  claim after.has_whole_trails()
+
+  prove every url: Text {
+    if after.entries.row(url) is not none { after.leads_to_start(url) }
+  } by {
+    any_trail_ends(before, after, url)
+  }
+}
+
 pub proof fn new_state_is_valid() {
+  claim State {}.has_whole_trails()
   claim State {}.has_normal_keys()
   claim State {}.has_right_sites()
   claim State {}.follows_scopes()
