@@ -44,6 +44,7 @@ proof fn known_trail_ends(before: State, after: State, url: Text, depth: Int, st
     }
   }
 
+  // Either way its page's trail ends, so its own does.
   ends_if_its_page_does(after, url)
 }
 
