@@ -12,6 +12,7 @@ data Claim is Json { id: Text, url: Text, expires_at: Moment }
 data Offer { given: Claim? }
 Offer is Json { given as "claim" }
 data Site is Json { addresses: Map<Text, Int> }
+data LinksAdded is Json { deferred: Int }
 data Rule is Json { action: Text, path: Text }
 data Retried is Json { retried: Int }
 
@@ -97,6 +98,27 @@ fn check_largest_scope(api: web.Client) {
   _ = api.post("/claims/{next_claim(api).id}/report", :json(report.finish()))
 }
 
+// Has the largest batch of links deferred under that scope, and then found again near enough.
+fn check_largest_deferral(api: web.Client) {
+  limit = web.Request { method: "PATCH", body: :json(`{"max_depth":0}`) }
+  _ = api.request("/sites/big.example/settings", limit)
+  urls = List.filled_by(2_000, i => "http://big.example/deep/{i}/{"ж".repeat(330)}")
+  links = json.object().put("links", urls).finish()
+  added = api.post_json<LinksAdded>("/claims/{next_claim(api).id}/links", links)
+  if added.deferred != urls.size { panic("some weren't deferred") }
+
+  // The rest have this page's shape, so they take its depth.
+  _ = api.post("/seeds", :json(json.object().put("urls", urls[..1]).finish()))
+  var page = next_claim(api)
+  while not page.url.contains("/deep/") { page = next_claim(api) }
+  _ = api.post("/claims/{page.id}/links", :json(links))
+
+  // Only the links under /more are left.
+  if api.get_json<Site>("/sites/big.example").addresses["deferred"] != 2_000 {
+    panic("some didn't join their line")
+  }
+}
+
 fn main() {
   url = settings.url("URL") else panic("URL isn't set")
   var api = web.Client { site: web.site(url) }, server = start()
@@ -132,5 +154,6 @@ fn main() {
   }
 
   check_largest_scope(api)
+  check_largest_deferral(api)
   if exec.stop(server, :term, 10s) is not :exited(0) { panic("the server didn't stop cleanly") }
 }
