@@ -40,14 +40,14 @@ The roles are newcomer, volunteer, coordinator and admin, and each may do what t
 | `GET /address?url=` | volunteer | One address, and who last fetched and saved it |
 | `GET /sites/:domain/shapes` | volunteer | Lists shapes, by `status` if it's given: `watched`, `parked` or `released` |
 | `POST /sites` | coordinator | Takes `{domain, settings, scope}`, of which the last two are optional |
-| `PATCH /sites/:domain/settings` | coordinator | Changes `gap_ms` (1000), `claim_seconds` (600), `trap_repeats` (10) or `paused` |
-| `PUT /sites/:domain/scope` | coordinator | Replaces the `{scope}`, for queued and excluded addresses too |
-| `POST /seeds` | coordinator | Queues up to 1,000 starting `{urls}` |
-| `POST /retries` | coordinator | Has up to 1,000 saved, redirected or missed `{urls}` fetched again, and skips any that are out of scope |
+| `PATCH /sites/:domain/settings` | coordinator | Changes `gap_ms` (1000), `claim_seconds` (600), `trap_repeats` (10), `max_depth` (null), `shape_budget` (null) or `paused` |
+| `PUT /sites/:domain/scope` | coordinator | Replaces the `{scope}`, for queued, deferred and excluded addresses too |
+| `POST /seeds` | coordinator | Queues up to 1,000 starting `{urls}`. A known one becomes a starting address, but isn't fetched again for that |
+| `POST /retries` | coordinator | Has up to 1,000 saved, redirected or missed `{urls}` fetched again, and skips any that are out of scope or too deep |
 | `POST /shapes/:id/release`, `/park` | coordinator | Releases or parks a shape with all of its addresses |
 | `GET /members`, `PUT /members/:name/role` | coordinator | Lists members, or sets the `{role}` of someone lower |
 
-**A report** has the HTTP `status`, which is 0 if no complete response came, and with a 2xx a `fingerprint`. It may add `links` as they're written in the page, `response_ms` to the first byte, and `retry_after_seconds`. Don't follow a redirect, but send its target as a link. All volunteers should fingerprint in the same way, ideally leaving out dates and adverts, since a trap is only noticed when fingerprints match.
+**A report** has the HTTP `status`, which is 0 if no complete response came, and with a 2xx a `fingerprint`. It may add `links` as they're written in the page, `response_ms` to the first byte, and `retry_after_seconds`. Don't follow a redirect, but send its target as a link. All volunteers should fingerprint in the same way, ideally leaving out dates and adverts, since a repeat is only noticed when fingerprints match.
 
 **After a 507 or a 500 `unsure`,** a machine should keep its page and links, and try again. A 507 saved nothing. After `unsure`, either all of the request was saved or none of it was.
 1. Wait, and send the same request again with the same `idempotency-key`. If it was saved, that gets its reply. Without a key a repeat is still harmless: links count as `known`, and a report that was saved gets 404 `no_claim`.
@@ -56,13 +56,55 @@ The roles are newcomer, volunteer, coordinator and admin, and each may do what t
 
 A report that gets `no_claim` may also have come too late. `GET /address` shows whether it's the `last_fetch`.
 
-**An address** is `waiting`, `parked`, `claimed`, `resting` before another try, `saved`, `redirected`, `missed`, or `excluded` by the scope.
+**An address** is `waiting`, `parked`, `claimed`, `resting` before another try, `saved`, `redirected`, `missed`, `excluded` by the scope, or `deferred` because it's in scope but deeper than its site's `max_depth`. A page's links are counted as `queued`, `excluded` or `deferred` if they're new, and otherwise as `known`, `offsite` or `ignored`.
+
+Its `depth` and `found_on` say where it came from. A starting address has 0 and null. A link has its page as `found_on`, and is one deeper. If it has its page's own shape it has the same depth, so paging costs nothing, unless that shape is cut short with `/**`. A known address that's found at a smaller depth takes that depth and page, but those already found on it stay as they are.
 
 Its `last_fetch` has the `volunteer`, `at`, `status` and `fingerprint` of its latest report. For a 3xx, `redirect_to` there is the normalized text of the first link that wasn't ignored, even an offsite one, and otherwise it's null. Its `last_saved` has the `volunteer`, `at`, `status` and `fingerprint` of its latest 2xx report, or is null if it has had none. So a page can be missed after a retry, and still have a copy.
+
+**A shape** has an `id`, a `pattern`, a `status`, its run of `repeats`, and `waiting`, which counts its waiting or parked addresses. `fetched` counts its 2xx and 3xx reports, retries included. `parked_for` is `repeats`, `budget` or `coordinator`, or null if it isn't parked.
 
 **A scope** is up to 100 rules of the form `{action, host, path}`. The action is `include` or `exclude`. In the two patterns `*` stands for any text, and is the default. `path` has to match the whole path and query. The first rule that matches decides, and an address that matches none is included.
 
 NOTES.md has the details of normalizing, pacing and parking.
+
+## Traps whose pages all differ
+
+Such a trap never reaches `trap_repeats`. Two more settings let the rescue end by itself. Both are null at first, for no limit. Set both, since each stops what the other can't:
+
+| Setting | Stops | What's left is |
+|-|-|-|
+| `max_depth`, 0 to 1,000 | Traps that make ever more shapes, such as a broken relative menu or endless subdomains | `deferred` |
+| `shape_budget`, 1 to 1,000,000 | Traps that stay in one shape, such as a dated calendar or an endless chain of redirects | `parked`, once the shape's `fetched` reaches the budget |
+
+    curl $api/sites/old.example/settings -X PATCH --oauth2-bearer $root --json '{"max_depth": 4, "shape_budget": 2000}'
+
+**Choosing them.** Neither loses an address, so start low.
+- For `max_depth`, count the clicks from a starting address to the deepest real page, leaving out paging, and add one or two for redirects and attachments. Each level multiplies a trap's cost. A broken menu of five links that starts at depth 1 takes 156 handouts with a limit of 4, and 3,906 with 6.
+- Put `shape_budget` well above the largest real shape, such as twice the number of topics. Each endless shape takes that many handouts, and any claims that were already out.
+
+With 4 and 2,000, a forum of 1,000 topics beside that menu and a calendar is saved whole, and the rescue ends after 3,207 handouts.
+
+**Tracing a trap to its door.** See what the limits stopped. Add `&shape=ID` to list one shape's addresses.
+
+    curl "$api/sites/old.example/shapes?status=parked" --oauth2-bearer $root
+    curl "$api/sites/old.example/addresses?state=parked" --oauth2-bearer $root
+    curl "$api/sites/old.example/addresses?state=deferred" --oauth2-bearer $root
+
+Take one of the trap's addresses, and follow `found_on` back to the start:
+
+    url=https://old.example/cal/2027/1
+    while [ -n "$url" ]; do
+      echo "$url"
+      url=$(curl -sG $api/address --oauth2-bearer $root --data-urlencode "url=$url" | field "['found_on'] or ''")
+    done
+
+The first real page in that list is the door, and the line above it is the link that let the trap in. A scope rule, such as one that excludes `/cal/*`, then shuts the trap out.
+
+**Getting back real pages that a limit stopped.**
+- If they're `deferred`, raise `max_depth` or set it to null, after excluding the traps. They're in line once `applying_scope` is false.
+- To leave the limit as it is, send them to `POST /seeds`, which gives them depth 0. Or send the page that they were found on to `/seeds` and then to `/retries`, so that its links are found again at a smaller depth.
+- If their shape is parked for `budget`, call `POST /shapes/:id/release`. Raising the budget releases nothing. No limit parks a released shape again, so if it turns out to be endless, park it by hand.
 
 ## Limits
 
@@ -73,32 +115,36 @@ NOTES.md has the details of normalizing, pacing and parking.
 - **Offsite links aren't queued.** A link to a host with no site is only counted, as `offsite`, so add a site's other domains before crawling it. A page that redirects only to such a host is missed. Add the site that its `redirect_to` names, and retry it.
 - **A page that insists on its own spelling is missed.** If it redirects the normalized text to a session or another order of parameters, nothing can get it saved.
 - **A redirect loop through a second address counts as redirected,** as with a cookie check, though neither page is saved.
-- **Traps whose pages all differ need a coordinator.** Such a calendar, or an endless chain of redirects, has one shape, which takes turns with the rest and can be parked by hand. Endless subdomains, and a broken relative menu whose pages all differ, make ever more shapes, so they can crowd out the real pages until a scope rule excludes them.
+- **Traps whose pages all differ are only stopped by `max_depth` and `shape_budget`,** which are off until a coordinator sets them. Until then they can crowd out the real pages.
+- **Addresses from a build without depths count as starting addresses,** and its shapes start with `fetched` 0 and a null `parked_for`. So `max_depth` doesn't defer a trap's addresses that were queued then. Exclude those by scope.
 
 ## What's proved
 
 **Proved for every route and job,** taking the store library's word for what it does. Times are by the server's clock. The rules are in src/rules.stet and src/valid.stet.
 - A stored address is never removed. It's kept under a text that the normalizer produced, and under the nearest site that its host belongs to. No new site takes it over.
-- An address becomes saved, redirected, missed or resting only in a change by the volunteer who holds its unexpired claim, and only as the report that's recorded with it calls for. So a waiting or parked address leaves its line only by being handed out, or by being out of scope.
+- An address becomes saved, redirected, missed or resting only in a change by the volunteer who holds its unexpired claim, and only as the report that's recorded with it calls for. So a waiting or parked address leaves its line only by being handed out, or by being out of scope or too deep.
+- An address's depth never grows, and following `found_on` always ends at a starting address.
 - Short of five failures, a 403 makes an address missed only if its previous report was another volunteer's 403.
 - An address becomes redirected only if its report is recorded with a target that's another stored address.
 - Each 2xx report becomes its address's `last_saved`, and nothing else changes that.
 - Until a claim expires, only that report ends it, so nobody else is given its address. A claim is for whoever asked, and lasts its site's `claim_seconds`. No rest is cut short.
 - A site's handouts are at least its `gap_ms` plus its slowdown apart, whoever asks, and there are none while it's paused or held. A hold is never shortened. A slowdown eases only in a change that records a report, and by at most a quarter, rounded up.
-- Only an address that's waiting, in scope and in a shape that isn't parked is handed out, and only one that's out of scope becomes excluded. Once `applying_scope` is false, every waiting or parked address of that site is in scope, and no excluded one is.
-- Only a coordinator or an admin adds a site, changes its settings or scope, releases a shape, parks a released one, or has a finished address fetched again. Anyone else's change can only park a watched shape whose repeats have reached `trap_repeats`.
+- Only an address that's waiting, in scope, within its site's `max_depth` and in a shape that isn't parked is handed out. Only one that's out of scope becomes excluded, and only one that's in scope and too deep becomes deferred. Once `applying_scope` is false, every waiting or parked address of that site is in scope and within the limit, every deferred one is in scope and past it, and no excluded one is in scope.
+- Only a coordinator or an admin adds a site or a starting address, changes a site's settings or scope, releases a shape, parks a released one, or has a finished address fetched again. Anyone else's change can only park a watched shape whose repeats have reached `trap_repeats`, or whose `fetched` has reached `shape_budget`, and `parked_for` then names a limit that it reached.
 - The counts that the queue runs on change in step with the rows that they count.
 
-The proofs about keys, sites and scope start from an empty store, and show that each change keeps them true. Nothing checks them of rows that an older build saved.
+The proofs about keys, sites, scope, `max_depth` and where `found_on` ends start from an empty store, and show that each change keeps them true. Nothing checks them of rows that an older build saved.
 
 **Proved of the functions that decide them,** for calls that don't panic. That the routes give those the right facts, and send their answers, is only tested.
-- Adding addresses stores each one whose host has a site, and leaves each known one as it was, so the same text isn't queued twice.
+- Adding addresses stores each one whose host has a site, and changes only the `depth` and `found_on` of a known one, or the state of one that was deferred. So the same text isn't queued twice.
+- A new address gets the `depth` and `found_on` that are described above, and a known one takes them just if it's entered as a starting address or found at a smaller depth.
 - Whoever asks gets an address if some site is due, isn't paused or applying a scope, and counts a shape as ready. It's the address whose claim was stored.
 - A report stores the status and fingerprint that it was given, and changes the pace of that address's site alone.
+- A 2xx or 3xx report adds one to its shape's `fetched`, and doesn't leave it watched at or over its budget. No other report changes that shape's count or status.
 - A 3xx is redirected just if one of its links is another address that's stored or has a site. Its `redirect_to` is its first link that isn't ignored, and no other report has one.
 - A retry either puts an address in line with no failures, or leaves it as it was.
 - Strain lengthens a site's slowdown until that's two minutes, and a healthy fetch shortens it. A Retry-After holds the site for as long as it asks, and never sets a hold more than an hour ahead.
-- A watched shape is parked when its run of repeats reaches the limit, and never by a page with new content.
+- A watched shape is parked when its run of repeats reaches the limit, and never for repeats by a page with new content. Parking by hand makes `parked_for` `coordinator`, and a release clears it.
 - The first scope rule that matches decides, and an address that matches none is in scope.
 
 **Checked on every call.** A change that fails one of these saves nothing.
@@ -106,4 +152,4 @@ The proofs about keys, sites and scope start from an empty store, and show that 
 - A new address's shape belongs to its site.
 - The job that requeues an address tests that its claim or rest is over. The proof above rests on that test, and not on the library's timer.
 
-**Only tested:** which spellings normalize to the same text, which shape an address has, whether a scope's pattern matches an address, which links are ignored, what counts as strain or as a repeat, how long a rest is, that claims do expire and a new scope does finish applying, that each waiting or released address is handed out in the end, the order of handouts, the counts and lists that are reported, including `ever_saved`, who may claim or read, and surviving a crash. Nothing checks that a volunteer tells the truth, or stops fetching when a claim expires.
+**Only tested:** which spellings normalize to the same text, which shape an address has, whether a scope's pattern matches an address, which links are ignored, what counts as strain or as a repeat, how long a rest is, that claims do expire and a new scope or limit does finish applying, that `repeats` is the reason when a report reaches both limits, that the limits end a rescue, that each waiting or released address is handed out in the end, the order of handouts, the counts and lists that are reported, including `ever_saved`, who may claim or read, and surviving a crash. Nothing checks that a volunteer tells the truth, or stops fetching when a claim expires.
