@@ -1,4 +1,5 @@
-// The routes for entering starting addresses, looking addresses up and having them fetched again.
+// The routes for entering starting addresses, looking addresses up, and having them fetched first
+// or again.
 import error
 import json { Json }
 import server/http { Request, Response }
@@ -21,6 +22,7 @@ pub fn add_routes(edit router: http.Router<Text>) {
   router.with(bulk, group => {
     group.write("POST /seeds", add_seeds)
     group.write("POST /retries", retry)
+    group.write("POST /urgent", mark_urgent)
   })
 }
 
@@ -29,6 +31,10 @@ data Batch is Json { urls: Urls }
 
 fn read_address(field: Str, written: Str) -> Address {
   error.check_field(field, address.normalize(written), "must be an http or https address")
+}
+
+fn Batch.normalized(self) -> List<Text> {
+  List.filled_by(@urls.size, i => read_address("urls[{i}]", @urls[i]).text)
 }
 
 data SeedsAdded is Json { queued: Int, known: Int, excluded: Int }
@@ -57,14 +63,22 @@ fn add_seeds(by: Coordinator, request: Request, batch: Batch) -> Response {
 data Retried is Json { retried: Int, skipped: Int }
 
 fn retry(by: Coordinator, request: Request, batch: Batch) -> Response {
-  urls = request.compute(() => {
-    List.filled_by(batch.urls.size, i => read_address("urls[{i}]", batch.urls[i]).text)
-  })
-
+  urls = request.compute(() => batch.normalized())
   database.write(request, by, (state, tx) => {
     access.check_coordinator(tx)
     retried = state.requeue(urls)
     http.json_of(200, Retried { retried, skipped: urls.size - retried })
+  })
+}
+
+data Marked is Json { marked: Int, skipped: Int }
+
+fn mark_urgent(by: Coordinator, request: Request, batch: Batch) -> Response {
+  urls = request.compute(() => batch.normalized())
+  database.write(request, by, (state, tx) => {
+    access.check_coordinator(tx)
+    marked = state.mark_urgent(urls)
+    http.json_of(200, Marked { marked, skipped: urls.size - marked })
   })
 }
 
@@ -73,6 +87,7 @@ data AddressView {
   site: Text,
   shape: Text,
   state: Standing,
+  urgent: Bool,
   depth: Int,
   found_on: Text?,
   failures: Int,
@@ -112,6 +127,7 @@ fn view_of(state: State, url: Str, entry: Entry, everyone: members.Members) -> A
     site: entry.site,
     shape: entry.shape,
     state: state.standing_of(entry),
+    urgent: entry.urgent_place is not none,
     depth: entry.trail.depth,
     found_on: entry.trail.found_on,
     failures: entry.failures,

@@ -1245,6 +1245,80 @@ test "shape_budget is null or from 1 to 1,000,000" {
   })
 }
 
+// Marks addresses as urgent, and returns how many were marked and how many skipped.
+fn mark(by: TestClient, paths: [Str]) -> (Int, Int) {
+  reply = by.post("/urgent", urls_body(paths))
+  expect reply.status() == 200
+  (reply.int_at("marked"), reply.int_at("skipped"))
+}
+
+fn is_urgent(client: TestClient, path: Str) -> Bool {
+  json.decode<Bool>(look_up(client, path).json_at("urgent"))
+}
+
+// The addresses that the site's list shows as urgent.
+fn listed_urgent(client: TestClient) -> List<Text> {
+  page = client.get("/sites/old.example/addresses")
+  var paths = List<Text>()
+  for i in 0..page.int_at("items.size") {
+    if json.decode<Bool>(page.json_at("items.{i}.urgent")) {
+      paths.push(page.text_at("items.{i}.url").trim_prefix(at("")))
+    }
+  }
+
+  paths
+}
+
+test "marking finds an address however it's spelled, and skips one that's unknown or saved" {
+  with_site(["/a", "/b", "/c"], (root, ann) => {
+    _ = visit(ann, "/a")
+    urls: List<Text> = ["HTTP://Old.Example:80/c#top", at("/c"), at("/a"), at("/nowhere")]
+    reply = root.post("/urgent", json.object().put("urls", urls).finish())
+    expect reply.status() == 200 and reply.body == `{"marked":2,"skipped":2}`
+    expect state_of(ann, "/a") == "saved" and listed_urgent(ann) == ["/c"]
+    expect look_up(ann, "/nowhere").status() == 404
+    expect mark(root, [".org/c"]) == (0, 1)  // which has no site
+  })
+}
+
+test "only a coordinator marks addresses, and a bad batch marks none" {
+  with_site(["/t/1", "/t/2"], (root, ann) => {
+    cy = with_role(root, "cy", "coordinator")
+    expect ann.post("/urgent", urls_body(["/t/2"])).status() == 403
+    for size in [0, 1_001] {
+      urls = List.filled(size, at("/t/2"))
+      expect cy.post("/urgent", json.object().put("urls", urls).finish()).status() == 400
+    }
+
+    refused = cy.post("/urgent", `{"urls":["http://old.example/t/2","nonsense"]}`)
+    expect refused.status() == 400 and refused.text_at("field") == "urls[1]"
+    expect listed_urgent(ann).is_empty() and next_task(ann).path == "/t/1"
+    expect mark(cy, ["/t/2"]) == (1, 0)
+  })
+}
+
+test "a mark lasts until its address is finished, and passes to neither its links nor a retry" {
+  (status, state) = each((200, "saved"), (301, "redirected"), (404, "missed"))
+  with_site(["/p"], (root, ann) => {
+    expect answer(ann, 503) == ("resting", 1)
+    expect mark(root, ["/p"]) == (1, 0)
+    expect_rest(ann, 1m)
+    expect answer(ann, 503) == ("resting", 2)
+    power_loss()
+    start([])
+    expect_rest(ann, 5m)
+
+    task = next_task(ann)
+    expect ann.post("/claims/{task.id}/links", `{"links":["/q"]}`).int_at("queued") == 1
+    expect listed_urgent(ann) == ["/p"]
+    report = json.object().put("status", status).put("fingerprint", "f").put("links", ["/r"])
+    expect send_report(ann, task, report.finish()).text_at("state") == state
+    expect mark(root, ["/p"]) == (0, 1) and listed_urgent(ann).is_empty()
+    expect root.post("/retries", urls_body(["/p"])).int_at("retried") == 1
+    expect not is_urgent(ann, "/p")
+  })
+}
+
 // A forum of 1,000 topics, beside a broken relative menu and an endless calendar.
 fn forum_links(path: Str) -> List<Text> {
   if path == "/" { return ["/list?page=1", "/x/", "/cal?m=1"] }
@@ -1292,6 +1366,7 @@ fn set_up_team(name: Str) -> Customer {
 
   _ = save(volunteer, next_task(volunteer), "f", ["/about"])
   _ = lead.post("/retries", seeds)
+  _ = lead.post("/urgent", seeds)
   _ = volunteer.post("/claims/{next_task(volunteer).id}/links", `{"links":["/news"]}`)
   _ = volunteer.get("/address?url=http://{domain}/about")
 

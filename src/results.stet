@@ -97,7 +97,8 @@ pub fn State.record_fetch(
   }
 
   earlier_copy = if outcome is :saved { none } else { entry.last_saved() }
-  @put_entry(url, Entry { ..entry, stage, failures, last_fetch, earlier_copy })
+  urgent_place = if stage.is_finished() { none } else { entry.urgent_place }
+  @put_entry(url, Entry { ..entry, stage, failures, last_fetch, earlier_copy, urgent_place })
   stage
 }
 

@@ -94,6 +94,12 @@ pub State is saved_state.Stored {
     )
     proved require leads_back
 
+    marks_last = tx.keeps_rule(
+      "an urgent address keeps its mark and its place until it's finished",
+      keeps_marks(before, after),
+    )
+    proved require marks_last
+
     stays_finished = tx.keeps_rule(
       "only a coordinator has a finished address fetched again",
       is_coordinator or leaves_finished(before, after),
@@ -111,6 +117,12 @@ pub State is saved_state.Stored {
       is_coordinator or adds_no_seed(before, after),
     )
     proved require seeds_entered
+
+    marks_given = tx.keeps_rule(
+      "only a coordinator makes an address urgent",
+      is_coordinator or marks_none(before, after),
+    )
+    proved require marks_given
 
     // These rest on rows that a change doesn't read, so valid.stet states them of the whole store.
     if not tx.skips_proof {
@@ -234,6 +246,25 @@ fn defers_by_depth(before: State, after: State) -> Bool {
 // Whether an edit left all but the trail as it was, which any address may have shortened.
 fn is_same_but_for_trail(old_entry: Entry?, entry: Entry) -> Bool {
   old_entry is some(was) and entry == Entry { ..was, trail: entry.trail }
+}
+
+// ## Urgent addresses
+
+// Entry's own `where` says that a finished address isn't urgent.
+fn keeps_marks(before: State, after: State) -> Bool {
+  after.entries.all_changes(before.entries, (_, old_entry, new_entry) => {
+    place = old_entry?.urgent_place else return true
+    entry = new_entry else return false
+    entry.urgent_place == place or entry.stage is :saved | :redirected | :missed
+  })
+}
+
+// Whether an edit left all but the trail and the mark as they were. Marking a resting address
+// doesn't give it a new result.
+fn is_same_but_for_trail_or_mark(old_entry: Entry?, entry: Entry) -> Bool {
+  old_entry is some(was)
+    and entry.stage == was.stage
+    and entry == Entry { ..was, trail: entry.trail, urgent_place: entry.urgent_place }
 }
 
 // ## Counts
@@ -366,7 +397,7 @@ fn waits_until_due(before: State, after: State, now: Moment) -> Bool {
 fn follows_reports(before: State, after: State, tx: Tx) -> Bool {
   after.entries.all_changes(before.entries, (_, old_entry, new_entry) => {
     entry = new_entry else return true
-    if is_same_but_for_trail(old_entry, entry) { return true }
+    if is_same_but_for_trail_or_mark(old_entry, entry) { return true }
     has_result = entry.stage.is_result()
       or entry.last_fetch != old_entry?.last_fetch
       or (entry.failures != 0 and entry.failures != old_entry?.failures)
@@ -451,6 +482,13 @@ fn adds_no_seed(before: State, after: State) -> Bool {
   after.entries.all_changes(before.entries, (_, old_entry, new_entry) => {
     entry = new_entry else return true
     entry.trail.found_on is not none or old_entry?.trail == entry.trail
+  })
+}
+
+fn marks_none(before: State, after: State) -> Bool {
+  after.entries.all_changes(before.entries, (_, old_entry, new_entry) => {
+    place = new_entry?.urgent_place else return true
+    old_entry?.urgent_place == place
   })
 }
 

@@ -172,7 +172,8 @@ pub data Entry {
   last_fetch: Fetch? = none,
   earlier_copy: Fetch? = none,  // its latest 2xx report, if that's no longer the last fetch
   trail: Trail = Trail {},
-}
+  urgent_place: Int? = none,  // among the urgent addresses, where the lowest goes first
+} where urgent_place is none or not stage.is_finished()
 
 // Returns its latest 2xx report.
 pub fn Entry.last_saved(self) -> Fetch? {

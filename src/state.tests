@@ -333,7 +333,7 @@ test "only a report counts a failure" {
   }).contains("reported")
 }
 
-type Steer = add_site | settings | scope | release | retry
+type Steer = add_site | settings | scope | release | retry | mark
 
 test "only a coordinator steers" {
   (steer, role) = (each(Steer.all), each(Role.all))
@@ -344,6 +344,7 @@ test "only a coordinator steers" {
       :scope => state.set_scope(domain, [], start)
       :release => state.set_shape_status(found_at("/day/1").shape_id, :released)
       :retry => expect state.requeue([at("/done")]) == 1
+      :mark => expect state.mark_urgent([at("/a")]) == 1
     },
     role: role,
   )
@@ -496,6 +497,47 @@ test "an address that's found nearer while a new scope is being applied is judge
     _ = state.add_addresses([found_at("/topic")], found_on: at("/held"))
     expect state.stored_entry(at("/topic")).stage is :excluded
   }) == ""
+}
+
+// ## Urgent addresses
+
+fn set_mark(edit state: State, path: Str, urgent_place: Int?) {
+  state.put_entry(at(path), Entry { ..state.stored_entry(at(path)), urgent_place })
+}
+
+test "not even an admin takes a mark away or moves it, while its address is unfinished" {
+  (path, place) = (each("/a", "/held", "/tired", "/day/1", "/cart"), each<Int?>(none, 0, 99))
+  var before = sample()
+  expect before.mark_urgent([at(path)]) == 1
+  expect broken_from(before, state => set_mark(edit state, path, place), role: :admin)
+    .contains("keeps its mark")
+}
+
+test "a report ends a mark only if it finishes the address" {
+  (status, stage, failures) = each(results)
+  var before = sample()
+  expect before.mark_urgent([at("/held")]) == 1
+  broken = broken_from(before, state => {
+    set_mark(edit state, "/held", none)
+    force_result(edit state, "/held", status, stage, failures)
+  })
+
+  expect if stage is :resting(_) { broken.contains("keeps its mark") } else { broken == "" }
+}
+
+test "a volunteer's change can't add a link that's already urgent" {
+  expect broken_by(state => {
+    _ = state.add_addresses([found_at("/new")], found_on: at("/held"))
+    set_mark(edit state, "/new", 99)
+  }).contains("makes an address urgent")
+}
+
+test "a resting address may be marked, but get no other result with that" {
+  expect broken_by(state => set_mark(edit state, "/tired", 99), role: :coordinator) == ""
+  expect broken_by(state => {
+    set_mark(edit state, "/tired", 99)
+    _ = state.entries.update(at("/tired"), entry => entry.failures = 4)
+  }, role: :coordinator).contains("reported")
 }
 
 // ## One address's reports

@@ -119,3 +119,19 @@ pub fn State.requeue(edit self, urls: [Text]) -> Int {
 
   count
 }
+
+// Makes those of `urls` that are stored and unfinished urgent, in that order, and returns how many
+// they are. One that's urgent already keeps its place.
+pub fn State.mark_urgent(edit self, urls: [Text]) -> Int {
+  var count = 0
+  for url in urls {
+    entry = @entries.get(url) else continue
+    if entry.stage.is_finished() { continue }
+    count += 1
+    if entry.urgent_place is none {
+      @put_entry(url, Entry { ..entry, urgent_place: @next_position() })
+    }
+  }
+
+  count
+}
