@@ -19,7 +19,7 @@ spec fn Site.is_ready(self, now: Moment) -> Bool {
 }
 
 // Gives the change's user an address from the site that has been ready longest, and returns it with
-// their claim. That site's shapes take turns, so that an endless one can't starve the others.
+// their claim.
 pub fn State.hand_out(edit self, edit tx: Tx) -> (Text, Claim)? {
   // Nobody is turned away while a site is ready.
   claim every domain: Text {
@@ -39,16 +39,7 @@ pub fn State.hand_out(edit self, edit tx: Tx) -> (Text, Claim)? {
   (domain, site) = try @next_site()
   if tx.now < site.next_handout_at() { return none }
 
-  shape_id = @shapes.all_by(it => it.turn).under(domain).limit(1).keys().first()
-    else panic("a site that's ready has a shape that is")
-  url = @entries
-      .all_by(it => it.place)
-      .under((domain, Standing.waiting.name, shape_id))
-      .limit(1)
-      .keys()
-      .first()
-    else panic("a shape that's ready has an address waiting")
-
+  url = @next_urgent(domain) else @take_turn(domain)
   held = Claim {
     id: tx.new_id(),
     volunteer: tx.user_id,
@@ -60,7 +51,29 @@ pub fn State.hand_out(edit self, edit tx: Tx) -> (Text, Claim)? {
     pace: Pace { ..site.pace, last_handout: Handout { url, at: tx.now } },
   })
 
-  @put_shape(shape_id, Shape { ..@stored_shape(shape_id), turn: @next_position() })
   @put_entry(url, Entry { ..@stored_entry(url), stage: :claimed(held) })
   (url, held)
+}
+
+// Of a site's urgent addresses that are waiting and not parked, returns the one marked first.
+fn State.next_urgent(self, domain: Str) -> Text? {
+  shape_id = try @shapes.all_by(it => it.urgent).under(domain).limit(1).keys().first()
+  @first_urgent_in(domain, shape_id)?.0 else panic("a shape's first urgent address is waiting")
+}
+
+// Uses up the next shape's turn, and returns its oldest address. A site's shapes take turns so that
+// an endless one can't starve the others.
+fn State.take_turn(edit self, domain: Str) -> Text {
+  shape_id = @shapes.all_by(it => it.turn).under(domain).limit(1).keys().first()
+    else panic("a site that's ready has a shape that is")
+  url = @entries
+      .all_by(it => it.place)
+      .under((domain, Standing.waiting.name, shape_id))
+      .limit(1)
+      .keys()
+      .first()
+    else panic("a shape that's ready has an address waiting")
+
+  @put_shape(shape_id, Shape { ..@stored_shape(shape_id), turn: @next_position() })
+  url
 }

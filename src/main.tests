@@ -1269,6 +1269,123 @@ fn listed_urgent(client: TestClient) -> List<Text> {
   paths
 }
 
+// Saves these addresses as they're handed out, and expects no others.
+fn expect_handouts(volunteer: TestClient, paths: [Str]) {
+  for path in paths { _ = visit(volunteer, path) }
+  expect ask(volunteer).body == `{"claim":null,"wait_ms":5000}`
+}
+
+test "urgent addresses go first, in the order in which they were first marked" {
+  with_site(["/t/1", "/t/2", "/t/3", "/t/4", "/t/5"], (root, ann) => {
+    expect mark(root, ["/t/4", "/t/2"]) == (2, 0)
+    expect mark(root, ["/t/5", "/t/4"]) == (2, 0)
+    expect_handouts(ann, ["/t/4", "/t/2", "/t/5", "/t/1", "/t/3"])
+  })
+}
+
+test "an urgent handout doesn't use up its shape's turn" {
+  with_site(["/t/1", "/t/2", "/t/3", "/u/1", "/u/2"], (root, ann) => {
+    expect mark(root, ["/t/3"]) == (1, 0) and listed_urgent(ann) == ["/t/3"]
+    expect_handouts(ann, ["/t/3", "/t/1", "/u/1", "/t/2", "/u/2"])
+  })
+}
+
+test "an urgent address keeps its place through an expired claim and a restart" {
+  with_site(["/t/1", "/t/2", "/t/3"], (root, ann) => {
+    _ = change_settings(root, `{"claim_seconds":2}`)
+    _ = mark(root, ["/t/3", "/t/2"])
+    expect next_task(ann).path == "/t/3"
+    skip(2s)
+    expect state_of(ann, "/t/3") == "waiting"
+    kill()
+    start([])
+    _ = visit(ann, "/t/3", ["/t/9"])
+    expect not is_urgent(ann, "/t/3") and not is_urgent(ann, "/t/9")
+    expect_handouts(ann, ["/t/2", "/t/1", "/t/9"])
+  })
+}
+
+test "marking leaves an address's trail alone, and a retry sends it to the back of its line" {
+  with_site(["/"], (root, ann) => {
+    _ = visit(ann, "/", ["/p/1", "/p/2"])
+    expect mark(root, ["/p/2"]) == (1, 0) and trail_of(ann, "/p/2") == (1, "/")
+    task = next_task(ann)
+    expect task.path == "/p/2"
+    expect send_report(ann, task, `{"status":404}`).text_at("state") == "missed"
+    expect not is_urgent(ann, "/p/2")
+    expect root.post("/retries", urls_body(["/p/2"])).int_at("retried") == 1
+    expect not is_urgent(ann, "/p/2")
+    expect_handouts(ann, ["/p/1", "/p/2"])
+  })
+}
+
+test "an urgent address that may not be handed out holds up no others, and keeps its place" {
+  with_site(["/", "/held", "/tired", "/day/1", "/cart", "/t/1", "/t/2", "/t/3"], (root, ann) => {
+    _ = exclude(root, "/cart")
+    limit_depth(root, 0)
+    _ = visit(ann, "/", ["/deep"])
+    _ = next_task(ann)
+    _ = send_report(ann, next_task(ann), `{"status":403}`)
+    calendar = look_up(ann, "/day/1").text_at("shape")
+    _ = root.post("/shapes/{calendar}/park", "")
+
+    paths: [Str] = ["/deep", "/cart", "/day/1", "/tired", "/held"]
+    expect mark(root, paths) == (5, 0) and mark(root, ["/t/2"]) == (1, 0)
+    expect paths.map(path => state_of(ann, path))
+      == ["deferred", "excluded", "parked", "resting", "claimed"]
+    expect_handouts(ann, ["/t/2", "/t/1", "/t/3"])
+
+    _ = root.post("/seeds", urls_body(["/t/4", "/t/5"]))
+    _ = mark(root, ["/t/5"])
+    _ = root.post("/shapes/{calendar}/release", "")
+    _ = exclude(root, "/none")
+    limit_depth(root, none)
+    skip(10m)
+    expect_handouts(ann, ["/deep", "/cart", "/day/1", "/tired", "/held", "/t/5", "/t/4"])
+  })
+}
+
+test "an urgent page counts toward its shape's budget, which parks the other urgent ones too" {
+  with_site(["/t/1", "/t/2", "/t/3", "/a"], (root, ann) => {
+    _ = change_settings(root, `{"shape_budget":1}`)
+    _ = mark(root, ["/t/3", "/t/2"])
+    expect_handouts(ann, ["/t/3", "/a"])
+    expect state_of(ann, "/t/2") == "parked" and is_urgent(ann, "/t/2")
+  })
+}
+
+test "a site with urgent addresses waits for its gap, and for sites that were ready before it" {
+  with_site(["/a", "/b", "/c"], (root, ann) => {
+    _ = visit(ann, "/a")
+    _ = root.post("/sites", `{"domain":"other.example"}`)
+    _ = root.post("/seeds", `{"urls":["http://other.example/"]}`)
+    _ = mark(root, ["/c"])
+    wait(1s)
+    expect ask(ann).text_at("claim.url") == "http://other.example/"
+    expect ask(ann).text_at("claim.url") == at("/c")
+    _ = mark(root, ["/b"])
+    expect 900 < ask(ann).int_at("wait_ms") <= 1_000
+  })
+}
+
+test "two batches and a report at once leave the batches whole, and no saved page urgent" {
+  with_site(["/t/1", "/t/2", "/t/3", "/t/4", "/t/5", "/t/6"], (root, ann) => {
+    task = next_task(ann)
+    bodies = [urls_body(["/t/6", "/t/1", "/t/3"]), urls_body(["/t/5", "/t/4"])]
+    replies = simulate(only: [], () => {
+      tasks.map_index(3, i => if i < 2 {
+        root.post("/urgent", bodies[i])
+      } else {
+        save(ann, task, "f")
+      })
+    })
+
+    expect replies.all(reply => reply.status() == 200) and not is_urgent(ann, "/t/1")
+    order = List.filled_by(5, _ => next_task(ann).path).join(" ")
+    expect order == "/t/6 /t/3 /t/5 /t/4 /t/2" or order == "/t/5 /t/4 /t/6 /t/3 /t/2"
+  })
+}
+
 test "marking finds an address however it's spelled, and skips one that's unknown or saved" {
   with_site(["/a", "/b", "/c"], (root, ann) => {
     _ = visit(ann, "/a")
@@ -1278,6 +1395,7 @@ test "marking finds an address however it's spelled, and skips one that's unknow
     expect state_of(ann, "/a") == "saved" and listed_urgent(ann) == ["/c"]
     expect look_up(ann, "/nowhere").status() == 404
     expect mark(root, [".org/c"]) == (0, 1)  // which has no site
+    expect_handouts(ann, ["/c", "/b"])
   })
 }
 

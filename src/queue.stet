@@ -243,17 +243,25 @@ fn State.next_position(edit self) -> Int {
   @last_position
 }
 
-// Every edit of an entry goes through this, which keeps its shape's count.
-fn State.put_entry(edit self, url: Str, take entry: Entry) {
-  was_waiting = if @entries.get(url) is some(old_entry) { old_entry.waiting_count() } else { 0 }
-  change = entry.waiting_count() - was_waiting
-  if change != 0 {
-    var its_shape = @stored_shape(entry.shape)
-    its_shape.waiting += change
-    @put_shape(entry.shape, its_shape)
+// Every edit of an entry goes through this, which keeps its shape's count and first urgent place.
+fn State.put_entry(edit self, url: Str, entry: Entry) {
+  old_entry = @entries.get(url)
+  change = entry.waiting_count() - (old_entry?.waiting_count() else 0)
+  moves_urgent = entry.urgent_place_if_waiting() != old_entry?.urgent_place_if_waiting()
+  @entries.put(url, entry)
+  if change == 0 and not moves_urgent { return }
+
+  var its_shape = @stored_shape(entry.shape)
+  its_shape.waiting += change
+  if moves_urgent {
+    its_shape.first_urgent = @first_urgent_in(entry.site, entry.shape)?.1.urgent_place
   }
 
-  @entries.put(url, entry)
+  @put_shape(entry.shape, its_shape)
+}
+
+fn State.first_urgent_in(self, domain: Str, shape_id: Str) -> (Text, Entry)? {
+  @entries.all_by(it => it.urgent).under((domain, shape_id)).limit(1).to_list().first()
 }
 
 fn Entry.waiting_count(self) -> Int {

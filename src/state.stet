@@ -130,6 +130,9 @@ pub data Shape {
   turn: Int,         // The site's ready shape with the lowest goes next.
   waiting: Int = 0,  // how many of its entries are in that stage
   watch: Watch = Watch {},
+  // The lowest `urgent_place` among those. With this, a handout needn't step over the urgent
+  // addresses of parked shapes.
+  first_urgent: Int? = none,
 }
 
 fn Shape.ready_count(self) -> Int {
@@ -138,6 +141,7 @@ fn Shape.ready_count(self) -> Int {
 
 pub data ShapeIndexes {
   turn: store.Index<(Text, Int)>,
+  urgent: store.Index<(Text, Int)>,      // site and `first_urgent`, unless it's parked
   size: store.Index<(Text, Text, Int)>,  // site and status, and then the most waiting first
   parked: store.Index<Text>,             // by site, with a total of the addresses that are parked
 }
@@ -145,6 +149,10 @@ pub data ShapeIndexes {
 pub ShapeIndexes is store.Indexes<Text, Shape> {
   fn add_keys(edit self, _id: Text, row: Shape) {
     if row.ready_count() > 0 { @turn.add((row.site, row.turn)) }
+    if row.first_urgent is some(place) and row.watch.status is not :parked {
+      @urgent.add((row.site, place))
+    }
+
     @size.add((row.site, row.watch.status.name, -row.waiting))
     if row.watch.status is :parked { @parked.add_amount(row.site, row.waiting) }
   }
@@ -174,6 +182,10 @@ pub data Entry {
   trail: Trail = Trail {},
   urgent_place: Int? = none,  // among the urgent addresses, where the lowest goes first
 } where urgent_place is none or not stage.is_finished()
+
+fn Entry.urgent_place_if_waiting(self) -> Int? {
+  if @stage is :waiting(_) { @urgent_place } else { none }
+}
 
 // Returns its latest 2xx report.
 pub fn Entry.last_saved(self) -> Fetch? {
@@ -262,6 +274,7 @@ pub fn Stage.kind(self) -> Standing {
 pub data EntryIndexes {
   site: store.Index<Text>,                      // with a total of those that have ever been saved
   place: store.Index<(Text, Text, Text, Int)>,  // site, kind of stage, shape and position
+  urgent: store.Index<(Text, Text, Int)>,       // site, shape and urgent place, if it's waiting
   claim_id: store.Index<Text>,
   rejoins: store.Due,
   content: store.Index<(Text, Text)>,  // the shape and fingerprint of a saved page
@@ -274,6 +287,10 @@ pub EntryIndexes is store.Indexes<Text, Entry> {
     @site.add_amount(entry.site, if entry.last_saved() is none { 0 } else { 1 })
     position = if entry.stage is :waiting(at) { at } else { 0 }
     @place.add((entry.site, entry.stage.kind().name, entry.shape, position))
+    if entry.urgent_place_if_waiting() is some(place) {
+      @urgent.add((entry.site, entry.shape, place))
+    }
+
     if entry.stage is :saved and entry.last_fetch?.fingerprint is some(fingerprint) {
       @content.add((entry.shape, fingerprint))
       @copies.add((entry.site, fingerprint, shape.depth_of(url)))
