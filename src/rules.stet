@@ -150,6 +150,10 @@ pub State is saved_state.Stored {
       hands_out_within_depth(before, after),
     )
     tx.guard_rule("only an address that's too deep is deferred", defers_by_depth(before, after))
+    tx.guard_rule(
+      "a site hands out its first urgent address, or else the one whose turn it is",
+      hands_out_next(before, after),
+    )
 
     // This one can't be proved, since two patterns could have the same hash.
     tx.guard_rule("an address's shape belongs to its site", joins_own_site(before, after))
@@ -360,6 +364,19 @@ fn hands_out_within_depth(before: State, after: State) -> Bool {
   all_handouts(before, after, (_, entry) => {
     limit = after.sites.get(entry.site)?.settings.max_depth else return true
     entry.trail.depth <= limit
+  })
+}
+
+fn hands_out_next(before: State, after: State) -> Bool {
+  all_handouts(before, after, (url, entry) => {
+    urgent_shapes = before.shapes.all_by(it => it.urgent).under(entry.site)
+    if urgent_shapes.limit(1).values().first() is some(first) {
+      return entry.urgent_place == first.first_urgent
+    }
+
+    turns = before.shapes.all_by(it => it.turn).under(entry.site)
+    line = before.entries.all_by(it => it.place).under((entry.site, "waiting", entry.shape))
+    turns.limit(1).keys().first() == entry.shape and line.limit(1).keys().first() == url
   })
 }
 

@@ -478,6 +478,7 @@ test "an address is handed out only within the limit on depth, and deferred only
   max_depth = each<DepthLimit?>(none, 1, 2)
   var before = sample_with_links()
   before.set_settings(domain, Settings { max_depth }, start)
+  expect before.mark_urgent([at("/topic")]) == 1  // so that it's next
   by_handout = broken_from(before, state => force_handout(edit state, "/topic", start + 1s))
   by_deferral = broken_from(before, state => set_stage(edit state, "/topic", :deferred))
   if max_depth == 1 {
@@ -538,6 +539,31 @@ test "a resting address may be marked, but get no other result with that" {
     set_mark(edit state, "/tired", 99)
     _ = state.entries.update(at("/tired"), entry => entry.failures = 4)
   }, role: :coordinator).contains("reported")
+}
+
+test "not even an admin hands an address out ahead of its place" {
+  (marks, next) = each<([Str], Str)>(
+    ([], "/a"),
+    (["/day/1", "/cart", "/tired"], "/a"),
+    (["/b"], "/b"),
+    (["/day/1", "/t/2", "/b", "/t/1"], "/t/2"),
+  )
+  var before = sample()
+  _ = before.add_addresses([found_at("/t/1"), found_at("/t/2")], found_on: none)
+  expect before.mark_urgent(marks.map(path => at(path))) == marks.size
+
+  path = each("/a", "/b", "/t/1", "/t/2")
+  broken = broken_from(before, state => force_handout(edit state, path, start + 1s), role: :admin)
+  expect if path == next { broken == "" } else { broken.contains("whose turn it is") }
+}
+
+test "a shape's turn goes to its oldest address" {
+  var before = State {}
+  expect before.add_site(domain, Settings {}, [], start)
+  _ = before.add_addresses([found_at("/t/2"), found_at("/t/1")], found_on: none)
+  expect broken_from(before, state => force_handout(edit state, "/t/2", start + 1s)) == ""
+  expect broken_from(before, state => force_handout(edit state, "/t/1", start + 1s))
+    .contains("whose turn it is")
 }
 
 // ## One address's reports
@@ -682,6 +708,7 @@ type Step =
   | exclude(Page)
   | review
   | retry(Page)
+  | mark(Page, Page)
   | pause(Bool)
   | limit_depth(ShallowLimit?)
   | set_budget(SmallBudget?)
@@ -708,6 +735,8 @@ type Rescue {
   max_depth: Int? = none,
   trails: Map<Text, (Int, Text?)> = Map(),  // each address's depth and `found_on`
   fetched: Map<Text, Int> = Map(),          // by `folder_of`
+  urgent: List<Text> = [],                  // in the order in which they were marked
+  turns: List<Text> = [],                   // the folders, of which the first has the next turn
 }
 
 // Each of the three shapes has a folder of its own.
@@ -718,6 +747,7 @@ fn Rescue.discover(edit self, pages: [Page], found_on: Str? = none) {
   for page in pages {
     url = at(path_of(page))
     @discovered.add(url)
+    @turns.push_unique(folder_of(url))
     if found_on is some(source) {
       depth = @trails[source].0 + (if folder_of(source) == folder_of(url) { 0 } else { 1 })
       if not @trails.has(url) or depth < @trails[url].0 { @trails[url] = (depth, source) }
@@ -740,6 +770,17 @@ fn Rescue.check_limits(self) {
       expect url != @unwanted and (entry.stage is :deferred) == @is_too_deep(url)
     }
   }
+}
+
+fn Rescue.mark(edit self, pages: [Page]) {
+  urls = pages.map(page => at(path_of(page)))
+  unfinished = urls.filter(url => @discovered.has(url) and not @is_finished(url))
+  expect @state.mark_urgent(urls) == unfinished.size
+  for url in unfinished { @urgent.push_unique(url) }
+}
+
+fn Rescue.is_finished(self, url: Str) -> Bool {
+  @state.stored_entry(url).stage is :saved | :redirected | :missed
 }
 
 fn Rescue.judge(edit self, page: Page, status: trap.Status) {
@@ -773,6 +814,7 @@ fn Rescue.apply(edit self, step: Step) {
         @slowdown_ms * 3 / 4
       }
 
+      if @is_finished(url) { @urgent.retain(marked => marked != url) }
       if outcome is :saved | :redirected { @fetched.increment(folder_of(url)) }
       if outcome.follows_links() { @discover([links.0, links.1], found_on: url) }
     }
@@ -804,12 +846,16 @@ fn Rescue.apply(edit self, step: Step) {
     :retry(page) => if @state.requeue([at(path_of(page))]) == 1 {
       _ = @taken.swap_remove(at(path_of(page)))
     }
+    :mark(first, second) => @mark([first, second])
   }
 
   saved_state.run_rules(before, @state, edit tx)
   expect tx.broken_rule is none
   expect Standing.all.sum(standing => @state.count_of(domain, standing)) == @discovered.size
   @check_limits()
+  for url in @discovered {
+    expect (@state.stored_entry(url).urgent_place is not none) == @urgent.has(url)
+  }
 }
 
 // Works out what may be handed out by reading every address, with no count or index.
@@ -820,13 +866,27 @@ fn Rescue.ask(edit self, edit tx: Tx) {
     is_open and url != @unwanted and @state.standing_of(@state.stored_entry(url)) is :waiting
   })
 
+  expected = @take_next(available)
   given = @state.hand_out(edit tx)
-  expect (given is none) == available.is_empty()
+  expect (given is none) == available.is_empty() and given?.0 == expected
   if given is some((url, _)) {
     expect available.has(url) and not @taken.has(url) and not @is_too_deep(url)
     @taken.add(url)
     @last_handout = @now
   }
+}
+
+fn Rescue.take_next(edit self, available: [Text]) -> Text? {
+  if @urgent.first_where(url => available.has(url)) is some(url) { return url }
+  turn = try @turns.find_where(folder => available.any(url => folder_of(url) == folder))
+  folder = @turns.remove(turn)
+  @turns.push(folder)
+  available.filter(url => folder_of(url) == folder).min_by(url => @position_of(url))
+}
+
+fn Rescue.position_of(self, url: Str) -> Int {
+  :waiting(position) = @state.stored_entry(url).stage else panic("it's waiting")
+  position
 }
 
 fn Rescue.is_under_review(self) -> Bool { @state.stored_site(domain).review is not none }
