@@ -15,6 +15,7 @@ data Site is Json { addresses: Map<Text, Int> }
 data LinksAdded is Json { deferred: Int }
 data Rule is Json { action: Text, path: Text }
 data Retried is Json { retried: Int }
+data Marked is Json { marked: Int }
 
 const gap_ms = 20
 
@@ -119,6 +120,14 @@ fn check_largest_deferral(api: web.Client) {
   }
 }
 
+// Marks the largest batch, from its last address to its first.
+fn mark_largest_batch(api: web.Client) -> List<Text> {
+  urls = longest_addresses("link", 2_000).reversed().first_items(1_000)
+  reply = api.post_json<Marked>("/urgent", json.object().put("urls", urls).finish())
+  if reply.marked != urls.size { panic("some weren't marked") }
+  urls
+}
+
 fn main() {
   url = settings.url("URL") else panic("URL isn't set")
   var api = web.Client { site: web.site(url) }, server = start()
@@ -145,12 +154,17 @@ fn main() {
     .put("fingerprint", "f")
     .put("links", longest_addresses("link", 2_000))
   _ = api.post("/claims/{claims[0].id}/report", :json(report.finish()))
+  urgent = mark_largest_batch(api)
 
   _ = exec.stop(server, :kill, 0s)
   server = start()
   counts = api.get_json<Site>("/sites/old.example").addresses
   if (counts["saved"], counts["claimed"], counts["waiting"]) != (1, 15, 2_984) {
     panic("the restart changed the counts")
+  }
+
+  for expected in urgent.first_items(20) {
+    if next_claim(api).url != expected { panic("an urgent address lost its place") }
   }
 
   check_largest_scope(api)
