@@ -44,6 +44,7 @@ The roles are newcomer, volunteer, coordinator and admin, and each may do what t
 | `PUT /sites/:domain/scope` | coordinator | Replaces the `{scope}`, for queued, deferred and excluded addresses too |
 | `POST /seeds` | coordinator | Queues up to 1,000 starting `{urls}`. A known one becomes a starting address, but isn't fetched again for that |
 | `POST /retries` | coordinator | Has up to 1,000 saved, redirected or missed `{urls}` fetched again, and skips any that are out of scope or too deep |
+| `POST /urgent` | coordinator | Puts up to 1,000 `{urls}` at the front of their sites' lines. See below |
 | `POST /shapes/:id/release`, `/park` | coordinator | Releases or parks a shape with all of its addresses |
 | `GET /members`, `PUT /members/:name/role` | coordinator | Lists members, or sets the `{role}` of someone lower |
 
@@ -56,7 +57,7 @@ The roles are newcomer, volunteer, coordinator and admin, and each may do what t
 
 A report that gets `no_claim` may also have come too late. `GET /address` shows whether it's the `last_fetch`.
 
-**An address** is `waiting`, `parked`, `claimed`, `resting` before another try, `saved`, `redirected`, `missed`, `excluded` by the scope, or `deferred` because it's in scope but deeper than its site's `max_depth`. A page's links are counted as `queued`, `excluded` or `deferred` if they're new, and otherwise as `known`, `offsite` or `ignored`.
+**An address** is `waiting`, `parked`, `claimed`, `resting` before another try, `saved`, `redirected`, `missed`, `excluded` by the scope, or `deferred` because it's in scope but deeper than its site's `max_depth`. A page's links are counted as `queued`, `excluded` or `deferred` if they're new, and otherwise as `known`, `offsite` or `ignored`. `urgent` says whether it's marked to go first.
 
 Its `depth` and `found_on` say where it came from. A starting address has 0 and null. A link has its page as `found_on`, and is one deeper. If it has its page's own shape it has the same depth, so paging costs nothing, unless that shape is cut short with `/**`. A known address that's found at a smaller depth takes that depth and page, but those already found on it stay as they are.
 
@@ -67,6 +68,18 @@ Its `last_fetch` has the `volunteer`, `at`, `status` and `fingerprint` of its la
 **A scope** is up to 100 rules of the form `{action, host, path}`. The action is `include` or `exclude`. In the two patterns `*` stands for any text, and is the default. `path` has to match the whole path and query. The first rule that matches decides, and an address that matches none is included.
 
 NOTES.md has the details of normalizing, pacing and parking.
+
+## Saving the important pages first
+
+A site may close at any hour. A coordinator marks the pages that matter most, in any spelling, with the most important first:
+
+    curl $api/urgent --oauth2-bearer $root --json '{"urls": ["https://old.example/about", "https://old.example/rules"]}'
+
+A site hands out its urgent addresses before its others, in the order in which they were marked, and at its usual pace. One that's marked again keeps its place. The mark lasts until the address is saved, redirected or missed, through expired claims, rests and restarts. It doesn't pass to the page's links or a redirect's target, and a retry doesn't bring it back.
+
+The reply has `marked` and `skipped`, which add up to the number sent. An invalid address refuses the whole batch with 400.
+- **If one is skipped,** it's unknown, saved, redirected or missed. Send it to `/seeds` if it's unknown, or to `/retries` to have it fetched again, and then mark it.
+- **If one is marked but isn't handed out,** see its `state` in `GET /address`. A mark doesn't override the scope, `max_depth`, parking, a rest or a claim. The address goes first once it's `waiting`, so change the scope if it's `excluded`, send it to `/seeds` if it's `deferred`, and release its shape if it's `parked`.
 
 ## Traps whose pages all differ
 
@@ -131,18 +144,21 @@ The first real page in that list is the door, and the line above it is the link 
 - A site's handouts are at least its `gap_ms` plus its slowdown apart, whoever asks, and there are none while it's paused or held. A hold is never shortened. A slowdown eases only in a change that records a report, and by at most a quarter, rounded up.
 - Only an address that's waiting, in scope, within its site's `max_depth` and in a shape that isn't parked is handed out. Only one that's out of scope becomes excluded, and only one that's in scope and too deep becomes deferred. Once `applying_scope` is false, every waiting or parked address of that site is in scope and within the limit, every deferred one is in scope and past it, and no excluded one is in scope.
 - Only a coordinator or an admin adds a site or a starting address, changes a site's settings or scope, releases a shape, parks a released one, or has a finished address fetched again. Anyone else's change can only park a watched shape whose repeats have reached `trap_repeats`, or whose `fetched` has reached `shape_budget`, and `parked_for` then names a limit that it reached.
+- Only a coordinator or an admin makes an address urgent. It keeps its mark and its place until it's saved, redirected or missed, and no address in one of those states is urgent.
+- No handout goes ahead of an urgent address of its site that's waiting and isn't parked, unless it's urgent itself and its place is no later. An urgent handout changes no shape's turn. Any other is the oldest address of the shape whose turn it is, and uses up that turn.
 - The counts that the queue runs on change in step with the rows that they count.
 
-The proofs about keys, sites, scope, `max_depth` and where `found_on` ends start from an empty store, and show that each change keeps them true. Nothing checks them of rows that an older build saved.
+The proofs about keys, sites, scope, `max_depth`, the order of handouts and where `found_on` ends start from an empty store, and show that each change keeps them true. Nothing checks them of rows that an older build saved.
 
 **Proved of the functions that decide them,** for calls that don't panic. That the routes give those the right facts, and send their answers, is only tested.
-- Adding addresses stores each one whose host has a site, and changes only the `depth` and `found_on` of a known one, or the state of one that was deferred. So the same text isn't queued twice.
+- Adding addresses stores each one whose host has a site, and changes only the `depth` and `found_on` of a known one, or the state of one that was deferred. So the same text isn't queued twice. A new one isn't urgent.
 - A new address gets the `depth` and `found_on` that are described above, and a known one takes them just if it's entered as a starting address or found at a smaller depth.
 - Whoever asks gets an address if some site is due, isn't paused or applying a scope, and counts a shape as ready. It's the address whose claim was stored.
 - A report stores the status and fingerprint that it was given, and changes the pace of that address's site alone.
 - A 2xx or 3xx report adds one to its shape's `fetched`, and doesn't leave it watched at or over its budget. No other report changes that shape's count or status.
 - A 3xx is redirected just if one of its links is another address that's stored or has a site. Its `redirect_to` is its first link that isn't ignored, and no other report has one.
 - A retry either puts an address in line with no failures, or leaves it as it was.
+- Marking makes each listed address urgent unless it's unknown, saved, redirected or missed. It changes nothing else about an address, no unlisted address, and no shape's turn.
 - Strain lengthens a site's slowdown until that's two minutes, and a healthy fetch shortens it. A Retry-After holds the site for as long as it asks, and never sets a hold more than an hour ahead.
 - A watched shape is parked when its run of repeats reaches the limit, and never for repeats by a page with new content. Parking by hand makes `parked_for` `coordinator`, and a release clears it.
 - The first scope rule that matches decides, and an address that matches none is in scope.
@@ -150,6 +166,7 @@ The proofs about keys, sites, scope, `max_depth` and where `found_on` ends start
 **Checked on every call.** A change that fails one of these saves nothing.
 - A new address's text stays the same if it's normalized again.
 - A new address's shape belongs to its site.
+- The urgent place that a shape has recorded as its first belongs to an address that's waiting, when it's handed out.
 - The job that requeues an address tests that its claim or rest is over. The proof above rests on that test, and not on the library's timer.
 
-**Only tested:** which spellings normalize to the same text, which shape an address has, whether a scope's pattern matches an address, which links are ignored, what counts as strain or as a repeat, how long a rest is, that claims do expire and a new scope or limit does finish applying, that `repeats` is the reason when a report reaches both limits, that the limits end a rescue, that each waiting or released address is handed out in the end, the order of handouts, the counts and lists that are reported, including `ever_saved`, who may claim or read, and surviving a crash. Nothing checks that a volunteer tells the truth, or stops fetching when a claim expires.
+**Only tested:** which spellings normalize to the same text, which shape an address has, whether a scope's pattern matches an address, which links are ignored, what counts as strain or as a repeat, how long a rest is, that claims do expire and a new scope or limit does finish applying, that `repeats` is the reason when a report reaches both limits, that the limits end a rescue, that each waiting or released address is handed out in the end, which site goes first, that places in a line and among the urgent addresses are given in order, the counts and lists that are reported, including `ever_saved`, `marked` and `skipped`, who may claim or read, and surviving a crash. Nothing checks that a volunteer tells the truth, or stops fetching when a claim expires.

@@ -114,9 +114,9 @@ fn report(by: Volunteer, request: Request, id: Str, given: Report) -> Response {
   database.write(request, by.caller, (state, tx) => {
     url = held_url(state, tx, id)
     var targets = copy (found else fail no_claim())
-    stage = state.record_fetch(tx, url, given.status, given.fingerprint, given.health(), targets)
-    state.group_loop(url, edit targets)
-    links = LinksAdded(state.add_addresses(targets, found_on: url), given.links.size)
+    (stage, tally) =
+      state.record_report(tx, url, given.status, given.fingerprint, given.health(), edit targets)
+    links = LinksAdded(tally, given.links.size)
     http.json_of(200, Reported { state: stage.kind(), links })
   })
 }

@@ -51,6 +51,11 @@ pub fn Found.new(found: Address) -> Found {
 // copies, and each order of its names would be a new shape. So the deeper links of such a copy
 // share one shape, which is parked like any other if it only yields more copies.
 pub fn State.group_loop(self, page: Str, edit links: List<Found>) {
+  claim links.size == (old links).size
+  claim every i in 0..links.size {
+    links[i].url == (old links)[i].url and links[i].host == (old links)[i].host
+  }
+
   depth = @depth_of_original(page) else return
 
   // One folder isn't enough, since /docs/ is often a copy of /docs.
@@ -88,6 +93,8 @@ pub fn State.add_addresses(edit self, addresses: [Found], found_on: Str?) -> Tal
   claim every url: Text {
     if (old @entries).row(url) is some(was) {
       @entries.row(url) is some(now)
+        and now.urgent_place == was.urgent_place
+        and now.stage.is_finished() == was.stage.is_finished()
         and now == Entry { ..was, stage: now.stage, trail: now.trail }
         and (now.stage == was.stage
           or (was.stage is :deferred and now.stage is (:waiting(_) | :excluded)))
@@ -106,6 +113,7 @@ pub fn State.add_addresses(edit self, addresses: [Found], found_on: Str?) -> Tal
         and added.failures == 0
         and added.last_fetch is none
         and added.earlier_copy is none
+        and added.urgent_place is none
         and url > ""
         and @is_judged_rightly(url, added)
     }
@@ -133,7 +141,15 @@ pub fn State.add_addresses(edit self, addresses: [Found], found_on: Str?) -> Tal
   // No shape is parked or released, or has anything counted against it.
   claim @has_same_watches(old self)
 
+  claim if (old self).has_right_sites() { @has_right_sites() }
   claim if (old self).follows_scopes() { @follows_scopes() }
+  claim @has_obeyed_scopes(old self)
+  claim identical(@scopes, old @scopes)
+  claim results_added(old self, self) == 0
+  claim @has_counted_waiting(old self)
+  claim @has_counted_ready(old self)
+  claim @has_kept_shapes(old self)
+  claim if (old self).knows_first_urgent() { @knows_first_urgent() }
   claim @has_same_settings(old self)
   claim @has_same_paces(old self)
 
@@ -145,6 +161,12 @@ pub fn State.add_addresses(edit self, addresses: [Found], found_on: Str?) -> Tal
     }
 
     invariant if (old self).follows_scopes() { @follows_scopes() }
+    invariant if (old self).knows_first_urgent() { @knows_first_urgent() }
+    invariant if (old self).has_right_sites() { @has_right_sites() }
+    invariant @has_obeyed_scopes(old self)
+    invariant @has_counted_waiting(old self)
+    invariant @has_counted_ready(old self)
+    invariant @has_kept_shapes(old self)
     invariant @has_same_watches(old self)
     invariant @has_same_settings(old self)
     invariant @has_same_paces(old self)
@@ -245,23 +267,35 @@ fn State.next_position(edit self) -> Int {
 
 // Every edit of an entry goes through this, which keeps its shape's count and first urgent place.
 fn State.put_entry(edit self, url: Str, entry: Entry) {
-  old_entry = @entries.get(url)
-  change = entry.waiting_count() - (old_entry?.waiting_count() else 0)
-  moves_urgent = entry.urgent_place_if_waiting() != old_entry?.urgent_place_if_waiting()
+  was_waiting = if @entries.get(url) is some(old_entry) { old_entry.waiting_count() } else { 0 }
+  change = entry.waiting_count() - was_waiting
   @entries.put(url, entry)
-  if change == 0 and not moves_urgent { return }
 
-  var its_shape = @stored_shape(entry.shape)
-  its_shape.waiting += change
-  if moves_urgent {
-    its_shape.first_urgent = @first_urgent_in(entry.site, entry.shape)?.1.urgent_place
+  // A mark is only lost by a report, when its address isn't waiting, so no other edit moves one.
+  is_urgent = entry.urgent_place is not none
+  if change != 0 or is_urgent {
+    var its_shape = @stored_shape(entry.shape)
+    its_shape.waiting += change
+    if is_urgent {
+      its_shape.first_urgent = @first_urgent_in(its_shape.site, entry.shape)
+    }
+
+    @put_shape(entry.shape, its_shape)
   }
-
-  @put_shape(entry.shape, its_shape)
 }
 
-fn State.first_urgent_in(self, domain: Str, shape_id: Str) -> (Text, Entry)? {
-  @entries.all_by(it => it.urgent).under((domain, shape_id)).limit(1).to_list().first()
+fn State.first_urgent_in(self, domain: Str, shape_id: Str) -> Int? {
+  claim every url: Text {
+    if @entries.row(url) is some(entry)
+        and entry.site == domain
+        and entry.shape == shape_id
+        and entry.urgent_place_if_waiting() is some(place) {
+      result is some(first) and first <= place
+    }
+  }
+
+  line = @entries.all_by(it => it.urgent).under((domain, shape_id))
+  line.limit(1).values().first()?.urgent_place
 }
 
 fn Entry.waiting_count(self) -> Int {

@@ -12,6 +12,39 @@ fn Stage.is_held_by(self, volunteer: Str, now: Moment) -> Bool {
   self is :claimed(held) and held.volunteer == volunteer and now < held.expires_at
 }
 
+// Records a fetch and adds its links. Returns the address's new stage, and what became of the
+// links.
+pub fn State.record_report(
+  edit self,
+  tx: Tx,
+  url: Str,
+  status: Status,
+  fingerprint: Fingerprint?,
+  health: Health,
+  edit links: List<Found>,
+) -> (Stage, Tally) {
+  // The rules' own proofs can't follow the counts through so many edits.
+  claim counts_waiting(old self, self)
+  claim counts_ready(old self, self)
+
+  stage = @record_fetch(tx, url, status, fingerprint, health, links)
+  @group_loop(url, edit links)
+  tally = @add_addresses(links, found_on: url)
+  proof waiting_adds_up(old self, self)
+  proof ready_adds_up(old self, self)
+  (stage, tally)
+}
+
+proof fn waiting_adds_up(before: State, after: State) {
+  require after.has_counted_waiting(before)
+  claim counts_waiting(before, after)
+}
+
+proof fn ready_adds_up(before: State, after: State) {
+  require after.has_counted_ready(before)
+  claim counts_ready(before, after)
+}
+
 // Ends the claim on `url` with what its volunteer reported, and returns the address's new stage.
 // The caller has to add the report's `links` in the same change.
 pub fn State.record_fetch(
@@ -36,6 +69,16 @@ pub fn State.record_fetch(
         and ((old @entries).row(link.url) is not none or not (old self).has_no_site_for(link.host))
     })
 
+  claim if result is :redirected {
+    @entries.row(url)?.last_fetch?.kept_target is some(target)
+      and target != url
+      and any link in links {
+        link.url == target and (@entries.row(target) is not none or not @has_no_site_for(link.host))
+      }
+  }
+
+  claim @entries.differs_only_at(old @entries, url)
+
   // The report bears on the pace of the address's own site, and of no other.
   claim every domain: Text {
     if (old @sites).row(domain) is some(was) and @entries.row(url)?.site == domain {
@@ -59,7 +102,16 @@ pub fn State.record_fetch(
         })
     })
 
+  claim if (old self).has_right_sites() { @has_right_sites() }
   claim if (old self).follows_scopes() { @follows_scopes() }
+  claim @has_obeyed_scopes(old self)
+  claim identical(@scopes, old @scopes)
+  claim @has_counted_waiting(old self)
+  claim @has_counted_ready(old self)
+  claim @has_kept_shapes(old self)
+  claim @has_watched_automatically(old self)
+  claim results_added(old self, self) == 1
+  claim if (old self).knows_first_urgent() { @knows_first_urgent() }
   claim @has_same_settings(old self)
 
   entry = @stored_entry(url)

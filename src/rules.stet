@@ -130,6 +130,8 @@ pub State is saved_state.Stored {
       proved require if before.has_right_sites() { after.has_right_sites() }
       proved require if before.follows_scopes() { after.follows_scopes() }
       proved require if before.follows_scopes() { after.has_obeyed_scopes(before) }
+      proved require if before.knows_first_urgent() { after.knows_first_urgent() }
+      proved require if before.knows_first_urgent() { after.has_kept_order(before) }
       proved require after.has_shortened_trails(before)
     }
 
@@ -335,18 +337,17 @@ fn spares_sites(before: State, after: State, now: Moment) -> Bool {
 
 // Without this, one change could clear a hold or a slowdown, and the next hand an address out.
 fn remembers_strain(before: State, after: State) -> Bool {
-  has_report = after.entries.total_change(before.entries, entry => if entry.stage.is_result() {
-    1
-  } else {
-    0
-  }) > 0
-
+  has_report = results_added(before, after) > 0
   after.sites.all_changes(before.sites, (_, old_site, new_site) => {
     was = old_site else return true
     site = new_site else return false
     least_ms = if has_report { was.pace.slowdown_ms * 3 / 4 } else { was.pace.slowdown_ms }
     site.pace.held_until >= was.pace.held_until and site.pace.slowdown_ms >= least_ms
   })
+}
+
+fn results_added(before: State, after: State) -> i128 {
+  after.entries.total_change(before.entries, entry => if entry.stage.is_result() { 1 } else { 0 })
 }
 
 fn hands_out_waiting(before: State, after: State) -> Bool {

@@ -169,6 +169,44 @@ spec fn State.has_same_watches(self, other: State) -> Bool {
   }
 }
 
+// The next four say what the rules about shapes and counts do, in a form that carries over from one
+// step of a report to the next.
+spec fn State.has_kept_shapes(self, before: State) -> Bool {
+  every id: Text {
+    if before.shapes.row(id) is some(was) { @shapes.row(id)?.site == was.site }
+  }
+}
+
+spec fn State.has_counted_waiting(self, before: State) -> Bool {
+  every id: Text {
+    @entries.sum_change(before.entries, row => if row.shape == id {
+      row.waiting_count()
+    } else {
+      0
+    }) == (@shapes.row(id)?.waiting else 0) - (before.shapes.row(id)?.waiting else 0)
+  }
+}
+
+spec fn State.has_counted_ready(self, before: State) -> Bool {
+  every domain: Text {
+    @shapes.sum_change(before.shapes, row => if row.site == domain { row.ready_count() } else { 0 })
+      == (@sites.row(domain)?.ready_shapes else 0) - (before.sites.row(domain)?.ready_shapes else 0)
+  }
+}
+
+spec fn State.has_watched_automatically(self, before: State) -> Bool {
+  every id: Text {
+    if @shapes.row(id) is some(now) {
+      before.shapes.row(id) is some(was)
+        and is_automatic(was.watch, now.watch, before.sites.row(now.site)?.settings)
+    }
+  }
+}
+
+spec fn State.has_same_turns(self, other: State) -> Bool {
+  every id: Text { @shapes.row(id)?.turn == other.shapes.row(id)?.turn }
+}
+
 // ## Entries
 
 // What's known about one address. `failures` counts the fetches of it that failed since any retry.

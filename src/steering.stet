@@ -31,19 +31,12 @@ pub fn State.continue_review(edit self, domain: Str, batch_size: Int = 500) {
   require batch_size > 0
   claim if (old self).follows_scopes() { @follows_scopes() }
   claim @has_obeyed_scopes(old self)
+  claim if (old self).knows_first_urgent() { @knows_first_urgent() }
   claim @has_same_paces(old self)
 
   review = @stored_site(domain).review else panic("only a site under review falls due")
   site_scope = Scope(@scope_rules(domain))
-  urls = @entries.all_with_key(it => it.site, domain).after(review.after).limit(batch_size).keys()
-
-  // The batch skips no address.
-  prove every key: Text {
-    if @entries.row(key)?.site == domain and key > review.after {
-      urls.has(key) or (urls.size == batch_size and key > urls[urls.size - 1])
-    }
-  }
-
+  urls = @batch_after(domain, review.after, batch_size)
   for done, url in urls {
     invariant every key: Text {
       if @entries.row(key) is some(now) {
@@ -53,6 +46,7 @@ pub fn State.continue_review(edit self, domain: Str, batch_size: Int = 500) {
 
     invariant @has_same_paces(old self)
     invariant @has_obeyed_scopes(old self)
+    invariant if (old self).knows_first_urgent() { @knows_first_urgent() }
     invariant every key: Text { @entries.row(key)?.site == (old @entries).row(key)?.site }
     invariant every key: Text { @sites.row(key)?.review == (old @sites).row(key)?.review }
     invariant every i in 0..done {
@@ -77,6 +71,20 @@ pub fn State.continue_review(edit self, domain: Str, batch_size: Int = 500) {
   @sites.put(domain, site)
 }
 
+fn State.batch_after(self, domain: Str, after: Str, size: Int) -> List<Text> {
+  require size > 0
+  claim every url in result { @entries.row(url)?.site == domain }
+
+  // It skips no address.
+  claim every key: Text {
+    if @entries.row(key)?.site == domain and key > after {
+      result.has(key) or (result.size == size and key > result[result.size - 1])
+    }
+  }
+
+  @entries.all_with_key(it => it.site, domain).after(after).limit(size).keys()
+}
+
 // Has those of `urls` that are finished, in scope and not too deep fetched afresh, and returns how
 // many they are.
 pub fn State.requeue(edit self, urls: [Text]) -> Int {
@@ -94,6 +102,7 @@ pub fn State.requeue(edit self, urls: [Text]) -> Int {
   var count = 0, scopes = Map<Text, Scope>()
   for url in urls {
     invariant @has_same_paces(old self)
+    invariant if (old self).knows_first_urgent() { @knows_first_urgent() }
     invariant every domain, cached in scopes {
       @scopes.row(domain) is some(stored) and cached.source == stored.rules
     }
@@ -123,8 +132,34 @@ pub fn State.requeue(edit self, urls: [Text]) -> Int {
 // Makes those of `urls` that are stored and unfinished urgent, in that order, and returns how many
 // they are. One that's urgent already keeps its place.
 pub fn State.mark_urgent(edit self, urls: [Text]) -> Int {
+  // None is skipped unless it's unknown or finished.
+  claim every given in urls {
+    if @entries.row(given) is some(now) {
+      now.urgent_place is not none or now.stage is :saved | :redirected | :missed
+    }
+  }
+
+  // It only gives marks, and only to addresses that were listed and had none.
+  claim @has_only_marked(old self, urls)
+  claim @has_same_turns(old self)
+  claim @has_same_paces(old self)
+
   var count = 0
-  for url in urls {
+  for done, url in urls {
+    invariant every i in 0..done {
+      if @entries.row(urls[i]) is some(now) {
+        now.urgent_place is not none or now.stage.is_finished()
+      }
+    }
+
+    invariant @has_only_marked(old self, urls)
+    invariant @has_same_turns(old self)
+    invariant @has_same_watches(old self)
+    invariant @has_same_paces(old self)
+    invariant @has_same_settings(old self)
+    invariant if (old self).follows_scopes() { @follows_scopes() }
+    invariant if (old self).knows_first_urgent() { @knows_first_urgent() }
+
     entry = @entries.get(url) else continue
     if entry.stage.is_finished() { continue }
     count += 1
@@ -134,4 +169,16 @@ pub fn State.mark_urgent(edit self, urls: [Text]) -> Int {
   }
 
   count
+}
+
+spec fn State.has_only_marked(self, before: State, urls: [Text]) -> Bool {
+  every key: Text {
+    @entries.row(key) == before.entries.row(key)
+      or (urls.has(key)
+        and before.entries.row(key) is some(was)
+        and @entries.row(key) is some(now)
+        and was.urgent_place is none
+        and not was.stage.is_finished()
+        and now == Entry { ..was, urgent_place: now.urgent_place })
+  }
 }

@@ -68,6 +68,70 @@ spec fn State.has_obeyed_scopes(self, before: State) -> Bool {
   }
 }
 
+// No shape overlooks an urgent address that's waiting in it.
+spec fn State.knows_first_urgent(self) -> Bool {
+  opaque
+
+  every url: Text {
+    if @entries.row(url) is some(entry)
+        and entry.stage is :waiting(_)
+        and entry.urgent_place is some(place) {
+      @shapes.row(entry.shape) is some(own)
+        and (if own.site == entry.site { own.first_urgent is some(first) and first <= place })
+    }
+  }
+}
+
+// Whether an address goes ahead of every urgent one of its site that's waiting and isn't parked.
+spec fn State.passes_no_urgent(self, entry: Entry) -> Bool {
+  every url: Text {
+    if @entries.row(url) is some(other)
+        and other.site == entry.site
+        and other.stage is :waiting(_)
+        and other.urgent_place is some(place)
+        and @shapes.row(other.shape) is some(its_shape)
+        and its_shape.site == other.site
+        and its_shape.watch.status is not :parked {
+      entry.urgent_place is some(own) and own <= place
+    }
+  }
+}
+
+// Whether an address is the oldest in the shape whose turn it is.
+spec fn State.has_next_turn(self, entry: Entry) -> Bool {
+  own = @shapes.row(entry.shape) else return false
+  :waiting(position) = entry.stage else return false
+  is_first_shape = every id: Text {
+    if @shapes.row(id) is some(other) and other.site == entry.site {
+      other.waiting <= 0 or other.watch.status is :parked or own.turn <= other.turn
+    }
+  }
+
+  is_first_shape and every url: Text {
+    if @entries.row(url) is some(other)
+        and other.site == entry.site
+        and other.shape == entry.shape {
+      if other.stage is :waiting(at) { position <= at }
+    }
+  }
+}
+
+// What a change hands out was next. It uses up its shape's turn just if it isn't urgent.
+spec fn State.has_kept_order(self, before: State) -> Bool {
+  every url: Text {
+    if before.entries.row(url) is some(was)
+        and was.stage is :waiting(_)
+        and @entries.row(url)?.stage is some(:claimed(_)) {
+      before.passes_no_urgent(was)
+        and (if was.urgent_place is none {
+          before.has_next_turn(was) and @shapes.row(was.shape)?.turn == before.last_position + 1
+        } else {
+          @has_same_turns(before)
+        })
+    }
+  }
+}
+
 // Whether following `found_on` from an address comes to a starting address within `steps`.
 spec fn State.reaches_start(self, url: Text, steps: Int) -> Bool {
   decreases steps
@@ -130,4 +194,5 @@ pub proof fn new_state_is_valid() {
   claim State {}.has_normal_keys()
   claim State {}.has_right_sites()
   claim State {}.follows_scopes()
+  claim State {}.knows_first_urgent()
 }
