@@ -145,28 +145,37 @@ The first real page in that list is the door, and the line above it is the link 
 - Only an address that's waiting, in scope, within its site's `max_depth` and in a shape that isn't parked is handed out. Only one that's out of scope becomes excluded, and only one that's in scope and too deep becomes deferred. Once `applying_scope` is false, every waiting or parked address of that site is in scope and within the limit, every deferred one is in scope and past it, and no excluded one is in scope.
 - Only a coordinator or an admin adds a site or a starting address, changes a site's settings or scope, releases a shape, parks a released one, or has a finished address fetched again. Anyone else's change can only park a watched shape whose repeats have reached `trap_repeats`, or whose `fetched` has reached `shape_budget`, and `parked_for` then names a limit that it reached.
 - Only a coordinator or an admin makes an address urgent. It keeps its mark and its place until it's saved, redirected or missed, and no address in one of those states is urgent.
-- No handout goes ahead of an urgent address of its site that's waiting and isn't parked, unless it's urgent itself and its place is no later. An urgent handout changes no shape's turn. Any other is the oldest address of the shape whose turn it is, and uses up that turn.
-- The counts that the queue runs on change in step with the rows that they count.
+- A site hands out its waiting urgent addresses first, in the order of their places, and that changes no shape's turn. With none, it hands out the address at the front of the shape whose turn it is. That places follow the order of marking, and that the front of a line is its oldest address, are only tested.
+- Each change keeps two counts right: a shape's `waiting`, and how many of a site's shapes have an address to hand out.
 
 The proofs about keys, sites, scope, `max_depth`, the order of handouts and where `found_on` ends start from an empty store, and show that each change keeps them true. Nothing checks them of rows that an older build saved.
 
-**Proved of the functions that decide them,** for calls that don't panic. That the routes give those the right facts, and send their answers, is only tested.
+**Proved of one step of a request,** if it doesn't panic. It's only tested that each request takes the right steps with the right facts, and sends their answers. For example, it's only tested that a report's links are all added, and that each saved page is checked for a repeat.
 - Adding addresses stores each one whose host has a site, and changes only the `depth` and `found_on` of a known one, or the state of one that was deferred. So the same text isn't queued twice. A new one isn't urgent.
 - A new address gets the `depth` and `found_on` that are described above, and a known one takes them just if it's entered as a starting address or found at a smaller depth.
-- Whoever asks gets an address if some site is due, isn't paused or applying a scope, and counts a shape as ready. It's the address whose claim was stored.
+- Whoever asks is given an address and its claim, if some site has one waiting, is due for a handout, and isn't paused or applying a scope. Storing that claim can still fail with 507.
 - A report stores the status and fingerprint that it was given, and changes the pace of that address's site alone.
 - A 2xx or 3xx report adds one to its shape's `fetched`, and doesn't leave it watched at or over its budget. No other report changes that shape's count or status.
 - A 3xx is redirected just if one of its links is another address that's stored or has a site. Its `redirect_to` is its first link that isn't ignored, and no other report has one.
-- A retry either puts an address in line with no failures, or leaves it as it was.
+- A retry either puts an address in line with no failures, or leaves it as it was. That it retries just the addresses that it should is only tested.
 - Marking makes each listed address urgent unless it's unknown, saved, redirected or missed. It changes nothing else about an address, no unlisted address, and no shape's turn.
-- Strain lengthens a site's slowdown until that's two minutes, and a healthy fetch shortens it. A Retry-After holds the site for as long as it asks, and never sets a hold more than an hour ahead.
+- Strain lengthens a site's slowdown until that's two minutes, and a healthy fetch shortens it. A Retry-After holds the site for as long as it asks, up to an hour.
 - A watched shape is parked when its run of repeats reaches the limit, and never for repeats by a page with new content. Parking by hand makes `parked_for` `coordinator`, and a release clears it.
 - The first scope rule that matches decides, and an address that matches none is in scope.
 
 **Checked on every call.** A change that fails one of these saves nothing.
 - A new address's text stays the same if it's normalized again.
 - A new address's shape belongs to its site.
-- The urgent place that a shape has recorded as its first belongs to an address that's waiting, when it's handed out.
+- When a shape is next for an urgent handout, it does have that urgent address waiting.
 - The job that requeues an address tests that its claim or rest is over. The proof above rests on that test, and not on the library's timer.
 
-**Only tested:** which spellings normalize to the same text, which shape an address has, whether a scope's pattern matches an address, which links are ignored, what counts as strain or as a repeat, how long a rest is, that claims do expire and a new scope or limit does finish applying, that `repeats` is the reason when a report reaches both limits, that the limits end a rescue, that each waiting or released address is handed out in the end, which site goes first, that places in a line and among the urgent addresses are given in order, the counts and lists that are reported, including `ever_saved`, `marked` and `skipped`, who may claim or read, and surviving a crash. Nothing checks that a volunteer tells the truth, or stops fetching when a claim expires.
+**Only tested:**
+- **Addresses:** where a link leads, which links are ignored, which spellings normalize to the same text, which shape an address has, and whether a scope's pattern matches it.
+- **Reports:** what counts as strain or as a repeat, how long a rest is, and that `repeats` is the reason when a report reaches both limits.
+- **Order:** which site goes first, and that a shape's next turn comes after those of the others.
+- **Finishing:** that claims do expire, that a new scope or limit does finish applying, that each waiting or released address is handed out in the end, and that the limits end a rescue.
+- **Replies:** the counts and lists that are reported, including `ever_saved`, `marked` and `skipped`.
+- **Access:** who may claim, read, or give someone a role.
+- **Surviving a crash.**
+
+Nothing checks that a volunteer tells the truth, or stops fetching when a claim expires.
