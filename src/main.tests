@@ -1,5 +1,7 @@
 // These tests run the real server on a simulated network, disk and clock.
+import codec
 import json
+import sha256
 import tasks
 import server/access_test { Customer }
 import server/request_search
@@ -592,6 +594,29 @@ test "an endless calendar is parked after ten repeats, and the rest of the site 
     expect state_of(ann, "/day/500") == "parked"
     expect next_task(ann).path == "/about"
     expect ask(ann).int_at("wait_ms") == 5_000
+  })
+}
+
+test "a calendar with a new URL-safe id on each page is parked, and the topics are all saved" {
+  paths: List<Text> = ["/cal/start"] + List.filled_by(200, i => "/t/{i}")
+  with_site(paths.map(path => path[..]), (root, ann) => {
+    _ = change_settings(root, `{"gap_ms":1}`)
+    for number in 1..=250 {
+      if ann.get("/sites/old.example").int_at("addresses.waiting") == 0 { break }
+      task = next_task(ann)
+      id = codec.base64_url(sha256.sha256("{number}")[..16])
+      _ = if task.path.starts_with("/cal/") {
+        save(ann, task, "empty", ["/cal/{id}/1", "/cal/{id}/2", "/cal/{id}/3"])
+      } else {
+        save(ann, task, task.path)
+      }
+    }
+
+    expect listed(ann, "state=saved").count(path => path.starts_with("/t/")) == 200
+    expect ask(ann).body == `{"claim":null,"wait_ms":5000}`
+    parked = ann.get("/sites/old.example/shapes?status=parked")
+    expect parked.text_at("items.0.pattern") == at(`/cal/{id}/{n}`)
+    expect parked.text_at("items.0.parked_for") == "repeats"
   })
 }
 

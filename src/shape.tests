@@ -16,6 +16,14 @@ test "ids are taken out" {
   expect shape("/page2") == `/page{n}`
 }
 
+test "an id may have - and _, and so a title may be taken for one" {
+  target = each("/cal/Zk3xQp9LmW-7RtYbN4sD2A/1", "/cal/_k3xQp9LmWv7RtYbN4sD2A/2")
+  expect shape(target) == `/cal/{id}/{n}`
+  expect shape("/t/iPhone-12-review-and-photos") == `/t/{id}`
+  expect shape("/wiki/Apollo_11_Moon_landing") == `/wiki/Apollo_{n}_Moon_landing`
+  expect shape("/t/my-trip-to-paris-2019") == `/t/my-trip-to-paris-{n}`
+}
+
 test "a UUID is taken out when a hyphen follows it" {
   expect shape("/cal/0b5e1c52-8f0a-4f6e-9d57-2c3b1a0e7d44-2027") == `/cal/{id}-{n}`
 }
