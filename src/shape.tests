@@ -1,4 +1,5 @@
 import codec
+import sha256
 
 fn shape(target: Str) -> Text {
   pattern_of("http://old.example{target}").trim_prefix("http://old.example")
@@ -28,15 +29,59 @@ test "a UUID is taken out when a hyphen follows it" {
   expect shape("/cal/0b5e1c52-8f0a-4f6e-9d57-2c3b1a0e7d44-2027") == `/cal/{id}-{n}`
 }
 
-fn uuid_of(random: [u8; 16]) -> Text {
+fn uuid_of(random: [u8]) -> Text {
   hex = codec.hex(random)
-  "{hex[..8]}-{hex[8..12]}-{hex[12..16]}-{hex[16..20]}-{hex[20..]}"
+  "{hex[..8]}-{hex[8..12]}-{hex[12..16]}-{hex[16..20]}-{hex[20..32]}"
 }
 
 test "addresses that differ only in a UUID share a shape" (one: [u8; 16], other: [u8; 16]) {
   lead = each("/", "/event", "/face-", "/v2", "/a%20", "/a_", "/?", "/?id=")
   tail = each("", "-", "-2027", "-tea", "de", "x", ".png", "/a")
   expect shape("{lead}{uuid_of(one)}{tail}") == shape("{lead}{uuid_of(other)}{tail}")
+}
+
+type IdStyle = decimal | hex | uuid | base32 | base64_url
+
+fn IdStyle.write(self, random: [u8]) -> Text {
+  match self {
+    :decimal => random.map(byte => "{byte}").join("")
+    :hex => codec.hex(random)
+    :uuid => uuid_of(random)
+    :base32 => codec.base32_with(random, codec.Base32Options { hex: false, padded: false })
+    :base64_url => codec.base64_url(random)
+  }
+}
+
+// Each stray shape is fetched in full, and its pages bring more ids. So a trap ends only if strays
+// are rare.
+test "nine in ten of a site's random ids share a shape, however they're written" {
+  (style, size) = (each(IdStyle.all), each(16, 20, 32))
+  (lead, tail) = each(("/cal/", "/1"), ("/cal/s=", ".html"), ("/a%20", "%2C"), ("/cal?", ""))
+  var counts = Map<Text, Int>()
+  for i in 0..500 {
+    counts.increment(shape(lead + style.write(sha256.sha256("{i}")[..size]) + tail))
+  }
+
+  expect counts.any((_, count) => count >= 450)
+}
+
+// Pieces of a run, none of which has a digit or makes a small letter come before a capital.
+const fillers: [Str] = ["-", "_", "k-", "Q_", "-x-", "Zz_"]
+
+test "a run is one id just if it's long, and has a digit and a small letter before a capital" (
+  picks: List<u8>,
+  place: u8,
+) {
+  (size, digit, pair) = (each(15, 16, 60), each("7", "-"), each("aB", "Ab", "a-B", "AB"))
+  (lead, tail) = each(("/", ""), ("/x.", ".y"), ("/x%2C", "%C3%A9y"))
+  filler = picks.map(pick => fillers[Int(pick) % fillers.size]).join("").pad_end(size, '_')
+  marks = "{digit}-{pair}-"
+  cut = Int(place) % (size - marks.size + 1)
+  run = filler[..cut] + marks + filler[cut..size - marks.size]
+
+  is_id = size >= 16 and digit == "7" and pair == "aB"
+  expect shape(lead + run + tail)
+    == lead + (if is_id { `{id}` } else { run.replace("7", `{n}`) }) + tail
 }
 
 test "words are kept" {
