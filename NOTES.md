@@ -60,6 +60,8 @@ None.
 
 **Traps**
 - A shape is an address with the numbers, ids and English month names taken out of its path and query, and with no query values. Its path is cut short after six segments, or where a segment repeats.
+- A whole run of 16 or more letters, digits, `-` and `_` is one id, if it has a digit, and a small letter straight before a capital. An escape ends a run.
+- A stored address keeps its shape, even if an older build shaped it by other rules.
 - If a saved page is a copy of one that's two or more folders higher, the new links in its report that go deeper still share one shape. That's cut short at the original's depth, as in `/index.php/**`.
 - A shape is parked after `trap_repeats` saved pages in a row whose fingerprints it had already yielded. Redirects and errors don't count either way.
 - A shape's `fetched` counts every 2xx and 3xx report, even a 3xx that's missed, and even while the shape is parked or released. A 3xx can park a shape for its budget, but never for repeats.

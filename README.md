@@ -129,6 +129,7 @@ The first real page in that list is the door, and the line above it is the link 
 - **A page that insists on its own spelling is missed.** If it redirects the normalized text to a session or another order of parameters, nothing can get it saved.
 - **A redirect loop through a second address counts as redirected,** as with a cookie check, though neither page is saved.
 - **Traps whose pages all differ are only stopped by `max_depth` and `shape_budget`,** which are off until a coordinator sets them. Until then they can crowd out the real pages.
+- **An id with `-` or `_` is recognized by its look.** Unless it's a UUID, it needs 16 or more characters, a digit, and a small letter straight before a capital. That misses about one in 50 random ids of 22 characters, and any that's shorter than 16 or all in one case. Each of those makes a shape of its own, so set `max_depth` if a trap has many. It also takes a few titles for ids, so `/t/iPhone-12-review-and-photos` has the shape `/t/{id}`, and is parked or released with the others there.
 - **Addresses from a build without depths count as starting addresses,** and its shapes start with `fetched` 0 and a null `parked_for`. So `max_depth` doesn't defer a trap's addresses that were queued then. Exclude those by scope.
 
 ## What's proved

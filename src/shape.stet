@@ -65,22 +65,47 @@ const hex_digits = ascii_set("0123456789abcdefABCDEF")
 const decimal_digits = ascii_set("0123456789")
 const letters = ascii_set_where(c => c is 'a'..='z' | 'A'..='Z')
 const in_word = ascii_set_where(c => c is 'a'..='z' | 'A'..='Z' | '0'..='9')
+const in_run = ascii_set_where(c => c is 'a'..='z' | 'A'..='Z' | '0'..='9' | '-' | '_')
 
 // Replaces each id, number and month in a segment with a placeholder.
 fn generalize(segment: Str) -> Text {
   var general = "", rest = segment
   while not rest.is_empty() {
-    (size, placeholder) = first_piece(rest)
-    general.add(placeholder else rest[..size])
+    var size = rest.skip(0, in_run)
+    if size > 0 {
+      add_run(edit general, rest[..size])
+    } else {
+      size = if rest.starts_with("%") { 3 } else { 1 }  // An escape's digits aren't part of a run.
+      general.add(rest[..size])
+    }
+
     rest = rest[size..]
   }
 
   general
 }
 
+// Adds the general form of a whole run of letters, digits, - and _.
+fn add_run(edit general: Text, run: Str) {
+  if is_url_safe_id(run) { return general.add(`{id}`) }
+
+  var rest = run
+  while not rest.is_empty() {
+    (size, placeholder) = first_piece(rest)
+    general.add(placeholder else rest[..size])
+    rest = rest[size..]
+  }
+}
+
+// Random base64 nearly always has a digit, and a capital in the middle of a word. Few titles do.
+fn is_url_safe_id(run: Str) -> Bool {
+  run.size >= 16
+    and run.find_in(decimal_digits) is not none
+    and any i in 1..run.size { run[i - 1] is 'a'..='z' and run[i] is 'A'..='Z' }
+}
+
 // Returns the size of the piece that `text` begins with, and its placeholder if it has one.
 fn first_piece(text: Str) -> (Int, Str?) {
-  if text.starts_with("%") { return (3, none) }  // An escape's digits aren't a number.
   if starts_with_uuid(text) { return (uuid_form.size, `{id}`) }
 
   // A word may run into the eight digits that begin a UUID.
