@@ -577,6 +577,61 @@ test "a Retry-After is strain even with a healthy status" {
   })
 }
 
+fn slowdown_of(client: TestClient) -> Int { client.get("/sites/old.example").int_at("slowdown_ms") }
+
+test "a dead picture host doesn't slow a healthy site" {
+  with_site(List.filled_by(100, i => "/t/{i}").map(path => path[..]), (root, ann) => {
+    _ = change_settings(root, `{"gap_ms":1}`)
+    for _ in 0..200 {
+      task = next_task(ann)
+      _ = if task.path.strip_prefix("/t/") is some(number) {
+        save(ann, task, task.path, ["http://img.old.example/p/{number}"])
+      } else {
+        send_report(ann, task, `{"status":0}`)
+      }
+
+      expect slowdown_of(ann) == 0
+    }
+
+    site = ann.get("/sites/old.example")
+    expect site.int_at("addresses.saved") == 100 and site.int_at("addresses.resting") == 100
+  })
+}
+
+fn picture(number: Int) -> Text { "http://img.old.example/{number}" }
+
+// Starts at /t/1, /t/2 and four pictures, and gives the scene Ann's claims on them, by their paths.
+fn with_pictures(scene: fn(TestClient, Map<Text, Task>)) {
+  with_site(["/t/1", "/t/2"], (root, ann) => {
+    _ = change_settings(root, `{"gap_ms":1}`)
+    pictures = List.filled_by(4, i => picture(i + 1))
+    _ = root.post("/seeds", json.object().put("urls", pictures).finish())
+    scene(ann, Map.of(List.filled_by(6, _ => next_task(ann)), task => (task.path, task)))
+  })
+}
+
+test "a host's silence is strain until another host answers, and again once it has answered" {
+  with_pictures((ann, held) => {
+    reports: [(Text, Str, Int)] = [
+      (picture(1), `{"status":0}`, 1_000),
+      ("/t/1", `{"status":200,"fingerprint":"f"}`, 750),
+      (picture(2), `{"status":0,"response_ms":30000}`, 750),
+      (picture(3), `{"status":404}`, 562),
+      (picture(4), `{"status":0}`, 1_124),
+      ("/t/2", `{"status":0}`, 2_248),
+    ]
+    for (path, report, slowdown_ms) in reports {
+      expect send_report(ann, held[path], report).status() == 200
+      if path == picture(3) {
+        kill()
+        start([])
+      }
+
+      expect slowdown_of(ann) == slowdown_ms
+    }
+  })
+}
+
 // Saves the calendar's next day, which links to the day after.
 fn save_day(volunteer: TestClient, day: Int, fingerprint: Str) {
   task = next_task(volunteer)
