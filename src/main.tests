@@ -1,6 +1,7 @@
 // These tests run the real server on a simulated network, disk and clock.
 import codec
 import json
+import random
 import sha256
 import tasks
 import server/access_test { Customer }
@@ -628,6 +629,83 @@ test "a host's silence is strain until another host answers, and again once it h
       }
 
       expect slowdown_of(ann) == slowdown_ms
+    }
+  })
+}
+
+// One report, on a host of old.example or other.example.
+data Attempt { host: Text, url: Text, status: Int, response_ms: Int, retry_after_seconds: Int }
+
+fn pick<T: Copy>(edit rng: random.Rng, choices: [T]) -> T { choices[rng.below(choices.size)] }
+
+// Half of them get no response, so that many hosts are silent before they first answer.
+fn draw_attempt(edit rng: random.Rng, number: Int) -> Attempt {
+  host = pick<Str>(edit rng, ["old.example", "a.old.example", "b.a.old.example", "other.example"])
+  (scheme, port) = pick<(Str, Str)>(edit rng, [("http", ""), ("https", ""), ("http", ":8080")])
+  Attempt {
+    host,
+    url: "{scheme}://{host}{port}/{number}",
+    status: pick(edit rng, [0, 0, 0, 0, 0, 200, 301, 403, 404, 503]),
+    response_ms: pick(edit rng, [0, 0, 30_000]),
+    retry_after_seconds: pick(edit rng, [0, 0, 0, 0, 1]),
+  }
+}
+
+fn Attempt.report(self) -> Text {
+  json.object()
+    .put("status", @status)
+    .put("fingerprint", "f")
+    .put("response_ms", @response_ms)
+    .put("retry_after_seconds", @retry_after_seconds)
+    .finish()
+}
+
+// Works out a site's slowdown from every report so far, as NOTES.md words it.
+fn expected_slowdown(site: Str, attempts: [Attempt]) -> Int {
+  var slowdown_ms = 0, answered = List<Text>()
+  for attempt in attempts.filter(attempt => attempt.host.ends_with(site)) {
+    if attempt.status != 0 { answered.push(attempt.host) }
+    is_dead = not answered.has(attempt.host) and answered.any(other => other != attempt.host)
+    if is_dead and attempt.retry_after_seconds == 0 { continue }
+
+    is_strain =
+      attempt.status is 0 | 503 or attempt.response_ms >= 10_000 or attempt.retry_after_seconds > 0
+    slowdown_ms = if is_strain {
+      (slowdown_ms * 2).clamp(1_000, 120_000)
+    } else {
+      slowdown_ms * 3 / 4
+    }
+  }
+
+  slowdown_ms
+}
+
+test "a site's slowdown follows from what its own hosts have answered" {
+  var rng = random.new(each(0..40))
+  attempts = List.filled_by(10, i => draw_attempt(edit rng, i))
+  restart_at = rng.below(attempts.size)
+  sites: [Str] = ["old.example", "other.example"]
+  with_server(() => {
+    root = log_in("root")
+    for site in sites {
+      _ = root.post("/sites", json.object().put("domain", site).finish())
+    }
+
+    _ = root.post("/seeds", json.object().put("urls", attempts.map(given => given.url)).finish())
+    held = Map.of(attempts.map(_ => next_task(root)), task => (task.path, task))
+
+    for i, attempt in attempts {
+      task = held[attempt.url.trim_prefix(at(""))]
+      expect send_report(root, task, attempt.report()).status() == 200
+      if i == restart_at {
+        power_loss()
+        start([])
+      }
+
+      for site in sites {
+        expect root.get("/sites/{site}").int_at("slowdown_ms")
+          == expected_slowdown(site, attempts[..i + 1])
+      }
     }
   })
 }
