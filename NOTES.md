@@ -17,6 +17,8 @@ None.
 11. Only a coordinator makes an address urgent.
 12. An urgent address stays so, and keeps its place, until it's saved, redirected or missed.
 13. A site hands out its waiting urgent addresses first, in the order in which they were marked. With none, its shapes take turns, and each gives its oldest address.
+14. Once a host has answered, a status of 0 from it always counts as strain.
+15. A dead host, which has never answered though another host of its site has, leaves the slowdown as it is, unless its report has a Retry-After.
 
 ## Other rules
 **Sites**
@@ -44,6 +46,8 @@ None.
 **Pacing and claims**
 - The site that has been ready longest goes first, whether or not another has urgent addresses.
 - Strain is no response, a 408, 429 or 5xx, a response that took 10 seconds, or a Retry-After. A 403 alone isn't. Strain adds a slowdown to the gap, which starts at a second and doubles up to two minutes. Each other report takes a quarter off.
+- A status of 0 from a dead host, with no Retry-After, neither adds to the slowdown nor eases it, however long it took. It's still a failure of its address.
+- A host has answered once any of its addresses, on any scheme or port, has been reported with a status other than 0. That lasts across restarts, but reports that an older build stored don't count.
 - A Retry-After also holds the whole site for that long, up to an hour.
 - A failure is no response, a 403, a 408, a 429 or a 5xx. After one, an address rests for 1, 5, 30 and then 180 minutes, and the fifth of any kind makes it missed. A retry starts the count again.
 - A 403 makes an address missed at once only if its previous report, since any retry, was another volunteer's 403. Any other status that isn't a failure, a 2xx or a 3xx always does.

@@ -633,6 +633,52 @@ test "a host's silence is strain until another host answers, and again once it h
   })
 }
 
+test "a dead host's address still rests and is missed, and its Retry-After still holds the site" {
+  with_pictures((ann, held) => {
+    for path in ["/t/1", "/t/2"] { _ = save(ann, held[path], path) }
+    _ = send_report(ann, held[picture(1)], `{"status":0,"retry_after_seconds":30}`)
+    expect slowdown_of(ann) == 1_000
+      and ann.get("/sites/old.example").json_at("held_until") != "null"
+
+    for rest in [1m, 5m, 30m, 3h] {
+      skip(rest)
+      var task = next_task(ann)
+      while task.path != picture(1) { task = next_task(ann) }
+      expect send_report(ann, task, `{"status":0}`).text_at("state")
+        == if rest == 3h { "missed" } else { "resting" }
+      expect slowdown_of(ann) == 1_000
+    }
+  })
+}
+
+test "a host has still answered after its only answer is replaced by a retry's silence" {
+  with_site(["/p"], (root, ann) => {
+    expect answer(ann, 404) == ("missed", 0)
+    _ = root.post("/seeds", json.object().put("urls", [picture(1)]).finish())
+    _ = save(ann, next_task(ann), "f")
+    _ = root.post("/retries", urls_body(["/p"]))
+    for failures in 1..=2 {
+      expect answer(ann, 0) == ("resting", failures) and slowdown_of(ann) == 1_000 * failures
+      skip(1m)
+    }
+  })
+}
+
+test "a host's first answer and its silence, reported at once, count in one order or the other" {
+  with_pictures((ann, held) => {
+    _ = save(ann, held["/t/1"], "f")
+    reports = [`{"status":0}`, `{"status":503}`]
+    _ = simulate(only: [], () => {
+      tasks.map_index(2, i => send_report(ann, held[picture(i + 1)], reports[i]))
+    })
+
+    slowdown_ms = slowdown_of(ann)
+    expect slowdown_ms is 1_000 | 2_000
+    _ = send_report(ann, held[picture(3)], `{"status":0}`)
+    expect slowdown_of(ann) == 2 * slowdown_ms
+  })
+}
+
 // One report, on a host of old.example or other.example.
 data Attempt { host: Text, url: Text, status: Int, response_ms: Int, retry_after_seconds: Int }
 

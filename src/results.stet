@@ -79,9 +79,14 @@ pub fn State.record_fetch(
 
   claim @entries.differs_only_at(old @entries, url)
 
-  // The report bears on the pace of the address's own site, and of no other.
+  // The report bears on the pace of the address's own site, and of no other. A dead host's silence
+  // bears on none.
   claim every domain: Text {
-    if (old @sites).row(domain) is some(was) and @entries.row(url)?.site == domain {
+    if (old @sites).row(domain) is some(was)
+        and @entries.row(url)?.site == domain
+        and not (status == 0
+          and health.retry_after == 0s
+          and (old self).is_dead_host(domain, address.split(url).host)) {
       @sites.row(domain)?.pace == was.pace.after_fetch(health, tx.now)
     } else {
       @sites.row(domain)?.pace == (old @sites).row(domain)?.pace
@@ -117,8 +122,7 @@ pub fn State.record_fetch(
   entry = @stored_entry(url)
   if not entry.stage.is_held_by(tx.user_id, tx.now) { panic("the caller has checked the claim") }
 
-  site = @stored_site(entry.site)
-  @sites.put(entry.site, Site { ..site, pace: site.pace.after_fetch(health, tx.now) })
+  @update_pace(entry.site, address.split(url).host, status, health, tx.now)
 
   outcome = fetch.outcome_of(status)
   if outcome is :saved { @watch_fetch(entry.shape, fingerprint) }
@@ -152,6 +156,29 @@ pub fn State.record_fetch(
   urgent_place = if stage.is_finished() { none } else { entry.urgent_place }
   @put_entry(url, Entry { ..entry, stage, failures, last_fetch, earlier_copy, urgent_place })
   stage
+}
+
+fn State.update_pace(
+  edit self,
+  domain: Str,
+  host_name: Str,
+  status: Status,
+  health: Health,
+  now: Moment,
+) {
+  if status == 0 and health.retry_after == 0s and @is_dead_host(domain, host_name) { return }
+  if status != 0 and not @answered_hosts.has((domain, host_name)) {
+    @answered_hosts.insert((domain, host_name), now)
+  }
+
+  site = @stored_site(domain)
+  @sites.put(domain, Site { ..site, pace: site.pace.after_fetch(health, now) })
+}
+
+// Whether a host has never answered, though another of its site has. Until one has, silence may
+// mean that the whole site is overloaded.
+fn State.is_dead_host(self, domain: Str, host_name: Str) -> Bool {
+  not @answered_hosts.has((domain, host_name)) and @answered_hosts.count_under(domain) > 0
 }
 
 // Whether its previous report, since any retry, was a 403 from someone other than `volunteer`. A

@@ -7,7 +7,8 @@ pub State is saved_state.Stored {
 
   fn rules(before: State, after: State, edit tx: Tx) {
     // A new table won't compile until it's listed here.
-    State { sites: _, scopes: _, shapes: _, entries: _, last_position: _ } = after
+    State { sites: _, scopes: _, shapes: _, entries: _, answered_hosts: _, last_position: _ } =
+      after
     is_coordinator = tx.role >= Role.coordinator.rank
 
     none_lost = tx.keeps_rule("an address is never removed or moved", loses_none(before, after))

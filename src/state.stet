@@ -24,6 +24,8 @@ pub type State {
   pub readonly shapes: store.Table<Text, Shape, store.InMemory, ShapeIndexes> = store.Table(),
   // By normalized address, so no address can have two.
   pub readonly entries: store.Table<Text, Entry, store.InMemory, EntryIndexes> = store.Table(),
+  // By site and host, when that host was first reported with a status other than 0.
+  answered_hosts: store.Table<(Text, Text), Moment> = store.Table(),
   last_position: Int = 0,
 }
 
