@@ -158,6 +158,19 @@ pub State is saved_state.Stored {
       hands_out_next(before, after),
     )
 
+    tx.guard_rule(
+      "a host is on record as having answered just if a report said so",
+      records_answers(before, after),
+    )
+    tx.guard_rule(
+      "once a host has answered, its silence is strain",
+      heeds_live_hosts(before, after),
+    )
+    tx.guard_rule(
+      "a dead host doesn't change its site's slowdown",
+      ignores_dead_hosts(before, after, tx.now),
+    )
+
     // This one can't be proved, since two patterns could have the same hash.
     tx.guard_rule("an address's shape belongs to its site", joins_own_site(before, after))
   }
@@ -379,6 +392,50 @@ fn hands_out_next(before: State, after: State) -> Bool {
     turns = before.shapes.all_by(it => it.turn).under(entry.site)
     line = before.entries.all_by(it => it.place).under((entry.site, "waiting", entry.shape))
     turns.limit(1).keys().first() == entry.shape and line.limit(1).keys().first() == url
+  })
+}
+
+// ## Hosts
+
+// Returns whether `rule` is true of each report that a change records. It's given the address's
+// site and host, and the status.
+inline fn all_reports(before: State, after: State, rule: fn(Str, Str, Status) -> Bool) -> Bool {
+  after.entries.all_changes(before.entries, (url, old_entry, new_entry) => {
+    entry = new_entry else return true
+    if old_entry?.stage is not some(:claimed(_)) or not entry.stage.is_result() { return true }
+    report = entry.last_fetch else return true
+    rule(entry.site, address.split(url).host, report.status)
+  })
+}
+
+fn records_answers(before: State, after: State) -> Bool {
+  all_reports(before, after, (domain, host_name, status) => {
+    status == 0 or after.answered_hosts.has((domain, host_name))
+  })
+    and after.answered_hosts.all_changes(before.answered_hosts, (key, old_row, _) => {
+      old_row is none and not all_reports(before, after, (domain, host_name, status) => {
+        status == 0 or domain != key.0 or host_name != key.1
+      })
+    })
+}
+
+fn heeds_live_hosts(before: State, after: State) -> Bool {
+  all_reports(before, after, (domain, host_name, status) => {
+    if status != 0 or not before.answered_hosts.has((domain, host_name)) { return true }
+    was = before.sites.get(domain) else return false
+    site = after.sites.get(domain) else return false
+    site.pace.slowdown_ms > was.pace.slowdown_ms or site.pace.slowdown_ms == 120_000
+  })
+}
+
+// A report's Retry-After isn't stored, so all that shows of one is that the site is held.
+fn ignores_dead_hosts(before: State, after: State, now: Moment) -> Bool {
+  all_reports(before, after, (domain, host_name, status) => {
+    if status != 0 or before.answered_hosts.has((domain, host_name)) { return true }
+    if before.answered_hosts.count_under(domain) == 0 { return true }
+    was = before.sites.get(domain) else return false
+    site = after.sites.get(domain) else return false
+    site.pace.slowdown_ms == was.pace.slowdown_ms or site.pace.held_until > now
   })
 }
 

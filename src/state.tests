@@ -242,6 +242,7 @@ fn force_result(
   kept_target: Text? = if status == 301 { at("/a") } else { none }
   last_fetch = Fetch { volunteer: "ann", at: now, status, fingerprint: "f", kept_target }
   state.put_entry(at(path), Entry { ..state.stored_entry(at(path)), stage, failures, last_fetch })
+  if status != 0 { state.answered_hosts.put((domain, domain), start) }
 }
 
 // A status, with the stage and the count of failures that it leads to.
@@ -318,6 +319,41 @@ test "a 403 has to be missed after another volunteer's, or as a fifth failure, a
   stage = each(Stage.missed, Stage.resting(start + 1h))
   broken = broken_from(before, state => force_result(edit state, "/held", 403, stage, failures + 1))
   expect if (stage is :missed) == is_missed { broken == "" } else { broken.contains("reported") }
+}
+
+test "a host is recorded as having answered only by its own answer, and then for good" {
+  expect broken_by(state => {
+    force_result(edit state, "/held", 200, :saved)
+    state.answered_hosts.remove((domain, domain))
+  }).contains("having answered")
+
+  (status, stage, failures, host_name) =
+    each((0, Stage.resting(start + 61s), 1, "old.example"), (200, Stage.saved, 0, "a.old.example"))
+  expect broken_by(state => {
+    force_result(edit state, "/held", status, stage, failures)
+    state.answered_hosts.put((domain, host_name), start)
+  }).contains("having answered")
+
+  var before = sample()
+  before.answered_hosts.put((domain, domain), start)
+  expect broken_from(before, state => state.answered_hosts.remove((domain, domain)), role: :admin)
+    .contains("having answered")
+}
+
+test "silence has to lengthen the slowdown if its host has answered, and leave it if that's dead" {
+  (answered, right_ms, rule) =
+    each(("old.example", 8_000, "silence is strain"), ("a.old.example", 4_000, "a dead host"))
+  var before = sample()
+  before.answered_hosts.put((domain, answered), start)
+  set_pace(edit before, 4_000)
+
+  slowdown_ms = each(3_000, 4_000, 8_000)
+  broken = broken_from(before, state => {
+    force_result(edit state, "/held", 0, :resting(start + 61s), failures: 1)
+    set_pace(edit state, slowdown_ms)
+  })
+
+  expect if slowdown_ms == right_ms { broken == "" } else { broken.contains(rule) }
 }
 
 test "a first 403 can't make an address missed, whatever the other rules allow" {
@@ -621,7 +657,7 @@ fn History.apply(edit self, event: Event) -> Bool {
   }
 
   _ = @state.record_fetch(tx, at("/p"), report.status, report.fingerprint, Health {
-    is_strained: false,
+    is_strained: answer is :busy | :silent,
   })
 
   saved_state.run_rules(before, @state, edit tx)
