@@ -253,6 +253,17 @@ test "a report records the page, and queues its new links" {
   })
 }
 
+test "a forum's route stays at the start of its query" {
+  with_site(["/"], (_, ann) => {
+    routed = "/index.php?threads/tea.12/&order=new&page=2"
+    links: [Str] = ["/index.php?utm_source=x&threads/tea.12/&page=2&order=new", routed]
+    reply = visit(ann, "/", links)
+    expect reply.int_at("links.queued") == 1 and reply.int_at("links.known") == 1
+    _ = visit(ann, routed, ["/s?print&a=1", "/s?to=/x&a=1"])
+    expect_handouts(ann, ["/s?a=1&print", "/s?a=1&to=/x"])
+  })
+}
+
 test "a redirect is followed, but an error page's links aren't" {
   with_site(["/a"], (_, ann) => {
     moved = send_report(ann, next_task(ann), `{"status":301,"links":["/b"]}`)
