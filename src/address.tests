@@ -47,6 +47,43 @@ test "a tracker goes and every parameter stays, wherever it's put" (picks: List<
   expect linked("{start}{parameters.join(separator)}{end}") == plain
 }
 
+// What a forum reads from an address: a route, if its query begins with one, and the other parts
+// in any order.
+fn as_a_forum_reads(link: Str) -> (Text?, List<Text>) {
+  var parts = (link.cut('?').1 else "").split('&').map(part => Text(part))
+  parts.retain(part => part != "" and not trackers.has(part))
+  has_route = parts.first() is some(first) and first.has('/') and not first.has('=')
+  route = if has_route { some(parts.remove(0)) } else { none }
+  (route, parts.sorted_by(part => part.cut('=').0))
+}
+
+const routes: [Str] = ["threads/tea.12/", "/", "a/b;c", "zoo/"]
+const other_parts: [Str] = ["", "page=2", "page=1", "print", "to=/x", "z%2Fb", "z/b=1", "z/b;c=1"]
+
+test "a forum finds the same route and parts in a link and in its normalized text" (
+  picks: List<u8>,
+) {
+  (skipped, route) = (each("", "&", "gclid=&&"), each(routes))
+  choices = routes + other_parts + trackers
+  rest = picks.first_items(6).map(pick => choices[Int(pick) % choices.size])
+  link = "/index.php?{skipped}{route}&{rest.join("&")}"
+  text = linked(link) else panic("it's valid")
+  expect as_a_forum_reads(text) == as_a_forum_reads(link)
+
+  // Links that a forum can't tell apart are queued once.
+  expect text == "https://old.example/index.php?" + ([route] + as_a_forum_reads(link).1).join("&")
+  expect normal(text) == text
+}
+
+test "a query that doesn't begin with a route is sorted whole" (picks: List<u8>) {
+  choices = routes + other_parts[1..]
+  var parts = picks.first_items(6).map(pick => choices[Int(pick) % choices.size])
+  parts.insert(0, each(other_parts[1..]))
+  text = linked("/?{parts.join("&")}") else panic("it's valid")
+  expect text == "https://old.example/?" + parts.sorted_by(part => part.cut('=').0).join("&")
+  expect normal(text) == text
+}
+
 test "what a site could tell apart is kept" {
   written = each(
     "https://old.example/",
