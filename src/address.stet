@@ -135,9 +135,15 @@ fn normalize_query(query: Str) -> Text {
   escaped = normalize_escapes(query)
   var pairs = escaped.split('&').map(pair => without_tracking(pair))
   pairs.retain(pair => not pair.is_empty())
-  pairs.sort_by(pair => pair.cut('=').0)
-  if pairs.is_empty() { "" } else { "?" + pairs.join("&") }
+  if pairs.is_empty() { return "" }
+
+  sorted_from = if is_route(pairs[0]) { 1 } else { 0 }
+  pairs[sorted_from..].sort_by(pair => pair.cut('=').0)
+  "?" + pairs.join("&")
 }
+
+// Some forums read the page from the start of the query, as in ?threads/tea.12/&page=2.
+fn is_route(first_part: Str) -> Bool { first_part.has('/') and not first_part.has('=') }
 
 // Some sites separate parameters with ";", as in PHPSESSID=9f;topic=12. To others it's part of a
 // value, so what it separates is never sorted.
