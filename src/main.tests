@@ -264,6 +264,40 @@ test "a forum's route stays at the start of its query" {
   })
 }
 
+test "a host may be written with escapes or invisible characters" {
+  (escaped, plain) = ("http://m%C3%BCnchen.example/x", "http://xn--mnchen-3ya.example/x")
+  with_site(["/a", "/b"], (root, ann) => {
+    _ = root.post("/sites", `{"domain":"münchen.example"}`)
+    (first, second) = (next_task(ann), next_task(ann))
+    links: [Str] = [escaped, "http://old.exam\u{ad}ple/x", "http://old.example\u{200b}/y"]
+    expect save(ann, first, "f", links).int_at("links.queued") == 3
+    expect listed(ann, "state=waiting") == ["/x", "/y"] and next_task(ann).path == plain
+
+    moved = json.object().put("status", 301).put("links", [escaped]).finish()
+    expect send_report(ann, second, moved).text_at("state") == "redirected"
+    batch = json.object().put("urls", [escaped]).finish()
+    expect root.post("/seeds", batch).int_at("known") == 1
+    expect root.post("/urgent", batch).int_at("marked") == 1
+    expect ann.get("/address?url={escaped.percent_encode()}").text_at("url") == plain
+
+    added = root.post("/sites", json.object().put("domain", "z.example\u{200b}").finish())
+    expect added.text_at("domain") == "z.example"
+    expect root.post("/sites", `{"domain":"%7A.example"}`).status() == 409
+  })
+}
+
+test "a link is ignored if its host isn't a name once its escapes are decoded" {
+  hosts = ["a%2Fb.example", "%FF.example", "%2561.example", "%31%32%37.0.0.1"]
+  links = hosts.map(written => "http://{written}/")
+  with_site(["/"], (root, ann) => {
+    _ = root.post("/sites", `{"domain":"a.example"}`)
+    expect visit(ann, "/", links.map(link => link[..])).int_at("links.ignored") == 4
+    for written in hosts {
+      expect root.post("/sites", json.object().put("domain", written).finish()).status() == 400
+    }
+  })
+}
+
 test "a redirect is followed, but an error page's links aren't" {
   with_site(["/a"], (_, ann) => {
     moved = send_report(ann, next_task(ann), `{"status":301,"links":["/b"]}`)
