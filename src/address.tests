@@ -1,3 +1,5 @@
+import unicode
+
 fn normal(written: Str) -> Text? { normalize(written)?.text }
 fn linked(link: Str) -> Text? { resolve("https://old.example/a/b/c?x=1", link)?.text }
 
@@ -182,6 +184,10 @@ const host_pieces: [Str] = [
   "＠",
   "xn--",
   "%41",
+  "%",
+  "%2E",
+  "%C3%A9",
+  "\u{ad}",
   "@",
   ":",
   "0",
@@ -199,4 +205,71 @@ test "a normalized origin stays as it is" (picks: List<u8>, is_secure: Bool) {
       expect url.parse(text)?.raw_host == split(text).host
     }
   }
+}
+
+// How a host's character is written, and what goes in front of it.
+type Spelling = plain | escaped | after(Invisible) | after_escaped(Invisible)
+
+table Invisible    | text: Str {
+  soft_hyphen      | "\u{ad}"
+  zero_width_space | "\u{200b}"
+  byte_order_mark  | "\u{feff}"
+  variation        | "\u{e0100}"
+}
+
+fn escape_all(text: Str) -> Text { text.bytes.map(byte => "%{Int(byte).hex(2)}").join("") }
+
+fn Spelling.write(self, character: Str) -> Text {
+  match self {
+    :plain => character
+    :escaped => escape_all(character)
+    :after(invisible) => invisible.text + character
+    :after_escaped(invisible) => escape_all(invisible.text) + character
+  }
+}
+
+test "a host is the same with any escapes and invisible characters" (spellings: List<Spelling>) {
+  (name, expected) = each(
+    ("WWW.old.example.", "www.old.example"),
+    ("münchen。example", "xn--mnchen-3ya.example"),
+    ("mu\u{308}nchen.example", "xn--mnchen-3ya.example"),
+  )
+  var written = ""
+  for i, character in name.char_list() {
+    written.add((spellings.get(i) else :plain).write("{character}"))
+  }
+
+  // They don't count toward the size of a name or a label.
+  written.add("\u{200b}".repeat(each(0, 1, 300)))
+  expect host.normalize(written) == expected
+  expect linked("//ann@{written}:8080/%2541") == "https://{expected}:8080/%2541"
+}
+
+// UTS 46 has a browser drop what Unicode calls ignorable, apart from the joiners, marks of
+// direction, tags and unassigned codes.
+test "just the characters that a browser drops from a host are dropped" {
+  plane = each(0, 1, 14)
+  for code in plane * 0x10000..(plane + 1) * 0x10000 {
+    character = Char.of(u32(code)) else continue
+    is_dropped = unicode.is_default_ignorable(character)
+      and unicode.category(character) is not :unassigned
+      and code is not (0x61c | 0x200c..=0x200f | 0x202a..=0x202e | 0x2066..=0x2069)
+      and code is not 0xe0001..=0xe007f
+    expect (host.normalize("a{character}b.example") == "ab.example") == is_dropped
+  }
+}
+
+test "an escape in a host can't end it, or be decoded twice" {
+  for byte in 0..256 {
+    link = "http://a%{byte.hex(2)}b.example/"
+    if normal(link) is some(text) {
+      expect text == "http://a{Char(u8(byte)).lower_ascii()}b.example/" and normal(text) == text
+      expect url.parse(text)?.raw_host == "a{Char(u8(byte)).lower_ascii()}b.example"
+    }
+
+    expect normal("http://a%25{byte.hex(2)}b.example/") is none
+  }
+
+  expect normal(each("http://a%.example/", "http://%6\u{ad}1.example/", "http://％61.example/"))
+    is none
 }
