@@ -16,14 +16,32 @@ fn is_host(name: Str) -> Bool {
 
 // Returns none if `written` isn't a host name.
 pub fn normalize(written: Str) -> Host? {
-  if written.is_ascii() { return Host.of(written.trim_suffix(".").lower_ascii()) }
+  decoded = try written.percent_decode()
+  if decoded.is_ascii() { return Host.of(decoded.trim_suffix(".").lower_ascii()) }
+
+  var visible = ""
+  for c in decoded.chars {
+    if not is_dropped(c) { visible.push_char(c) }
+  }
 
   // The ASCII form is never shorter, so these tests only spare the work of making it.
-  if written.char_count() > 254 { return none }
-  folded = unicode.lower_simple(unicode.nfkc(written)).replace("。", ".")
+  if visible.char_count() > 254 { return none }
+  folded = unicode.lower_simple(unicode.nfkc(visible)).replace("。", ".")
   if folded.split('.').any(label => label.char_count() > 63) { return none }
 
   Host.of(folded.trim_suffix(".").split('.').map(label => punycode.to_ascii(label)).join("."))
+}
+
+// The invisible characters that a browser drops from a host, which UTS 46 calls "ignored".
+// `unicode.is_default_ignorable` has more, such as the joiners, which make a different name.
+table is_dropped(c: Char) -> Bool {
+  '\u{ad}' or '\u{34f}' or '\u{200b}' or '\u{feff}' => true       // hints about breaks
+  '\u{115f}' or '\u{1160}' or '\u{3164}' or '\u{ffa0}' => true    // Hangul's fillers
+  '\u{17b4}' or '\u{17b5}' or '\u{180b}'..='\u{180f}' => true     // Khmer and Mongolian
+  '\u{2060}'..='\u{2064}' or '\u{206a}'..='\u{206f}' => true      // formats
+  '\u{1bca0}'..='\u{1bca3}' or '\u{1d173}'..='\u{1d17a}' => true  // shorthand and music
+  '\u{fe00}'..='\u{fe0f}' or '\u{e0100}'..='\u{e01ef}' => true    // variation selectors
+  else => false
 }
 
 // A route takes this for the `:domain` in its path, so that it's given any spelling as the one
