@@ -298,6 +298,17 @@ test "a link is ignored if its host isn't a name once its escapes are decoded" {
   })
 }
 
+test "control characters are stripped from the ends of a link, and of a coordinator's address" {
+  with_site(["/start"], (root, ann) => {
+    links: [Str] = ["\u{8}http://old.example/x", "/y\u{8}", "\u{0}/z\u{1f}", "/a\u{8}b"]
+    _ = visit(ann, "/start", links)
+    expect listed(ann, "state=waiting") == ["/a%08b", "/x", "/y", "/z"]
+
+    batch = json.object().put("urls", ["\u{1}{at("/y")}\u{8}"]).finish()
+    expect root.post("/seeds", batch).int_at("known") == 1
+  })
+}
+
 test "a redirect is followed, but an error page's links aren't" {
   with_site(["/a"], (_, ann) => {
     moved = send_report(ann, next_task(ann), `{"status":301,"links":["/b"]}`)
