@@ -131,6 +131,30 @@ test "a link leads where a browser goes, with any scheme and any run of slashes"
     }
 }
 
+type ControlOrSpace = u8 where it <= 0x20
+
+test "a link leads to the same place with any controls and spaces around it" (
+  lead: List<ControlOrSpace>,
+  tail: List<ControlOrSpace>,
+) {
+  link = each("", "d", "../d?y=1", "?y", "#top", "//b.example", "http://b.example:81", "mailto:a")
+  padded = concat([lead, link, tail]).utf8_lossy()
+  expect linked(padded) == linked(link) and normal(padded) == normal(link)
+}
+
+test "a control character is stripped only at the very ends of a link" {
+  code = each(0..0x20)
+  control = "{Char(u8(code))}"
+  kept = if control is "\t" | "\n" | "\r" { "" } else { "%" + code.hex(2).upper_ascii() }
+  expect linked("{control}/a{control}b{control}?c{control}d{control}")
+    == "https://old.example/a{kept}b{kept}?c{kept}d"
+
+  // White space before a fragment is dropped, and that includes a form feed.
+  expect linked("/a{control}#top") == "https://old.example/a{if code == 0xc { "" } else { kept }}"
+  expect linked("/a #top") == "https://old.example/a"
+  expect linked("/a!\u{7f}") == "https://old.example/a!%7F"
+}
+
 test "only a web address on a named host is accepted" {
   expect normal(each("", "/a", "old.example/a")) is none
   link = each(
@@ -154,8 +178,31 @@ test "the size is limited after normalizing" {
 }
 
 const awkward: [Str] = [
-  "/", ".", "..", "%", "2", "e", "%2e", "%25", "?", "&", "=", "a", "B", "é", " ", "\\", "#", ":",
-  "@", ";", "jsessionid=", "utm_", "[", "\n",
+  "/",
+  ".",
+  "..",
+  "%",
+  "2",
+  "e",
+  "%2e",
+  "%25",
+  "?",
+  "&",
+  "=",
+  "a",
+  "B",
+  "é",
+  " ",
+  "\\",
+  "#",
+  ":",
+  "@",
+  ";",
+  "jsessionid=",
+  "utm_",
+  "[",
+  "\n",
+  "\u{8}",
 ]
 
 test "a normalized address stays as it is, and is valid" (picks: List<u8>, tail: Text) {
