@@ -30,6 +30,7 @@ None.
 **Normalizing**
 - Only http and https addresses on a named host are taken, of up to 2,048 bytes once normalized. Other links are counted as `ignored`.
 - A link leads where it would in a browser, so on an http page `http:/a` is `/a`, and `///old.example/a` names a host.
+- U+0000 to U+0020 are stripped from both ends of a link, or of an address that a coordinator gives. White space straight before a fragment is dropped too, though a browser would send it.
 - The scheme and host are put in lower-case ASCII, `.` and `..` are resolved, escapes get one spelling, and the query is sorted by name.
 - Wherever an address or a domain is given, the host's escapes are decoded once, and the invisible characters that a browser drops there are dropped. Those are the ones that UTS 46 ignores, so the joiners U+200C and U+200D stay. A scope's `host` is a pattern, and still has to be in lower-case ASCII.
 - Once trackers and empty parts are dropped, a query's first part stays first if it has a `/` and no `=`, as in `?threads/tea.12/&page=2`. Parts end at `&`, and neither `%2F` nor `%3D` counts.

@@ -91,9 +91,13 @@ pub fn split(text: Str) -> Parts {
   Parts { origin: text[..text.size - target.size], host: authority.cut(':').0, target }
 }
 
-// Browsers skip line breaks and tabs, never send the fragment, and take \ for / before the query.
+const controls_and_space = ascii_set_where(c => c <= ' ')
+
+// Browsers strip the ends, skip line breaks and tabs, never send the fragment, and take \ for /
+// before the query. Unlike them, this also drops white space that's straight before the fragment.
 fn as_a_browser_reads(link: Str) -> Text {
-  sent = link.cut('#').0.replace("\t", "").replace("\n", "").replace("\r", "")
+  stripped = link.trim_chars(controls_and_space)
+  sent = stripped.cut('#').0.replace("\t", "").replace("\n", "").replace("\r", "")
   (location, query) = sent.trim().cut('?')
   location.replace("\\", "/") + (if query is some(given) { "?{given}" } else { "" })
 }
