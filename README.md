@@ -143,6 +143,7 @@ The first real page in that list is the door, and the line above it is the link 
 - Each 2xx report becomes its address's `last_saved`, and nothing else changes that.
 - Until a claim expires, only that report ends it, so nobody else is given its address. A claim is for whoever asked, and lasts its site's `claim_seconds`. No rest is cut short.
 - A site's handouts are at least its `gap_ms` plus its slowdown apart, whoever asks, and there are none while it's paused or held. A hold is never shortened. A slowdown eases only in a change that records a report, and by at most a quarter, rounded up.
+- A host is on record as having answered just if a report on it had a status other than 0, and stays so. A status of 0 from it then always lengthens its site's slowdown, until that's two minutes. A status of 0 from a host that isn't on record, on a site where another is, leaves the slowdown as it was, unless the site is then held by a Retry-After.
 - Only an address that's waiting, in scope, within its site's `max_depth` and in a shape that isn't parked is handed out. Only one that's out of scope becomes excluded, and only one that's in scope and too deep becomes deferred. Once `applying_scope` is false, every waiting or parked address of that site is in scope and within the limit, every deferred one is in scope and past it, and no excluded one is in scope.
 - Only a coordinator or an admin adds a site or a starting address, changes a site's settings or scope, releases a shape, parks a released one, or has a finished address fetched again. Anyone else's change can only park a watched shape whose repeats have reached `trap_repeats`, or whose `fetched` has reached `shape_budget`, and `parked_for` then names a limit that it reached.
 - Only a coordinator or an admin makes an address urgent. It keeps its mark and its place until it's saved, redirected or missed, and no address in one of those states is urgent.
@@ -155,7 +156,7 @@ The proofs about keys, sites, scope, `max_depth`, the order of handouts and wher
 - Adding addresses stores each one whose host has a site, and changes only the `depth` and `found_on` of a known one, or the state of one that was deferred. So the same text isn't queued twice. A new one isn't urgent.
 - A new address gets the `depth` and `found_on` that are described above, and a known one takes them just if it's entered as a starting address or found at a smaller depth.
 - Whoever asks is given an address and its claim, if some site has one waiting, is due for a handout, and isn't paused or applying a scope. Storing that claim can still fail with 507.
-- A report stores the status and fingerprint that it was given, and changes the pace of that address's site alone.
+- A report stores the status and fingerprint that it was given, and changes the pace of that address's site alone. A dead host's status of 0 with no Retry-After changes no pace, even while the site is held, and every other report counts as strain or as healthy.
 - A 2xx or 3xx report adds one to its shape's `fetched`, and doesn't leave it watched at or over its budget. No other report changes that shape's count or status.
 - A 3xx is redirected just if one of its links is another address that's stored or has a site. Its `redirect_to` is its first link that isn't ignored, and no other report has one.
 - A retry either puts an address in line with no failures, or leaves it as it was. That it retries just the addresses that it should is only tested.
@@ -172,7 +173,7 @@ The proofs about keys, sites, scope, `max_depth`, the order of handouts and wher
 
 **Only tested:**
 - **Addresses:** where a link leads, which links are ignored, which spellings normalize to the same text, which shape an address has, and whether a scope's pattern matches it.
-- **Reports:** what counts as strain or as a repeat, how long a rest is, and that `repeats` is the reason when a report reaches both limits.
+- **Reports:** what else counts as strain or as a repeat, how long a rest is, and that `repeats` is the reason when a report reaches both limits.
 - **Order:** which site goes first, and that a shape's next turn comes after those of the others.
 - **Finishing:** that claims do expire, that a new scope or limit does finish applying, that each waiting or released address is handed out in the end, and that the limits end a rescue.
 - **Replies:** the counts and lists that are reported, including `ever_saved`, `marked` and `skipped`.

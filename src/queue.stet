@@ -141,6 +141,7 @@ pub fn State.add_addresses(edit self, addresses: [Found], found_on: Str?) -> Tal
   // No shape is parked or released, or has anything counted against it.
   claim @has_same_watches(old self)
 
+  claim if (old self).has_normal_keys() { @has_normal_keys() }
   claim if (old self).has_right_sites() { @has_right_sites() }
   claim if (old self).follows_scopes() { @follows_scopes() }
   claim @has_obeyed_scopes(old self)

@@ -26,6 +26,19 @@ pub fn State.record_report(
   // The rules' own proofs can't follow the counts through so many edits.
   claim counts_waiting(old self, self)
   claim counts_ready(old self, self)
+  claim if (old self).has_normal_keys() { @has_normal_keys() }
+  claim @has_shortened_trails(old self)
+
+  // Nor can they follow which address was reported, and what that did to its site's pace.
+  claim every other: Text {
+    if other != url and (old @entries).row(other)?.stage is some(:claimed(_)) {
+      @entries.row(other)?.stage == (old @entries).row(other)?.stage
+    }
+  }
+
+  claim @entries.row(url)?.last_fetch?.status == status
+  claim @entries.row(url) is some(entry)
+    and @has_paced(old self, entry.site, url, status, health, tx.now)
 
   stage = @record_fetch(tx, url, status, fingerprint, health, links)
   @group_loop(url, edit links)
@@ -78,20 +91,10 @@ pub fn State.record_fetch(
   }
 
   claim @entries.differs_only_at(old @entries, url)
+  claim @entries.row(url)?.trail == (old @entries).row(url)?.trail
 
-  // The report bears on the pace of the address's own site, and of no other. A dead host's silence
-  // bears on none.
-  claim every domain: Text {
-    if (old @sites).row(domain) is some(was)
-        and @entries.row(url)?.site == domain
-        and not (status == 0
-          and health.retry_after == 0s
-          and (old self).is_dead_host(domain, address.split(url).host)) {
-      @sites.row(domain)?.pace == was.pace.after_fetch(health, tx.now)
-    } else {
-      @sites.row(domain)?.pace == (old @sites).row(domain)?.pace
-    }
-  }
+  claim @entries.row(url) is some(reported)
+    and @has_paced(old self, reported.site, url, status, health, tx.now)
 
   // Just a 2xx or a 3xx counts as fetched, and leaves no shape watched that's at its budget.
   claim (old @entries).row(url) is some(reported)
@@ -156,6 +159,30 @@ pub fn State.record_fetch(
   urgent_place = if stage.is_finished() { none } else { entry.urgent_place }
   @put_entry(url, Entry { ..entry, stage, failures, last_fetch, earlier_copy, urgent_place })
   stage
+}
+
+// A report bears on the pace of the address's own site, and of no other. A dead host's silence
+// bears on none.
+spec fn State.has_paced(
+  self,
+  before: State,
+  own_site: Text,
+  url: Text,
+  status: Status,
+  health: Health,
+  now: Moment,
+) -> Bool {
+  is_excused = status == 0
+    and health.retry_after == 0s
+    and before.answered_hosts.row((own_site, address.host_of(url))) is none
+    and before.answered_hosts.count_in(:under(own_site)) > 0
+  every domain: Text {
+    if before.sites.row(domain) is some(was) and domain == own_site and not is_excused {
+      @sites.row(domain)?.pace == was.pace.after_fetch(health, now)
+    } else {
+      @sites.row(domain)?.pace == before.sites.row(domain)?.pace
+    }
+  }
 }
 
 fn State.update_pace(

@@ -71,6 +71,18 @@ pub State is saved_state.Stored {
     )
     proved require reported
 
+    answers_recorded = tx.keeps_rule(
+      "a host is on record as having answered just if a report said so",
+      records_answers(before, after),
+    )
+    proved require answers_recorded
+
+    silence_heeded = tx.keeps_rule(
+      "once a host has answered, its silence is strain",
+      heeds_live_hosts(before, after),
+    )
+    proved require silence_heeded
+
     bans_doubted = tx.keeps_rule(
       "one volunteer's 403s don't make an address missed before its fifth failure",
       outlasts_one_ban(before, after),
@@ -134,6 +146,7 @@ pub State is saved_state.Stored {
       proved require if before.knows_first_urgent() { after.knows_first_urgent() }
       proved require if before.knows_first_urgent() { after.has_kept_order(before) }
       proved require after.has_shortened_trails(before)
+      proved require after.has_ignored_dead_hosts(before, tx.now)
     }
 
     // The same rules, as they're checked of the rows that changed.
@@ -156,15 +169,6 @@ pub State is saved_state.Stored {
     tx.guard_rule(
       "a site hands out its first urgent address, or else the one whose turn it is",
       hands_out_next(before, after),
-    )
-
-    tx.guard_rule(
-      "a host is on record as having answered just if a report said so",
-      records_answers(before, after),
-    )
-    tx.guard_rule(
-      "once a host has answered, its silence is strain",
-      heeds_live_hosts(before, after),
     )
     tx.guard_rule(
       "a dead host doesn't change its site's slowdown",

@@ -68,6 +68,23 @@ spec fn State.has_obeyed_scopes(self, before: State) -> Bool {
   }
 }
 
+// A status of 0 from a host that has never answered, on a site where another has, leaves the
+// slowdown as it was, unless a Retry-After holds the site.
+spec fn State.has_ignored_dead_hosts(self, before: State, now: Moment) -> Bool {
+  every url: Text {
+    if before.entries.row(url)?.stage is some(:claimed(_))
+        and @entries.row(url) is some(entry)
+        and entry.stage.is_result()
+        and entry.last_fetch?.status == 0
+        and before.answered_hosts.row((entry.site, address.host_of(url))) is none
+        and before.answered_hosts.count_in(:under(entry.site)) > 0
+        and @sites.row(entry.site) is some(site) {
+      before.sites.row(entry.site)?.pace.slowdown_ms == site.pace.slowdown_ms
+        or site.pace.held_until > now
+    }
+  }
+}
+
 // No shape overlooks an urgent address that's waiting in it.
 spec fn State.knows_first_urgent(self) -> Bool {
   opaque
