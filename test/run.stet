@@ -12,7 +12,7 @@ data Claim is Json { id: Text, url: Text, expires_at: Moment }
 data Offer { given: Claim? }
 Offer is Json { given as "claim" }
 data Site is Json { addresses: Map<Text, Int> }
-data LinksAdded is Json { deferred: Int }
+data LinksAdded is Json { queued: Int, deferred: Int }
 data Rule is Json { action: Text, path: Text }
 data Retried is Json { retried: Int }
 data Marked is Json { marked: Int }
@@ -99,6 +99,19 @@ fn check_largest_scope(api: web.Client) {
   _ = api.post("/claims/{next_claim(api).id}/report", :json(report.finish()))
 }
 
+// Sends the largest batches of links whose hosts are mostly escapes, or whose paths are one long
+// run that isn't an id.
+fn check_largest_spellings(api: web.Client, held: Claim) {
+  escaped = List.filled_by(2_000, i => "//h{i}{"%C2%AD".repeat(330)}.old.example/")
+  runs = List.filled_by(2_000, i => "/run/{i}/{"a-".repeat(1_000)}")
+  for links in [escaped, runs] {
+    body = json.object().put("links", links).finish()
+    if api.post_json<LinksAdded>("/claims/{held.id}/links", body).queued != links.size {
+      panic("some weren't queued")
+    }
+  }
+}
+
 // Has the largest batch of links deferred under that scope, and then found again near enough.
 fn check_largest_deferral(api: web.Client) {
   limit = web.Request { method: "PATCH", body: :json(`{"max_depth":0}`) }
@@ -167,6 +180,7 @@ fn main() {
     if next_claim(api).url != expected { panic("an urgent address lost its place") }
   }
 
+  check_largest_spellings(api, claims[1])
   check_largest_scope(api)
   check_largest_deferral(api)
   if exec.stop(server, :term, 10s) is not :exited(0) { panic("the server didn't stop cleanly") }
