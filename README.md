@@ -125,11 +125,13 @@ The first real page in that list is the door, and the line above it is the link 
 - **Volunteers have no quota,** and no address is ever removed. So one faulty machine can fill the memory with links, and then only more memory lets new ones in.
 - **An address isn't kept from a volunteer who got 403 for it.** So a banned machine can be handed the same address five times, and then it's missed. The sign is many `resting` or `missed` addresses whose `last_fetch` is a 403 from one volunteer. Have them stop that machine, or make them a `newcomer` by `PUT /members/:name/role`, which stops all of their machines on every site. Then send those that were missed to `POST /retries`. Resting and claimed ones come back by themselves.
 - **A site is a domain with its subdomains,** on any scheme and port. They share one gap and one scope.
+- **A dead host spares its site only if it has never answered,** and another host of the site has. One that answers even once and then dies slows the whole site, so exclude it by scope. Answers that an older build stored don't count, so after an upgrade each host has to answer again.
 - **Offsite links aren't queued.** A link to a host with no site is only counted, as `offsite`, so add a site's other domains before crawling it. A page that redirects only to such a host is missed. Add the site that its `redirect_to` names, and retry it.
 - **A page that insists on its own spelling is missed.** If it redirects the normalized text to a session or another order of parameters, nothing can get it saved.
 - **A redirect loop through a second address counts as redirected,** as with a cookie check, though neither page is saved.
 - **Traps whose pages all differ are only stopped by `max_depth` and `shape_budget`,** which are off until a coordinator sets them. Until then they can crowd out the real pages.
 - **An id with `-` or `_` is recognized by its look.** Unless it's a UUID, it needs 16 or more characters, a digit, and a small letter straight before a capital. That misses about one in 50 random ids of 22 characters, and any that's shorter than 16 or all in one case. Each of those makes a shape of its own, so set `max_depth` if a trap has many. It also takes a few titles for ids, so `/t/iPhone-12-review-and-photos` has the shape `/t/{id}`, and is parked or released with the others there.
+- **An upgrade leaves stored addresses as they are,** with their shapes. One that an older build spelled wrongly, such as `/index.php?page=2&threads/tea.12/`, is still handed out, and the right one is queued beside it when a link is next found. To find such links again, retry the pages that had them.
 - **Addresses from a build without depths count as starting addresses,** and its shapes start with `fetched` 0 and a null `parked_for`. So `max_depth` doesn't defer a trap's addresses that were queued then. Exclude those by scope.
 
 ## What's proved
