@@ -4,21 +4,18 @@
 None.
 
 ## Rules that must always hold
-1. An address is queued only once, however it was spelled and whoever found it. It's kept under its normalized text, and under the site that its host belongs to.
-2. Two handouts for a site are never closer than its gap plus its slowdown, across all volunteers together. A site that's paused or held hands out nothing. Nobody can lift a hold, and only a report eases a slowdown.
-3. No address is lost, even to a limit on depth or a budget. A parked one is kept, and is handed out once it's released. One is excluded only if it's out of scope, and deferred only while it's too deep.
-4. Nobody is sent to an address that is parked, resting, out of scope or deeper than its site's limit, or that has a live claim, even if it's urgent.
-5. An address counts as saved, redirected or missed only by the report of the volunteer who held its claim. Nothing else ends a claim before it expires.
-6. Only a coordinator adds a site or a starting address, changes a site's settings or scope, releases a shape, or has a finished address fetched again. Without one, a shape is parked only if it's watched and has reached its limit of repeats or its budget.
-7. Short of five failures, 403s from just one volunteer never make an address missed.
-8. An address becomes redirected only if its report leads to another address that we keep.
-9. Once a page has been saved, the record of its latest copy is never lost. Only a later 2xx replaces it.
-10. An address's depth never grows, and following `found_on` always ends at a starting address.
-11. Only a coordinator makes an address urgent.
-12. An urgent address stays so, and keeps its place, until it's saved, redirected or missed.
-13. A site hands out its waiting urgent addresses first, in the order in which they were marked. With none, its shapes take turns, and each gives its oldest address.
-14. Once a host has answered, a status of 0 from it always counts as strain.
-15. A dead host, which has never answered though another host of its site has, leaves the slowdown as it is, unless its report has a Retry-After.
+1. **Queued once.** An address is queued only once, however it was spelled and whoever found it. It's kept under its normalized text, and under the site that its host belongs to.
+2. **Nothing lost.** No address is lost, even to a limit on depth or a budget. A parked one is kept, and is handed out once it's released. One is excluded only if it's out of scope, and deferred only while it's too deep.
+3. **Pace.** Two handouts for a site are never closer than its gap plus its slowdown, across all volunteers together. A site that's paused or held hands out nothing. Nobody can lift a hold, and only a report eases a slowdown.
+4. **Handouts.** Nobody is sent to an address that is parked, resting, out of scope or deeper than its site's limit, or that has a live claim, even if it's urgent.
+5. **Claims.** An address counts as saved, redirected or missed only by the report of the volunteer who held its claim. Nothing else ends a claim before it expires.
+6. **Dead hosts.** A host has answered, for good, once any of its addresses, on any scheme or port, has been reported with a status other than 0. From then on its status of 0 always counts as strain. A host is dead if it has never answered, though another of its site has. Without a Retry-After, a dead host's status of 0 neither adds to the slowdown nor eases it, however long it took, but is still a failure of its address.
+7. **403s.** Short of five failures, 403s from just one volunteer never make an address missed.
+8. **Redirects.** An address becomes redirected only if its report leads to another address that we keep.
+9. **Saved copies.** Once a page has been saved, the record of its latest copy is never lost. Only a later 2xx replaces it.
+10. **Trails.** An address's depth never grows, and following `found_on` always ends at a starting address.
+11. **Urgent addresses.** Only a coordinator makes an address urgent. It stays so, and keeps its place, until it's saved, redirected or missed. A site hands out its waiting urgent addresses first, in the order in which they were marked, and that uses up no shape's turn. With none waiting, its shapes take turns, and each gives its oldest address.
+12. **Coordinators.** Only a coordinator adds a site or a starting address, changes a site's settings or scope, releases a shape, or has a finished address fetched again. Without one, a shape is parked only if it's watched and has reached its limit of repeats or its budget.
 
 ## Other rules
 **Sites**
@@ -49,21 +46,14 @@ None.
 **Pacing and claims**
 - The site that has been ready longest goes first, whether or not another has urgent addresses.
 - Strain is no response, a 408, 429 or 5xx, a response that took 10 seconds, or a Retry-After. A 403 alone isn't. Strain adds a slowdown to the gap, which starts at a second and doubles up to two minutes. Each other report takes a quarter off.
-- A status of 0 from a dead host, with no Retry-After, neither adds to the slowdown nor eases it, however long it took. It's still a failure of its address.
-- A host has answered once any of its addresses, on any scheme or port, has been reported with a status other than 0. That lasts across restarts, but reports that an older build stored don't count.
 - A Retry-After also holds the whole site for that long, up to an hour.
 - A failure is no response, a 403, a 408, a 429 or a 5xx. After one, an address rests for 1, 5, 30 and then 180 minutes, and the fifth of any kind makes it missed. A retry starts the count again.
 - A 403 makes an address missed at once only if its previous report, since any retry, was another volunteer's 403. Any other status that isn't a failure, a 2xx or a 3xx always does.
 - A report's links are followed only with a 2xx or a 3xx.
 - A 3xx is redirected if a link in that report is another address that we keep, new or known, in any state and under any site. Otherwise it's missed. Links that were sent before the report don't count.
 - A redirect that an older build stored keeps its state, and has no `redirect_to`. An address from such a build has a `last_saved` only if its last fetch was a 2xx.
+- An address that's listed twice in a batch for `/urgent` counts twice, and has its first place.
 - An expired claim can't be reported. Its address rejoins the line, however often that happens.
-
-**Urgent addresses**
-- One that's parked, resting, excluded, deferred or claimed is marked, and stays in that state. It holds up no others, and has its place among the urgent ones once it's waiting.
-- A batch is marked in the order in which it lists its addresses. One that's listed twice counts twice, and has its first place.
-- An urgent handout doesn't use up its shape's turn, but its report counts toward `trap_repeats` and `shape_budget` like any other.
-- One that's marked after a retry goes behind those that are already urgent.
 
 **Traps**
 - A shape is an address with the numbers, ids and English month names taken out of its path and query, and with no query values. Its path is cut short after six segments, or where a segment repeats.
