@@ -7,26 +7,18 @@ import tasks
 import server/access_test { Customer }
 import server/request_search
 import server/scenarios {
-  Reply, TestClient, anonymous, as_user, kill, move_clock, power_loss, set_disk_fault, start, wait,
+  Reply, TestClient, kill, move_clock, power_loss, set_disk_fault, start, wait,
+}
+import ./scenes/helpers {
+  Task, answer, ask, at, change_settings, exclude, expect_handouts, expect_rest, give_role,
+  limit_depth, listed, log_in, look_up, next_task, redirect, save, send_report, sign_up, skip,
+  state_of, trail_of, urls_body, visit, with_role, with_site,
 }
 
 with scenarios
 
-fn with_server(scene: fn()) {
+pub fn with_server(scene: fn()) {
   scenarios.run(main, settings: ["ADMIN_NAME=root", "ADMIN_PASSWORD=root password"], scene)
-}
-
-fn sign_up(name: Str) -> TestClient {
-  as_user(name).with_login(anonymous().post("/join", "name={name}&password={name}+password", :form))
-}
-
-fn log_in(name: Str) -> TestClient {
-  as_user(name)
-    .with_login(anonymous().post("/login", "name={name}&password={name}+password", :form))
-}
-
-fn give_role(by: TestClient, name: Str, role: Str) -> Reply {
-  by.put("/members/{name}/role", json.object().put("role", role).finish())
 }
 
 test "a coordinator approves newcomers, but can't outrank anyone" {
@@ -108,25 +100,6 @@ test "every route takes just the spellings of a domain that adding a site takes"
   })
 }
 
-fn with_role(root: TestClient, name: Str, role: Str) -> TestClient {
-  member = sign_up(name)
-  expect give_role(root, name, role).status() == 200
-  member
-}
-
-// Most tests use the site old.example, and name its addresses by their paths.
-fn at(path: Str) -> Text { "http://old.example{path}" }
-
-fn urls_body(paths: [Str]) -> Text {
-  json.object().put("urls", paths.map(path => at(path))).finish()
-}
-
-fn look_up(client: TestClient, path: Str) -> Reply {
-  client.get("/address?url={at(path).percent_encode()}")
-}
-
-fn state_of(client: TestClient, path: Str) -> Text { look_up(client, path).text_at("state") }
-
 test "starting addresses are queued once, if they're in scope" {
   with_server(() => {
     root = log_in("root")
@@ -155,32 +128,6 @@ test "one bad starting address refuses the batch" {
 
     expect look_up(root, "/a").status() == 404
   })
-}
-
-// Starts the server with old.example, which has these starting addresses and the default settings.
-// The scene is given an admin and a volunteer.
-fn with_site(paths: [Str], scene: fn(TestClient, TestClient)) {
-  with_server(() => {
-    root = log_in("root")
-    expect root.post("/sites", `{"domain":"old.example"}`).status() == 201
-    expect root.post("/seeds", urls_body(paths)).status() == 200
-    scene(root, with_role(root, "ann", "volunteer"))
-  })
-}
-
-fn ask(volunteer: TestClient) -> Reply { volunteer.post("/claims", "") }
-
-data Task { id: Text, path: Text }
-
-// Waits for as long as the server says, and then has to get an address.
-fn next_task(volunteer: TestClient) -> Task {
-  var reply = ask(volunteer)
-  if reply.status() == 200 {
-    wait(1ms * reply.int_at("wait_ms"))
-    reply = ask(volunteer)
-  }
-
-  Task { id: reply.text_at("claim.id"), path: reply.text_at("claim.url").trim_prefix(at("")) }
 }
 
 test "of several volunteers who ask at once, one gets an address in each gap" {
@@ -229,15 +176,6 @@ test "shapes take turns, and each hands out its oldest address first" {
     paths = List.filled_by(6, _ => next_task(ann).path)
     expect paths == ["/day/3", "/about", "/post/1", "/day/1", "/post/2", "/day/2"]
   })
-}
-
-fn send_report(volunteer: TestClient, task: Task, body: Str) -> Reply {
-  volunteer.post("/claims/{task.id}/report", body)
-}
-
-fn save(volunteer: TestClient, task: Task, fingerprint: Str, links: [Str] = []) -> Reply {
-  body = json.object().put("status", 200).put("fingerprint", fingerprint).put("links", links)
-  send_report(volunteer, task, body.finish())
 }
 
 test "a report records the page, and queues its new links" {
@@ -336,11 +274,6 @@ test "a redirect leaves either its target waiting or its page missed" {
     site = ann.get("/sites/old.example")
     expect site.int_at("addresses.waiting") + site.int_at("addresses.missed") == 1
   })
-}
-
-fn redirect(volunteer: TestClient, status: Int, links: [Str]) -> Reply {
-  body = json.object().put("status", status).put("links", links)
-  send_report(volunteer, next_task(volunteer), body.finish())
 }
 
 test "a redirect to a host with no site is missed, until that's added and the page is retried" {
@@ -452,12 +385,6 @@ test "whatever fails, a page is saved together with its links, and a retry gets 
   })
 }
 
-// Lets time pass cheaply, and gives the jobs a moment to notice.
-fn skip(time: Duration) {
-  move_clock(time)
-  wait(3s)
-}
-
 test "an idempotency key lasts an hour, and a later repeat does no harm" {
   with_site(["/a"], (_, ann) => {
     (task, retrying) = (next_task(ann), ann.with_header("idempotency-key", "k"))
@@ -538,22 +465,6 @@ test "a failed fetch is tried again after longer and longer rests, and then is m
     expect send_report(ann, next_task(ann), `{"status":0}`).text_at("state") == "missed"
     expect look_up(ann, "/a").int_at("failures") == 5
   })
-}
-
-// Has a volunteer claim /p and report a status. Returns the address's state and its failures.
-fn answer(volunteer: TestClient, status: Int) -> (Text, Int) {
-  task = next_task(volunteer)
-  expect task.path == "/p"
-  state =
-    send_report(volunteer, task, json.object().put("status", status).finish()).text_at("state")
-  (state, look_up(volunteer, "/p").int_at("failures"))
-}
-
-fn expect_rest(client: TestClient, rest: Duration) {
-  skip(rest - 10s)
-  expect state_of(client, "/p") == "resting"
-  skip(10s)
-  expect state_of(client, "/p") == "waiting"
 }
 
 test "a page that's forbidden to one volunteer rests, and another saves it" {
@@ -972,20 +883,6 @@ test "a coordinator parks a shape by hand, and a claim in it that expires is par
   })
 }
 
-// Reads every page of a list of addresses, two at a time.
-fn listed(client: TestClient, filter: Str) -> List<Text> {
-  var paths = List<Text>(), from = ""
-  loop {
-    page = client.get("/sites/old.example/addresses?limit=2&from={from}&{filter}")
-    for i in 0..page.int_at("items.size") {
-      paths.push(page.text_at("items.{i}.url").trim_prefix(at("")))
-    }
-
-    if page.json_at("next") == "null" { return paths.sorted() }
-    from = page.text_at("next")
-  }
-}
-
 test "a site's report counts and lists what's been saved and missed" {
   with_site(["/a", "/b", "/c", "/d", "/e", "/f", "/day/1", "/day/2", "/day/3"], (root, ann) => {
     _ = root.post("/sites", `{"domain":"other.example"}`)
@@ -1017,10 +914,6 @@ test "a site's report counts and lists what's been saved and missed" {
   })
 }
 
-fn change_settings(by: TestClient, body: Str) -> Reply {
-  by.patch("/sites/old.example/settings", body)
-}
-
 test "a new gap applies from the last handout, and a paused site still takes reports" {
   with_site(["/a", "/b"], (root, ann) => {
     task = next_task(ann)
@@ -1035,11 +928,6 @@ test "a new gap applies from the last handout, and a paused site still takes rep
     _ = change_settings(root, `{"paused":false}`)
     expect ask(ann).status() == 201
   })
-}
-
-fn exclude(by: TestClient, path: Str) -> Reply {
-  rule = json.object().put("action", "exclude").put("path", path).finish()
-  by.put("/sites/old.example/scope", `{"scope":[` + rule + "]}")
 }
 
 test "a new scope applies to what's queued, and to a claim that expires" {
@@ -1187,22 +1075,6 @@ test "a volunteer who is dismissed can't report, and nor can one who has logged 
   })
 }
 
-// Has a volunteer claim `path`, and save it with a fingerprint of its own.
-fn visit(volunteer: TestClient, path: Str, links: [Str] = []) -> Reply {
-  task = next_task(volunteer)
-  expect task.path == path
-  reply = save(volunteer, task, path, links)
-  expect reply.status() == 200
-  reply
-}
-
-// An address's depth, and the path of the page that it was found on, which is "" for a null.
-fn trail_of(client: TestClient, path: Str) -> (Int, Text) {
-  page = look_up(client, path)
-  is_seed = page.json_at("found_on") == "null"
-  (page.int_at("depth"), if is_seed { "" } else { page.text_at("found_on").trim_prefix(at("")) })
-}
-
 test "a link is one deeper than its page, unless it has the page's own shape" {
   with_site(["/"], (_, ann) => {
     _ = visit(ann, "/", ["/list?page=1"])
@@ -1284,15 +1156,6 @@ test "a known address becomes a starting one, even if its depth is already 0" {
     expect root.post("/seeds", urls_body(["/list/2", "/a"])).int_at("known") == 2
     expect trail_of(ann, "/list/2") == (0, "") and trail_of(ann, "/a") == (0, "")
   })
-}
-
-// Sets `max_depth`, and waits for it to be applied.
-fn limit_depth(root: TestClient, limit: Int?) {
-  expect change_settings(root, `{"max_depth":` + json.encode(limit) + "}").status() == 200
-  skip(0s)
-  site = root.get("/sites/old.example")
-  expect site.json_at("applying_scope") == "false"
-  expect site.json_at("settings.max_depth") == json.encode(limit)
 }
 
 test "an address that's too deep is deferred, for as long as the limit says" {
@@ -1527,12 +1390,6 @@ fn listed_urgent(client: TestClient) -> List<Text> {
   }
 
   paths
-}
-
-// Saves these addresses as they're handed out, and expects no others.
-fn expect_handouts(volunteer: TestClient, paths: [Str]) {
-  for path in paths { _ = visit(volunteer, path) }
-  expect ask(volunteer).body == `{"claim":null,"wait_ms":5000}`
 }
 
 test "urgent addresses go first, in the order in which they were first marked" {

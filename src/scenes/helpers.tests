@@ -1,0 +1,163 @@
+// What the scenes in this folder and in main.tests share. A helper that only one file needs is in
+// that file.
+import json
+import server/scenarios { Reply, TestClient, anonymous, as_user, move_clock, wait }
+import ../main { with_server }
+
+// ## Members
+
+pub fn sign_up(name: Str) -> TestClient {
+  as_user(name).with_login(anonymous().post("/join", "name={name}&password={name}+password", :form))
+}
+
+pub fn log_in(name: Str) -> TestClient {
+  as_user(name)
+    .with_login(anonymous().post("/login", "name={name}&password={name}+password", :form))
+}
+
+pub fn give_role(by: TestClient, name: Str, role: Str) -> Reply {
+  by.put("/members/{name}/role", json.object().put("role", role).finish())
+}
+
+pub fn with_role(root: TestClient, name: Str, role: Str) -> TestClient {
+  member = sign_up(name)
+  expect give_role(root, name, role).status() == 200
+  member
+}
+
+// ## The site old.example
+
+// Most tests use the site old.example, and name its addresses by their paths.
+pub fn at(path: Str) -> Text { "http://old.example{path}" }
+
+pub fn urls_body(paths: [Str]) -> Text {
+  json.object().put("urls", paths.map(path => at(path))).finish()
+}
+
+// Starts the server with old.example, which has these starting addresses and the default settings.
+// The scene is given an admin and a volunteer.
+pub fn with_site(paths: [Str], scene: fn(TestClient, TestClient)) {
+  with_server(() => {
+    root = log_in("root")
+    expect root.post("/sites", `{"domain":"old.example"}`).status() == 201
+    expect root.post("/seeds", urls_body(paths)).status() == 200
+    scene(root, with_role(root, "ann", "volunteer"))
+  })
+}
+
+pub fn change_settings(by: TestClient, body: Str) -> Reply {
+  by.patch("/sites/old.example/settings", body)
+}
+
+pub fn exclude(by: TestClient, path: Str) -> Reply {
+  rule = json.object().put("action", "exclude").put("path", path).finish()
+  by.put("/sites/old.example/scope", `{"scope":[` + rule + "]}")
+}
+
+// Sets `max_depth`, and waits for it to be applied.
+pub fn limit_depth(root: TestClient, limit: Int?) {
+  expect change_settings(root, `{"max_depth":` + json.encode(limit) + "}").status() == 200
+  skip(0s)
+  site = root.get("/sites/old.example")
+  expect site.json_at("applying_scope") == "false"
+  expect site.json_at("settings.max_depth") == json.encode(limit)
+}
+
+// ## Claiming and reporting
+
+pub fn ask(volunteer: TestClient) -> Reply { volunteer.post("/claims", "") }
+
+pub data Task { id: Text, path: Text }
+
+// Waits for as long as the server says, and then has to get an address.
+pub fn next_task(volunteer: TestClient) -> Task {
+  var reply = ask(volunteer)
+  if reply.status() == 200 {
+    wait(1ms * reply.int_at("wait_ms"))
+    reply = ask(volunteer)
+  }
+
+  Task { id: reply.text_at("claim.id"), path: reply.text_at("claim.url").trim_prefix(at("")) }
+}
+
+pub fn send_report(volunteer: TestClient, task: Task, body: Str) -> Reply {
+  volunteer.post("/claims/{task.id}/report", body)
+}
+
+pub fn save(volunteer: TestClient, task: Task, fingerprint: Str, links: [Str] = []) -> Reply {
+  body = json.object().put("status", 200).put("fingerprint", fingerprint).put("links", links)
+  send_report(volunteer, task, body.finish())
+}
+
+// Has a volunteer claim `path`, and save it with a fingerprint of its own.
+pub fn visit(volunteer: TestClient, path: Str, links: [Str] = []) -> Reply {
+  task = next_task(volunteer)
+  expect task.path == path
+  reply = save(volunteer, task, path, links)
+  expect reply.status() == 200
+  reply
+}
+
+pub fn redirect(volunteer: TestClient, status: Int, links: [Str]) -> Reply {
+  body = json.object().put("status", status).put("links", links)
+  send_report(volunteer, next_task(volunteer), body.finish())
+}
+
+// Has a volunteer claim /p and report a status. Returns the address's state and its failures.
+pub fn answer(volunteer: TestClient, status: Int) -> (Text, Int) {
+  task = next_task(volunteer)
+  expect task.path == "/p"
+  state =
+    send_report(volunteer, task, json.object().put("status", status).finish()).text_at("state")
+  (state, look_up(volunteer, "/p").int_at("failures"))
+}
+
+// Saves these addresses as they're handed out, and expects no others.
+pub fn expect_handouts(volunteer: TestClient, paths: [Str]) {
+  for path in paths { _ = visit(volunteer, path) }
+  expect ask(volunteer).body == `{"claim":null,"wait_ms":5000}`
+}
+
+// ## Looking things up
+
+pub fn look_up(client: TestClient, path: Str) -> Reply {
+  client.get("/address?url={at(path).percent_encode()}")
+}
+
+pub fn state_of(client: TestClient, path: Str) -> Text { look_up(client, path).text_at("state") }
+
+// An address's depth, and the path of the page that it was found on, which is "" for a null.
+pub fn trail_of(client: TestClient, path: Str) -> (Int, Text) {
+  page = look_up(client, path)
+  is_seed = page.json_at("found_on") == "null"
+  (page.int_at("depth"), if is_seed { "" } else { page.text_at("found_on").trim_prefix(at("")) })
+}
+
+// Reads every page of a list of addresses, two at a time.
+pub fn listed(client: TestClient, filter: Str) -> List<Text> {
+  var paths = List<Text>(), from = ""
+  loop {
+    page = client.get("/sites/old.example/addresses?limit=2&from={from}&{filter}")
+    for i in 0..page.int_at("items.size") {
+      paths.push(page.text_at("items.{i}.url").trim_prefix(at("")))
+    }
+
+    if page.json_at("next") == "null" { return paths.sorted() }
+    from = page.text_at("next")
+  }
+}
+
+// ## Time
+
+// Lets time pass cheaply, and gives the jobs a moment to notice.
+pub fn skip(time: Duration) {
+  move_clock(time)
+  wait(3s)
+}
+
+pub fn expect_rest(client: TestClient, rest: Duration) {
+  skip(rest - 10s)
+  expect state_of(client, "/p") == "resting"
+  skip(10s)
+  expect state_of(client, "/p") == "waiting"
+}
