@@ -10,9 +10,9 @@ import server/scenarios {
   Reply, TestClient, kill, move_clock, power_loss, set_disk_fault, start, wait,
 }
 import ./scenes/helpers {
-  Task, answer, ask, at, change_settings, exclude, expect_handouts, expect_rest, give_role,
-  limit_depth, listed, log_in, look_up, next_task, redirect, save, send_report, sign_up, skip,
-  state_of, trail_of, urls_body, visit, with_role, with_site,
+  Report, Task, ask, at, change_settings, exclude, expect_handouts, expect_rest, give_role,
+  limit_depth, listed, log_in, look_up, next_task, report_error, save, send_links, send_report,
+  sign_up, skip, state_of, trail_of, urls_body, visit, with_role, with_site,
 }
 
 with scenarios
@@ -180,7 +180,9 @@ test "shapes take turns, and each hands out its oldest address first" {
 
 test "a report records the page, and queues its new links" {
   with_site(["/dir/a"], (_, ann) => {
-    links: [Str] = ["b", "/dir/./b#x", "a", "http://elsewhere.example/", "mailto:x@old.example"]
+    links: List<Text> = [
+      "b", "/dir/./b#x", "a", "http://elsewhere.example/", "mailto:x@old.example",
+    ]
     expect save(ann, next_task(ann), "f1", links).json_at("links")
       == `{"queued":1,"known":2,"excluded":0,"deferred":0,"offsite":1,"ignored":1}`
 
@@ -194,7 +196,7 @@ test "a report records the page, and queues its new links" {
 test "a forum's route stays at the start of its query" {
   with_site(["/"], (_, ann) => {
     routed = "/index.php?threads/tea.12/&order=new&page=2"
-    links: [Str] = ["/index.php?utm_source=x&threads/tea.12/&page=2&order=new", routed]
+    links: List<Text> = ["/index.php?utm_source=x&threads/tea.12/&page=2&order=new", routed]
     reply = visit(ann, "/", links)
     expect reply.int_at("links.queued") == 1 and reply.int_at("links.known") == 1
     _ = visit(ann, routed, ["/s?print&a=1", "/s?to=/x&a=1"])
@@ -207,11 +209,11 @@ test "a host may be written with escapes or invisible characters" {
   with_site(["/a", "/b"], (root, ann) => {
     _ = root.post("/sites", `{"domain":"münchen.example"}`)
     (first, second) = (next_task(ann), next_task(ann))
-    links: [Str] = [escaped, "http://old.exam\u{ad}ple/x", "http://old.example\u{200b}/y"]
+    links: List<Text> = [escaped, "http://old.exam\u{ad}ple/x", "http://old.example\u{200b}/y"]
     expect save(ann, first, "f", links).int_at("links.queued") == 3
     expect listed(ann, "state=waiting") == ["/x", "/y"] and next_task(ann).path == plain
 
-    moved = json.object().put("status", 301).put("links", [escaped]).finish()
+    moved = Report { status: 301, links: [escaped] }
     expect send_report(ann, second, moved).text_at("state") == "redirected"
     batch = json.object().put("urls", [escaped]).finish()
     expect root.post("/seeds", batch).int_at("known") == 1
@@ -229,7 +231,7 @@ test "a link is ignored if its host isn't a name once its escapes are decoded" {
   links = hosts.map(written => "http://{written}/")
   with_site(["/"], (root, ann) => {
     _ = root.post("/sites", `{"domain":"a.example"}`)
-    expect visit(ann, "/", links.map(link => link[..])).int_at("links.ignored") == 4
+    expect visit(ann, "/", links).int_at("links.ignored") == 4
     for written in hosts {
       expect root.post("/sites", json.object().put("domain", written).finish()).status() == 400
     }
@@ -238,7 +240,7 @@ test "a link is ignored if its host isn't a name once its escapes are decoded" {
 
 test "control characters are stripped from the ends of a link, and of a coordinator's address" {
   with_site(["/start"], (root, ann) => {
-    links: [Str] = ["\u{8}http://old.example/x", "/y\u{8}", "\u{0}/z\u{1f}", "/a\u{8}b"]
+    links: List<Text> = ["\u{8}http://old.example/x", "/y\u{8}", "\u{0}/z\u{1f}", "/a\u{8}b"]
     _ = visit(ann, "/start", links)
     expect listed(ann, "state=waiting") == ["/a%08b", "/x", "/y", "/z"]
 
@@ -249,9 +251,9 @@ test "control characters are stripped from the ends of a link, and of a coordina
 
 test "a redirect is followed, but an error page's links aren't" {
   with_site(["/a"], (_, ann) => {
-    moved = send_report(ann, next_task(ann), `{"status":301,"links":["/b"]}`)
+    moved = send_report(ann, next_task(ann), Report { status: 301, links: ["/b"] })
     expect moved.text_at("state") == "redirected"
-    gone = send_report(ann, next_task(ann), `{"status":404,"links":["/c"]}`)
+    gone = send_report(ann, next_task(ann), Report { status: 404, links: ["/c"] })
     expect gone.text_at("state") == "missed" and gone.int_at("links.ignored") == 1
     expect state_of(ann, "/b") == "missed" and look_up(ann, "/c").status() == 404
   })
@@ -259,7 +261,7 @@ test "a redirect is followed, but an error page's links aren't" {
 
 test "a page that redirects to itself with a session is missed" {
   with_site(["/a"], (_, ann) => {
-    _ = send_report(ann, next_task(ann), `{"status":302,"links":["/a;jsessionid=1A"]}`)
+    _ = send_report(ann, next_task(ann), Report { status: 302, links: ["/a;jsessionid=1A"] })
     expect listed(ann, "state=missed") == ["/a"]
   })
 }
@@ -268,9 +270,8 @@ test "a redirect leaves either its target waiting or its page missed" {
   status = each(301, 307)
   target = each("/a?y=2&x=1", "?x=1&y=2&PHPSESSID=9", "/%61?x=1&y=2", "#top", "/a?x=1", "/a/")
   with_site(["/a?x=1&y=2"], (_, ann) => {
-    links: [Str] = [target, "mailto:ann@old.example"]
-    report = json.object().put("status", status).put("links", links).finish()
-    _ = send_report(ann, next_task(ann), report)
+    links: List<Text> = [target, "mailto:ann@old.example"]
+    _ = send_report(ann, next_task(ann), Report { status, links })
     site = ann.get("/sites/old.example")
     expect site.int_at("addresses.waiting") + site.int_at("addresses.missed") == 1
   })
@@ -278,14 +279,14 @@ test "a redirect leaves either its target waiting or its page missed" {
 
 test "a redirect to a host with no site is missed, until that's added and the page is retried" {
   with_site(["/"], (root, ann) => {
-    links: [Str] = ["mailto:x@old.example", "HTTP://B.example"]
-    expect redirect(ann, 301, links).body
+    moved = Report { status: 301, links: ["mailto:x@old.example", "HTTP://B.example"] }
+    expect send_report(ann, next_task(ann), moved).body
       == `{"state":"missed","links":{"queued":0,"known":0,"excluded":0,"deferred":0,"offsite":1,"ignored":1}}`
     expect look_up(ann, "/").text_at("last_fetch.redirect_to") == "http://b.example/"
 
     expect root.post("/sites", `{"domain":"b.example"}`).status() == 201
     expect root.post("/retries", urls_body(["/"])).int_at("retried") == 1
-    expect redirect(ann, 301, links).text_at("state") == "redirected"
+    expect send_report(ann, next_task(ann), moved).text_at("state") == "redirected"
     expect ask(ann).text_at("claim.url") == "http://b.example/"
   })
 }
@@ -294,8 +295,9 @@ test "a redirect's target may be excluded, but it has to have one" {
   with_site(["/p", "/q", "/r"], (root, ann) => {
     _ = exclude(root, "/cart*")
     skip(0s)
-    expect redirect(ann, 302, ["/cart"]).text_at("state") == "redirected"
-    expect redirect(ann, 301, []).text_at("state") == "missed"
+    to_cart = send_report(ann, next_task(ann), Report { status: 302, links: ["/cart"] })
+    to_nowhere = send_report(ann, next_task(ann), Report { status: 301, links: [] })
+    expect to_cart.text_at("state") == "redirected" and to_nowhere.text_at("state") == "missed"
     expect save(ann, next_task(ann), "f", ["/s"]).text_at("state") == "saved"
 
     expect look_up(ann, "/p").text_at("last_fetch.redirect_to") == at("/cart")
@@ -326,8 +328,9 @@ test "a page is redirected just if some link is another address that we keep, an
       "/sites",
       `{"domain":"other.example","scope":[{"action":"exclude","path":"/cart"}]}`,
     )
-    _ = send_report(ann, next_task(ann), `{"status":404}`)
-    _ = redirect(ann, 308, given.map(target => target.link))
+    _ = send_report(ann, next_task(ann), Report { status: 404 })
+    links: List<Text> = given.map(target => copy target.link)
+    _ = send_report(ann, next_task(ann), Report { status: 308, links })
 
     page = look_up(ann, "/p")
     expect page.text_at("state")
@@ -340,10 +343,9 @@ test "only a redirect's own report can give it a target" {
   status = each(301, 404)
   with_site(["/p"], (_, ann) => {
     task = next_task(ann)
-    expect ann.post("/claims/{task.id}/links", `{"links":["/early"]}`).int_at("queued") == 1
-    links: [Str] = if status == 404 { ["/early"] } else { [] }
-    report = json.object().put("status", status).put("links", links).finish()
-    expect send_report(ann, task, report).text_at("state") == "missed"
+    expect send_links(ann, task, ["/early"]).int_at("queued") == 1
+    links: List<Text> = if status == 404 { ["/early"] } else { [] }
+    expect send_report(ann, task, Report { status, links }).text_at("state") == "missed"
     expect look_up(ann, "/p").json_at("last_fetch.redirect_to") == "null"
   })
 }
@@ -351,15 +353,14 @@ test "only a redirect's own report can give it a target" {
 test "only its holder can use a claim, and only until they report" {
   with_site(["/a"], (root, ann) => {
     task = next_task(ann)
-    more = "/claims/{task.id}/links"
     expect save(root, task, "f").status() == 404
-    expect root.post(more, `{"links":["b"]}`).status() == 404
-    expect send_report(ann, task, `{"status":200}`).text_at("field") == "fingerprint"
-    expect ann.post(more, `{"links":["b"]}`).int_at("queued") == 1
+    expect send_links(root, task, ["b"]).status() == 404
+    expect send_report(ann, task, Report { status: 200 }).text_at("field") == "fingerprint"
+    expect send_links(ann, task, ["b"]).int_at("queued") == 1
 
     statuses = simulate(only: [], () => tasks.map_index(2, i => save(ann, task, "f{i}").status()))
     expect statuses.sorted() == [200, 404]
-    expect ann.post(more, `{"links":["c"]}`).status() == 404
+    expect send_links(ann, task, ["c"]).status() == 404
   })
 }
 
@@ -456,13 +457,13 @@ test "a clock that's set back doesn't revive a claim that has ended" {
 test "a failed fetch is tried again after longer and longer rests, and then is missed" {
   with_site(["/a"], (_, ann) => {
     for rest in [1m, 5m, 30m, 3h] {
-      expect send_report(ann, next_task(ann), `{"status":503}`).text_at("state") == "resting"
+      expect send_report(ann, next_task(ann), Report { status: 503 }).text_at("state") == "resting"
       skip(rest - 10s)
       expect state_of(ann, "/a") == "resting"
       skip(10s)
     }
 
-    expect send_report(ann, next_task(ann), `{"status":0}`).text_at("state") == "missed"
+    expect send_report(ann, next_task(ann), Report { status: 0 }).text_at("state") == "missed"
     expect look_up(ann, "/a").int_at("failures") == 5
   })
 }
@@ -470,7 +471,7 @@ test "a failed fetch is tried again after longer and longer rests, and then is m
 test "a page that's forbidden to one volunteer rests, and another saves it" {
   with_site(["/p"], (root, ann) => {
     bob = with_role(root, "bob", "volunteer")
-    forbidden = send_report(ann, next_task(ann), `{"status":403,"links":["/q"]}`)
+    forbidden = send_report(ann, next_task(ann), Report { status: 403, links: ["/q"] })
     expect forbidden.text_at("state") == "resting" and forbidden.int_at("links.ignored") == 1
     expect look_up(ann, "/p").int_at("failures") == 1 and look_up(ann, "/q").status() == 404
     expect ann.get("/sites/old.example").int_at("slowdown_ms") == 0
@@ -482,14 +483,14 @@ test "a page that's forbidden to one volunteer rests, and another saves it" {
 test "a second volunteer's 403 makes a page missed, unless a retry came between" {
   with_site(["/p"], (root, ann) => {
     (bob, cat) = (with_role(root, "bob", "volunteer"), with_role(root, "cat", "volunteer"))
-    expect answer(ann, 403) == ("resting", 1)
+    expect report_error(ann, "/p", 403) == ("resting", 1)
     expect_rest(ann, 1m)
-    expect answer(ann, 403) == ("resting", 2)
+    expect report_error(ann, "/p", 403) == ("resting", 2)
     expect_rest(ann, 5m)
-    expect answer(bob, 403) == ("missed", 3)
+    expect report_error(bob, "/p", 403) == ("missed", 3)
 
     expect root.post("/retries", urls_body(["/p"])).int_at("retried") == 1
-    expect answer(cat, 403) == ("resting", 1)
+    expect report_error(cat, "/p", 403) == ("resting", 1)
     expect_rest(cat, 1m)
   })
 }
@@ -497,29 +498,29 @@ test "a second volunteer's 403 makes a page missed, unless a retry came between"
 test "two volunteers' 403s don't make a page missed if another failure came between" {
   with_site(["/p"], (root, ann) => {
     (bob, cat) = (with_role(root, "bob", "volunteer"), with_role(root, "cat", "volunteer"))
-    expect answer(ann, 403) == ("resting", 1)
+    expect report_error(ann, "/p", 403) == ("resting", 1)
     expect_rest(ann, 1m)
-    expect answer(bob, 503) == ("resting", 2)
+    expect report_error(bob, "/p", 503) == ("resting", 2)
     expect_rest(ann, 5m)
-    expect answer(cat, 403) == ("resting", 3)
+    expect report_error(cat, "/p", 403) == ("resting", 3)
     expect_rest(ann, 30m)
-    expect answer(ann, 404) == ("missed", 3)
+    expect report_error(ann, "/p", 404) == ("missed", 3)
   })
 }
 
 test "a site that shows strain is slowed down, and recovers" {
   strain = each(
-    `{"status":429}`,
-    `{"status":500}`,
-    `{"status":0}`,
-    `{"status":200,"fingerprint":"f","response_ms":10000}`,
+    Report { status: 429 },
+    Report { status: 500 },
+    Report { status: 0 },
+    Report { status: 200, fingerprint: "f", response_ms: 10_000 },
   )
   with_site(["/a", "/b", "/c", "/d"], (root, ann) => {
     _ = send_report(ann, next_task(ann), strain)
     expect 1_900 < ask(root).int_at("wait_ms") <= 2_000
     _ = send_report(ann, next_task(ann), strain)
     expect 2_900 < ask(root).int_at("wait_ms") <= 3_000
-    _ = send_report(ann, next_task(ann), `{"status":404,"response_ms":9999}`)
+    _ = send_report(ann, next_task(ann), Report { status: 404, response_ms: 9_999 })
     expect 2_400 < ask(root).int_at("wait_ms") <= 2_500
   })
 }
@@ -528,7 +529,7 @@ test "a Retry-After holds the whole site, for up to an hour" {
   (asked, held) = each((90, 90s), (Int.max_value(), 1h))
   with_site(["/a", "/b", "/c"], (root, ann) => {
     (first, second) = (next_task(ann), next_task(root))
-    _ = send_report(ann, first, "\{\"status\":429,\"retry_after_seconds\":{asked}}")
+    _ = send_report(ann, first, Report { status: 429, retry_after_seconds: asked })
     _ = save(root, second, "f")
     skip(held - 5s)
     expect ask(root).status() == 200
@@ -539,7 +540,7 @@ test "a Retry-After holds the whole site, for up to an hour" {
 
 test "a Retry-After is strain even with a healthy status" {
   with_site(["/a", "/b"], (root, ann) => {
-    _ = send_report(ann, next_task(ann), `{"status":301,"retry_after_seconds":4}`)
+    _ = send_report(ann, next_task(ann), Report { status: 301, retry_after_seconds: 4 })
     expect 3_900 < ask(root).int_at("wait_ms") <= 4_000
     expect root.get("/sites/old.example").int_at("slowdown_ms") == 1_000
   })
@@ -555,7 +556,7 @@ test "a dead picture host doesn't slow a healthy site" {
       _ = if task.path.strip_prefix("/t/") is some(number) {
         save(ann, task, task.path, ["http://img.old.example/p/{number}"])
       } else {
-        send_report(ann, task, `{"status":0}`)
+        send_report(ann, task, Report { status: 0 })
       }
 
       expect slowdown_of(ann) == 0
@@ -580,13 +581,13 @@ fn with_pictures(scene: fn(TestClient, Map<Text, Task>)) {
 
 test "a host's silence is strain until another host answers, and again once it has answered" {
   with_pictures((ann, held) => {
-    reports: [(Text, Str, Int)] = [
-      (picture(1), `{"status":0}`, 1_000),
-      ("/t/1", `{"status":200,"fingerprint":"f"}`, 750),
-      (picture(2), `{"status":0,"response_ms":30000}`, 750),
-      (picture(3), `{"status":404}`, 562),
-      (picture(4), `{"status":0}`, 1_124),
-      ("/t/2", `{"status":0}`, 2_248),
+    reports: [(Text, Report, Int)] = [
+      (picture(1), Report { status: 0 }, 1_000),
+      ("/t/1", Report { status: 200, fingerprint: "f" }, 750),
+      (picture(2), Report { status: 0, response_ms: 30_000 }, 750),
+      (picture(3), Report { status: 404 }, 562),
+      (picture(4), Report { status: 0 }, 1_124),
+      ("/t/2", Report { status: 0 }, 2_248),
     ]
     for (path, report, slowdown_ms) in reports {
       expect send_report(ann, held[path], report).status() == 200
@@ -603,7 +604,7 @@ test "a host's silence is strain until another host answers, and again once it h
 test "a dead host's address still rests and is missed, and its Retry-After still holds the site" {
   with_pictures((ann, held) => {
     for path in ["/t/1", "/t/2"] { _ = save(ann, held[path], path) }
-    _ = send_report(ann, held[picture(1)], `{"status":0,"retry_after_seconds":30}`)
+    _ = send_report(ann, held[picture(1)], Report { status: 0, retry_after_seconds: 30 })
     expect slowdown_of(ann) == 1_000
       and ann.get("/sites/old.example").json_at("held_until") != "null"
 
@@ -611,7 +612,7 @@ test "a dead host's address still rests and is missed, and its Retry-After still
       skip(rest)
       var task = next_task(ann)
       while task.path != picture(1) { task = next_task(ann) }
-      expect send_report(ann, task, `{"status":0}`).text_at("state")
+      expect send_report(ann, task, Report { status: 0 }).text_at("state")
         == if rest == 3h { "missed" } else { "resting" }
       expect slowdown_of(ann) == 1_000
     }
@@ -620,12 +621,13 @@ test "a dead host's address still rests and is missed, and its Retry-After still
 
 test "a host has still answered after its only answer is replaced by a retry's silence" {
   with_site(["/p"], (root, ann) => {
-    expect answer(ann, 404) == ("missed", 0)
+    expect report_error(ann, "/p", 404) == ("missed", 0)
     _ = root.post("/seeds", json.object().put("urls", [picture(1)]).finish())
     _ = save(ann, next_task(ann), "f")
     _ = root.post("/retries", urls_body(["/p"]))
     for failures in 1..=2 {
-      expect answer(ann, 0) == ("resting", failures) and slowdown_of(ann) == 1_000 * failures
+      expect report_error(ann, "/p", 0) == ("resting", failures)
+        and slowdown_of(ann) == 1_000 * failures
       skip(1m)
     }
   })
@@ -634,20 +636,20 @@ test "a host has still answered after its only answer is replaced by a retry's s
 test "a host's first answer and its silence, reported at once, count in one order or the other" {
   with_pictures((ann, held) => {
     _ = save(ann, held["/t/1"], "f")
-    reports = [`{"status":0}`, `{"status":503}`]
+    reports = [Report { status: 0 }, Report { status: 503 }]
     _ = simulate(only: [], () => {
       tasks.map_index(2, i => send_report(ann, held[picture(i + 1)], reports[i]))
     })
 
     slowdown_ms = slowdown_of(ann)
     expect slowdown_ms is 1_000 | 2_000
-    _ = send_report(ann, held[picture(3)], `{"status":0}`)
+    _ = send_report(ann, held[picture(3)], Report { status: 0 })
     expect slowdown_of(ann) == 2 * slowdown_ms
   })
 }
 
 // One report, on a host of old.example or other.example.
-data Attempt { host: Text, url: Text, status: Int, response_ms: Int, retry_after_seconds: Int }
+data Attempt { host: Text, url: Text, report: Report }
 
 fn pick<T: Copy>(edit rng: random.Rng, choices: [T]) -> T { choices[rng.below(choices.size)] }
 
@@ -655,34 +657,28 @@ fn pick<T: Copy>(edit rng: random.Rng, choices: [T]) -> T { choices[rng.below(ch
 fn draw_attempt(edit rng: random.Rng, number: Int) -> Attempt {
   host = pick<Str>(edit rng, ["old.example", "a.old.example", "b.a.old.example", "other.example"])
   (scheme, port) = pick<(Str, Str)>(edit rng, [("http", ""), ("https", ""), ("http", ":8080")])
-  Attempt {
-    host,
-    url: "{scheme}://{host}{port}/{number}",
+  report = Report {
     status: pick(edit rng, [0, 0, 0, 0, 0, 200, 301, 403, 404, 503]),
-    response_ms: pick(edit rng, [0, 0, 30_000]),
-    retry_after_seconds: pick(edit rng, [0, 0, 0, 0, 1]),
+    fingerprint: "f",
+    response_ms: pick<Int>(edit rng, [0, 0, 30_000]),
+    retry_after_seconds: pick<Int>(edit rng, [0, 0, 0, 0, 1]),
   }
-}
 
-fn Attempt.report(self) -> Text {
-  json.object()
-    .put("status", @status)
-    .put("fingerprint", "f")
-    .put("response_ms", @response_ms)
-    .put("retry_after_seconds", @retry_after_seconds)
-    .finish()
+  Attempt { host, url: "{scheme}://{host}{port}/{number}", report }
 }
 
 // Works out a site's slowdown from every report so far, as NOTES.md words it.
 fn expected_slowdown(site: Str, attempts: [Attempt]) -> Int {
   var slowdown_ms = 0, answered = List<Text>()
   for attempt in attempts.filter(attempt => attempt.host.ends_with(site)) {
-    if attempt.status != 0 { answered.push(attempt.host) }
+    status = attempt.report.status
+    asks_to_wait = attempt.report.retry_after_seconds is some(seconds) and seconds > 0
+    is_slow = attempt.report.response_ms is some(ms) and ms >= 10_000
+    if status != 0 { answered.push(attempt.host) }
     is_dead = not answered.has(attempt.host) and answered.any(other => other != attempt.host)
-    if is_dead and attempt.retry_after_seconds == 0 { continue }
+    if is_dead and not asks_to_wait { continue }
 
-    is_strain =
-      attempt.status is 0 | 503 or attempt.response_ms >= 10_000 or attempt.retry_after_seconds > 0
+    is_strain = status is 0 | 503 or is_slow or asks_to_wait
     slowdown_ms = if is_strain {
       (slowdown_ms * 2).clamp(1_000, 120_000)
     } else {
@@ -709,7 +705,7 @@ test "a site's slowdown follows from what its own hosts have answered" {
 
     for i, attempt in attempts {
       task = held[attempt.url.trim_prefix(at(""))]
-      expect send_report(root, task, attempt.report()).status() == 200
+      expect send_report(root, task, attempt.report).status() == 200
       if i == restart_at {
         power_loss()
         start([])
@@ -723,17 +719,13 @@ test "a site's slowdown follows from what its own hosts have answered" {
   })
 }
 
-// Saves the calendar's next day, which links to the day after.
-fn save_day(volunteer: TestClient, day: Int, fingerprint: Str) {
-  task = next_task(volunteer)
-  expect task.path == "/day/{day}"
-  expect save(volunteer, task, fingerprint, ["{day + 1}"]).status() == 200
-}
-
 test "an endless calendar is parked after ten repeats, and the rest of the site goes on" {
   layouts = each(1, 2)  // An empty day may come in more than one form.
   with_site(["/day/0"], (root, ann) => {
-    for day in 0..10 + layouts { save_day(ann, day, "empty {day % layouts}") }
+    for day in 0..10 + layouts {
+      _ = visit(ann, "/day/{day}", ["{day + 1}"], "empty {day % layouts}")
+    }
+
     expect state_of(ann, "/day/{10 + layouts}") == "parked"
 
     _ = root.post("/seeds", urls_body(["/day/500", "/about"]))
@@ -769,7 +761,7 @@ test "a calendar with a new URL-safe id on each page is parked, and the topics a
 test "a page with new content starts the count again" {
   with_site(["/day/0"], (_, ann) => {
     for day in 0..20 {
-      save_day(ann, day, if day == 10 { "a party" } else { "empty" })
+      _ = visit(ann, "/day/{day}", ["{day + 1}"], if day == 10 { "a party" } else { "empty" })
     }
 
     expect state_of(ann, "/day/20") == "waiting"
@@ -778,7 +770,7 @@ test "a page with new content starts the count again" {
 
 // Crawls a site that gives the same page for every path, and expects to run out of addresses after
 // at most `limit` of them.
-fn crawl_copies(volunteer: TestClient, links: [Str], limit: Int) {
+fn crawl_copies(volunteer: TestClient, links: [Text], limit: Int) {
   for _ in 0..=limit {
     wait(1s)
     reply = ask(volunteer)
@@ -802,9 +794,7 @@ test "any menu of links to copies soon stops, wherever it starts" {
   first = each("/", "/post/7/index.html")
   (size, ending) = each((1, "/"), (3, "/"), (3, "/index.html"), (2, "/?lang=en"))
   menu = ["about", "news", "shop"].first_items(size).map(name => "{name}{ending}")
-  with_site([first], (_, ann) => {
-    crawl_copies(ann, menu.map(link => link[..]), limit: 1 + size + size * size + 11)
-  })
+  with_site([first], (_, ann) => crawl_copies(ann, menu, limit: 1 + size + size * size + 11))
 }
 
 test "a link keeps its own shape unless it goes deeper from a copy two folders down" {
@@ -835,15 +825,7 @@ test "identical redirects and error pages aren't a trap" {
   status = each(302, 404)
   with_site(List.filled_by(13, day => "/day/{day}").map(path => path[..]), (_, ann) => {
     for _ in 0..12 {
-      _ = send_report(
-        ann,
-        next_task(ann),
-        json.object()
-          .put("status", status)
-          .put("fingerprint", "f")
-          .put("links", ["/day/12"])
-          .finish(),
-      )
+      _ = send_report(ann, next_task(ann), Report { status, fingerprint: "f", links: ["/day/12"] })
     }
 
     expect state_of(ann, "/day/12") == "waiting"
@@ -852,7 +834,7 @@ test "identical redirects and error pages aren't a trap" {
 
 test "a coordinator releases a trap, which then stays released" {
   with_site(["/day/0"], (root, ann) => {
-    for day in 0..11 { save_day(ann, day, "empty") }
+    for day in 0..11 { _ = visit(ann, "/day/{day}", ["{day + 1}"], "empty") }
     kill()
     start([])
 
@@ -863,7 +845,7 @@ test "a coordinator releases a trap, which then stays released" {
     release = "/shapes/{parked.text_at("items.0.id")}/release"
     expect ann.post(release, "").status() == 403
     expect root.post(release, "").text_at("status") == "released"
-    for day in 11..25 { save_day(ann, day, "empty") }
+    for day in 11..25 { _ = visit(ann, "/day/{day}", ["{day + 1}"], "empty") }
     expect ann.get("/sites/old.example/shapes?status=parked").int_at("items.size") == 0
   })
 }
@@ -887,10 +869,8 @@ test "a site's report counts and lists what's been saved and missed" {
   with_site(["/a", "/b", "/c", "/d", "/e", "/f", "/day/1", "/day/2", "/day/3"], (root, ann) => {
     _ = root.post("/sites", `{"domain":"other.example"}`)
     _ = save(ann, next_task(ann), "f")
-    _ = redirect(ann, 301, ["/a"])
-    for status in [404, 503] {
-      _ = send_report(ann, next_task(ann), "\{\"status\":{status}}")
-    }
+    _ = send_report(ann, next_task(ann), Report { status: 301, links: ["/a"] })
+    for status in [404, 503] { _ = send_report(ann, next_task(ann), Report { status }) }
 
     _ = next_task(ann)
     calendar = look_up(ann, "/day/1").text_at("shape")
@@ -963,7 +943,7 @@ test "a parked address that leaves the scope and returns is still parked, until 
 test "a link to another site follows that site's scope and pace" {
   with_site(["/a"], (root, ann) => {
     _ = root.post("/sites", `{"domain":"other.example","scope":[{"action":"exclude","path":"/b"}]}`)
-    links: [Str] = ["/b", "//other.example/b", "//www.other.example/c"]
+    links: List<Text> = ["/b", "//other.example/b", "//www.other.example/c"]
     expect save(ann, next_task(ann), "f", links).json_at("links")
       == `{"queued":2,"known":0,"excluded":1,"deferred":0,"offsite":0,"ignored":0}`
     expect ask(ann).text_at("claim.url") == "http://www.other.example/c"
@@ -992,7 +972,7 @@ test "a new scope reaches every address through a crash, before any is handed ou
 test "only a coordinator's retry has a finished address fetched again" {
   with_site(["/a", "/b", "/c"], (root, ann) => {
     _ = save(ann, next_task(ann), "f")
-    _ = send_report(ann, next_task(ann), `{"status":404}`)
+    _ = send_report(ann, next_task(ann), Report { status: 404 })
     _ = next_task(ann)
     expect root.post("/seeds", urls_body(["/a", "/b", "/c"])).int_at("known") == 3
 
@@ -1012,7 +992,7 @@ test "a saved copy stays on record through retries and a crash, until the page i
   with_site(["/p", "/q"], (root, ann) => {
     (bob, cat) = (with_role(root, "bob", "volunteer"), with_role(root, "cat", "volunteer"))
     _ = save(ann, next_task(ann), "f1")
-    _ = send_report(ann, next_task(ann), `{"status":404,"fingerprint":"f0"}`)
+    _ = send_report(ann, next_task(ann), Report { status: 404, fingerprint: "f0" })
     anns_copy = json.object()
       .put("volunteer", "ann")
       .put("at", look_up(ann, "/p").text_at("last_fetch.at"))
@@ -1021,7 +1001,7 @@ test "a saved copy stays on record through retries and a crash, until the page i
       .finish()
 
     _ = root.post("/retries", urls_body(["/p"]))
-    expect answer(bob, 410) == ("missed", 0)
+    expect report_error(bob, "/p", 410) == ("missed", 0)
     if each(false, true) {
       power_loss()
       start([])
@@ -1057,7 +1037,7 @@ test "a retry skips a saved page that's now out of scope" {
 
 test "a retry finds an address however it's spelled" {
   with_site(["/a"], (root, ann) => {
-    _ = send_report(ann, next_task(ann), `{"status":404}`)
+    _ = send_report(ann, next_task(ann), Report { status: 404 })
     expect root.post("/retries", urls_body([":80/%61#top"])).int_at("retried") == 1
     expect next_task(ann).path == "/a"
   })
@@ -1079,7 +1059,7 @@ test "a link is one deeper than its page, unless it has the page's own shape" {
   with_site(["/"], (_, ann) => {
     _ = visit(ann, "/", ["/list?page=1"])
     task = next_task(ann)
-    expect ann.post("/claims/{task.id}/links", `{"links":["/t?id=7"]}`).int_at("queued") == 1
+    expect send_links(ann, task, ["/t?id=7"]).int_at("queued") == 1
     _ = save(ann, task, "f", ["?page=2"])
     expect trail_of(ann, "/list?page=1") == (1, "/")
     expect trail_of(ann, "/list?page=2") == (1, "/list?page=1")
@@ -1129,15 +1109,15 @@ test "a known address takes a smaller depth in any state, and those found on it 
     _ = visit(ann, "/", ["/a"])
     _ = visit(ann, "/a", ["/b"])
     task = next_task(ann)
-    _ = ann.post("/claims/{task.id}/links", `{"links":["/c"]}`)
+    _ = send_links(ann, task, ["/c"])
     if status is some(given) {
-      report = json.object().put("status", given).put("fingerprint", "f").put("links", ["/c"])
-      _ = send_report(ann, task, report.finish())
+      _ = send_report(ann, task, Report { status: given, fingerprint: "f", links: ["/c"] })
     }
 
     _ = visit(ann, "/c")
     _ = root.post("/seeds", urls_body(["/map"]))
-    expect redirect(ann, 301, ["/b"]).int_at("links.known") == 1
+    moved = send_report(ann, next_task(ann), Report { status: 301, links: ["/b"] })
+    expect moved.int_at("links.known") == 1
     expect trail_of(ann, "/b") == (1, "/map") and trail_of(ann, "/c") == (3, "/b")
     expect state_of(ann, "/b") == state and listed(ann, "state=waiting").is_empty()
 
@@ -1213,7 +1193,8 @@ test "a redirect may lead to a deferred address, and a link goes by its own site
   with_site(["/", "/p"], (root, ann) => {
     _ = root.post("/sites", `{"domain":"b.example"}`)
     limit_depth(root, 0)
-    expect redirect(ann, 301, ["/home"]).text_at("state") == "redirected"
+    moved = send_report(ann, next_task(ann), Report { status: 301, links: ["/home"] })
+    expect moved.text_at("state") == "redirected"
     _ = visit(ann, "/p", ["http://b.example/i"])
     other = ann.get("/address?url=http://b.example/i")
     expect other.text_at("state") == "waiting" and other.int_at("depth") == 1
@@ -1234,10 +1215,10 @@ test "a new limit lets claims and rests stand, and judges their addresses when t
   with_site(["/"], (root, ann) => {
     _ = visit(ann, "/", ["/a", "/b", "/c"])
     (first, _) = (next_task(ann), next_task(ann))
-    _ = send_report(ann, next_task(ann), `{"status":503}`)
+    _ = send_report(ann, next_task(ann), Report { status: 503 })
     limit_depth(root, 0)
     expect listed(ann, "state=claimed") == ["/a", "/b"] and state_of(ann, "/c") == "resting"
-    expect ann.post("/claims/{first.id}/links", `{"links":["/d"]}`).int_at("deferred") == 1
+    expect send_links(ann, first, ["/d"]).int_at("deferred") == 1
     expect save(ann, first, "f").text_at("state") == "saved"
     skip(10m)
     expect listed(ann, "state=deferred") == ["/b", "/c", "/d"]
@@ -1292,8 +1273,8 @@ test "a calendar whose months all differ is parked for its budget, until it's re
   with_site(["/cal?m=1"], (root, ann) => {
     _ = change_settings(root, `{"shape_budget":3}`)
     _ = visit(ann, "/cal?m=1", ["?m=2", "?m=3"])
-    _ = send_report(ann, next_task(ann), `{"status":404}`)
-    _ = redirect(ann, 302, ["?m=4"])
+    _ = send_report(ann, next_task(ann), Report { status: 404 })
+    _ = send_report(ann, next_task(ann), Report { status: 302, links: ["?m=4"] })
     expect watch_of(ann) == ("watched", 2, "null")
     _ = visit(ann, "/cal?m=4", ["?m=5"])
     expect watch_of(ann) == ("parked", 3, "budget") and state_of(ann, "/cal?m=5") == "parked"
@@ -1324,7 +1305,8 @@ test "a new budget waits for a report, and one that reaches both limits parks fo
 test "retries and missed redirects count as fetched, and no report changes a coordinator's reason" {
   with_site(["/t/1"], (root, ann) => {
     _ = change_settings(root, `{"trap_repeats":1,"shape_budget":2}`)
-    expect redirect(ann, 301, []).text_at("state") == "missed"
+    to_nowhere = send_report(ann, next_task(ann), Report { status: 301, links: [] })
+    expect to_nowhere.text_at("state") == "missed"
     _ = root.post("/retries", urls_body(["/t/1"]))
     _ = root.post("/seeds", urls_body(["/t/2"]))
     (first, second) = (next_task(ann), next_task(ann))
@@ -1426,9 +1408,7 @@ test "marking leaves an address's trail alone, and a retry sends it to the back 
   with_site(["/"], (root, ann) => {
     _ = visit(ann, "/", ["/p/1", "/p/2"])
     expect mark(root, ["/p/2"]) == (1, 0) and trail_of(ann, "/p/2") == (1, "/")
-    task = next_task(ann)
-    expect task.path == "/p/2"
-    expect send_report(ann, task, `{"status":404}`).text_at("state") == "missed"
+    expect report_error(ann, "/p/2", 404) == ("missed", 0)
     expect not is_urgent(ann, "/p/2")
     expect root.post("/retries", urls_body(["/p/2"])).int_at("retried") == 1
     expect not is_urgent(ann, "/p/2")
@@ -1442,7 +1422,7 @@ test "an urgent address that may not be handed out holds up no others, and keeps
     limit_depth(root, 0)
     _ = visit(ann, "/", ["/deep"])
     _ = next_task(ann)
-    _ = send_report(ann, next_task(ann), `{"status":403}`)
+    _ = send_report(ann, next_task(ann), Report { status: 403 })
     calendar = look_up(ann, "/day/1").text_at("shape")
     _ = root.post("/shapes/{calendar}/park", "")
 
@@ -1535,19 +1515,19 @@ test "only a coordinator marks addresses, and a bad batch marks none" {
 test "a mark lasts until its address is finished, and passes to neither its links nor a retry" {
   (status, state) = each((200, "saved"), (301, "redirected"), (404, "missed"))
   with_site(["/p"], (root, ann) => {
-    expect answer(ann, 503) == ("resting", 1)
+    expect report_error(ann, "/p", 503) == ("resting", 1)
     expect mark(root, ["/p"]) == (1, 0)
     expect_rest(ann, 1m)
-    expect answer(ann, 503) == ("resting", 2)
+    expect report_error(ann, "/p", 503) == ("resting", 2)
     power_loss()
     start([])
     expect_rest(ann, 5m)
 
     task = next_task(ann)
-    expect ann.post("/claims/{task.id}/links", `{"links":["/q"]}`).int_at("queued") == 1
+    expect send_links(ann, task, ["/q"]).int_at("queued") == 1
     expect listed_urgent(ann) == ["/p"]
-    report = json.object().put("status", status).put("fingerprint", "f").put("links", ["/r"])
-    expect send_report(ann, task, report.finish()).text_at("state") == state
+    report = Report { status, fingerprint: "f", links: ["/r"] }
+    expect send_report(ann, task, report).text_at("state") == state
     expect mark(root, ["/p"]) == (0, 1) and listed_urgent(ann).is_empty()
     expect root.post("/retries", urls_body(["/p"])).int_at("retried") == 1
     expect not is_urgent(ann, "/p")
@@ -1576,7 +1556,7 @@ test "with both limits, a rescue ends by itself and saves the whole forum" {
     for _ in 0..3_207 {
       task = next_task(ann)
       links = forum_links(task.path)
-      expect save(ann, task, task.path, links.map(link => link[..])).status() == 200
+      expect save(ann, task, task.path, links).status() == 200
     }
 
     expect ask(ann).body == `{"claim":null,"wait_ms":5000}`
@@ -1602,7 +1582,7 @@ fn set_up_team(name: Str) -> Customer {
   _ = save(volunteer, next_task(volunteer), "f", ["/about"])
   _ = lead.post("/retries", seeds)
   _ = lead.post("/urgent", seeds)
-  _ = volunteer.post("/claims/{next_task(volunteer).id}/links", `{"links":["/news"]}`)
+  _ = send_links(volunteer, next_task(volunteer), ["/news"])
   _ = volunteer.get("/address?url=http://{domain}/about")
 
   _ = with_role(root, "{name}-deputy", "admin")

@@ -1,6 +1,6 @@
 // What the scenes in this folder and in main.tests share. A helper that only one file needs is in
 // that file.
-import json
+import json { Json }
 import server/scenarios { Reply, TestClient, anonymous, as_user, move_clock, wait }
 import ../main { with_server }
 
@@ -80,36 +80,54 @@ pub fn next_task(volunteer: TestClient) -> Task {
   Task { id: reply.text_at("claim.id"), path: reply.text_at("claim.url").trim_prefix(at("")) }
 }
 
-pub fn send_report(volunteer: TestClient, task: Task, body: Str) -> Reply {
-  volunteer.post("/claims/{task.id}/report", body)
-}
-
-pub fn save(volunteer: TestClient, task: Task, fingerprint: Str, links: [Str] = []) -> Reply {
-  body = json.object().put("status", 200).put("fingerprint", fingerprint).put("links", links)
-  send_report(volunteer, task, body.finish())
-}
-
-// Has a volunteer claim `path`, and save it with a fingerprint of its own.
-pub fn visit(volunteer: TestClient, path: Str, links: [Str] = []) -> Reply {
+// The next task, which has to be for `path`.
+pub fn task_for(volunteer: TestClient, path: Str) -> Task {
   task = next_task(volunteer)
   expect task.path == path
-  reply = save(volunteer, task, path, links)
+  task
+}
+
+// The body of a report, which leaves out each field that's none.
+pub data Report is Json {
+  status: Int,
+  fingerprint: Text? = none,
+  links: List<Text>? = none,
+  response_ms: Int? = none,
+  retry_after_seconds: Int? = none,
+}
+
+pub fn send_report(volunteer: TestClient, task: Task, report: Report) -> Reply {
+  volunteer.post("/claims/{task.id}/report", json.encode(report))
+}
+
+// Sends links ahead of the report.
+pub fn send_links(volunteer: TestClient, task: Task, links: [Text]) -> Reply {
+  volunteer.post("/claims/{task.id}/links", json.object().put("links", links).finish())
+}
+
+// Reports a 200.
+pub fn save(volunteer: TestClient, task: Task, fingerprint: Str, links: [Text] = []) -> Reply {
+  send_report(volunteer, task, Report { status: 200, fingerprint, links: copy links })
+}
+
+// Claims `path`, which has to be next, and saves it. Unless a fingerprint is given, the page has
+// one of its own.
+pub fn visit(
+  volunteer: TestClient,
+  path: Str,
+  links: [Text] = [],
+  fingerprint: Str? = none,
+) -> Reply {
+  reply = save(volunteer, task_for(volunteer, path), fingerprint else path, links)
   expect reply.status() == 200
   reply
 }
 
-pub fn redirect(volunteer: TestClient, status: Int, links: [Str]) -> Reply {
-  body = json.object().put("status", status).put("links", links)
-  send_report(volunteer, next_task(volunteer), body.finish())
-}
-
-// Has a volunteer claim /p and report a status. Returns the address's state and its failures.
-pub fn answer(volunteer: TestClient, status: Int) -> (Text, Int) {
-  task = next_task(volunteer)
-  expect task.path == "/p"
-  state =
-    send_report(volunteer, task, json.object().put("status", status).finish()).text_at("state")
-  (state, look_up(volunteer, "/p").int_at("failures"))
+// Claims `path`, which has to be next, and reports an error. Returns the address's state and its
+// failures.
+pub fn report_error(volunteer: TestClient, path: Str, status: Int) -> (Text, Int) {
+  reply = send_report(volunteer, task_for(volunteer, path), Report { status })
+  (reply.text_at("state"), look_up(volunteer, path).int_at("failures"))
 }
 
 // Saves these addresses as they're handed out, and expects no others.
