@@ -11,8 +11,8 @@ import server/scenarios {
 }
 import ./scenes/helpers {
   Report, Task, ask, at, change_settings, exclude, expect_handouts, expect_rest, give_role,
-  limit_depth, listed, log_in, look_up, next_task, report_error, save, send_links, send_report,
-  sign_up, skip, state_of, trail_of, urls_body, visit, with_role, with_site,
+  let_jobs_run, limit_depth, listed, log_in, look_up, next_task, report_error, save, send_links,
+  send_report, sign_up, skip, state_of, trail_of, urls_body, visit, with_role, with_site,
 }
 
 with scenarios
@@ -294,7 +294,7 @@ test "a redirect to a host with no site is missed, until that's added and the pa
 test "a redirect's target may be excluded, but it has to have one" {
   with_site(["/p", "/q", "/r"], (root, ann) => {
     _ = exclude(root, "/cart*")
-    skip(0s)
+    let_jobs_run()
     to_cart = send_report(ann, next_task(ann), Report { status: 302, links: ["/cart"] })
     to_nowhere = send_report(ann, next_task(ann), Report { status: 301, links: [] })
     expect to_cart.text_at("state") == "redirected" and to_nowhere.text_at("state") == "missed"
@@ -422,7 +422,7 @@ test "as a claim expires, either its report is taken or its address goes to some
       tasks.map_index(2, i => if i == 0 { save(ann, task, "f") } else { ask(root) })
     })
 
-    skip(0s)
+    let_jobs_run()
     handouts = [replies[1].status(), ask(root).status()].count(status => status == 201)
     ending = (replies[0].status(), handouts, state_of(ann, "/a"))
     expect ending == (200, 0, "saved") or ending == (404, 1, "claimed")
@@ -475,7 +475,7 @@ test "a page that's forbidden to one volunteer rests, and another saves it" {
     expect forbidden.text_at("state") == "resting" and forbidden.int_at("links.ignored") == 1
     expect look_up(ann, "/p").int_at("failures") == 1 and look_up(ann, "/q").status() == 404
     expect ann.get("/sites/old.example").int_at("slowdown_ms") == 0
-    expect_rest(ann, 1m)
+    expect_rest(ann, "/p", 1m)
     expect save(bob, next_task(bob), "f").text_at("state") == "saved"
   })
 }
@@ -484,14 +484,14 @@ test "a second volunteer's 403 makes a page missed, unless a retry came between"
   with_site(["/p"], (root, ann) => {
     (bob, cat) = (with_role(root, "bob", "volunteer"), with_role(root, "cat", "volunteer"))
     expect report_error(ann, "/p", 403) == ("resting", 1)
-    expect_rest(ann, 1m)
+    expect_rest(ann, "/p", 1m)
     expect report_error(ann, "/p", 403) == ("resting", 2)
-    expect_rest(ann, 5m)
+    expect_rest(ann, "/p", 5m)
     expect report_error(bob, "/p", 403) == ("missed", 3)
 
     expect root.post("/retries", urls_body(["/p"])).int_at("retried") == 1
     expect report_error(cat, "/p", 403) == ("resting", 1)
-    expect_rest(cat, 1m)
+    expect_rest(cat, "/p", 1m)
   })
 }
 
@@ -499,11 +499,11 @@ test "two volunteers' 403s don't make a page missed if another failure came betw
   with_site(["/p"], (root, ann) => {
     (bob, cat) = (with_role(root, "bob", "volunteer"), with_role(root, "cat", "volunteer"))
     expect report_error(ann, "/p", 403) == ("resting", 1)
-    expect_rest(ann, 1m)
+    expect_rest(ann, "/p", 1m)
     expect report_error(bob, "/p", 503) == ("resting", 2)
-    expect_rest(ann, 5m)
+    expect_rest(ann, "/p", 5m)
     expect report_error(cat, "/p", 403) == ("resting", 3)
-    expect_rest(ann, 30m)
+    expect_rest(ann, "/p", 30m)
     expect report_error(ann, "/p", 404) == ("missed", 3)
   })
 }
@@ -533,7 +533,7 @@ test "a Retry-After holds the whole site, for up to an hour" {
     _ = save(root, second, "f")
     skip(held - 5s)
     expect ask(root).status() == 200
-    skip(0s)
+    wait(3s)
     expect ask(root).status() == 201
   })
 }
@@ -889,7 +889,7 @@ test "a site's report counts and lists what's been saved and missed" {
     expect listed(ann, "shape={calendar}") == days
     expect listed(ann, "state=parked&shape={calendar}") == days
     expect listed(ann, "state=waiting&shape={calendar}").is_empty()
-    expect listed(ann, "").size == 9
+    expect listed(ann).size == 9
     expect ann.get("/sites/new.example/addresses").status() == 404
   })
 }
@@ -919,7 +919,7 @@ test "a new scope applies to what's queued, and to a claim that expires" {
     expect listed(ann, "state=excluded") == ["/shop/a", "/shop/b"]
 
     _ = exclude(root, "/news")
-    skip(0s)
+    let_jobs_run()
     expect listed(ann, "state=waiting") == ["/shop/a", "/shop/b"]
     expect listed(ann, "state=excluded") == ["/news"]
   })
@@ -931,7 +931,7 @@ test "a parked address that leaves the scope and returns is still parked, until 
     _ = root.post("/shapes/{shape}/park", "")
     for (path, expected) in [("/day/*", "excluded"), ("/cart", "parked")] {
       _ = exclude(root, path)
-      skip(0s)
+      let_jobs_run()
       expect state_of(ann, "/day/1") == expected and ask(ann).status() == 200
     }
 
@@ -963,7 +963,7 @@ test "a new scope reaches every address through a crash, before any is handed ou
     kill()
     set_disk_fault(:ok)
     start([])
-    skip(0s)
+    let_jobs_run()
     expect ann.get("/sites/old.example").int_at("addresses.excluded") == 1_001
     expect next_task(ann).path == "/news"
   })
@@ -1150,7 +1150,7 @@ test "an address that's too deep is deferred, for as long as the limit says" {
       start([])
     }
 
-    skip(0s)
+    let_jobs_run()
     expect ask(ann).status() == 200 and listed(ann, "state=deferred") == ["/b"]
     expect ann.get("/sites/old.example").int_at("addresses.deferred") == 1
 
@@ -1225,7 +1225,7 @@ test "a new limit lets claims and rests stand, and judges their addresses when t
 
     for (path, expected) in [("/b", "excluded"), ("/cart", "deferred")] {
       _ = exclude(root, path)
-      skip(0s)
+      let_jobs_run()
       expect state_of(ann, "/b") == expected and ask(ann).status() == 200
     }
   })
@@ -1252,7 +1252,7 @@ test "max_depth is null or from 0 to 1,000, and only a change to it has to be ap
     }
 
     expect change_settings(root, `{"max_depth":1000}`).json_at("applying_scope") == "true"
-    skip(0s)
+    let_jobs_run()
     for same in [`{"max_depth":1000}`, `{"gap_ms":5}`] {
       site = change_settings(root, same)
       expect site.json_at("applying_scope") == "false"
@@ -1361,19 +1361,6 @@ fn is_urgent(client: TestClient, path: Str) -> Bool {
   json.decode<Bool>(look_up(client, path).json_at("urgent"))
 }
 
-// The addresses that the site's list shows as urgent.
-fn listed_urgent(client: TestClient) -> List<Text> {
-  page = client.get("/sites/old.example/addresses")
-  var paths = List<Text>()
-  for i in 0..page.int_at("items.size") {
-    if json.decode<Bool>(page.json_at("items.{i}.urgent")) {
-      paths.push(page.text_at("items.{i}.url").trim_prefix(at("")))
-    }
-  }
-
-  paths
-}
-
 test "urgent addresses go first, in the order in which they were first marked" {
   with_site(["/t/1", "/t/2", "/t/3", "/t/4", "/t/5"], (root, ann) => {
     expect mark(root, ["/t/4", "/t/2"]) == (2, 0)
@@ -1384,7 +1371,7 @@ test "urgent addresses go first, in the order in which they were first marked" {
 
 test "an urgent handout doesn't use up its shape's turn" {
   with_site(["/t/1", "/t/2", "/t/3", "/u/1", "/u/2"], (root, ann) => {
-    expect mark(root, ["/t/3"]) == (1, 0) and listed_urgent(ann) == ["/t/3"]
+    expect mark(root, ["/t/3"]) == (1, 0) and listed(ann, only_urgent: true) == ["/t/3"]
     expect_handouts(ann, ["/t/3", "/t/1", "/u/1", "/t/2", "/u/2"])
   })
 }
@@ -1489,7 +1476,7 @@ test "marking finds an address however it's spelled, and skips one that's unknow
     urls: List<Text> = ["HTTP://Old.Example:80/c#top", at("/c"), at("/a"), at("/nowhere")]
     reply = root.post("/urgent", json.object().put("urls", urls).finish())
     expect reply.status() == 200 and reply.body == `{"marked":2,"skipped":2}`
-    expect state_of(ann, "/a") == "saved" and listed_urgent(ann) == ["/c"]
+    expect state_of(ann, "/a") == "saved" and listed(ann, only_urgent: true) == ["/c"]
     expect look_up(ann, "/nowhere").status() == 404
     expect mark(root, [".org/c"]) == (0, 1)  // which has no site
     expect_handouts(ann, ["/c", "/b"])
@@ -1507,7 +1494,7 @@ test "only a coordinator marks addresses, and a bad batch marks none" {
 
     refused = cy.post("/urgent", `{"urls":["http://old.example/t/2","nonsense"]}`)
     expect refused.status() == 400 and refused.text_at("field") == "urls[1]"
-    expect listed_urgent(ann).is_empty() and next_task(ann).path == "/t/1"
+    expect listed(ann, only_urgent: true).is_empty() and next_task(ann).path == "/t/1"
     expect mark(cy, ["/t/2"]) == (1, 0)
   })
 }
@@ -1517,18 +1504,18 @@ test "a mark lasts until its address is finished, and passes to neither its link
   with_site(["/p"], (root, ann) => {
     expect report_error(ann, "/p", 503) == ("resting", 1)
     expect mark(root, ["/p"]) == (1, 0)
-    expect_rest(ann, 1m)
+    expect_rest(ann, "/p", 1m)
     expect report_error(ann, "/p", 503) == ("resting", 2)
     power_loss()
     start([])
-    expect_rest(ann, 5m)
+    expect_rest(ann, "/p", 5m)
 
     task = next_task(ann)
     expect send_links(ann, task, ["/q"]).int_at("queued") == 1
-    expect listed_urgent(ann) == ["/p"]
+    expect listed(ann, only_urgent: true) == ["/p"]
     report = Report { status, fingerprint: "f", links: ["/r"] }
     expect send_report(ann, task, report).text_at("state") == state
-    expect mark(root, ["/p"]) == (0, 1) and listed_urgent(ann).is_empty()
+    expect mark(root, ["/p"]) == (0, 1) and listed(ann, only_urgent: true).is_empty()
     expect root.post("/retries", urls_body(["/p"])).int_at("retried") == 1
     expect not is_urgent(ann, "/p")
   })

@@ -57,7 +57,7 @@ pub fn exclude(by: TestClient, path: Str) -> Reply {
 // Sets `max_depth`, and waits for it to be applied.
 pub fn limit_depth(root: TestClient, limit: Int?) {
   expect change_settings(root, `{"max_depth":` + json.encode(limit) + "}").status() == 200
-  skip(0s)
+  let_jobs_run()
   site = root.get("/sites/old.example")
   expect site.json_at("applying_scope") == "false"
   expect site.json_at("settings.max_depth") == json.encode(limit)
@@ -151,13 +151,16 @@ pub fn trail_of(client: TestClient, path: Str) -> (Int, Text) {
   (page.int_at("depth"), if is_seed { "" } else { page.text_at("found_on").trim_prefix(at("")) })
 }
 
-// Reads every page of a list of addresses, two at a time.
-pub fn listed(client: TestClient, filter: Str) -> List<Text> {
+data Listed is Json { url: Text, urgent: Bool }
+
+// Reads every page of the site's list of addresses, two at a time, and returns their paths, sorted.
+// `query` filters them on the server, and `only_urgent` by what the list shows.
+pub fn listed(client: TestClient, query: Str = "", only_urgent: Bool = false) -> List<Text> {
   var paths = List<Text>(), from = ""
   loop {
-    page = client.get("/sites/old.example/addresses?limit=2&from={from}&{filter}")
-    for i in 0..page.int_at("items.size") {
-      paths.push(page.text_at("items.{i}.url").trim_prefix(at("")))
+    page = client.get("/sites/old.example/addresses?limit=2&from={from}&{query}")
+    for item in json.decode<List<Listed>>(page.json_at("items")) {
+      if item.urgent or not only_urgent { paths.push(item.url.trim_prefix(at(""))) }
     }
 
     if page.json_at("next") == "null" { return paths.sorted() }
@@ -167,15 +170,20 @@ pub fn listed(client: TestClient, filter: Str) -> List<Text> {
 
 // ## Time
 
-// Lets time pass cheaply, and gives the jobs a moment to notice.
+// Waits long enough for the jobs to end the claims and rests that are due, and to apply a new scope
+// or limit on depth.
+pub fn let_jobs_run() { wait(3s) }
+
+// Lets time pass cheaply, and then lets the jobs run.
 pub fn skip(time: Duration) {
   move_clock(time)
-  wait(3s)
+  let_jobs_run()
 }
 
-pub fn expect_rest(client: TestClient, rest: Duration) {
+// Sits out the rest that `path` has just begun, which has to be this long.
+pub fn expect_rest(client: TestClient, path: Str, rest: Duration) {
   skip(rest - 10s)
-  expect state_of(client, "/p") == "resting"
+  expect state_of(client, path) == "resting"
   skip(10s)
-  expect state_of(client, "/p") == "waiting"
+  expect state_of(client, path) == "waiting"
 }
