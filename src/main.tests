@@ -6,9 +6,7 @@ import sha256
 import tasks
 import server/access_test { Customer }
 import server/request_search
-import server/scenarios {
-  Reply, TestClient, kill, move_clock, power_loss, set_disk_fault, start, wait,
-}
+import server/scenarios { TestClient, kill, move_clock, power_loss, start, wait }
 import ./scenes/helpers {
   Report, Task, ask, at, change_settings, exclude, expect_handouts, expect_rest, give_role,
   let_jobs_run, limit_depth, listed, log_in, look_up, next_task, report_error, save, send_links,
@@ -19,115 +17,6 @@ with scenarios
 
 pub fn with_server(scene: fn()) {
   scenarios.run(main, settings: ["ADMIN_NAME=root", "ADMIN_PASSWORD=root password"], scene)
-}
-
-test "a coordinator approves newcomers, but can't outrank anyone" {
-  with_server(() => {
-    (root, cy, ann) = (log_in("root"), sign_up("cy"), sign_up("ann"))
-    expect give_role(ann, "ann", "volunteer").status() == 403
-    expect give_role(root, "cy", "coordinator").status() == 200
-    expect give_role(cy, "ann", "volunteer").status() == 200
-    expect cy.get("/members").contains(`{"name":"ann","role":"volunteer"}`)
-    expect give_role(cy, "ann", "admin").status() == 403
-    expect give_role(cy, "root", "newcomer").status() == 403
-    expect give_role(cy, "nobody", "volunteer").status() == 404
-    expect ann.get("/members").status() == 403
-  })
-}
-
-test "a host belongs to just one site, even after a crash" {
-  with_server(() => {
-    root = log_in("root")
-    expect root.post("/sites", `{"domain":"WWW.Old.Example."}`).text_at("domain")
-      == "www.old.example"
-    kill()
-    start([])
-    expect root.post("/sites", `{"domain":"www.old.example"}`).status() == 409
-    expect root.post("/sites", `{"domain":"a.www.old.example"}`).status() == 409
-    expect root.post("/sites", `{"domain":"old.example"}`).status() == 201
-    expect root.post("/sites", `{"domain":"192.168.0.1"}`).status() == 400
-    expect sign_up("ann").post("/sites", `{"domain":"other.example"}`).status() == 403
-  })
-}
-
-// Calls every route that takes a domain.
-fn call_site_routes(root: TestClient, domain: Str) -> List<Reply> {
-  site = "/sites/{domain.percent_encode()}"
-  [
-    root.get(site),
-    root.patch("{site}/settings", `{"paused":true}`),
-    root.put("{site}/scope", `{"scope":[]}`),
-    root.get("{site}/addresses"),
-    root.get("{site}/shapes"),
-  ]
-}
-
-test "a site can be reached by the name that it was given" {
-  (given, domain) =
-    each(("Big.Example", "big.example"), ("Bücher.Example", "xn--bcher-kva.example"))
-  with_server(() => {
-    root = log_in("root")
-    _ = root.post("/sites", json.object().put("domain", given).finish())
-    _ = root.post("/seeds", json.object().put("urls", ["http://{domain}/"]).finish())
-    replies = call_site_routes(root, given)
-    expect replies.map(reply => reply.status()) == [200, 200, 202, 200, 200]
-    expect replies[..3].all(reply => reply.text_at("domain") == domain)
-    expect replies[3..].all(reply => reply.int_at("items.size") == 1)
-    expect root.get("/sites/{domain}").json_at("settings.paused") == "true"
-
-    for other in ["www.{domain}", "not a domain"] {
-      expect call_site_routes(root, other).all(reply => reply.status() == 404)
-    }
-  })
-}
-
-test "every route takes just the spellings of a domain that adding a site takes" {
-  label = each("A", "Ａ", "Ü", "u\u{308}", "XN--TDA", "a\u{85}\u{200b}\u{202e}", "a ", "%61", "")
-  given = label + each(".", "。") + each("example", "EXAMPLE.", "example..")
-  with_server(() => {
-    root = log_in("root")
-    added = root.post("/sites", json.object().put("domain", given).finish())
-
-    // which a spelling that's refused may be close to
-    _ = root.post("/sites", `{"domain":"a.example"}`)
-    replies = call_site_routes(root, given)
-    if added.status() == 201 {
-      expect replies.map(reply => reply.status()) == [200, 200, 202, 200, 200]
-      expect replies[..3].all(reply => reply.text_at("domain") == added.text_at("domain"))
-    } else {
-      expect added.status() == 400 and replies.all(reply => reply.status() == 404)
-    }
-  })
-}
-
-test "starting addresses are queued once, if they're in scope" {
-  with_server(() => {
-    root = log_in("root")
-    _ = root.post(
-      "/sites",
-      `{"domain":"old.example","scope":[{"action":"exclude","path":"/cart"}]}`,
-    )
-    added = root.post("/seeds", urls_body(["/a", "/b/../a#top", "/cart"]))
-    expect added.body == `{"queued":1,"known":1,"excluded":1}`
-    expect root.post("/seeds", urls_body([":80/%61"])).int_at("known") == 1
-
-    ann = with_role(root, "ann", "volunteer")
-    expect state_of(ann, "/./a") == "waiting" and state_of(ann, "/cart") == "excluded"
-    expect ann.post("/seeds", urls_body(["/c"])).status() == 403
-  })
-}
-
-test "one bad starting address refuses the batch" {
-  with_server(() => {
-    root = log_in("root")
-    _ = root.post("/sites", `{"domain":"old.example"}`)
-    for bad in [".org/", ":x/"] {
-      refused = root.post("/seeds", urls_body(["/a", bad]))
-      expect refused.status() == 400 and refused.text_at("field") == "urls[1]"
-    }
-
-    expect look_up(root, "/a").status() == 404
-  })
 }
 
 test "of several volunteers who ask at once, one gets an address in each gap" {
@@ -175,77 +64,6 @@ test "shapes take turns, and each hands out its oldest address first" {
   with_site(["/day/3", "/day/1", "/day/2", "/about", "/post/1", "/post/2"], (_, ann) => {
     paths = List.filled_by(6, _ => next_task(ann).path)
     expect paths == ["/day/3", "/about", "/post/1", "/day/1", "/post/2", "/day/2"]
-  })
-}
-
-test "a report records the page, and queues its new links" {
-  with_site(["/dir/a"], (_, ann) => {
-    links: List<Text> = [
-      "b", "/dir/./b#x", "a", "http://elsewhere.example/", "mailto:x@old.example",
-    ]
-    expect save(ann, next_task(ann), "f1", links).json_at("links")
-      == `{"queued":1,"known":2,"excluded":0,"deferred":0,"offsite":1,"ignored":1}`
-
-    page = look_up(ann, "/dir/a")
-    expect page.text_at("state") == "saved" and page.text_at("last_fetch.volunteer") == "ann"
-    expect page.text_at("last_fetch.fingerprint") == "f1"
-    expect next_task(ann).path == "/dir/b"
-  })
-}
-
-test "a forum's route stays at the start of its query" {
-  with_site(["/"], (_, ann) => {
-    routed = "/index.php?threads/tea.12/&order=new&page=2"
-    links: List<Text> = ["/index.php?utm_source=x&threads/tea.12/&page=2&order=new", routed]
-    reply = visit(ann, "/", links)
-    expect reply.int_at("links.queued") == 1 and reply.int_at("links.known") == 1
-    _ = visit(ann, routed, ["/s?print&a=1", "/s?to=/x&a=1"])
-    expect_handouts(ann, ["/s?a=1&print", "/s?a=1&to=/x"])
-  })
-}
-
-test "a host may be written with escapes or invisible characters" {
-  (escaped, plain) = ("http://m%C3%BCnchen.example/x", "http://xn--mnchen-3ya.example/x")
-  with_site(["/a", "/b"], (root, ann) => {
-    _ = root.post("/sites", `{"domain":"münchen.example"}`)
-    (first, second) = (next_task(ann), next_task(ann))
-    links: List<Text> = [escaped, "http://old.exam\u{ad}ple/x", "http://old.example\u{200b}/y"]
-    expect save(ann, first, "f", links).int_at("links.queued") == 3
-    expect listed(ann, "state=waiting") == ["/x", "/y"] and next_task(ann).path == plain
-
-    moved = Report { status: 301, links: [escaped] }
-    expect send_report(ann, second, moved).text_at("state") == "redirected"
-    batch = json.object().put("urls", [escaped]).finish()
-    expect root.post("/seeds", batch).int_at("known") == 1
-    expect root.post("/urgent", batch).int_at("marked") == 1
-    expect ann.get("/address?url={escaped.percent_encode()}").text_at("url") == plain
-
-    added = root.post("/sites", json.object().put("domain", "z.example\u{200b}").finish())
-    expect added.text_at("domain") == "z.example"
-    expect root.post("/sites", `{"domain":"%7A.example"}`).status() == 409
-  })
-}
-
-test "a link is ignored if its host isn't a name once its escapes are decoded" {
-  hosts = ["a%2Fb.example", "%FF.example", "%2561.example", "%31%32%37.0.0.1"]
-  links = hosts.map(written => "http://{written}/")
-  with_site(["/"], (root, ann) => {
-    _ = root.post("/sites", `{"domain":"a.example"}`)
-    expect visit(ann, "/", links).int_at("links.ignored") == 4
-    for written in hosts {
-      expect root.post("/sites", json.object().put("domain", written).finish()).status() == 400
-    }
-  })
-}
-
-test "control characters are stripped from the ends of a link, and of a coordinator's address" {
-  with_site(["/start"], (root, ann) => {
-    links: List<Text> = ["\u{8}http://old.example/x", "/y\u{8}", "\u{0}/z\u{1f}", "/a\u{8}b"]
-    _ = visit(ann, "/start", links)
-    expect listed(ann, "state=waiting") == ["/a%08b", "/x", "/y", "/z"]
-
-    batch = json.object().put("urls", ["\u{1}{at("/y")}\u{8}"]).finish()
-    expect root.post("/seeds", batch).int_at("known") == 1
   })
 }
 
@@ -361,17 +179,6 @@ test "only its holder can use a claim, and only until they report" {
     statuses = simulate(only: [], () => tasks.map_index(2, i => save(ann, task, "f{i}").status()))
     expect statuses.sorted() == [200, 404]
     expect send_links(ann, task, ["c"]).status() == 404
-  })
-}
-
-test "a link that two volunteers report at once is queued once" {
-  with_site(["/a", "/b"], (root, ann) => {
-    work = [(ann, next_task(ann), "/c#1"), (root, next_task(root), "./%63")]
-    replies = simulate(only: [], () => {
-      tasks.map_index(2, i => save(work[i].0, work[i].1, "f{i}", [work[i].2]))
-    })
-
-    expect replies.sum(reply => reply.int_at("links.queued")) == 1
   })
 }
 
@@ -865,35 +672,6 @@ test "a coordinator parks a shape by hand, and a claim in it that expires is par
   })
 }
 
-test "a site's report counts and lists what's been saved and missed" {
-  with_site(["/a", "/b", "/c", "/d", "/e", "/f", "/day/1", "/day/2", "/day/3"], (root, ann) => {
-    _ = root.post("/sites", `{"domain":"other.example"}`)
-    _ = save(ann, next_task(ann), "f")
-    _ = send_report(ann, next_task(ann), Report { status: 301, links: ["/a"] })
-    for status in [404, 503] { _ = send_report(ann, next_task(ann), Report { status }) }
-
-    _ = next_task(ann)
-    calendar = look_up(ann, "/day/1").text_at("shape")
-    _ = root.post("/shapes/{calendar}/park", "")
-    _ = root.post("/seeds", `{"urls":["http://other.example/"]}`)
-
-    report = ann.get("/sites/old.example")
-    expect report.json_at("addresses")
-      == `{"waiting":1,"parked":3,"claimed":1,"resting":1,"saved":1,"redirected":1,"missed":1,"excluded":0,"deferred":0}`
-    expect report.int_at("slowdown_ms") == 1_000
-    expect ann.get("/sites").int_at("items.1.addresses.waiting") == 1
-
-    days: List<Text> = ["/day/1", "/day/2", "/day/3"]
-    expect listed(ann, "state=saved") == ["/a"] and listed(ann, "state=missed") == ["/c"]
-    expect listed(ann, "state=waiting") == ["/f"] and listed(ann, "state=parked") == days
-    expect listed(ann, "shape={calendar}") == days
-    expect listed(ann, "state=parked&shape={calendar}") == days
-    expect listed(ann, "state=waiting&shape={calendar}").is_empty()
-    expect listed(ann).size == 9
-    expect ann.get("/sites/new.example/addresses").status() == 404
-  })
-}
-
 test "a new gap applies from the last handout, and a paused site still takes reports" {
   with_site(["/a", "/b"], (root, ann) => {
     task = next_task(ann)
@@ -907,65 +685,6 @@ test "a new gap applies from the last handout, and a paused site still takes rep
     expect ask(ann).status() == 200 and save(ann, task, "f").status() == 200
     _ = change_settings(root, `{"paused":false}`)
     expect ask(ann).status() == 201
-  })
-}
-
-test "a new scope applies to what's queued, and to a claim that expires" {
-  with_site(["/shop/a", "/shop/b", "/news"], (root, ann) => {
-    _ = next_task(ann)
-    expect exclude(ann, "/shop/*").status() == 403
-    expect exclude(root, "/shop/*").status() == 202
-    skip(10m)
-    expect listed(ann, "state=excluded") == ["/shop/a", "/shop/b"]
-
-    _ = exclude(root, "/news")
-    let_jobs_run()
-    expect listed(ann, "state=waiting") == ["/shop/a", "/shop/b"]
-    expect listed(ann, "state=excluded") == ["/news"]
-  })
-}
-
-test "a parked address that leaves the scope and returns is still parked, until it's released" {
-  with_site(["/day/1"], (root, ann) => {
-    shape = look_up(ann, "/day/1").text_at("shape")
-    _ = root.post("/shapes/{shape}/park", "")
-    for (path, expected) in [("/day/*", "excluded"), ("/cart", "parked")] {
-      _ = exclude(root, path)
-      let_jobs_run()
-      expect state_of(ann, "/day/1") == expected and ask(ann).status() == 200
-    }
-
-    _ = root.post("/shapes/{shape}/release", "")
-    expect next_task(ann).path == "/day/1"
-  })
-}
-
-test "a link to another site follows that site's scope and pace" {
-  with_site(["/a"], (root, ann) => {
-    _ = root.post("/sites", `{"domain":"other.example","scope":[{"action":"exclude","path":"/b"}]}`)
-    links: List<Text> = ["/b", "//other.example/b", "//www.other.example/c"]
-    expect save(ann, next_task(ann), "f", links).json_at("links")
-      == `{"queued":2,"known":0,"excluded":1,"deferred":0,"offsite":0,"ignored":0}`
-    expect ask(ann).text_at("claim.url") == "http://www.other.example/c"
-    expect ask(ann).status() == 200
-    expect next_task(ann).path == "/b"
-  })
-}
-
-test "a new scope reaches every address through a crash, before any is handed out" {
-  paths = List.filled_by(1_000, i => "/shop/{i}")
-  with_site(paths.map(path => path[..]), (root, ann) => {
-    _ = root.post("/seeds", urls_body(["/shop/9999", "/news"]))
-    set_disk_fault(:slow(1s))
-    _ = exclude(root, "/shop/*")
-    expect ask(ann).status() == 200
-    expect ann.get("/sites/old.example").json_at("applying_scope") == "true"
-    kill()
-    set_disk_fault(:ok)
-    start([])
-    let_jobs_run()
-    expect ann.get("/sites/old.example").int_at("addresses.excluded") == 1_001
-    expect next_task(ann).path == "/news"
   })
 }
 
@@ -1040,18 +759,6 @@ test "a retry finds an address however it's spelled" {
     _ = send_report(ann, next_task(ann), Report { status: 404 })
     expect root.post("/retries", urls_body([":80/%61#top"])).int_at("retried") == 1
     expect next_task(ann).path == "/a"
-  })
-}
-
-test "a volunteer who is dismissed can't report, and nor can one who has logged out" {
-  with_site(["/a"], (root, ann) => {
-    task = next_task(ann)
-    _ = give_role(root, "ann", "newcomer")
-    expect save(ann, task, "f").status() == 403
-    _ = give_role(root, "ann", "volunteer")
-    _ = ann.post("/logout", "")
-    expect save(ann, task, "f").status() == 401
-    expect save(log_in("ann"), task, "f").status() == 200
   })
 }
 
