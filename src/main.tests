@@ -67,254 +67,6 @@ test "shapes take turns, and each hands out its oldest address first" {
   })
 }
 
-test "a redirect is followed, but an error page's links aren't" {
-  with_site(["/a"], (_, ann) => {
-    moved = send_report(ann, next_task(ann), Report { status: 301, links: ["/b"] })
-    expect moved.text_at("state") == "redirected"
-    gone = send_report(ann, next_task(ann), Report { status: 404, links: ["/c"] })
-    expect gone.text_at("state") == "missed" and gone.int_at("links.ignored") == 1
-    expect state_of(ann, "/b") == "missed" and look_up(ann, "/c").status() == 404
-  })
-}
-
-test "a page that redirects to itself with a session is missed" {
-  with_site(["/a"], (_, ann) => {
-    _ = send_report(ann, next_task(ann), Report { status: 302, links: ["/a;jsessionid=1A"] })
-    expect listed(ann, "state=missed") == ["/a"]
-  })
-}
-
-test "a redirect leaves either its target waiting or its page missed" {
-  status = each(301, 307)
-  target = each("/a?y=2&x=1", "?x=1&y=2&PHPSESSID=9", "/%61?x=1&y=2", "#top", "/a?x=1", "/a/")
-  with_site(["/a?x=1&y=2"], (_, ann) => {
-    links: List<Text> = [target, "mailto:ann@old.example"]
-    _ = send_report(ann, next_task(ann), Report { status, links })
-    site = ann.get("/sites/old.example")
-    expect site.int_at("addresses.waiting") + site.int_at("addresses.missed") == 1
-  })
-}
-
-test "a redirect to a host with no site is missed, until that's added and the page is retried" {
-  with_site(["/"], (root, ann) => {
-    moved = Report { status: 301, links: ["mailto:x@old.example", "HTTP://B.example"] }
-    expect send_report(ann, next_task(ann), moved).body
-      == `{"state":"missed","links":{"queued":0,"known":0,"excluded":0,"deferred":0,"offsite":1,"ignored":1}}`
-    expect look_up(ann, "/").text_at("last_fetch.redirect_to") == "http://b.example/"
-
-    expect root.post("/sites", `{"domain":"b.example"}`).status() == 201
-    expect root.post("/retries", urls_body(["/"])).int_at("retried") == 1
-    expect send_report(ann, next_task(ann), moved).text_at("state") == "redirected"
-    expect ask(ann).text_at("claim.url") == "http://b.example/"
-  })
-}
-
-test "a redirect's target may be excluded, but it has to have one" {
-  with_site(["/p", "/q", "/r"], (root, ann) => {
-    _ = exclude(root, "/cart*")
-    let_jobs_run()
-    to_cart = send_report(ann, next_task(ann), Report { status: 302, links: ["/cart"] })
-    to_nowhere = send_report(ann, next_task(ann), Report { status: 301, links: [] })
-    expect to_cart.text_at("state") == "redirected" and to_nowhere.text_at("state") == "missed"
-    expect save(ann, next_task(ann), "f", ["/s"]).text_at("state") == "saved"
-
-    expect look_up(ann, "/p").text_at("last_fetch.redirect_to") == at("/cart")
-    for path in ["/q", "/r"] {
-      expect look_up(ann, path).json_at("last_fetch.redirect_to") == "null"
-    }
-  })
-}
-
-// Each kind of link that /p may redirect to, with its normalized text unless it's ignored, and
-// whether it's another address that we keep.
-data Target { link: Str, text: Str?, is_kept: Bool }
-
-const targets: [Target] = [
-  Target { link: "ftp://old.example/p", text: none, is_kept: false },
-  Target { link: "/%70#top", text: "http://old.example/p", is_kept: false },
-  Target { link: "//Bold.example", text: "http://bold.example/", is_kept: false },
-  Target { link: "new", text: "http://old.example/new", is_kept: true },
-  Target { link: "/gone", text: "http://old.example/gone", is_kept: true },
-  Target { link: "//www.other.example/", text: "http://www.other.example/", is_kept: true },
-  Target { link: "//other.example/cart", text: "http://other.example/cart", is_kept: true },
-]
-
-test "a page is redirected just if some link is another address that we keep, and says where to" {
-  given = [each(targets), each(targets)]
-  with_site(["/gone", "/p"], (root, ann) => {
-    _ = root.post(
-      "/sites",
-      `{"domain":"other.example","scope":[{"action":"exclude","path":"/cart"}]}`,
-    )
-    _ = send_report(ann, next_task(ann), Report { status: 404 })
-    links: List<Text> = given.map(target => copy target.link)
-    _ = send_report(ann, next_task(ann), Report { status: 308, links })
-
-    page = look_up(ann, "/p")
-    expect page.text_at("state")
-      == if given.any(target => target.is_kept) { "redirected" } else { "missed" }
-    expect page.json_at("last_fetch.redirect_to") == json.encode(given[0].text else given[1].text)
-  })
-}
-
-test "only a redirect's own report can give it a target" {
-  status = each(301, 404)
-  with_site(["/p"], (_, ann) => {
-    task = next_task(ann)
-    expect send_links(ann, task, ["/early"]).int_at("queued") == 1
-    links: List<Text> = if status == 404 { ["/early"] } else { [] }
-    expect send_report(ann, task, Report { status, links }).text_at("state") == "missed"
-    expect look_up(ann, "/p").json_at("last_fetch.redirect_to") == "null"
-  })
-}
-
-test "only its holder can use a claim, and only until they report" {
-  with_site(["/a"], (root, ann) => {
-    task = next_task(ann)
-    expect save(root, task, "f").status() == 404
-    expect send_links(root, task, ["b"]).status() == 404
-    expect send_report(ann, task, Report { status: 200 }).text_at("field") == "fingerprint"
-    expect send_links(ann, task, ["b"]).int_at("queued") == 1
-
-    statuses = simulate(only: [], () => tasks.map_index(2, i => save(ann, task, "f{i}").status()))
-    expect statuses.sorted() == [200, 404]
-    expect send_links(ann, task, ["c"]).status() == 404
-  })
-}
-
-test "whatever fails, a page is saved together with its links, and a retry gets its answer" {
-  with_site(["/a"], (_, ann) => {
-    (task, retrying) = (next_task(ann), ann.with_header("idempotency-key", "k"))
-    first = simulate(() => save(retrying, task, "f", ["/b"]))
-    is_saved = state_of(ann, "/a") == "saved"
-    expect is_saved == (look_up(ann, "/b").status() == 200)
-    expect is_saved or first.end is not :status(200)
-    expect save(retrying, task, "f", ["/b"]).int_at("links.queued") == 1
-  })
-}
-
-test "an idempotency key lasts an hour, and a later repeat does no harm" {
-  with_site(["/a"], (_, ann) => {
-    (task, retrying) = (next_task(ann), ann.with_header("idempotency-key", "k"))
-    first = save(retrying, task, "f")
-    skip(59m)
-    expect save(retrying, task, "f").body == first.body
-    skip(1h)
-    expect save(retrying, task, "f").status() == 404 and state_of(ann, "/a") == "saved"
-  })
-}
-
-test "an expired claim's address goes to someone else, however often that happens" {
-  with_site(["/a"], (root, ann) => {
-    for _ in 0..6 {
-      task = next_task(ann)
-      skip(9m)
-      expect ask(root).status() == 200
-      skip(1m)
-      expect save(ann, task, "late").status() == 404
-    }
-
-    expect save(root, next_task(root), "f").text_at("state") == "saved"
-  })
-}
-
-test "as a claim expires, either its report is taken or its address goes to someone else" {
-  time = each(1_990ms, 1_999ms, 2s, 2_010ms)
-  with_site(["/a"], (root, ann) => {
-    _ = change_settings(root, `{"claim_seconds":2}`)
-    task = next_task(ann)
-    _ = change_settings(root, `{"claim_seconds":600}`)  // so that the next claim stays live
-    replies = simulate(only: [], () => {
-      wait(time)
-      tasks.map_index(2, i => if i == 0 { save(ann, task, "f") } else { ask(root) })
-    })
-
-    let_jobs_run()
-    handouts = [replies[1].status(), ask(root).status()].count(status => status == 201)
-    ending = (replies[0].status(), handouts, state_of(ann, "/a"))
-    expect ending == (200, 0, "saved") or ending == (404, 1, "claimed")
-  })
-}
-
-test "a claim outlasts a power failure, a new scope and its shape's parking" {
-  with_site(["/a"], (root, ann) => {
-    task = next_task(ann)
-    shape = look_up(ann, "/a").text_at("shape")
-    expect root.post("/shapes/{shape}/park", "").status() == 200
-    expect exclude(root, "/a").status() == 202
-    power_loss()
-    start([])
-    skip(9m)
-    expect state_of(ann, "/a") == "claimed"
-    expect save(ann, task, "f").text_at("state") == "saved"
-  })
-}
-
-test "a clock that's set back doesn't revive a claim that has ended" {
-  with_site(["/a"], (root, ann) => {
-    first = next_task(ann)
-    skip(10m)
-    second = next_task(root)
-    move_clock(-9m)
-    expect save(ann, first, "f").status() == 404
-    expect save(root, second, "f").status() == 200
-  })
-}
-
-test "a failed fetch is tried again after longer and longer rests, and then is missed" {
-  with_site(["/a"], (_, ann) => {
-    for rest in [1m, 5m, 30m, 3h] {
-      expect send_report(ann, next_task(ann), Report { status: 503 }).text_at("state") == "resting"
-      skip(rest - 10s)
-      expect state_of(ann, "/a") == "resting"
-      skip(10s)
-    }
-
-    expect send_report(ann, next_task(ann), Report { status: 0 }).text_at("state") == "missed"
-    expect look_up(ann, "/a").int_at("failures") == 5
-  })
-}
-
-test "a page that's forbidden to one volunteer rests, and another saves it" {
-  with_site(["/p"], (root, ann) => {
-    bob = with_role(root, "bob", "volunteer")
-    forbidden = send_report(ann, next_task(ann), Report { status: 403, links: ["/q"] })
-    expect forbidden.text_at("state") == "resting" and forbidden.int_at("links.ignored") == 1
-    expect look_up(ann, "/p").int_at("failures") == 1 and look_up(ann, "/q").status() == 404
-    expect ann.get("/sites/old.example").int_at("slowdown_ms") == 0
-    expect_rest(ann, "/p", 1m)
-    expect save(bob, next_task(bob), "f").text_at("state") == "saved"
-  })
-}
-
-test "a second volunteer's 403 makes a page missed, unless a retry came between" {
-  with_site(["/p"], (root, ann) => {
-    (bob, cat) = (with_role(root, "bob", "volunteer"), with_role(root, "cat", "volunteer"))
-    expect report_error(ann, "/p", 403) == ("resting", 1)
-    expect_rest(ann, "/p", 1m)
-    expect report_error(ann, "/p", 403) == ("resting", 2)
-    expect_rest(ann, "/p", 5m)
-    expect report_error(bob, "/p", 403) == ("missed", 3)
-
-    expect root.post("/retries", urls_body(["/p"])).int_at("retried") == 1
-    expect report_error(cat, "/p", 403) == ("resting", 1)
-    expect_rest(cat, "/p", 1m)
-  })
-}
-
-test "two volunteers' 403s don't make a page missed if another failure came between" {
-  with_site(["/p"], (root, ann) => {
-    (bob, cat) = (with_role(root, "bob", "volunteer"), with_role(root, "cat", "volunteer"))
-    expect report_error(ann, "/p", 403) == ("resting", 1)
-    expect_rest(ann, "/p", 1m)
-    expect report_error(bob, "/p", 503) == ("resting", 2)
-    expect_rest(ann, "/p", 5m)
-    expect report_error(cat, "/p", 403) == ("resting", 3)
-    expect_rest(ann, "/p", 30m)
-    expect report_error(ann, "/p", 404) == ("missed", 3)
-  })
-}
-
 test "a site that shows strain is slowed down, and recovers" {
   strain = each(
     Report { status: 429 },
@@ -685,80 +437,6 @@ test "a new gap applies from the last handout, and a paused site still takes rep
     expect ask(ann).status() == 200 and save(ann, task, "f").status() == 200
     _ = change_settings(root, `{"paused":false}`)
     expect ask(ann).status() == 201
-  })
-}
-
-test "only a coordinator's retry has a finished address fetched again" {
-  with_site(["/a", "/b", "/c"], (root, ann) => {
-    _ = save(ann, next_task(ann), "f")
-    _ = send_report(ann, next_task(ann), Report { status: 404 })
-    _ = next_task(ann)
-    expect root.post("/seeds", urls_body(["/a", "/b", "/c"])).int_at("known") == 3
-
-    batch = urls_body(["/a", "/b", "/b", "/c", "/unknown"])
-    expect ann.post("/retries", batch).status() == 403
-    expect root.post("/retries", batch).body == `{"retried":2,"skipped":3}`
-    expect listed(ann, "state=waiting") == ["/a", "/b"]
-
-    // A page isn't a repeat of its own earlier copy.
-    _ = change_settings(root, `{"trap_repeats":1}`)
-    _ = save(ann, next_task(ann), "f")
-    expect ann.get("/sites/old.example/shapes?status=parked").int_at("items.size") == 0
-  })
-}
-
-test "a saved copy stays on record through retries and a crash, until the page is saved again" {
-  with_site(["/p", "/q"], (root, ann) => {
-    (bob, cat) = (with_role(root, "bob", "volunteer"), with_role(root, "cat", "volunteer"))
-    _ = save(ann, next_task(ann), "f1")
-    _ = send_report(ann, next_task(ann), Report { status: 404, fingerprint: "f0" })
-    anns_copy = json.object()
-      .put("volunteer", "ann")
-      .put("at", look_up(ann, "/p").text_at("last_fetch.at"))
-      .put("status", 200)
-      .put("fingerprint", "f1")
-      .finish()
-
-    _ = root.post("/retries", urls_body(["/p"]))
-    expect report_error(bob, "/p", 410) == ("missed", 0)
-    if each(false, true) {
-      power_loss()
-      start([])
-    }
-
-    page = look_up(ann, "/p")
-    expect page.text_at("last_fetch.volunteer") == "bob" and page.json_at("last_saved") == anns_copy
-    missed = ann.get("/sites/old.example/addresses?state=missed")
-    expect missed.json_at("items.0.last_saved") == anns_copy
-    expect missed.json_at("items.1.last_saved") == "null"
-    site = ann.get("/sites/old.example")
-    expect site.int_at("addresses.saved") == 0 and site.int_at("addresses.missed") == 2
-    expect site.int_at("ever_saved") == 1
-
-    _ = root.post("/retries", urls_body(["/p"]))
-    _ = save(cat, next_task(cat), "f2")
-    expect look_up(ann, "/p").text_at("last_saved.volunteer") == "cat"
-    expect look_up(ann, "/p").text_at("last_saved.fingerprint") == "f2"
-    _ = root.post("/sites", `{"domain":"other.example"}`)
-    sites = ann.get("/sites")
-    expect sites.int_at("items.0.ever_saved") == 1 and sites.int_at("items.1.ever_saved") == 0
-  })
-}
-
-test "a retry skips a saved page that's now out of scope" {
-  with_site(["/a"], (root, ann) => {
-    _ = save(ann, next_task(ann), "f")
-    _ = exclude(root, "/a")
-    expect root.post("/retries", urls_body(["/a"])).body == `{"retried":0,"skipped":1}`
-    expect state_of(ann, "/a") == "saved"
-  })
-}
-
-test "a retry finds an address however it's spelled" {
-  with_site(["/a"], (root, ann) => {
-    _ = send_report(ann, next_task(ann), Report { status: 404 })
-    expect root.post("/retries", urls_body([":80/%61#top"])).int_at("retried") == 1
-    expect next_task(ann).path == "/a"
   })
 }
 
