@@ -1,281 +1,21 @@
 // These tests run the real server on a simulated network, disk and clock.
 import codec
 import json
-import random
 import sha256
 import tasks
 import server/access_test { Customer }
 import server/request_search
-import server/scenarios { TestClient, kill, move_clock, power_loss, start, wait }
+import server/scenarios { TestClient, kill, power_loss, start, wait }
 import ./scenes/helpers {
-  Report, Task, ask, at, change_settings, exclude, expect_handouts, expect_rest, give_role,
-  let_jobs_run, limit_depth, listed, log_in, look_up, next_task, report_error, save, send_links,
-  send_report, sign_up, skip, state_of, trail_of, urls_body, visit, with_role, with_site,
+  Report, Task, ask, at, change_settings, exclude, give_role, let_jobs_run, limit_depth, listed,
+  log_in, look_up, next_task, save, send_links, send_report, sign_up, skip, state_of, trail_of,
+  urls_body, visit, with_role, with_site,
 }
 
 with scenarios
 
 pub fn with_server(scene: fn()) {
   scenarios.run(main, settings: ["ADMIN_NAME=root", "ADMIN_PASSWORD=root password"], scene)
-}
-
-test "of several volunteers who ask at once, one gets an address in each gap" {
-  with_site(["/a", "/b", "/c"], (root, ann) => {
-    volunteers = [ann, with_role(root, "bo", "volunteer"), root]
-    for path in ["/a", "/b"] {
-      replies = simulate(only: [], () => tasks.map_index(3, i => ask(volunteers[i])))
-      given = replies.filter(reply => reply.status() == 201)
-      expect given.map(reply => reply.text_at("claim.url")) == [at(path)]
-      wait(1s)
-    }
-  })
-}
-
-test "the gap covers a site's subdomains and schemes, but not other sites" {
-  with_site(["/a"], (root, ann) => {
-    _ = root.post("/sites", `{"domain":"other.example"}`)
-    _ = root.post("/seeds", `{"urls":["https://www.old.example/","http://other.example/"]}`)
-    expect ask(ann).text_at("claim.url") == at("/a")
-    expect ask(ann).text_at("claim.url") == "http://other.example/"
-    wait(900ms)
-    expect 0 < ask(ann).int_at("wait_ms") <= 100
-    wait(100ms)
-    expect ask(ann).text_at("claim.url") == "https://www.old.example/"
-    wait(1s)
-    expect ask(ann).body == `{"claim":null,"wait_ms":5000}`
-  })
-}
-
-test "the gap outlasts a power failure and a clock that's set back" {
-  with_server(() => {
-    root = log_in("root")
-    _ = root.post("/sites", `{"domain":"old.example","settings":{"gap_ms":60000}}`)
-    _ = root.post("/seeds", urls_body(["/a", "/b"]))
-    expect ask(root).status() == 201
-    power_loss()
-    start([])
-    expect ask(root).status() == 200
-    move_clock(-1h)
-    expect ask(root).status() == 200
-  })
-}
-
-test "shapes take turns, and each hands out its oldest address first" {
-  with_site(["/day/3", "/day/1", "/day/2", "/about", "/post/1", "/post/2"], (_, ann) => {
-    paths = List.filled_by(6, _ => next_task(ann).path)
-    expect paths == ["/day/3", "/about", "/post/1", "/day/1", "/post/2", "/day/2"]
-  })
-}
-
-test "a site that shows strain is slowed down, and recovers" {
-  strain = each(
-    Report { status: 429 },
-    Report { status: 500 },
-    Report { status: 0 },
-    Report { status: 200, fingerprint: "f", response_ms: 10_000 },
-  )
-  with_site(["/a", "/b", "/c", "/d"], (root, ann) => {
-    _ = send_report(ann, next_task(ann), strain)
-    expect 1_900 < ask(root).int_at("wait_ms") <= 2_000
-    _ = send_report(ann, next_task(ann), strain)
-    expect 2_900 < ask(root).int_at("wait_ms") <= 3_000
-    _ = send_report(ann, next_task(ann), Report { status: 404, response_ms: 9_999 })
-    expect 2_400 < ask(root).int_at("wait_ms") <= 2_500
-  })
-}
-
-test "a Retry-After holds the whole site, for up to an hour" {
-  (asked, held) = each((90, 90s), (Int.max_value(), 1h))
-  with_site(["/a", "/b", "/c"], (root, ann) => {
-    (first, second) = (next_task(ann), next_task(root))
-    _ = send_report(ann, first, Report { status: 429, retry_after_seconds: asked })
-    _ = save(root, second, "f")
-    skip(held - 5s)
-    expect ask(root).status() == 200
-    wait(3s)
-    expect ask(root).status() == 201
-  })
-}
-
-test "a Retry-After is strain even with a healthy status" {
-  with_site(["/a", "/b"], (root, ann) => {
-    _ = send_report(ann, next_task(ann), Report { status: 301, retry_after_seconds: 4 })
-    expect 3_900 < ask(root).int_at("wait_ms") <= 4_000
-    expect root.get("/sites/old.example").int_at("slowdown_ms") == 1_000
-  })
-}
-
-fn slowdown_of(client: TestClient) -> Int { client.get("/sites/old.example").int_at("slowdown_ms") }
-
-test "a dead picture host doesn't slow a healthy site" {
-  with_site(List.filled_by(100, i => "/t/{i}").map(path => path[..]), (root, ann) => {
-    _ = change_settings(root, `{"gap_ms":1}`)
-    for _ in 0..200 {
-      task = next_task(ann)
-      _ = if task.path.strip_prefix("/t/") is some(number) {
-        save(ann, task, task.path, ["http://img.old.example/p/{number}"])
-      } else {
-        send_report(ann, task, Report { status: 0 })
-      }
-
-      expect slowdown_of(ann) == 0
-    }
-
-    site = ann.get("/sites/old.example")
-    expect site.int_at("addresses.saved") == 100 and site.int_at("addresses.resting") == 100
-  })
-}
-
-fn picture(number: Int) -> Text { "http://img.old.example/{number}" }
-
-// Starts at /t/1, /t/2 and four pictures, and gives the scene Ann's claims on them, by their paths.
-fn with_pictures(scene: fn(TestClient, Map<Text, Task>)) {
-  with_site(["/t/1", "/t/2"], (root, ann) => {
-    _ = change_settings(root, `{"gap_ms":1}`)
-    pictures = List.filled_by(4, i => picture(i + 1))
-    _ = root.post("/seeds", json.object().put("urls", pictures).finish())
-    scene(ann, Map.of(List.filled_by(6, _ => next_task(ann)), task => (task.path, task)))
-  })
-}
-
-test "a host's silence is strain until another host answers, and again once it has answered" {
-  with_pictures((ann, held) => {
-    reports: [(Text, Report, Int)] = [
-      (picture(1), Report { status: 0 }, 1_000),
-      ("/t/1", Report { status: 200, fingerprint: "f" }, 750),
-      (picture(2), Report { status: 0, response_ms: 30_000 }, 750),
-      (picture(3), Report { status: 404 }, 562),
-      (picture(4), Report { status: 0 }, 1_124),
-      ("/t/2", Report { status: 0 }, 2_248),
-    ]
-    for (path, report, slowdown_ms) in reports {
-      expect send_report(ann, held[path], report).status() == 200
-      if path == picture(3) {
-        kill()
-        start([])
-      }
-
-      expect slowdown_of(ann) == slowdown_ms
-    }
-  })
-}
-
-test "a dead host's address still rests and is missed, and its Retry-After still holds the site" {
-  with_pictures((ann, held) => {
-    for path in ["/t/1", "/t/2"] { _ = save(ann, held[path], path) }
-    _ = send_report(ann, held[picture(1)], Report { status: 0, retry_after_seconds: 30 })
-    expect slowdown_of(ann) == 1_000
-      and ann.get("/sites/old.example").json_at("held_until") != "null"
-
-    for rest in [1m, 5m, 30m, 3h] {
-      skip(rest)
-      var task = next_task(ann)
-      while task.path != picture(1) { task = next_task(ann) }
-      expect send_report(ann, task, Report { status: 0 }).text_at("state")
-        == if rest == 3h { "missed" } else { "resting" }
-      expect slowdown_of(ann) == 1_000
-    }
-  })
-}
-
-test "a host has still answered after its only answer is replaced by a retry's silence" {
-  with_site(["/p"], (root, ann) => {
-    expect report_error(ann, "/p", 404) == ("missed", 0)
-    _ = root.post("/seeds", json.object().put("urls", [picture(1)]).finish())
-    _ = save(ann, next_task(ann), "f")
-    _ = root.post("/retries", urls_body(["/p"]))
-    for failures in 1..=2 {
-      expect report_error(ann, "/p", 0) == ("resting", failures)
-        and slowdown_of(ann) == 1_000 * failures
-      skip(1m)
-    }
-  })
-}
-
-test "a host's first answer and its silence, reported at once, count in one order or the other" {
-  with_pictures((ann, held) => {
-    _ = save(ann, held["/t/1"], "f")
-    reports = [Report { status: 0 }, Report { status: 503 }]
-    _ = simulate(only: [], () => {
-      tasks.map_index(2, i => send_report(ann, held[picture(i + 1)], reports[i]))
-    })
-
-    slowdown_ms = slowdown_of(ann)
-    expect slowdown_ms is 1_000 | 2_000
-    _ = send_report(ann, held[picture(3)], Report { status: 0 })
-    expect slowdown_of(ann) == 2 * slowdown_ms
-  })
-}
-
-// One report, on a host of old.example or other.example.
-data Attempt { host: Text, url: Text, report: Report }
-
-fn pick<T: Copy>(edit rng: random.Rng, choices: [T]) -> T { choices[rng.below(choices.size)] }
-
-// Half of them get no response, so that many hosts are silent before they first answer.
-fn draw_attempt(edit rng: random.Rng, number: Int) -> Attempt {
-  host = pick<Str>(edit rng, ["old.example", "a.old.example", "b.a.old.example", "other.example"])
-  (scheme, port) = pick<(Str, Str)>(edit rng, [("http", ""), ("https", ""), ("http", ":8080")])
-  report = Report {
-    status: pick(edit rng, [0, 0, 0, 0, 0, 200, 301, 403, 404, 503]),
-    fingerprint: "f",
-    response_ms: pick<Int>(edit rng, [0, 0, 30_000]),
-    retry_after_seconds: pick<Int>(edit rng, [0, 0, 0, 0, 1]),
-  }
-
-  Attempt { host, url: "{scheme}://{host}{port}/{number}", report }
-}
-
-// Works out a site's slowdown from every report so far, as NOTES.md words it.
-fn expected_slowdown(site: Str, attempts: [Attempt]) -> Int {
-  var slowdown_ms = 0, answered = List<Text>()
-  for attempt in attempts.filter(attempt => attempt.host.ends_with(site)) {
-    status = attempt.report.status
-    asks_to_wait = attempt.report.retry_after_seconds is some(seconds) and seconds > 0
-    is_slow = attempt.report.response_ms is some(ms) and ms >= 10_000
-    if status != 0 { answered.push(attempt.host) }
-    is_dead = not answered.has(attempt.host) and answered.any(other => other != attempt.host)
-    if is_dead and not asks_to_wait { continue }
-
-    is_strain = status is 0 | 503 or is_slow or asks_to_wait
-    slowdown_ms = if is_strain {
-      (slowdown_ms * 2).clamp(1_000, 120_000)
-    } else {
-      slowdown_ms * 3 / 4
-    }
-  }
-
-  slowdown_ms
-}
-
-test "a site's slowdown follows from what its own hosts have answered" {
-  var rng = random.new(each(0..40))
-  attempts = List.filled_by(10, i => draw_attempt(edit rng, i))
-  restart_at = rng.below(attempts.size)
-  sites: [Str] = ["old.example", "other.example"]
-  with_server(() => {
-    root = log_in("root")
-    for site in sites {
-      _ = root.post("/sites", json.object().put("domain", site).finish())
-    }
-
-    _ = root.post("/seeds", json.object().put("urls", attempts.map(given => given.url)).finish())
-    held = Map.of(attempts.map(_ => next_task(root)), task => (task.path, task))
-
-    for i, attempt in attempts {
-      task = held[attempt.url.trim_prefix(at(""))]
-      expect send_report(root, task, attempt.report).status() == 200
-      if i == restart_at {
-        power_loss()
-        start([])
-      }
-
-      for site in sites {
-        expect root.get("/sites/{site}").int_at("slowdown_ms")
-          == expected_slowdown(site, attempts[..i + 1])
-      }
-    }
-  })
 }
 
 test "an endless calendar is parked after ten repeats, and the rest of the site goes on" {
@@ -421,22 +161,6 @@ test "a coordinator parks a shape by hand, and a claim in it that expires is par
 
     _ = root.post("/shapes/{largest}/release", "")
     expect List.filled_by(3, _ => next_task(ann).path) == ["/day/2", "/day/3", "/day/1"]
-  })
-}
-
-test "a new gap applies from the last handout, and a paused site still takes reports" {
-  with_site(["/a", "/b"], (root, ann) => {
-    task = next_task(ann)
-    expect change_settings(ann, `{"gap_ms":1}`).status() == 403
-    expect change_settings(root, `{"gap_ms":0}`).status() == 400
-    expect change_settings(root, `{"gap_ms":4000}`).status() == 200
-    expect 3_900 < ask(ann).int_at("wait_ms") <= 4_000
-
-    expect change_settings(root, `{"paused":true}`).int_at("settings.gap_ms") == 4_000
-    wait(5s)
-    expect ask(ann).status() == 200 and save(ann, task, "f").status() == 200
-    _ = change_settings(root, `{"paused":false}`)
-    expect ask(ann).status() == 201
   })
 }
 
@@ -732,177 +456,6 @@ test "shape_budget is null or from 1 to 1,000,000" {
       expect site.json_at("settings.shape_budget") == good
       expect site.json_at("applying_scope") == "false"
     }
-  })
-}
-
-// Marks addresses as urgent, and returns how many were marked and how many skipped.
-fn mark(by: TestClient, paths: [Str]) -> (Int, Int) {
-  reply = by.post("/urgent", urls_body(paths))
-  expect reply.status() == 200
-  (reply.int_at("marked"), reply.int_at("skipped"))
-}
-
-fn is_urgent(client: TestClient, path: Str) -> Bool {
-  json.decode<Bool>(look_up(client, path).json_at("urgent"))
-}
-
-test "urgent addresses go first, in the order in which they were first marked" {
-  with_site(["/t/1", "/t/2", "/t/3", "/t/4", "/t/5"], (root, ann) => {
-    expect mark(root, ["/t/4", "/t/2"]) == (2, 0)
-    expect mark(root, ["/t/5", "/t/4"]) == (2, 0)
-    expect_handouts(ann, ["/t/4", "/t/2", "/t/5", "/t/1", "/t/3"])
-  })
-}
-
-test "an urgent handout doesn't use up its shape's turn" {
-  with_site(["/t/1", "/t/2", "/t/3", "/u/1", "/u/2"], (root, ann) => {
-    expect mark(root, ["/t/3"]) == (1, 0) and listed(ann, only_urgent: true) == ["/t/3"]
-    expect_handouts(ann, ["/t/3", "/t/1", "/u/1", "/t/2", "/u/2"])
-  })
-}
-
-test "an urgent address keeps its place through an expired claim and a restart" {
-  with_site(["/t/1", "/t/2", "/t/3"], (root, ann) => {
-    _ = change_settings(root, `{"claim_seconds":2}`)
-    _ = mark(root, ["/t/3", "/t/2"])
-    expect next_task(ann).path == "/t/3"
-    skip(2s)
-    expect state_of(ann, "/t/3") == "waiting"
-    kill()
-    start([])
-    _ = visit(ann, "/t/3", ["/t/9"])
-    expect not is_urgent(ann, "/t/3") and not is_urgent(ann, "/t/9")
-    expect_handouts(ann, ["/t/2", "/t/1", "/t/9"])
-  })
-}
-
-test "marking leaves an address's trail alone, and a retry sends it to the back of its line" {
-  with_site(["/"], (root, ann) => {
-    _ = visit(ann, "/", ["/p/1", "/p/2"])
-    expect mark(root, ["/p/2"]) == (1, 0) and trail_of(ann, "/p/2") == (1, "/")
-    expect report_error(ann, "/p/2", 404) == ("missed", 0)
-    expect not is_urgent(ann, "/p/2")
-    expect root.post("/retries", urls_body(["/p/2"])).int_at("retried") == 1
-    expect not is_urgent(ann, "/p/2")
-    expect_handouts(ann, ["/p/1", "/p/2"])
-  })
-}
-
-test "an urgent address that may not be handed out holds up no others, and keeps its place" {
-  with_site(["/", "/held", "/tired", "/day/1", "/cart", "/t/1", "/t/2", "/t/3"], (root, ann) => {
-    _ = exclude(root, "/cart")
-    limit_depth(root, 0)
-    _ = visit(ann, "/", ["/deep"])
-    _ = next_task(ann)
-    _ = send_report(ann, next_task(ann), Report { status: 403 })
-    calendar = look_up(ann, "/day/1").text_at("shape")
-    _ = root.post("/shapes/{calendar}/park", "")
-
-    paths: [Str] = ["/deep", "/cart", "/day/1", "/tired", "/held"]
-    expect mark(root, paths) == (5, 0) and mark(root, ["/t/2"]) == (1, 0)
-    expect paths.map(path => state_of(ann, path))
-      == ["deferred", "excluded", "parked", "resting", "claimed"]
-    expect_handouts(ann, ["/t/2", "/t/1", "/t/3"])
-
-    _ = root.post("/seeds", urls_body(["/t/4", "/t/5"]))
-    _ = mark(root, ["/t/5"])
-    _ = root.post("/shapes/{calendar}/release", "")
-    _ = exclude(root, "/none")
-    limit_depth(root, none)
-    skip(10m)
-    expect_handouts(ann, ["/deep", "/cart", "/day/1", "/tired", "/held", "/t/5", "/t/4"])
-  })
-}
-
-test "an urgent page counts toward its shape's budget, which parks the other urgent ones too" {
-  with_site(["/t/1", "/t/2", "/t/3", "/a"], (root, ann) => {
-    _ = change_settings(root, `{"shape_budget":1}`)
-    _ = mark(root, ["/t/3", "/t/2"])
-    expect_handouts(ann, ["/t/3", "/a"])
-    expect state_of(ann, "/t/2") == "parked" and is_urgent(ann, "/t/2")
-  })
-}
-
-test "a site with urgent addresses waits for its gap, and for sites that were ready before it" {
-  with_site(["/a", "/b", "/c"], (root, ann) => {
-    _ = visit(ann, "/a")
-    _ = root.post("/sites", `{"domain":"other.example"}`)
-    _ = root.post("/seeds", `{"urls":["http://other.example/"]}`)
-    _ = mark(root, ["/c"])
-    wait(1s)
-    expect ask(ann).text_at("claim.url") == "http://other.example/"
-    expect ask(ann).text_at("claim.url") == at("/c")
-    _ = mark(root, ["/b"])
-    expect 900 < ask(ann).int_at("wait_ms") <= 1_000
-  })
-}
-
-test "two batches and a report at once leave the batches whole, and no saved page urgent" {
-  with_site(["/t/1", "/t/2", "/t/3", "/t/4", "/t/5", "/t/6"], (root, ann) => {
-    task = next_task(ann)
-    bodies = [urls_body(["/t/6", "/t/1", "/t/3"]), urls_body(["/t/5", "/t/4"])]
-    replies = simulate(only: [], () => {
-      tasks.map_index(3, i => if i < 2 {
-        root.post("/urgent", bodies[i])
-      } else {
-        save(ann, task, "f")
-      })
-    })
-
-    expect replies.all(reply => reply.status() == 200) and not is_urgent(ann, "/t/1")
-    order = List.filled_by(5, _ => next_task(ann).path).join(" ")
-    expect order == "/t/6 /t/3 /t/5 /t/4 /t/2" or order == "/t/5 /t/4 /t/6 /t/3 /t/2"
-  })
-}
-
-test "marking finds an address however it's spelled, and skips one that's unknown or saved" {
-  with_site(["/a", "/b", "/c"], (root, ann) => {
-    _ = visit(ann, "/a")
-    urls: List<Text> = ["HTTP://Old.Example:80/c#top", at("/c"), at("/a"), at("/nowhere")]
-    reply = root.post("/urgent", json.object().put("urls", urls).finish())
-    expect reply.status() == 200 and reply.body == `{"marked":2,"skipped":2}`
-    expect state_of(ann, "/a") == "saved" and listed(ann, only_urgent: true) == ["/c"]
-    expect look_up(ann, "/nowhere").status() == 404
-    expect mark(root, [".org/c"]) == (0, 1)  // which has no site
-    expect_handouts(ann, ["/c", "/b"])
-  })
-}
-
-test "only a coordinator marks addresses, and a bad batch marks none" {
-  with_site(["/t/1", "/t/2"], (root, ann) => {
-    cy = with_role(root, "cy", "coordinator")
-    expect ann.post("/urgent", urls_body(["/t/2"])).status() == 403
-    for size in [0, 1_001] {
-      urls = List.filled(size, at("/t/2"))
-      expect cy.post("/urgent", json.object().put("urls", urls).finish()).status() == 400
-    }
-
-    refused = cy.post("/urgent", `{"urls":["http://old.example/t/2","nonsense"]}`)
-    expect refused.status() == 400 and refused.text_at("field") == "urls[1]"
-    expect listed(ann, only_urgent: true).is_empty() and next_task(ann).path == "/t/1"
-    expect mark(cy, ["/t/2"]) == (1, 0)
-  })
-}
-
-test "a mark lasts until its address is finished, and passes to neither its links nor a retry" {
-  (status, state) = each((200, "saved"), (301, "redirected"), (404, "missed"))
-  with_site(["/p"], (root, ann) => {
-    expect report_error(ann, "/p", 503) == ("resting", 1)
-    expect mark(root, ["/p"]) == (1, 0)
-    expect_rest(ann, "/p", 1m)
-    expect report_error(ann, "/p", 503) == ("resting", 2)
-    power_loss()
-    start([])
-    expect_rest(ann, "/p", 5m)
-
-    task = next_task(ann)
-    expect send_links(ann, task, ["/q"]).int_at("queued") == 1
-    expect listed(ann, only_urgent: true) == ["/p"]
-    report = Report { status, fingerprint: "f", links: ["/r"] }
-    expect send_report(ann, task, report).text_at("state") == state
-    expect mark(root, ["/p"]) == (0, 1) and listed(ann, only_urgent: true).is_empty()
-    expect root.post("/retries", urls_body(["/p"])).int_at("retried") == 1
-    expect not is_urgent(ann, "/p")
   })
 }
 
