@@ -5,7 +5,7 @@ import server/scenarios
 import ../main { with_server }
 import ./helpers {
   Report, at, expect_handouts, listed, log_in, look_up, next_task, save, send_report, state_of,
-  urls_body, visit, with_role, with_site,
+  task_for, urls_body, visit, with_role, with_site,
 }
 
 with scenarios
@@ -108,6 +108,22 @@ test "control characters are stripped from the ends of a link, and of a coordina
 
     batch = json.object().put("urls", ["\u{1}{at("/y")}\u{8}"]).finish()
     expect root.post("/seeds", batch).int_at("known") == 1
+  })
+}
+
+test "half a surrogate pair or too many links refuse a whole report, and &amp; isn't decoded" {
+  // This is written out, since no Text can hold half a pair.
+  broken = `{"status":200,"fingerprint":"f","links":["/x","/caf\udce9"]}`
+  crowded = Report { status: 200, fingerprint: "f", links: List.filled_by(2_001, i => "/x/{i}") }
+  with_site(["/p"], (_, ann) => {
+    task = task_for(ann, "/p")
+    for body in [copy broken, json.encode(crowded)] {
+      expect ann.post("/claims/{task.id}/report", body).status() == 400
+      expect state_of(ann, "/p") == "claimed" and listed(ann) == ["/p"]
+    }
+
+    expect save(ann, task, "f", ["/v?f=2&amp;t=5"]).status() == 200
+    expect listed(ann, "state=waiting") == ["/v?amp;t=5&f=2"]
   })
 }
 

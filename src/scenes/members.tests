@@ -1,5 +1,5 @@
 // Joining, logging in and out, and roles.
-import server/scenarios
+import server/scenarios { anonymous, kill, start }
 import ../main { with_server }
 import ./helpers { give_role, log_in, next_task, save, sign_up, with_site }
 
@@ -28,5 +28,16 @@ test "a volunteer who is dismissed can't report, and nor can one who has logged 
     _ = ann.post("/logout", "")
     expect save(ann, task, "f").status() == 401
     expect save(log_in("ann"), task, "f").status() == 200
+  })
+}
+
+test "a new ADMIN_PASSWORD doesn't change the admin's password, and /healthz needs none" {
+  with_server(() => {
+    _ = log_in("root")
+    kill()
+    start(["ADMIN_NAME=root", "ADMIN_PASSWORD=a new password"])
+    expect anonymous().post("/login", `{"name":"root","password":"root password"}`).status() == 200
+    expect anonymous().post("/login", `{"name":"root","password":"a new password"}`).status() == 401
+    expect anonymous().get("/healthz").status() == 200
   })
 }

@@ -3,7 +3,7 @@ import json
 import server/scenarios
 import ./helpers {
   Report, ask, at, exclude, let_jobs_run, listed, look_up, next_task, save, send_links, send_report,
-  state_of, urls_body, with_site,
+  state_of, task_for, urls_body, with_site,
 }
 
 with scenarios
@@ -106,5 +106,17 @@ test "only a redirect's own report can give it a target" {
     links: List<Text> = if status == 404 { ["/early"] } else { [] }
     expect send_report(ann, task, Report { status, links }).text_at("state") == "missed"
     expect look_up(ann, "/p").json_at("last_fetch.redirect_to") == "null"
+  })
+}
+
+test "two pages that redirect to each other are both redirected, though neither is saved" {
+  with_site(["/a"], (_, ann) => {
+    for (page, target) in [("/a", "/b"), ("/b", "/a")] {
+      _ = send_report(ann, task_for(ann, page), Report { status: 302, links: [target] })
+    }
+
+    expect listed(ann, "state=redirected") == ["/a", "/b"]
+    site = ann.get("/sites/old.example")
+    expect site.int_at("addresses.missed") == 0 and site.int_at("ever_saved") == 0
   })
 }

@@ -1,7 +1,8 @@
 // Changing a site's scope, and following another site's.
 import server/scenarios { kill, set_disk_fault, start }
+import ../main { with_server }
 import ./helpers {
-  ask, exclude, let_jobs_run, listed, look_up, next_task, save, skip, state_of, urls_body,
+  ask, exclude, let_jobs_run, listed, log_in, look_up, next_task, save, skip, state_of, urls_body,
   with_site,
 }
 
@@ -63,5 +64,22 @@ test "a new scope reaches every address through a crash, before any is handed ou
     let_jobs_run()
     expect ann.get("/sites/old.example").int_at("addresses.excluded") == 1_001
     expect next_task(ann).path == "/news"
+  })
+}
+
+test "a scope's pattern sees the sorted query" {
+  sorted = "/w?action=edit&title=Tea"
+  with_server(() => {
+    root = log_in("root")
+    _ = root.post(
+      "/sites",
+      `{"domain":"old.example","scope":[{"action":"exclude","path":"/w?title=*&action=edit"}]}`,
+    )
+    _ = root.post("/seeds", urls_body(["/w?title=Tea&action=edit"]))
+    expect listed(root, "state=waiting") == [sorted]
+
+    _ = exclude(root, "/w?action=edit&title=*")
+    let_jobs_run()
+    expect listed(root, "state=excluded") == [sorted]
   })
 }

@@ -3,7 +3,7 @@ import json
 import server/scenarios { Reply, TestClient, kill, start }
 import ../main { with_server }
 import ./helpers {
-  Report, listed, log_in, look_up, next_task, save, send_report, sign_up, with_site,
+  Report, ask, listed, log_in, look_up, next_task, save, send_report, sign_up, with_site,
 }
 
 with scenarios
@@ -20,6 +20,10 @@ fn call_site_routes(root: TestClient, domain: Str) -> List<Reply> {
   ]
 }
 
+fn domains_in(page: Reply) -> List<Text> {
+  List.filled_by(page.int_at("items.size"), i => page.text_at("items.{i}.domain"))
+}
+
 test "a host belongs to just one site, even after a crash" {
   with_server(() => {
     root = log_in("root")
@@ -32,6 +36,22 @@ test "a host belongs to just one site, even after a crash" {
     expect root.post("/sites", `{"domain":"old.example"}`).status() == 201
     expect root.post("/sites", `{"domain":"192.168.0.1"}`).status() == 400
     expect sign_up("ann").post("/sites", `{"domain":"other.example"}`).status() == 403
+  })
+}
+
+test "a parent domain gets only the hosts that had no site, and has a gap of its own" {
+  urls: List<Text> = ["http://www.a.example/1", "http://img.a.example/1", "http://a.example/1"]
+  with_server(() => {
+    root = log_in("root")
+    _ = root.post("/sites", `{"domain":"www.a.example","settings":{"gap_ms":60000}}`)
+    _ = root.post("/sites", `{"domain":"a.example","settings":{"gap_ms":60000}}`)
+    _ = root.post("/seeds", json.object().put("urls", urls).finish())
+    expect urls.map(url => root.get("/address?url={url}").text_at("site"))
+      == ["www.a.example", "a.example", "a.example"]
+
+    given = List.filled_by(2, _ => ask(root).text_at("claim.url"))
+    expect given.sorted() == urls[..2].sorted()
+    expect ask(root).body == `{"claim":null,"wait_ms":5000}`
   })
 }
 
@@ -70,6 +90,22 @@ test "every route takes just the spellings of a domain that adding a site takes"
     } else {
       expect added.status() == 400 and replies.all(reply => reply.status() == 404)
     }
+  })
+}
+
+test "sites are listed by domain, in pages of 1 to 1,000" {
+  with_server(() => {
+    root = log_in("root")
+    for domain in ["c.example", "a.example", "b.example"] {
+      _ = root.post("/sites", json.object().put("domain", domain).finish())
+    }
+
+    first = root.get("/sites?limit=2")
+    expect domains_in(first) == ["a.example", "b.example"]
+    second = root.get("/sites?limit=2&from={first.text_at("next")}")
+    expect domains_in(second) == ["c.example"] and second.json_at("next") == "null"
+    expect [1_000, 0, 1_001].map(limit => root.get("/sites?limit={limit}").status())
+      == [200, 400, 400]
   })
 }
 

@@ -4,8 +4,8 @@ import sha256
 import tasks
 import server/scenarios { TestClient, kill, power_loss, start, wait }
 import ./helpers {
-  Report, Task, ask, at, change_settings, limit_depth, listed, look_up, next_task, save,
-  send_report, skip, state_of, trail_of, urls_body, visit, with_site,
+  Report, Task, ask, at, change_settings, limit_depth, listed, look_up, next_task, save, send_links,
+  send_report, skip, state_of, task_for, trail_of, urls_body, visit, with_site,
 }
 
 with scenarios
@@ -96,6 +96,19 @@ fn crawl_copies(volunteer: TestClient, links: [Text], limit: Int) {
   panic("the crawl goes on")
 }
 
+// The pattern of an address's shape, without the origin.
+fn pattern_of(client: TestClient, path: Str) -> Text {
+  id = look_up(client, path).text_at("shape")
+  shapes = client.get("/sites/old.example/shapes")
+  for i in 0..shapes.int_at("items.size") {
+    if shapes.text_at("items.{i}.id") == id {
+      return shapes.text_at("items.{i}.pattern").trim_prefix(at(""))
+    }
+  }
+
+  panic("its shape isn't listed")
+}
+
 test "a page whose menu leads to copies of it, ever deeper, is parked" {
   with_site(["/index.php/"], (_, ann) => {
     crawl_copies(ann, ["about/", "news/", "shop/", "help/"], limit: 50)
@@ -124,6 +137,16 @@ test "a link keeps its own shape unless it goes deeper from a copy two folders d
     expect save(ann, next_task(ann), fingerprint, [link]).int_at("links.queued") == 1
     expect ann.get("/sites/old.example/shapes").text_at("items.0.pattern") == at(pattern)
     expect ask(ann).int_at("wait_ms") <= 1_000
+  })
+}
+
+test "links that are sent ahead of a copy's report aren't grouped as its own are" {
+  with_site(["/", "/a/b/"], (_, ann) => {
+    _ = visit(ann, "/", fingerprint: "same")
+    task = task_for(ann, "/a/b/")
+    _ = send_links(ann, task, ["c/"])
+    _ = save(ann, task, "same", ["d/"])
+    expect pattern_of(ann, "/a/b/c/") == "/a/b/c/" and pattern_of(ann, "/a/b/d/") == "/**"
   })
 }
 
