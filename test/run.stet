@@ -1,11 +1,170 @@
 // Checks the built server for what a simulation can't show: real sockets, files and cores, and the
 // largest requests. It's run in an empty folder, with the program in PROGRAM and its address in
-// URL.
+// URL. The checks share one server, but each sets up a site of its own, so any can run alone.
 import exec
 import json { Json }
 import settings
 import tasks
 import web
+
+fn main() {
+  url = settings.url("URL") else panic("URL isn't set")
+  var api = web.Client { site: web.site(url) }, server = start()
+  session = api.post_json<Session>("/login", `{"name":"root","password":"a long password"}`)
+  api.auth = web.bearer_from_secret(copy session.token, url)
+
+  check_gap(api)
+  check_crash(api, edit server)
+  check_largest_spellings(api)
+  check_largest_scope(api)
+  check_largest_deferral(api)
+  if exec.stop(server, :term, 10s) is not :exited(0) { panic("the server didn't stop cleanly") }
+}
+
+// ## The checks
+
+const most_urls = 1_000   // in a coordinator's batch
+const most_links = 2_000  // in a volunteer's
+const machines = 16
+
+// Machines that ask at once get different addresses, a gap apart.
+fn check_gap(api: web.Client) {
+  (domain, gap_ms) = ("gap.example", 20)
+  with_site(api, domain, gap_ms, [], () => {
+    add_seeds(api, longest_addresses(domain, "seed", most_urls))
+    claims = tasks.map_index(machines, _ => next_claim(api))
+
+    // Every claim lasts equally long, so their expiry times are as far apart as the handouts were.
+    times = claims.map(given => given.expires_at).sorted()
+    for i in 1..times.size {
+      if times[i] - times[i - 1] < 1ms * gap_ms { panic("two handouts were too close") }
+    }
+
+    if Set.of(claims.map(given => given.url)).size != claims.size {
+      panic("an address went out twice")
+    }
+  })
+}
+
+// After a day's keyed writes, the largest seeds, report and marks outlast a kill, and so do claims.
+fn check_crash(api: web.Client, edit server: exec.Child) {
+  send_keyed_writes(api)
+  domain = "crash.example"
+  with_site(api, domain, 1, [], () => {
+    add_seeds(api, longest_addresses(domain, "seed", most_urls))
+    claims = tasks.map_index(machines, _ => next_claim(api))
+    links = longest_addresses(domain, "link", most_links)
+    save(api, claims[0], links)
+
+    // They're marked from last to first, which isn't their order in line.
+    urgent = links.reversed().first_items(most_urls)
+    if api.post_json<Marked>("/urgent", urls_body(urgent)).marked != urgent.size {
+      panic("some weren't marked")
+    }
+
+    _ = exec.stop(server, :kill, 0s)
+    server = start()
+    counts = counts_of(api, domain)
+    never_claimed = most_urls + most_links - machines
+    if (counts["saved"], counts["claimed"], counts["waiting"]) != (1, machines - 1, never_claimed) {
+      panic("the restart changed the counts")
+    }
+
+    for expected in urgent.first_items(20) {
+      if next_claim(api).url != expected { panic("an urgent address lost its place") }
+    }
+
+    if send_links(api, claims[1], ["/late"]).queued != 1 { panic("a claim was lost") }
+  })
+}
+
+// The largest batches of links are queued, though their hosts are mostly escapes, or their paths
+// are one long run that isn't an id.
+fn check_largest_spellings(api: web.Client) {
+  domain = "odd.example"
+  with_site(api, domain, 1, [], () => {
+    add_seeds(api, longest_addresses(domain, "seed", 1))
+    page = next_claim(api)
+    escaped = List.filled_by(most_links, i => "//h{i}{"%C2%AD".repeat(330)}.{domain}/")
+    runs = List.filled_by(most_links, i => "/run/{i}/{"a-".repeat(1_000)}")
+    for links in [escaped, runs] {
+      if send_links(api, page, links).queued != links.size { panic("some weren't queued") }
+    }
+  })
+}
+
+// A site with the largest scope takes the largest seeds, retry and report.
+fn check_largest_scope(api: web.Client) {
+  domain = "big.example"
+  with_site(api, domain, 1, largest_scope(), () => {
+    seeds = slowest_to_match(domain, "seed", most_urls)
+    add_seeds(api, seeds)
+    for _ in seeds {
+      _ = api.post("/claims/{next_claim(api).id}/report", :json(`{"status":404}`))
+    }
+
+    if api.post_json<Retried>("/retries", urls_body(seeds)).retried != seeds.size {
+      panic("some were skipped")
+    }
+
+    save(api, next_claim(api), slowest_to_match(domain, "link", most_links))
+  })
+}
+
+// Under the largest scope, a new limit defers one largest batch of links. Another is deferred as
+// it arrives, and joins its line when it's found again near enough.
+fn check_largest_deferral(api: web.Client) {
+  domain = "deep.example"
+  with_site(api, domain, 1, largest_scope(), () => {
+    add_seeds(api, slowest_to_match(domain, "seed", most_urls))
+    earlier = slowest_to_match(domain, "earlier", most_links)
+    save(api, next_claim(api), earlier)
+    change_settings(api, domain, `{"max_depth":0}`)
+    later = slowest_to_match(domain, "later", most_links)
+    if send_links(api, next_claim(api), later).deferred != later.size {
+      panic("some weren't deferred")
+    }
+
+    // The rest have the first one's shape, so as its links they take its depth.
+    add_seeds(api, later[..1])
+    var page = next_claim(api)
+    while not page.url.contains("/later/") { page = next_claim(api) }
+    _ = send_links(api, page, later)
+    if counts_of(api, domain)["deferred"] != earlier.size { panic("some didn't join their line") }
+  })
+}
+
+// ## The largest inputs
+
+fn longest_addresses(domain: Str, folder: Str, count: Size) -> List<Text> {
+  List.filled_by(count, i => "http://{domain}/{folder}/{i}/".pad_end(2_048, 'z'))
+}
+
+fn largest_scope() -> List<Rule> {
+  List.filled_by(100, i => Rule { action: "exclude", path: "*{"ж".repeat(98)}{i}*" })
+}
+
+// Each rule of `largest_scope` nearly matches these at every letter, but none does.
+fn slowest_to_match(domain: Str, folder: Str, count: Size) -> List<Text> {
+  List.filled_by(count, i => "http://{domain}/{folder}/{i}/{"ж".repeat(330)}")
+}
+
+// A volunteer who works on one site at the default gap makes this many writes in a day.
+const daily_writes = 2 * 86_400
+
+fn send_keyed_writes(api: web.Client) {
+  _ = tasks.map_index(daily_writes, max_tasks: 128, i => {
+    key = "write-{i}"
+    api.request("/claims", web.Request {
+      method: "POST",
+      headers: [("idempotency-key", key[..])],
+    }).status
+  })
+}
+
+// ## Calling the server
+
+// A call fails, and so ends the script, unless it gets a 2xx.
 
 data Session is Json { token: Text }
 data Claim is Json { id: Text, url: Text, expires_at: Moment }
@@ -16,8 +175,6 @@ data LinksAdded is Json { queued: Int, deferred: Int }
 data Rule is Json { action: Text, path: Text }
 data Retried is Json { retried: Int }
 data Marked is Json { marked: Int }
-
-const gap_ms = 20
 
 // Starts the server, and waits until it says that it's ready.
 fn start() -> exec.Child {
@@ -38,9 +195,29 @@ fn start() -> exec.Child {
   server
 }
 
-fn longest_addresses(folder: Str, count: Size) -> List<Text> {
-  List.filled_by(count, i => "http://old.example/{folder}/{i}/".pad_end(2_048, 'z'))
+// Adds a site for one check. It's paused afterward, since a claim could otherwise give its
+// addresses to the next check.
+fn with_site<E>(api: web.Client, domain: Str, gap_ms: Int, scope: [Rule], check: fn() fails E) {
+  site = json.object()
+    .put("domain", domain)
+    .put("scope", scope)
+    .object("settings", json.object().put("gap_ms", gap_ms))
+  _ = api.post("/sites", :json(site.finish()))
+  check()
+  change_settings(api, domain, `{"paused":true}`)
 }
+
+fn change_settings(api: web.Client, domain: Str, body: Str) {
+  _ = api.request("/sites/{domain}/settings", web.Request { method: "PATCH", body: :json(body) })
+}
+
+fn counts_of(api: web.Client, domain: Str) -> Map<Text, Int> {
+  api.get_json<Site>("/sites/{domain}").addresses
+}
+
+fn urls_body(urls: [Text]) -> Text { json.object().put("urls", urls).finish() }
+
+fn add_seeds(api: web.Client, urls: [Text]) { _ = api.post("/seeds", :json(urls_body(urls))) }
 
 fn next_claim(api: web.Client) -> Claim {
   for _ in 0..10_000 {
@@ -51,137 +228,11 @@ fn next_claim(api: web.Client) -> Claim {
   panic("nothing was handed out")
 }
 
-// Every claim lasts equally long, so their expiry times are as far apart as their handouts were.
-fn check_gap(claims: [Claim]) {
-  times = claims.map(given => given.expires_at).sorted()
-  for i in 1..times.size {
-    if times[i] - times[i - 1] < 1ms * gap_ms { panic("two handouts were too close") }
-  }
-
-  if Set.of(claims.map(given => given.url)).size != claims.size {
-    panic("an address went out twice")
-  }
+fn send_links(api: web.Client, page: Claim, links: [Text]) -> LinksAdded {
+  api.post_json<LinksAdded>("/claims/{page.id}/links", json.object().put("links", links).finish())
 }
 
-// A volunteer who works on one site at the default gap makes this many writes in a day.
-const daily_writes = 2 * 86_400
-
-fn send_keyed_writes(api: web.Client) {
-  _ = tasks.map_index(daily_writes, max_tasks: 128, i => {
-    key = "write-{i}"
-    api.request("/claims", web.Request {
-      method: "POST",
-      headers: [("idempotency-key", key[..])],
-    }).status
-  })
-}
-
-// Pauses old.example, and sends the largest seeds, retry and report to a site with the largest
-// scope.
-fn check_largest_scope(api: web.Client) {
-  pause = web.Request { method: "PATCH", body: :json(`{"paused":true}`) }
-  _ = api.request("/sites/old.example/settings", pause)
-
-  rules = List.filled_by(100, i => Rule { action: "exclude", path: "*{"ж".repeat(98)}{i}*" })
-  site = json.object().put("domain", "big.example").put("scope", rules)
-  _ = api.post("/sites", :json(site.object("settings", json.object().put("gap_ms", 1)).finish()))
-  urls = List.filled_by(1_000, i => "http://big.example/{i}/{"ж".repeat(330)}")
-  batch = json.object().put("urls", urls).finish()
-  _ = api.post("/seeds", :json(batch))
-  for _ in urls {
-    _ = api.post("/claims/{next_claim(api).id}/report", :json(`{"status":404}`))
-  }
-
-  if api.post_json<Retried>("/retries", batch).retried != urls.size { panic("some were skipped") }
-
-  links = List.filled_by(2_000, i => "/more/{i}/{"ж".repeat(330)}")
+fn save(api: web.Client, page: Claim, links: [Text]) {
   report = json.object().put("status", 200).put("fingerprint", "f").put("links", links)
-  _ = api.post("/claims/{next_claim(api).id}/report", :json(report.finish()))
-}
-
-// Sends the largest batches of links whose hosts are mostly escapes, or whose paths are one long
-// run that isn't an id.
-fn check_largest_spellings(api: web.Client, held: Claim) {
-  escaped = List.filled_by(2_000, i => "//h{i}{"%C2%AD".repeat(330)}.old.example/")
-  runs = List.filled_by(2_000, i => "/run/{i}/{"a-".repeat(1_000)}")
-  for links in [escaped, runs] {
-    body = json.object().put("links", links).finish()
-    if api.post_json<LinksAdded>("/claims/{held.id}/links", body).queued != links.size {
-      panic("some weren't queued")
-    }
-  }
-}
-
-// Has the largest batch of links deferred under that scope, and then found again near enough.
-fn check_largest_deferral(api: web.Client) {
-  limit = web.Request { method: "PATCH", body: :json(`{"max_depth":0}`) }
-  _ = api.request("/sites/big.example/settings", limit)
-  urls = List.filled_by(2_000, i => "http://big.example/deep/{i}/{"ж".repeat(330)}")
-  links = json.object().put("links", urls).finish()
-  added = api.post_json<LinksAdded>("/claims/{next_claim(api).id}/links", links)
-  if added.deferred != urls.size { panic("some weren't deferred") }
-
-  // The rest have this page's shape, so they take its depth.
-  _ = api.post("/seeds", :json(json.object().put("urls", urls[..1]).finish()))
-  var page = next_claim(api)
-  while not page.url.contains("/deep/") { page = next_claim(api) }
-  _ = api.post("/claims/{page.id}/links", :json(links))
-
-  // Only the links under /more are left.
-  if api.get_json<Site>("/sites/big.example").addresses["deferred"] != 2_000 {
-    panic("some didn't join their line")
-  }
-}
-
-// Marks the largest batch, from its last address to its first.
-fn mark_largest_batch(api: web.Client) -> List<Text> {
-  urls = longest_addresses("link", 2_000).reversed().first_items(1_000)
-  reply = api.post_json<Marked>("/urgent", json.object().put("urls", urls).finish())
-  if reply.marked != urls.size { panic("some weren't marked") }
-  urls
-}
-
-fn main() {
-  url = settings.url("URL") else panic("URL isn't set")
-  var api = web.Client { site: web.site(url) }, server = start()
-  session = api.post_json<Session>("/login", `{"name":"root","password":"a long password"}`)
-  api.auth = web.bearer_from_secret(copy session.token, url)
-
-  send_keyed_writes(api)
-
-  pace = json.object().put("gap_ms", gap_ms)
-  _ = api.post(
-    "/sites",
-    :json(json.object().put("domain", "old.example").object("settings", pace).finish()),
-  )
-  _ = api.post(
-    "/seeds",
-    :json(json.object().put("urls", longest_addresses("seed", 1_000)).finish()),
-  )
-
-  claims = tasks.map_index(16, _ => next_claim(api))
-  check_gap(claims)
-
-  report = json.object()
-    .put("status", 200)
-    .put("fingerprint", "f")
-    .put("links", longest_addresses("link", 2_000))
-  _ = api.post("/claims/{claims[0].id}/report", :json(report.finish()))
-  urgent = mark_largest_batch(api)
-
-  _ = exec.stop(server, :kill, 0s)
-  server = start()
-  counts = api.get_json<Site>("/sites/old.example").addresses
-  if (counts["saved"], counts["claimed"], counts["waiting"]) != (1, 15, 2_984) {
-    panic("the restart changed the counts")
-  }
-
-  for expected in urgent.first_items(20) {
-    if next_claim(api).url != expected { panic("an urgent address lost its place") }
-  }
-
-  check_largest_spellings(api, claims[1])
-  check_largest_scope(api)
-  check_largest_deferral(api)
-  if exec.stop(server, :term, 10s) is not :exited(0) { panic("the server didn't stop cleanly") }
+  _ = api.post("/claims/{page.id}/report", :json(report.finish()))
 }
