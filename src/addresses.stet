@@ -66,7 +66,7 @@ fn retry(by: Coordinator, request: Request, batch: Batch) -> Response {
   urls = request.compute(() => batch.normalized())
   database.write(request, by, (state, tx) => {
     access.check_coordinator(tx)
-    retried = state.requeue(urls)
+    retried = state.retry(urls)
     http.json_of(200, Retried { retried, skipped: urls.size - retried })
   })
 }

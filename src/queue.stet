@@ -47,35 +47,36 @@ pub fn Found.new(found: Address) -> Found {
   }
 }
 
-// Where a site gives the same page for any path, a menu of relative links leads to ever deeper
-// copies, and each order of its names would be a new shape. So the deeper links of such a copy
-// share one shape, which is parked like any other if it only yields more copies.
+// Where a site gives the same page for any path, a menu of relative links leads to copies in ever
+// more folders, and each order of its names would be a new shape. So such a copy's links into
+// subfolders share one shape, which is parked like any other if it only yields more copies.
 pub fn State.group_loop(self, page: Str, edit links: List<Found>) {
   claim links.size == (old links).size
   claim every i in 0..links.size {
     links[i].url == (old links)[i].url and links[i].host == (old links)[i].host
   }
 
-  depth = @depth_of_original(page) else return
+  folders = @folder_count_of_original(page) else return
 
   // One folder isn't enough, since /docs/ is often a copy of /docs.
-  if shape.depth_of(page) < depth + 2 { return }
+  if shape.folder_count(page) < folders + 2 { return }
 
   for edit link in links {
     if shape.is_below(link.url, page) {
-      link.pattern = shape.pattern_under(link.url, depth)
+      link.pattern = shape.pattern_under(link.url, folders)
       link.shape_id = shape.id_of(link.pattern)
     }
   }
 }
 
-// The depth of the site's shallowest page with the same content, or none if `page` isn't saved.
-fn State.depth_of_original(self, page: Str) -> Int? {
+// The fewest folders that any of the site's pages with the same content is in, or none if `page`
+// isn't saved.
+fn State.folder_count_of_original(self, page: Str) -> Int? {
   entry = @stored_entry(page)
   if entry.stage is not :saved { return none }
   fingerprint = try entry.last_fetch?.fingerprint
   copies = @entries.all_by(it => it.copies).under((entry.site, fingerprint))
-  shape.depth_of(try copies.limit(1).keys().first())
+  shape.folder_count(try copies.limit(1).keys().first())
 }
 
 // What became of some addresses. An `offsite` one belongs to no site, and isn't stored.
@@ -143,8 +144,8 @@ pub fn State.add_addresses(edit self, addresses: [Found], found_on: Str?) -> Tal
 
   claim if (old self).has_normal_keys() { @has_normal_keys() }
   claim if (old self).has_right_sites() { @has_right_sites() }
-  claim if (old self).follows_scopes() { @follows_scopes() }
-  claim @has_obeyed_scopes(old self)
+  claim if (old self).follows_scope_and_depth() { @follows_scope_and_depth() }
+  claim @has_obeyed_scope_and_depth(old self)
   claim identical(@scopes, old @scopes)
   claim results_added(old self, self) == 0
   claim @has_counted_waiting(old self)
@@ -161,10 +162,10 @@ pub fn State.add_addresses(edit self, addresses: [Found], found_on: Str?) -> Tal
       @entries.row(addresses[i].url) is not none or (old self).has_no_site_for(addresses[i].host)
     }
 
-    invariant if (old self).follows_scopes() { @follows_scopes() }
+    invariant if (old self).follows_scope_and_depth() { @follows_scope_and_depth() }
     invariant if (old self).knows_first_urgent() { @knows_first_urgent() }
     invariant if (old self).has_right_sites() { @has_right_sites() }
-    invariant @has_obeyed_scopes(old self)
+    invariant @has_obeyed_scope_and_depth(old self)
     invariant @has_counted_waiting(old self)
     invariant @has_counted_ready(old self)
     invariant @has_kept_shapes(old self)

@@ -111,8 +111,8 @@ pub fn State.record_fetch(
     })
 
   claim if (old self).has_right_sites() { @has_right_sites() }
-  claim if (old self).follows_scopes() { @follows_scopes() }
-  claim @has_obeyed_scopes(old self)
+  claim if (old self).follows_scope_and_depth() { @follows_scope_and_depth() }
+  claim @has_obeyed_scope_and_depth(old self)
   claim identical(@scopes, old @scopes)
   claim @has_counted_waiting(old self)
   claim @has_counted_ready(old self)

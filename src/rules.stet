@@ -101,11 +101,11 @@ pub State is saved_state.Stored {
     )
     proved require copy_stands
 
-    leads_back = tx.keeps_rule(
+    trails_shortened = tx.keeps_rule(
       "an address's depth never grows, and it's found on a known page that's no deeper",
       shortens_trails(before, after),
     )
-    proved require leads_back
+    proved require trails_shortened
 
     marks_last = tx.keeps_rule(
       "an urgent address keeps its mark and its place until it's finished",
@@ -141,8 +141,11 @@ pub State is saved_state.Stored {
     if not tx.skips_proof {
       proved require if before.has_normal_keys() { after.has_normal_keys() }
       proved require if before.has_right_sites() { after.has_right_sites() }
-      proved require if before.follows_scopes() { after.follows_scopes() }
-      proved require if before.follows_scopes() { after.has_obeyed_scopes(before) }
+      proved require if before.follows_scope_and_depth() { after.follows_scope_and_depth() }
+      proved require if before.follows_scope_and_depth() {
+        after.has_obeyed_scope_and_depth(before)
+      }
+
       proved require if before.knows_first_urgent() { after.knows_first_urgent() }
       proved require if before.knows_first_urgent() { after.has_kept_order(before) }
       proved require after.has_shortened_trails(before)

@@ -18,18 +18,18 @@ pub fn pattern_of(url: Str) -> Text {
 }
 
 // How many folders a normalized address is in, which is 0 for http://old.example/a.
-pub fn depth_of(url: Str) -> Int { url.cut('?').0.count("/") - 3 }
+pub fn folder_count(url: Str) -> Int { url.cut('?').0.count("/") - 3 }
 
 // Whether `url` is in a subfolder of the folder that `page` is in.
 pub fn is_below(url: Str, page: Str) -> Bool {
   folder = page.cut('?').0.cut_last('/').0
-  url.starts_with("{folder}/") and depth_of(url) > depth_of(page)
+  url.starts_with("{folder}/") and folder_count(url) > folder_count(page)
 }
 
-// Returns the one shape for everything under an address's first `depth` folders.
-pub fn pattern_under(url: Str, depth: Int) -> Text {
+// Returns the one shape for everything under an address's first few `folders`.
+pub fn pattern_under(url: Str, folders: Int) -> Text {
   parts = address.split(url)
-  parts.origin + path_pattern(parts.target.cut('?').0, min(depth, max_segments))
+  parts.origin + path_pattern(parts.target.cut('?').0, min(folders, max_segments))
 }
 
 // Whether a shape stands for everything under some folder.
@@ -38,7 +38,7 @@ pub fn is_cut_short(pattern: Str) -> Bool { pattern.cut('?').0.ends_with("/**") 
 // A name for a shape that's short, and safe in a path.
 pub fn id_of(pattern: Str) -> Text { codec.hex(sha256.sha256(pattern)[..12]) }
 
-// A path is cut short where it gets very deep or repeats a segment, as a broken relative link makes
+// A path is cut short where it has many segments or repeats one, as a broken relative link makes
 // it do. Otherwise each turn around such a loop would be a new shape.
 fn path_pattern(path: Str, most_segments: Int) -> Text {
   var pattern = "", seen = List<Str>()

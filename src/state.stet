@@ -246,6 +246,8 @@ pub data Fetch {
   kept_target: Text? = none,  // its first link to another address that we keep
 }
 
+// Some older builds stored a Bool, `leads_back`, for a redirect to the page itself. `kept_target`
+// has replaced it, and it's named here so that their data still opens.
 pub Fetch is store.Row { removed = ["leads_back"] }
 
 pub data Claim { id: Text, volunteer: Text, expires_at: Moment }
@@ -318,7 +320,7 @@ pub data EntryIndexes {
   claim_id: store.Index<Text>,
   rejoins: store.Due,
   content: store.Index<(Text, Text)>,  // the shape and fingerprint of a saved page
-  // the site, fingerprint and depth in folders of a saved page
+  // the site, fingerprint and count of folders of a saved page
   copies: store.Index<(Text, Text, Int)>,
 }
 
@@ -333,7 +335,7 @@ pub EntryIndexes is store.Indexes<Text, Entry> {
 
     if entry.stage is :saved and entry.last_fetch?.fingerprint is some(fingerprint) {
       @content.add((entry.shape, fingerprint))
-      @copies.add((entry.site, fingerprint, shape.depth_of(url)))
+      @copies.add((entry.site, fingerprint, shape.folder_count(url)))
     }
 
     if entry.stage is :claimed(held) { @claim_id.add_unique(held.id) }

@@ -379,7 +379,7 @@ test "only a coordinator steers" {
       :settings => state.set_settings(domain, Settings { gap_ms: 1 }, start)
       :scope => state.set_scope(domain, [], start)
       :release => state.set_shape_status(found_at("/day/1").shape_id, :released)
-      :retry => expect state.requeue([at("/done")]) == 1
+      :retry => expect state.retry([at("/done")]) == 1
       :mark => expect state.mark_urgent([at("/a")]) == 1
     },
     role: role,
@@ -640,7 +640,7 @@ fn History.apply(edit self, event: Event) -> Bool {
   if (event is :retry) != @entry().stage.is_finished() { return false }
   :report(reporter, answer) = event else {
     @reports.clear()
-    return @state.requeue([at("/p")]) == 1
+    return @state.retry([at("/p")]) == 1
   }
 
   @now += 4h
@@ -879,7 +879,7 @@ fn Rescue.apply(edit self, step: Step) {
       @now,
     )
     :review => if @is_under_review() { @state.continue_review(domain, batch_size: 4) }
-    :retry(page) => if @state.requeue([at(path_of(page))]) == 1 {
+    :retry(page) => if @state.retry([at(path_of(page))]) == 1 {
       _ = @taken.swap_remove(at(path_of(page)))
     }
     :mark(first, second) => @mark([first, second])

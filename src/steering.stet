@@ -29,8 +29,8 @@ pub fn State.set_scope(edit self, domain: Str, take rules: scope.Rules, now: Mom
 // resting is judged when it rejoins its line.
 pub fn State.continue_review(edit self, domain: Str, batch_size: Int = 500) {
   require batch_size > 0
-  claim if (old self).follows_scopes() { @follows_scopes() }
-  claim @has_obeyed_scopes(old self)
+  claim if (old self).follows_scope_and_depth() { @follows_scope_and_depth() }
+  claim @has_obeyed_scope_and_depth(old self)
   claim if (old self).knows_first_urgent() { @knows_first_urgent() }
   claim @has_same_paces(old self)
 
@@ -45,7 +45,7 @@ pub fn State.continue_review(edit self, domain: Str, batch_size: Int = 500) {
     }
 
     invariant @has_same_paces(old self)
-    invariant @has_obeyed_scopes(old self)
+    invariant @has_obeyed_scope_and_depth(old self)
     invariant if (old self).knows_first_urgent() { @knows_first_urgent() }
     invariant every key: Text { @entries.row(key)?.site == (old @entries).row(key)?.site }
     invariant every key: Text { @sites.row(key)?.review == (old @sites).row(key)?.review }
@@ -87,7 +87,7 @@ fn State.batch_after(self, domain: Str, after: Str, size: Int) -> List<Text> {
 
 // Has those of `urls` that are finished, in scope and not too deep fetched afresh, and returns how
 // many they are.
-pub fn State.requeue(edit self, urls: [Text]) -> Int {
+pub fn State.retry(edit self, urls: [Text]) -> Int {
   claim @has_same_paces(old self)
 
   // An address gives up its result only to be fetched again, with no failures against it.
@@ -157,7 +157,7 @@ pub fn State.mark_urgent(edit self, urls: [Text]) -> Int {
     invariant @has_same_watches(old self)
     invariant @has_same_paces(old self)
     invariant @has_same_settings(old self)
-    invariant if (old self).follows_scopes() { @follows_scopes() }
+    invariant if (old self).follows_scope_and_depth() { @follows_scope_and_depth() }
     invariant if (old self).knows_first_urgent() { @knows_first_urgent() }
 
     entry = @entries.get(url) else continue

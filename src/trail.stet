@@ -1,5 +1,6 @@
 // Where an address came from.
 
+// How many links an address is from a starting one. It has nothing to do with its path's folders.
 pub type Depth = Int where it >= 0
 
 // The defaults are those of a starting address.

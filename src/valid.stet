@@ -44,7 +44,7 @@ spec fn State.is_judged_rightly(self, url: Text, entry: Entry) -> Bool {
 }
 
 // Each address is judged rightly, unless a review has yet to reach it.
-spec fn State.follows_scopes(self) -> Bool {
+spec fn State.follows_scope_and_depth(self) -> Bool {
   every url: Text {
     if @entries.row(url) is some(entry) {
       // A review starts after "", so it would miss that key.
@@ -57,7 +57,7 @@ spec fn State.follows_scopes(self) -> Bool {
 
 // Even during a review, what a change hands out is in scope and not too deep, and what it queues,
 // excludes or defers is judged rightly.
-spec fn State.has_obeyed_scopes(self, before: State) -> Bool {
+spec fn State.has_obeyed_scope_and_depth(self, before: State) -> Bool {
   every url: Text {
     if @entries.row(url) is some(entry) and before.entries.row(url)?.stage != entry.stage {
       @is_judged_rightly(url, entry)
@@ -210,6 +210,6 @@ pub proof fn new_state_is_valid() {
   claim State {}.has_whole_trails()
   claim State {}.has_normal_keys()
   claim State {}.has_right_sites()
-  claim State {}.follows_scopes()
+  claim State {}.follows_scope_and_depth()
   claim State {}.knows_first_urgent()
 }

@@ -80,7 +80,7 @@ test "identical redirects and error pages aren't a trap" {
   })
 }
 
-// ## Copies in ever deeper folders
+// ## Copies in ever more folders
 
 // Crawls a site that gives the same page for every path, and expects to run out of addresses after
 // at most `limit` of them.
