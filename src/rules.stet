@@ -137,7 +137,7 @@ pub State is saved_state.Stored {
     )
     proved require marks_given
 
-    // These rest on rows that a change doesn't read, so valid.stet states them of the whole store.
+    // These rest on rows that a change doesn't read, so they're stated of the whole store.
     if not tx.skips_proof {
       proved require if before.has_normal_keys() { after.has_normal_keys() }
       proved require if before.has_right_sites() { after.has_right_sites() }

@@ -1,6 +1,6 @@
 // The stored data. Only this module's parts change it, and rules.stet has the rules that they
 // follow.
-part queue, handouts, results, steering, rules, valid, trail_proof
+part queue, handouts, results, steering, rules, valid, changes, trail_proof
 
 import json { Json }
 import server/saved_state { Tx }
@@ -79,16 +79,6 @@ fn State.stored_site(self, domain: Str) -> Site {
   @sites.get(domain) else panic("a site is never removed")
 }
 
-spec fn State.has_same_paces(self, other: State) -> Bool {
-  every domain: Text { @sites.row(domain)?.pace == other.sites.row(domain)?.pace }
-}
-
-spec fn State.has_same_settings(self, other: State) -> Bool {
-  every domain: Text {
-    @sites.row(domain)?.settings == other.sites.row(domain)?.settings
-  }
-}
-
 pub data SiteScope { rules: scope.Rules }
 
 // Returns the domain of the site that a host belongs to.
@@ -162,51 +152,6 @@ pub ShapeIndexes is store.Indexes<Text, Shape> {
 
 pub fn State.stored_shape(self, id: Str) -> Shape {
   @shapes.get(id) else panic("a shape is never removed")
-}
-
-// A shape that isn't stored yet counts as one that has just been added.
-spec fn State.has_same_watches(self, other: State) -> Bool {
-  every id: Text {
-    (@shapes.row(id)?.watch else Watch {}) == (other.shapes.row(id)?.watch else Watch {})
-  }
-}
-
-// The next four say what the rules about shapes and counts do, in a form that carries over from one
-// step of a report to the next.
-spec fn State.has_kept_shapes(self, before: State) -> Bool {
-  every id: Text {
-    if before.shapes.row(id) is some(was) { @shapes.row(id)?.site == was.site }
-  }
-}
-
-spec fn State.has_counted_waiting(self, before: State) -> Bool {
-  every id: Text {
-    @entries.sum_change(before.entries, row => if row.shape == id {
-      row.waiting_count()
-    } else {
-      0
-    }) == (@shapes.row(id)?.waiting else 0) - (before.shapes.row(id)?.waiting else 0)
-  }
-}
-
-spec fn State.has_counted_ready(self, before: State) -> Bool {
-  every domain: Text {
-    @shapes.sum_change(before.shapes, row => if row.site == domain { row.ready_count() } else { 0 })
-      == (@sites.row(domain)?.ready_shapes else 0) - (before.sites.row(domain)?.ready_shapes else 0)
-  }
-}
-
-spec fn State.has_watched_automatically(self, before: State) -> Bool {
-  every id: Text {
-    if @shapes.row(id) is some(now) {
-      before.shapes.row(id) is some(was)
-        and is_automatic(was.watch, now.watch, before.sites.row(now.site)?.settings)
-    }
-  }
-}
-
-spec fn State.has_same_turns(self, other: State) -> Bool {
-  every id: Text { @shapes.row(id)?.turn == other.shapes.row(id)?.turn }
 }
 
 // ## Entries

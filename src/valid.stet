@@ -1,5 +1,5 @@
 // What's true of every row in the store. `State.rules` proves that each change keeps it true, and
-// none of this runs.
+// none of this runs. changes.stet has the facts that compare two states.
 part of state
 
 spec fn State.has_normal_keys(self) -> Bool {
@@ -55,36 +55,6 @@ spec fn State.follows_scope_and_depth(self) -> Bool {
   }
 }
 
-// Even during a review, what a change hands out is in scope and not too deep, and what it queues,
-// excludes or defers is judged rightly.
-spec fn State.has_obeyed_scope_and_depth(self, before: State) -> Bool {
-  every url: Text {
-    if @entries.row(url) is some(entry) and before.entries.row(url)?.stage != entry.stage {
-      @is_judged_rightly(url, entry)
-        and (if entry.stage is :claimed(_) {
-          @verdict_on(url, entry) == true and not @is_past_limit(entry)
-        })
-    }
-  }
-}
-
-// A status of 0 from a host that has never answered, on a site where another has, leaves the
-// slowdown as it was, unless a Retry-After holds the site.
-spec fn State.has_ignored_dead_hosts(self, before: State, now: Moment) -> Bool {
-  every url: Text {
-    if before.entries.row(url)?.stage is some(:claimed(_))
-        and @entries.row(url) is some(entry)
-        and entry.stage.is_result()
-        and entry.last_fetch?.status == 0
-        and before.answered_hosts.row((entry.site, address.host_of(url))) is none
-        and before.answered_hosts.count_in(:under(entry.site)) > 0
-        and @sites.row(entry.site) is some(site) {
-      before.sites.row(entry.site)?.pace.slowdown_ms == site.pace.slowdown_ms
-        or site.pace.held_until > now
-    }
-  }
-}
-
 // No shape overlooks an urgent address that's waiting in it.
 spec fn State.knows_first_urgent(self) -> Bool {
   opaque
@@ -95,56 +65,6 @@ spec fn State.knows_first_urgent(self) -> Bool {
         and entry.urgent_place is some(place) {
       @shapes.row(entry.shape) is some(own)
         and (if own.site == entry.site { own.first_urgent is some(first) and first <= place })
-    }
-  }
-}
-
-// Whether an address goes ahead of every urgent one of its site that's waiting and isn't parked.
-spec fn State.passes_no_urgent(self, entry: Entry) -> Bool {
-  every url: Text {
-    if @entries.row(url) is some(other)
-        and other.site == entry.site
-        and other.stage is :waiting(_)
-        and other.urgent_place is some(place)
-        and @shapes.row(other.shape) is some(its_shape)
-        and its_shape.site == other.site
-        and its_shape.watch.status is not :parked {
-      entry.urgent_place is some(own) and own <= place
-    }
-  }
-}
-
-// Whether an address is the oldest in the shape whose turn it is.
-spec fn State.has_next_turn(self, entry: Entry) -> Bool {
-  own = @shapes.row(entry.shape) else return false
-  :waiting(position) = entry.stage else return false
-  is_first_shape = every id: Text {
-    if @shapes.row(id) is some(other) and other.site == entry.site {
-      other.waiting <= 0 or other.watch.status is :parked or own.turn <= other.turn
-    }
-  }
-
-  is_first_shape and every url: Text {
-    if @entries.row(url) is some(other)
-        and other.site == entry.site
-        and other.shape == entry.shape {
-      if other.stage is :waiting(at) { position <= at }
-    }
-  }
-}
-
-// What a change hands out was next. It uses up its shape's turn just if it isn't urgent.
-spec fn State.has_kept_order(self, before: State) -> Bool {
-  every url: Text {
-    if before.entries.row(url) is some(was)
-        and was.stage is :waiting(_)
-        and @entries.row(url)?.stage is some(:claimed(_)) {
-      before.passes_no_urgent(was)
-        and (if was.urgent_place is none {
-          before.has_next_turn(was) and @shapes.row(was.shape)?.turn == before.last_position + 1
-        } else {
-          @has_same_turns(before)
-        })
     }
   }
 }
@@ -172,24 +92,6 @@ spec fn State.has_whole_trails(self) -> Bool {
         and (if entry.trail.found_on is some(page) {
           @entries.row(page) is some(referrer) and referrer.trail.depth <= entry.trail.depth
         })
-    }
-  }
-}
-
-// What `shortens_trails` tests of the rows that changed, said of every row.
-spec fn State.has_shortened_trails(self, before: State) -> Bool {
-  every url: Text {
-    if @entries.row(url) is some(entry) {
-      before.entries.row(url)?.trail == entry.trail
-        or (if entry.trail.found_on is some(page) {
-          before.entries.row(page) is some(referrer)
-            and referrer.trail.depth <= entry.trail.depth
-            and (if before.entries.row(url) is some(was) { entry.trail.depth < was.trail.depth })
-        } else {
-          entry.trail.depth == 0
-        })
-    } else {
-      before.entries.row(url) is none
     }
   }
 }
