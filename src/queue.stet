@@ -1,36 +1,5 @@
-// Adding sites and addresses.
+// Adding addresses, whether they're starting ones or a page's links.
 part of state
-
-// Returns false if the domain already belongs to a site. So a host never moves from one site to
-// another, where it would have a second gap.
-pub fn State.add_site(
-  edit self,
-  domain: Str,
-  settings: Settings,
-  take rules: scope.Rules,
-  now: Moment,
-) -> Bool {
-  claim if (old self).has_right_sites() { @has_right_sites() }
-
-  if @site_of(domain) is not none { return false }
-
-  // An address under the new domain has a site that's nearer, since it can't have one that's wider.
-  prove every url: Text {
-    if @entries.row(url) is some(entry)
-        and host.is_under(address.host_of(url), entry.site)
-        and host.is_under(address.host_of(url), domain) {
-      host.is_under(entry.site, domain) or host.is_under(domain, entry.site)
-    }
-  } by {
-    if @entries.row(url) is some(entry) {
-      host.domains_nest(address.host_of(url), entry.site, domain)
-    }
-  }
-
-  @sites.insert(domain, Site { added_at: now, settings })
-  @scopes.insert(domain, SiteScope { rules })
-  true
-}
 
 // An address with its shape, which can be worked out before a change so that it holds up no others.
 pub type Found { pub readonly url: Text, pub readonly host: Text, pattern: Text, shape_id: Text }
@@ -251,67 +220,4 @@ fn State.add_entry(
   stage = @stage_on_joining(domain, its_trail.depth, is_in_scope)
   @put_entry(found.url, Entry { site: domain, shape: found.shape_id, stage, trail: its_trail })
   stage
-}
-
-fn State.stage_on_joining(edit self, domain: Str, depth: Int, is_in_scope: Bool) -> Stage {
-  if not is_in_scope { return :excluded }
-  if @is_too_deep(domain, depth) { :deferred } else { :waiting(@next_position()) }
-}
-
-fn State.is_too_deep(self, domain: Str, depth: Int) -> Bool {
-  @stored_site(domain).settings.max_depth is some(limit) and depth > limit
-}
-
-fn State.next_position(edit self) -> Int {
-  @last_position += 1
-  @last_position
-}
-
-// Every edit of an entry goes through this, which keeps its shape's count and first urgent place.
-fn State.put_entry(edit self, url: Str, entry: Entry) {
-  was_waiting = if @entries.get(url) is some(old_entry) { old_entry.waiting_count() } else { 0 }
-  change = entry.waiting_count() - was_waiting
-  @entries.put(url, entry)
-
-  // A mark is only lost by a report, when its address isn't waiting, so no other edit moves one.
-  is_urgent = entry.urgent_place is not none
-  if change != 0 or is_urgent {
-    var its_shape = @stored_shape(entry.shape)
-    its_shape.waiting += change
-    if is_urgent {
-      its_shape.first_urgent = @first_urgent_in(its_shape.site, entry.shape)
-    }
-
-    @put_shape(entry.shape, its_shape)
-  }
-}
-
-fn State.first_urgent_in(self, domain: Str, shape_id: Str) -> Int? {
-  claim every url: Text {
-    if @entries.row(url) is some(entry)
-        and entry.site == domain
-        and entry.shape == shape_id
-        and entry.urgent_place_if_waiting() is some(place) {
-      result is some(first) and first <= place
-    }
-  }
-
-  line = @entries.all_by(it => it.urgent).under((domain, shape_id))
-  line.limit(1).values().first()?.urgent_place
-}
-
-fn Entry.waiting_count(self) -> Int {
-  if @stage is :waiting(_) { 1 } else { 0 }
-}
-
-// Every edit of a shape goes through this, which keeps its site's count.
-fn State.put_shape(edit self, id: Str, take edited: Shape) {
-  change = edited.ready_count() - @stored_shape(id).ready_count()
-  if change != 0 {
-    var site = @stored_site(edited.site)
-    site.ready_shapes += change
-    @sites.put(edited.site, site)
-  }
-
-  @shapes.put(id, edited)
 }

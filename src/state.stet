@@ -1,6 +1,6 @@
 // The stored data. Only this module's parts change it, and rules.stet has the rules that they
 // follow.
-part queue, handouts, results, steering, rules, valid, changes, trail_proof
+part lines, queue, handouts, results, steering, rules, valid, changes, trail_proof
 
 import json { Json }
 import server/saved_state { Tx }

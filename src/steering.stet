@@ -1,5 +1,36 @@
-// What coordinators change while a rescue is under way.
+// What coordinators do: adding a site, and steering its rescue.
 part of state
+
+// Returns false if the domain already belongs to a site. So a host never moves from one site to
+// another, where it would have a second gap.
+pub fn State.add_site(
+  edit self,
+  domain: Str,
+  settings: Settings,
+  take rules: scope.Rules,
+  now: Moment,
+) -> Bool {
+  claim if (old self).has_right_sites() { @has_right_sites() }
+
+  if @site_of(domain) is not none { return false }
+
+  // An address under the new domain has a site that's nearer, since it can't have one that's wider.
+  prove every url: Text {
+    if @entries.row(url) is some(entry)
+        and host.is_under(address.host_of(url), entry.site)
+        and host.is_under(address.host_of(url), domain) {
+      host.is_under(entry.site, domain) or host.is_under(domain, entry.site)
+    }
+  } by {
+    if @entries.row(url) is some(entry) {
+      host.domains_nest(address.host_of(url), entry.site, domain)
+    }
+  }
+
+  @sites.insert(domain, Site { added_at: now, settings })
+  @scopes.insert(domain, SiteScope { rules })
+  true
+}
 
 pub fn State.set_shape_status(edit self, id: Str, status: trap.Status) {
   claim @shapes.row(id)?.watch.status == status
