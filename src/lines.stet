@@ -69,3 +69,18 @@ fn State.next_position(edit self) -> Int {
   @last_position += 1
   @last_position
 }
+
+// The scopes that a batch of addresses has needed so far, since one takes longer to prepare than to
+// match. It mustn't be kept past a change of scope.
+data ScopeCache { by_domain: Map<Text, Scope> = Map() }
+
+fn State.is_in_scope(self, edit cache: ScopeCache, domain: Str, url: Str) -> Bool {
+  if not cache.by_domain.has(domain) { cache.by_domain[domain] = Scope(@scope_rules(domain)) }
+  cache.by_domain[domain].allows(url)
+}
+
+spec fn State.agrees_with(self, cache: ScopeCache) -> Bool {
+  every domain, cached in cache.by_domain {
+    @scopes.row(domain) is some(stored) and cached.source == stored.rules
+  }
+}

@@ -48,13 +48,25 @@ fn State.folder_count_of_original(self, page: Str) -> Int? {
   shape.folder_count(try copies.limit(1).keys().first())
 }
 
-// What became of some addresses. An `offsite` one belongs to no site, and isn't stored.
+// What became of an address. An `offsite` one belongs to no site, and isn't stored.
+type Addition = queued | known | excluded | deferred | offsite
+
 pub data Tally {
   queued: Int = 0,
   known: Int = 0,
   excluded: Int = 0,
   deferred: Int = 0,
   offsite: Int = 0,
+}
+
+fn Tally.count(edit self, addition: Addition) {
+  match addition {
+    :queued => @queued += 1
+    :known => @known += 1
+    :excluded => @excluded += 1
+    :deferred => @deferred += 1
+    :offsite => @offsite += 1
+  }
 }
 
 // Adds the links of the page `found_on`, or if that's none, starting addresses.
@@ -125,7 +137,7 @@ pub fn State.add_addresses(edit self, addresses: [Found], found_on: Str?) -> Tal
   claim @has_same_paces(old self)
 
   referrer = found_on.map(page => @referrer_at(page))
-  var tally = Tally {}, scopes = Map<Text, Scope>()
+  var tally = Tally {}, scopes = ScopeCache {}
   for done, found in addresses {
     invariant every i in 0..done {
       @entries.row(addresses[i].url) is not none or (old self).has_no_site_for(addresses[i].host)
@@ -141,36 +153,63 @@ pub fn State.add_addresses(edit self, addresses: [Found], found_on: Str?) -> Tal
     invariant @has_same_watches(old self)
     invariant @has_same_settings(old self)
     invariant @has_same_paces(old self)
-    invariant every domain, cached in scopes {
-      @scopes.row(domain) is some(stored) and cached.source == stored.rules
-    }
+    invariant @agrees_with(scopes)
 
-    if @entries.get(found.url) is some(known) {
-      tally.known += 1
-      offered = Trail(referrer, known.shape)
-      if not offered.replaces(known.trail) { continue }
-      var nearer = Entry { ..known, trail: offered }
-      if known.stage is :deferred {
-        if not scopes.has(known.site) { scopes[known.site] = Scope(@scope_rules(known.site)) }
-        nearer.stage =
-          @stage_on_joining(known.site, offered.depth, scopes[known.site].allows(found.url))
-      }
-
-      @put_entry(found.url, nearer)
-    } else if @site_of(found.host) is some(domain) {
-      if not scopes.has(domain) { scopes[domain] = Scope(@scope_rules(domain)) }
-      is_in_scope = scopes[domain].allows(found.url)
-      match @add_entry(domain, found, Trail(referrer, found.shape_id), is_in_scope) {
-        :excluded => tally.excluded += 1
-        :deferred => tally.deferred += 1
-        else => tally.queued += 1
-      }
-    } else {
-      tally.offsite += 1
-    }
+    tally.count(@add_address(found, referrer, edit scopes))
   }
 
   tally
+}
+
+fn State.add_address(
+  edit self,
+  found: Found,
+  referrer: Referrer?,
+  edit scopes: ScopeCache,
+) -> Addition {
+  if @entries.get(found.url) is some(known) {
+    offered = Trail(referrer, known.shape)
+    if offered.replaces(known.trail) {
+      @put_nearer(found.url, Entry { ..known, trail: offered }, edit scopes)
+    }
+
+    return :known
+  }
+
+  domain = @site_of(found.host) else return :offsite
+  @add_new(domain, found, Trail(referrer, found.shape_id), edit scopes)
+}
+
+// Stores a known address with its shorter trail. If it was deferred, it may now be near enough.
+fn State.put_nearer(edit self, url: Str, take entry: Entry, edit scopes: ScopeCache) {
+  if entry.stage is :deferred {
+    is_in_scope = @is_in_scope(edit scopes, entry.site, url)
+    entry.stage = @stage_on_joining(entry.site, entry.trail.depth, is_in_scope)
+  }
+
+  @put_entry(url, entry)
+}
+
+fn State.add_new(
+  edit self,
+  domain: Str,
+  found: Found,
+  take its_trail: Trail,
+  edit scopes: ScopeCache,
+) -> Addition {
+  if not @shapes.has(found.shape_id) {
+    turn = @next_position()
+    @shapes.insert(found.shape_id, Shape { site: domain, pattern: found.pattern, turn })
+  }
+
+  is_in_scope = @is_in_scope(edit scopes, domain, found.url)
+  stage = @stage_on_joining(domain, its_trail.depth, is_in_scope)
+  @put_entry(found.url, Entry { site: domain, shape: found.shape_id, stage, trail: its_trail })
+  match stage {
+    :excluded => :excluded
+    :deferred => :deferred
+    else => :queued
+  }
 }
 
 // The depth of an address with this shape, by way of the page `found_on`.
@@ -202,22 +241,4 @@ spec fn State.has_no_site_for(self, host_name: Text) -> Bool {
   every domain: Text {
     @sites.row(domain) is none or not host.is_under(host_name, domain)
   }
-}
-
-// Returns the stage that the address starts in.
-fn State.add_entry(
-  edit self,
-  domain: Str,
-  found: Found,
-  take its_trail: Trail,
-  is_in_scope: Bool,
-) -> Stage {
-  if not @shapes.has(found.shape_id) {
-    turn = @next_position()
-    @shapes.insert(found.shape_id, Shape { site: domain, pattern: found.pattern, turn })
-  }
-
-  stage = @stage_on_joining(domain, its_trail.depth, is_in_scope)
-  @put_entry(found.url, Entry { site: domain, shape: found.shape_id, stage, trail: its_trail })
-  stage
 }

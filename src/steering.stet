@@ -130,13 +130,11 @@ pub fn State.retry(edit self, urls: [Text]) -> Int {
   }
 
   spec original = @entries
-  var count = 0, scopes = Map<Text, Scope>()
+  var count = 0, scopes = ScopeCache {}
   for url in urls {
     invariant @has_same_paces(old self)
     invariant if (old self).knows_first_urgent() { @knows_first_urgent() }
-    invariant every domain, cached in scopes {
-      @scopes.row(domain) is some(stored) and cached.source == stored.rules
-    }
+    invariant @agrees_with(scopes)
 
     invariant every key: Text {
       @entries.row(key) == original.row(key)
@@ -150,8 +148,7 @@ pub fn State.retry(edit self, urls: [Text]) -> Int {
 
     entry = @entries.get(url) else continue
     if not entry.stage.is_finished() or @is_too_deep(entry.site, entry.trail.depth) { continue }
-    if not scopes.has(entry.site) { scopes[entry.site] = Scope(@scope_rules(entry.site)) }
-    if not scopes[entry.site].allows(url) { continue }
+    if not @is_in_scope(edit scopes, entry.site, url) { continue }
     stage = Stage.waiting(@next_position())
     @put_entry(url, Entry { ..entry, stage, failures: 0 })
     count += 1
