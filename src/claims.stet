@@ -9,8 +9,7 @@ import ./access { Volunteer }
 import ./address
 import ./addresses
 import ./fetch { Fingerprint, Status }
-import ./pace { Health }
-import ./state { Found, Standing, State, Tally, database }
+import ./state { Found, Report, Standing, State, Tally, database }
 
 pub fn add_routes(edit router: http.Router<Text>) {
   router.write("POST /claims", take_address)
@@ -63,7 +62,7 @@ type Links = List<Text> where it.size <= 2_000, "must have at most 2,000 links"
 
 type Count = Int where it >= 0
 
-data Report is Json {
+data SentReport is Json {
   status: Status,
   fingerprint: Fingerprint? = none,
   links: Links = [],
@@ -71,10 +70,13 @@ data Report is Json {
   retry_after_seconds: Count = 0,
 }
 
-fn Report.health(self) -> Health {
-  Health {
-    is_strained: @retry_after_seconds > 0
-      or fetch.shows_strain(@status, Duration.from_ms(@response_ms)),
+// `links` are those of its links that are followed.
+fn SentReport.with_links(self, take links: List<Found>) -> Report {
+  Report {
+    status: @status,
+    fingerprint: @fingerprint,
+    links,
+    response_time: Duration.from_ms(@response_ms),
     retry_after: Duration.from_seconds(@retry_after_seconds),
   }
 }
@@ -104,7 +106,7 @@ fn LinksAdded.new(tally: Tally, sent: Int) -> LinksAdded {
   }
 }
 
-fn report(by: Volunteer, request: Request, id: Str, given: Report) -> Response {
+fn report(by: Volunteer, request: Request, id: Str, given: SentReport) -> Response {
   outcome = fetch.outcome_of(given.status)
   if outcome is :saved {
     _ = error.check_field("fingerprint", given.fingerprint, "is needed with a 2xx status")
@@ -113,9 +115,7 @@ fn report(by: Volunteer, request: Request, id: Str, given: Report) -> Response {
   found = read_links(by, request, id, if outcome.follows_links() { given.links[..] } else { [] })
   database.write(request, by.caller, (state, tx) => {
     url = held_url(state, tx, id)
-    var targets = copy (found else fail no_claim())
-    (stage, tally) =
-      state.record_report(tx, url, given.status, given.fingerprint, given.health(), edit targets)
+    (stage, tally) = state.record_report(tx, url, given.with_links(found else fail no_claim()))
     links = LinksAdded(tally, given.links.size)
     http.json_of(200, Reported { state: stage.kind(), links })
   })

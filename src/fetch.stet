@@ -22,13 +22,6 @@ pub fn Outcome.follows_links(self) -> Bool { self is :saved | :redirected }
 
 pub fn Outcome.is_failure(self) -> Bool { self is :forbidden | :failed }
 
-const slow_response = 10s
-
-// `response_time` is how long the site took to begin its response.
-pub fn shows_strain(status: Status, response_time: Duration) -> Bool {
-  outcome_of(status) is :failed or response_time >= slow_response
-}
-
 type FailureCount = Int where it >= 1
 
 // How long an address rests after this many failed fetches. With none, it's given up as missed.

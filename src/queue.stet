@@ -19,7 +19,7 @@ pub fn Found.new(found: Address) -> Found {
 // Where a site gives the same page for any path, a menu of relative links leads to copies in ever
 // more folders, and each order of its names would be a new shape. So such a copy's links into
 // subfolders share one shape, which is parked like any other if it only yields more copies.
-pub fn State.group_loop(self, page: Str, edit links: List<Found>) {
+fn State.group_loop(self, page: Str, edit links: List<Found>) {
   claim links.size == (old links).size
   claim every i in 0..links.size {
     links[i].url == (old links)[i].url and links[i].host == (old links)[i].host
@@ -230,11 +230,6 @@ fn State.referrer_at(self, url: Str) -> Referrer {
     depth: page.trail.depth,
     paging_shape: if is_cut_short { none } else { page.shape },
   }
-}
-
-// Whether an address is stored already, or would be if it were added.
-fn State.keeps(self, found: Found) -> Bool {
-  @entries.has(found.url) or @site_of(found.host) is not none
 }
 
 spec fn State.has_no_site_for(self, host_name: Text) -> Bool {

@@ -656,8 +656,9 @@ fn History.apply(edit self, event: Event) -> Bool {
     fingerprint: "f{@now}",
   }
 
-  _ = @state.record_fetch(tx, at("/p"), report.status, report.fingerprint, Health {
-    is_strained: answer is :busy | :silent,
+  _ = @state.record_report(tx, at("/p"), Report {
+    status: report.status,
+    fingerprint: report.fingerprint,
   })
 
   saved_state.run_rules(before, @state, edit tx)
@@ -778,8 +779,12 @@ type Rescue {
 // Each of the three shapes has a folder of its own.
 fn folder_of(url: Str) -> Str { url.cut_last('/').0 }
 
+fn Rescue.seed(edit self, pages: [Page]) {
+  _ = @state.add_addresses(pages.map(page => found_at(path_of(page))), found_on: none)
+  @discover(pages)
+}
+
 fn Rescue.discover(edit self, pages: [Page], found_on: Str? = none) {
-  _ = @state.add_addresses(pages.map(page => found_at(path_of(page))), found_on)
   for page in pages {
     url = at(path_of(page))
     @discovered.add(url)
@@ -830,7 +835,7 @@ fn Rescue.apply(edit self, step: Step) {
   var tx =
     saved_state.fake_tx(if step.role() is :newcomer { "" } else { "ann" }, @now, step.role().rank)
   match step {
-    :seed(page) => @discover([page])
+    :seed(page) => @seed([page])
     :ask => @ask(edit tx)
     :report(outcome, links) => if @first_held() is some(url) {
       status: Status = match outcome {
@@ -841,9 +846,9 @@ fn Rescue.apply(edit self, step: Step) {
         :failed => 503
       }
 
-      health = Health { is_strained: outcome is :failed }
-      found = [links.0, links.1].map(page => found_at(path_of(page)))
-      _ = @state.record_fetch(tx, url, status, "same", health, found)
+      pages: List<Page> = if outcome.follows_links() { [links.0, links.1] } else { [] }
+      found = pages.map(page => found_at(path_of(page)))
+      _ = @state.record_report(tx, url, Report { status, fingerprint: "same", links: found })
       @slowdown_ms = if outcome is :failed {
         (@slowdown_ms * 2).clamp(1_000, 120_000)
       } else {
@@ -852,7 +857,7 @@ fn Rescue.apply(edit self, step: Step) {
 
       if @is_finished(url) { @urgent.retain(marked => marked != url) }
       if outcome is :saved | :redirected { @fetched.increment(folder_of(url)) }
-      if outcome.follows_links() { @discover([links.0, links.1], found_on: url) }
+      @discover(pages, found_on: url)
     }
     :pass_time(_) => @rejoin_due()
     :park(page) => @judge(page, :parked)
@@ -943,7 +948,7 @@ fn Rescue.rejoin_due(edit self) {
 test "after any steps, releasing everything lets every address be finished" (steps: List<Step>) {
   var rescue = Rescue {}
   expect rescue.state.add_site(domain, Settings { claim_seconds: 30, trap_repeats: 1 }, [], start)
-  rescue.discover([0, 1, 3, 6])
+  rescue.seed([0, 1, 3, 6])
   for step in steps {
     rescue.apply(step)
     rescue.apply(:ask)
