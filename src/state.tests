@@ -759,35 +759,127 @@ fn Step.role(self) -> Role {
   }
 }
 
-// A State, and what someone watching from outside would know of it.
-type Rescue {
-  state: State = State {},
-  now: Moment = start,
-  discovered: Set<Text> = Set(),
-  taken: Set<Text> = Set(),  // handed out, with no reason since to hand it out again
+fn url_of(page: Page) -> Text { at(path_of(page)) }
+
+fn found_pages(pages: [Page]) -> List<Found> { pages.map(page => found_at(path_of(page))) }
+
+// The route passes on a report's links only with these outcomes.
+fn followed(outcome: fetch.Outcome, links: (Page, Page)) -> List<Page> {
+  if outcome.follows_links() { [links.0, links.1] } else { [] }
+}
+
+// ### Taking a step
+
+// What the State did, where the step alone doesn't say.
+type Effect =
+  | as_asked
+  | handed_out(Text?)
+  | reported(url: Text, is_finished: Bool)
+  | put_back(List<Text>)  // after a claim, a rest or a retry
+  | marked(count: Int)
+
+table status_for(outcome: fetch.Outcome) -> Status {
+  :saved      => 200
+  :redirected => 301
+  :refused    => 404
+  :forbidden  => 403
+  :failed     => 503
+}
+
+// Does what the step's route or job would.
+fn State.take_step(edit self, edit tx: Tx, step: Step) -> Effect {
+  now = tx.now
+  match step {
+    :seed(page) => { _ = @add_addresses(found_pages([page]), found_on: none) }
+    :ask => return :handed_out(@hand_out(edit tx)?.0)
+    :report(outcome, links) => if @first_held(now) is some(url) {
+      found = found_pages(followed(outcome, links))
+      report = Report { status: status_for(outcome), fingerprint: "same", links: found }
+      (stage, _) = @record_report(tx, url, report)
+      return :reported(url, stage is :saved | :redirected | :missed)
+    }
+    :pass_time(_) => return :put_back(@rejoin_due(now))
+    :park(page) => @judge(page, :parked)
+    :release(page) => @judge(page, :released)
+    :exclude(page) =>
+      @set_scope(domain, [scope.Rule { action: :exclude, path: path_of(page) }], now)
+    :review => if @is_under_review() { @continue_review(domain, batch_size: 4) }
+    :retry(page) => if @retry([url_of(page)]) == 1 { return :put_back([url_of(page)]) }
+    :mark(first, second) => return :marked(@mark_urgent([url_of(first), url_of(second)]))
+    :pause(paused) => @change_settings(now, settings => settings.paused = paused)
+    :limit_depth(limit) => @change_settings(now, settings => settings.max_depth = limit)
+    :set_budget(budget) => @change_settings(now, settings => settings.shape_budget = budget)
+  }
+
+  :as_asked
+}
+
+fn State.change_settings(edit self, now: Moment, change: fn(edit Settings)) {
+  var settings = @stored_site(domain).settings
+  change(edit settings)
+  @set_settings(domain, settings, now)
+}
+
+fn State.judge(edit self, page: Page, status: trap.Status) {
+  id = found_at(path_of(page)).shape_id
+  if @shapes.has(id) { @set_shape_status(id, status) }
+}
+
+fn State.rejoin_due(edit self, now: Moment) -> List<Text> {
+  urls = @entries.all_by(it => it.rejoins.index).through(now).keys()
+  for url in urls { @rejoin(url, now) }
+  urls
+}
+
+fn State.first_held(self, now: Moment) -> Text? {
+  @entries.all().keys().first_where(url => @stored_entry(url).stage.is_held_by("ann", now))
+}
+
+fn State.is_under_review(self) -> Bool { @stored_site(domain).review is not none }
+
+// ### The model
+
+// What someone watching from outside would know of a rescue.
+type Model {
+  trails: Map<Text, (Int, Text?)> = Map(),  // each known address's depth and `found_on`
+  taken: Set<Text> = Set(),                 // handed out, with no reason since to hand it out again
+  finished: Set<Text> = Set(),
   last_handout: Moment = Moment.epoch(),
   slowdown_ms: Int = 0,
   is_paused: Bool = false,
   unwanted: Text = "",  // the one address that's out of scope
   max_depth: Int? = none,
-  trails: Map<Text, (Int, Text?)> = Map(),  // each address's depth and `found_on`
-  fetched: Map<Text, Int> = Map(),          // by `folder_of`
-  urgent: List<Text> = [],                  // in the order in which they were marked
-  turns: List<Text> = [],                   // the folders, of which the first has the next turn
+  fetched: Map<Text, Int> = Map(),  // by `folder_of`
+  urgent: List<Text> = [],          // in the order in which they were marked
+  turns: List<Text> = [],           // the folders, of which the first has the next turn
 }
 
 // Each of the three shapes has a folder of its own.
 fn folder_of(url: Str) -> Str { url.cut_last('/').0 }
 
-fn Rescue.seed(edit self, pages: [Page]) {
-  _ = @state.add_addresses(pages.map(page => found_at(path_of(page))), found_on: none)
-  @discover(pages)
+fn Model.follow(edit self, step: Step, effect: Effect, now: Moment) {
+  match step {
+    :seed(page) => @discover([page])
+    :ask => if effect is :handed_out(some(url)) { @follow_handout(url, now) }
+    :report(outcome, links) => if effect is :reported(url, is_finished) {
+      @follow_report(url, outcome, is_finished)
+      @discover(followed(outcome, links), found_on: url)
+    }
+    :pass_time(_) | :retry(_) => if effect is :put_back(urls) {
+      @taken.retain(url => not urls.has(url))
+      @finished.retain(url => not urls.has(url))
+    }
+    :exclude(page) => @unwanted = url_of(page)
+    :mark(first, second) => for url in @markable([first, second]) { @urgent.push_unique(url) }
+    :pause(paused) => @is_paused = paused
+    :limit_depth(limit) => @max_depth = limit
+    :park(_) | :release(_) | :review | :set_budget(_) => {}
+  }
 }
 
-fn Rescue.discover(edit self, pages: [Page], found_on: Str? = none) {
+fn Model.discover(edit self, pages: [Page], found_on: Str? = none) {
   for page in pages {
-    url = at(path_of(page))
-    @discovered.add(url)
+    url = url_of(page)
     @turns.push_unique(folder_of(url))
     if found_on is some(source) {
       depth = @trails[source].0 + (if folder_of(source) == folder_of(url) { 0 } else { 1 })
@@ -798,175 +890,131 @@ fn Rescue.discover(edit self, pages: [Page], found_on: Str? = none) {
   }
 }
 
-fn Rescue.is_too_deep(self, url: Str) -> Bool {
+fn Model.follow_handout(edit self, url: Str, now: Moment) {
+  @taken.add(url)
+  @last_handout = now
+  if not @urgent.has(url) {
+    @turns.retain(folder => folder != folder_of(url))
+    @turns.push(folder_of(url))
+  }
+}
+
+fn Model.follow_report(edit self, url: Str, outcome: fetch.Outcome, is_finished: Bool) {
+  @slowdown_ms = if outcome is :failed {
+    (@slowdown_ms * 2).clamp(1_000, 120_000)
+  } else {
+    @slowdown_ms * 3 / 4
+  }
+
+  if outcome is :saved | :redirected { @fetched.increment(folder_of(url)) }
+  if is_finished {
+    @finished.add(url)
+    @urgent.retain(marked => marked != url)
+  }
+}
+
+fn Model.markable(self, pages: [Page]) -> List<Text> {
+  pages.map(page => url_of(page)).filter(url => @trails.has(url) and not @finished.has(url))
+}
+
+fn Model.is_too_deep(self, url: Str) -> Bool {
   @max_depth is some(limit) and @trails[url].0 > limit
 }
 
-fn Rescue.check_limits(self) {
+// ### Checking the State against the model
+
+// The model and `before` are as they were before the step.
+fn Model.check_effect(self, before: State, step: Step, effect: Effect, now: Moment) {
+  if step is :mark(first, second) { expect effect == :marked(@markable([first, second]).size) }
+  if step is :ask {
+    available = @available_in(before, now)
+    expected = @next_of(available, before)
+    expect effect == :handed_out(expected) and (expected is none) == available.is_empty()
+    if expected is some(url) { expect not @taken.has(url) and not @is_too_deep(url) }
+  }
+}
+
+// Works out what may be handed out by reading every address, with no count or index.
+fn Model.available_in(self, state: State, now: Moment) -> List<Text> {
+  is_open = not @is_paused
+    and not state.is_under_review()
+    and now >= @last_handout + 1s + 1ms * @slowdown_ms
+  @trails.keys().filter(url => {
+    is_open and url != @unwanted and state.standing_of(state.stored_entry(url)) is :waiting
+  })
+}
+
+fn Model.next_of(self, available: [Text], state: State) -> Text? {
+  if @urgent.first_where(url => available.has(url)) is some(url) { return url }
+  next_folder = try @turns.first_where(folder => available.any(url => folder_of(url) == folder))
+  available.filter(url => folder_of(url) == next_folder).min_by(url => state.position_of(url))
+}
+
+fn State.position_of(self, url: Str) -> Int {
+  :waiting(position) = @stored_entry(url).stage else panic("it's waiting")
+  position
+}
+
+fn Model.check_rows(self, state: State) {
+  expect Standing.all.sum(standing => state.count_of(domain, standing)) == @trails.size
   for url, expected in @trails {
-    entry = @state.stored_entry(url)
+    entry = state.stored_entry(url)
     expect (entry.trail.depth, entry.trail.found_on) == expected
-    expect @state.stored_shape(entry.shape).watch.fetched == (@fetched.get(folder_of(url)) else 0)
-    if entry.stage is (:waiting(_) | :deferred) and not @is_under_review() {
+    expect entry.stage.is_finished() == @finished.has(url)
+    expect (entry.urgent_place is not none) == @urgent.has(url)
+    expect state.stored_shape(entry.shape).watch.fetched == (@fetched.get(folder_of(url)) else 0)
+    if entry.stage is (:waiting(_) | :deferred) and not state.is_under_review() {
       expect url != @unwanted and (entry.stage is :deferred) == @is_too_deep(url)
     }
   }
 }
 
-fn Rescue.mark(edit self, pages: [Page]) {
-  urls = pages.map(page => at(path_of(page)))
-  unfinished = urls.filter(url => @discovered.has(url) and not @is_finished(url))
-  expect @state.mark_urgent(urls) == unfinished.size
-  for url in unfinished { @urgent.push_unique(url) }
-}
+// ### Running a rescue
 
-fn Rescue.is_finished(self, url: Str) -> Bool {
-  @state.stored_entry(url).stage is :saved | :redirected | :missed
-}
+type Rescue { state: State = State {}, model: Model = Model {}, now: Moment = start }
 
-fn Rescue.judge(edit self, page: Page, status: trap.Status) {
-  id = found_at(path_of(page)).shape_id
-  if @state.shapes.has(id) { @state.set_shape_status(id, status) }
+fn Rescue.new(seeds: [Page]) -> Rescue {
+  var rescue = Rescue {}
+  expect rescue.state.add_site(domain, Settings { claim_seconds: 30, trap_repeats: 1 }, [], start)
+  _ = rescue.state.add_addresses(found_pages(seeds), found_on: none)
+  rescue.model.discover(seeds)
+  rescue
 }
 
 fn Rescue.apply(edit self, step: Step) {
   if step is :pass_time(ms) { @now += 1ms * Int(ms) }
+  user = if step.role() is :newcomer { "" } else { "ann" }
+  var tx = saved_state.fake_tx(user, @now, step.role().rank)
   before = copy @state
-  var tx =
-    saved_state.fake_tx(if step.role() is :newcomer { "" } else { "ann" }, @now, step.role().rank)
-  match step {
-    :seed(page) => @seed([page])
-    :ask => @ask(edit tx)
-    :report(outcome, links) => if @first_held() is some(url) {
-      status: Status = match outcome {
-        :saved => 200
-        :redirected => 301
-        :refused => 404
-        :forbidden => 403
-        :failed => 503
-      }
-
-      pages: List<Page> = if outcome.follows_links() { [links.0, links.1] } else { [] }
-      found = pages.map(page => found_at(path_of(page)))
-      _ = @state.record_report(tx, url, Report { status, fingerprint: "same", links: found })
-      @slowdown_ms = if outcome is :failed {
-        (@slowdown_ms * 2).clamp(1_000, 120_000)
-      } else {
-        @slowdown_ms * 3 / 4
-      }
-
-      if @is_finished(url) { @urgent.retain(marked => marked != url) }
-      if outcome is :saved | :redirected { @fetched.increment(folder_of(url)) }
-      @discover(pages, found_on: url)
-    }
-    :pass_time(_) => @rejoin_due()
-    :park(page) => @judge(page, :parked)
-    :release(page) => @judge(page, :released)
-    :exclude(page) => {
-      @state.set_scope(domain, [scope.Rule { action: :exclude, path: path_of(page) }], @now)
-      @unwanted = at(path_of(page))
-    }
-    :pause(paused) => {
-      @state.set_settings(domain, Settings { ..@state.stored_site(domain).settings, paused }, @now)
-      @is_paused = paused
-    }
-    :limit_depth(max_depth) => {
-      @state.set_settings(
-        domain,
-        Settings { ..@state.stored_site(domain).settings, max_depth },
-        @now,
-      )
-      @max_depth = max_depth
-    }
-    :set_budget(shape_budget) => @state.set_settings(
-      domain,
-      Settings { ..@state.stored_site(domain).settings, shape_budget },
-      @now,
-    )
-    :review => if @is_under_review() { @state.continue_review(domain, batch_size: 4) }
-    :retry(page) => if @state.retry([at(path_of(page))]) == 1 {
-      _ = @taken.swap_remove(at(path_of(page)))
-    }
-    :mark(first, second) => @mark([first, second])
-  }
+  effect = @state.take_step(edit tx, step)
 
   saved_state.run_rules(before, @state, edit tx)
   expect tx.broken_rule is none
-  expect Standing.all.sum(standing => @state.count_of(domain, standing)) == @discovered.size
-  @check_limits()
-  for url in @discovered {
-    expect (@state.stored_entry(url).urgent_place is not none) == @urgent.has(url)
-  }
-}
-
-// Works out what may be handed out by reading every address, with no count or index.
-fn Rescue.ask(edit self, edit tx: Tx) {
-  is_open =
-    not @is_paused and not @is_under_review() and @now >= @last_handout + 1s + 1ms * @slowdown_ms
-  available = @discovered.keys().filter(url => {
-    is_open and url != @unwanted and @state.standing_of(@state.stored_entry(url)) is :waiting
-  })
-
-  expected = @take_next(available)
-  given = @state.hand_out(edit tx)
-  expect (given is none) == available.is_empty() and given?.0 == expected
-  if given is some((url, _)) {
-    expect available.has(url) and not @taken.has(url) and not @is_too_deep(url)
-    @taken.add(url)
-    @last_handout = @now
-  }
-}
-
-fn Rescue.take_next(edit self, available: [Text]) -> Text? {
-  if @urgent.first_where(url => available.has(url)) is some(url) { return url }
-  turn = try @turns.find_where(folder => available.any(url => folder_of(url) == folder))
-  folder = @turns.remove(turn)
-  @turns.push(folder)
-  available.filter(url => folder_of(url) == folder).min_by(url => @position_of(url))
-}
-
-fn Rescue.position_of(self, url: Str) -> Int {
-  :waiting(position) = @state.stored_entry(url).stage else panic("it's waiting")
-  position
-}
-
-fn Rescue.is_under_review(self) -> Bool { @state.stored_site(domain).review is not none }
-
-fn Rescue.first_held(self) -> Text? {
-  @state.entries.all()
-    .keys()
-    .first_where(url => @state.stored_entry(url).stage.is_held_by("ann", @now))
-}
-
-fn Rescue.rejoin_due(edit self) {
-  for url in @state.entries.all_by(it => it.rejoins.index).through(@now).keys() {
-    @state.rejoin(url, @now)
-    _ = @taken.swap_remove(url)
-  }
+  @model.check_effect(before, step, effect, @now)
+  @model.follow(step, effect, @now)
+  @model.check_rows(@state)
 }
 
 test "after any steps, releasing everything lets every address be finished" (steps: List<Step>) {
-  var rescue = Rescue {}
-  expect rescue.state.add_site(domain, Settings { claim_seconds: 30, trap_repeats: 1 }, [], start)
-  rescue.seed([0, 1, 3, 6])
+  var rescue = Rescue([0, 1, 3, 6])
   for step in steps {
     rescue.apply(step)
     rescue.apply(:ask)
   }
 
   rescue.state.set_scope(domain, [], rescue.now)
-  rescue.unwanted = ""
+  rescue.model.unwanted = ""
   rescue.apply(:pause(false))
   rescue.apply(:limit_depth(none))
-  while rescue.is_under_review() { rescue.apply(:review) }
+  while rescue.state.is_under_review() { rescue.apply(:review) }
   for page in 0..3 { rescue.apply(:release(page)) }
-  for _ in 0..rescue.discovered.size {
-    rescue.now += 4h
-    rescue.rejoin_due()
+  for _ in 0..rescue.model.trails.size {
+    rescue.now += 4h  // which is longer than any rest, and than one step can pass
+    rescue.apply(:pass_time(0))
     rescue.apply(:ask)
     rescue.apply(:report(:saved, (0, 0)))
   }
 
-  expect rescue.discovered.all(url => rescue.state.stored_entry(url).stage.is_finished())
+  expect rescue.model.trails.all((url, _) => rescue.state.stored_entry(url).stage.is_finished())
   expect rescue.state.next_handout_at() is none
 }
