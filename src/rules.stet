@@ -497,7 +497,7 @@ fn ignores_dead_hosts(before: State, after: State, now: Moment) -> Bool {
 fn outlasts_one_ban(before: State, after: State) -> Bool {
   after.entries.all_changes(before.entries, (_, old_entry, new_entry) => {
     entry = new_entry else return true
-    if is_same_but_for_trail(old_entry, entry) { return true }
+    if is_same_but_for_trail_or_mark(old_entry, entry) { return true }
     report = entry.last_fetch else return true
     if entry.stage is not :missed or report.status != 403 or entry.failures >= 5 { return true }
     old_entry?.last_fetch is some(previous)
@@ -512,7 +512,10 @@ fn outlasts_one_ban(before: State, after: State) -> Bool {
 fn keeps_targets(before: State, after: State) -> Bool {
   after.entries.all_changes(before.entries, (url, old_entry, new_entry) => {
     entry = new_entry else return true
-    if entry.stage is not :redirected or is_same_but_for_trail(old_entry, entry) { return true }
+    if entry.stage is not :redirected or is_same_but_for_trail_or_mark(old_entry, entry) {
+      return true
+    }
+
     entry.last_fetch?.kept_target is some(target) and target != url and after.entries.has(target)
   })
 }
@@ -577,7 +580,7 @@ fn leaves_finished(before: State, after: State) -> Bool {
   after.entries.all_changes(before.entries, (_, old_entry, new_entry) => {
     was = old_entry else return true
     was.stage is not (:saved | :redirected | :missed)
-      or (new_entry is some(entry) and is_same_but_for_trail(old_entry, entry))
+      or (new_entry is some(entry) and is_same_but_for_trail_or_mark(old_entry, entry))
   })
 }
 
@@ -636,13 +639,9 @@ fn Stage.is_result(self) -> Bool {
   self is not (:waiting(_) | :claimed(_) | :excluded | :deferred)
 }
 
-// Whether an edit left all but the trail as it was, which any address may have shortened.
-fn is_same_but_for_trail(old_entry: Entry?, entry: Entry) -> Bool {
-  old_entry is some(was) and entry == Entry { ..was, trail: entry.trail }
-}
-
-// Whether an edit left all but the trail and the mark as they were. Marking a resting address
-// doesn't give it a new result.
+// Whether an edit left all but the trail and the mark as they were, so that it gave the address no
+// new result. Rules 10 and 11 cover those two. The stages are compared first, since a finished
+// Entry can't be built with a mark.
 fn is_same_but_for_trail_or_mark(old_entry: Entry?, entry: Entry) -> Bool {
   old_entry is some(was)
     and entry.stage == was.stage
