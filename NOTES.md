@@ -21,47 +21,36 @@ None.
 **Sites**
 - A domain that already belongs to a site can't be added. A parent domain can, and gets only the hosts that had no site.
 - A link to another site's host is queued under that site.
-- After a scope or a `max_depth` changes, its site hands out nothing until `applying_scope` is false, which takes about 20 seconds for a million addresses. Claims that are already out stand.
+- After a site's scope is replaced, or its `max_depth` gets a new value, it hands out nothing until `applying_scope` is false, which takes about 20 seconds for a million addresses. Addresses that this lets in join their lines in the order of their text.
+- A scope's `host` has to be in lower-case ASCII.
 - One starting address that's invalid or has no site refuses its whole batch. Starting addresses obey the scope.
+- An address that's listed twice for `/urgent` counts twice in the reply.
 
 **Normalizing**
-- Only http and https addresses on a named host are taken, of up to 2,048 bytes once normalized. Other links are counted as `ignored`.
+- Only http and https addresses on a named host are taken, of up to 2,048 bytes once normalized. Other links are counted as `ignored`. Volunteers are handed the normalized text.
 - A link leads where it would in a browser, so on an http page `http:/a` is `/a`, and `///old.example/a` names a host.
 - U+0000 to U+0020 are stripped from both ends of a link, or of an address that a coordinator gives. White space straight before a fragment is dropped too, though a browser would send it.
-- The scheme and host are put in lower-case ASCII, `.` and `..` are resolved, escapes get one spelling, and the query is sorted by name.
-- Wherever an address or a domain is given, the host's escapes are decoded once, and the invisible characters that a browser drops there are dropped. Those are the ones that UTS 46 ignores, so the joiners U+200C and U+200D stay. A scope's `host` is a pattern, and still has to be in lower-case ASCII.
-- Once trackers and empty parts are dropped, a query's first part stays first if it has a `/` and no `=`, as in `?threads/tea.12/&page=2`. Parts end at `&`, and neither `%2F` nor `%3D` counts.
+- The scheme and host are put in lower-case ASCII, `.` and `..` are resolved, and escapes get one spelling.
+- Wherever an address or a domain is given, the host's escapes are decoded once, and the invisible characters that UTS 46 ignores are dropped. The joiners U+200C and U+200D aren't among those.
 - The fragment, a user and password, a default port, `utm_*`, `fbclid`, `gclid`, `msclkid`, `phpsessid` and `jsessionid` are dropped. Such a parameter ends at the next `&` or `;`.
+- The rest of the query is split at `&` and sorted by name, with no empty parts. But its first part stays first if it has a `/` and no `=`, as in `?threads/tea.12/&page=2`. Neither `%2F` nor `%3D` counts for that.
 - http and https, `www.`, a path's case and a final slash all make different addresses.
-- Volunteers fetch the normalized text, and scope patterns are matched against it.
 
 **Depth**
 - Whether a known link has its page's own shape goes by the shapes that the two are stored under.
 - A shape counts as cut short if its path ends in `/**`, with or without a query, even where an address really ends that way.
 - A known address that's found again at the same depth keeps its `found_on`, unless it's entered as a starting address.
-- Setting `max_depth` to the value that it already has applies nothing.
-- Addresses that a new limit lets in join their lines in the order of their text.
-- An address from an older build counts as a starting address.
 
-**Pacing and claims**
-- The site that has been ready longest goes first, whether or not another has urgent addresses.
-- Strain is no response, a 408, 429 or 5xx, a response that took 10 seconds, or a Retry-After. A 403 alone isn't. Strain adds a slowdown to the gap, which starts at a second and doubles up to two minutes. Each other report takes a quarter off.
-- A Retry-After also holds the whole site for that long, up to an hour.
-- A failure is no response, a 403, a 408, a 429 or a 5xx. After one, an address rests for 1, 5, 30 and then 180 minutes, and the fifth of any kind makes it missed. A retry starts the count again.
-- A 403 makes an address missed at once only if its previous report, since any retry, was another volunteer's 403. Any other status that isn't a failure, a 2xx or a 3xx always does.
+**Pacing and reports**
+- The site that has been ready longest goes first.
+- Strain is no response, a 408, 429 or 5xx, a response that took 10 seconds, or a Retry-After. It adds a slowdown to the gap, which starts at a second and doubles up to two minutes, and each healthy report takes a quarter off. A Retry-After also holds the whole site for as long as it asks, up to an hour.
+- A failure is no response, a 403, a 408, a 429 or a 5xx. After one, an address rests for 1, 5, 30 and then 180 minutes, and the fifth of any kind makes it missed. So does a 403 if the previous report was another volunteer's 403. A retry starts all of that again.
+- A status that isn't a failure, a 2xx or a 3xx makes an address missed at once. So does a 3xx whose own report has no link to another address that we keep, in any state and under any site.
 - A report's links are followed only with a 2xx or a 3xx.
-- A 3xx is redirected if a link in that report is another address that we keep, new or known, in any state and under any site. Otherwise it's missed. Links that were sent before the report don't count.
-- A redirect that an older build stored keeps its state, and has no `redirect_to`. An address from such a build has a `last_saved` only if its last fetch was a 2xx.
-- An address that's listed twice in a batch for `/urgent` counts twice, and has its first place.
-- An expired claim can't be reported. Its address rejoins the line, however often that happens.
 
 **Traps**
-- A shape is an address with the numbers, ids and English month names taken out of its path and query, and with no query values. Its path is cut short after six segments, or where a segment repeats.
-- A whole run of 16 or more letters, digits, `-` and `_` is one id, if it has a digit, and a small letter straight before a capital. An escape ends a run.
-- A stored address keeps its shape, even if an older build shaped it by other rules.
-- If a saved page is a copy of one that's two or more folders higher, the new links in its report that go deeper still share one shape. That's cut short at the original's depth, as in `/index.php/**`.
+- A shape is an address with the numbers, ids and English month names taken out of its path and query, and with no query values. An id with `-` or `_` is a whole run of those, letters and digits, which an escape ends. The path is cut short after six segments, or where a segment repeats.
+- If a saved page is a copy of one that's two or more folders higher, its report's new links into subfolders share one shape. That's cut short after as many folders as the original is in, as in `/index.php/**`.
 - A shape is parked after `trap_repeats` saved pages in a row whose fingerprints it had already yielded. Redirects and errors don't count either way.
-- A shape's `fetched` counts every 2xx and 3xx report, even a 3xx that's missed, and even while the shape is parked or released. A 3xx can park a shape for its budget, but never for repeats.
-- A shape from an older build starts with `fetched` 0. If it was parked, its `parked_for` is null until a coordinator parks it again.
+- A shape's `fetched` counts even a 3xx that's missed, and goes on while the shape is parked or released.
 - Addresses that are found later in a parked shape are parked too.
-- A released shape is never parked again automatically.
