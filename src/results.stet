@@ -172,18 +172,13 @@ fn State.keeps(self, found: Found) -> Bool {
   @entries.has(found.url) or @site_of(found.host) is not none
 }
 
-fn Entry.after_fetch(self, take latest: Fetch) -> Entry {
+fn Entry.after_fetch(take self, take latest: Fetch) -> Entry {
   outcome = fetch.outcome_of(latest.status)
   failures = @failures + (if outcome.is_failure() { 1 } else { 0 })
   stage = @stage_after(latest, failures)
-  Entry {
-    ..self,
-    stage,
-    failures,
-    last_fetch: latest,
-    earlier_copy: if outcome is :saved { none } else { @last_saved() },
-    urgent_place: if stage.is_finished() { none } else { @urgent_place },
-  }
+  earlier_copy = if outcome is :saved { none } else { @last_saved() }
+  urgent_place = if stage.is_finished() { none } else { @urgent_place }
+  Entry { ..self, stage, failures, last_fetch: latest, earlier_copy, urgent_place }
 }
 
 // `failures` includes this fetch, if it's one.
